@@ -1,0 +1,63 @@
+import ./dice { NightNumber }
+import ./wind { Layer, cruising_height, layer_at }
+
+fn Balloon.after_seconds(self, air: Air, order: Order, seconds: Int) -> Balloon {
+  var balloon = self
+  for _ in 0..seconds { balloon = balloon.after(air, order) }
+
+  balloon
+}
+
+test "it settles at the height that's asked for, and then keeps pace with that layer" (
+  night: NightNumber,
+  layer: Layer,
+) {
+  air = Air(night)
+  height = Height(cruising_height(layer))
+  settled = Balloon.at_launch(air).after_seconds(air, :hold(height), 320)
+
+  // The hilltop breeze may have to be left for a hill that's in the way.
+  expect layer_at(settled.place.height) == layer
+  expect layer == :hilltop or settled.place.height.is_near(F64(height), 1.0)
+
+  moved = settled.after(air, :hold(height)).place.spot - settled.place.spot
+  expect moved.distance_to(air.wind_in(layer, settled.place.spot)) < 1e-6
+}
+
+test "however it's flown, it stays well clear of the ground until it's told to land" (
+  night: NightNumber,
+  heights: List<Height>,
+) {
+  air = Air(night)
+  var balloon = Balloon.at_launch(air).after_seconds(air, :hold(lowest_height), 40)
+  for height in heights[..min(heights.size, 8)] {
+    for _ in 0..150 {
+      balloon = balloon.after(air, :hold(height))
+      expect balloon.place.height > air.land.height_at(balloon.place.spot) + 10.0
+    }
+  }
+}
+
+type NearRiver = Int where -3000 <= it <= 6000
+
+test "a landing that begins over the river ends on dry land within ten minutes" (
+  night: NightNumber,
+  y: NearRiver,
+  height: Height,
+) {
+  air = Air(night)
+  start = Balloon {
+    place: Place { spot: air.land.river_middle(F64(y)), height: F64(height) + 20.0 },
+  }
+
+  end = start.after_seconds(air, :land, 600)
+  expect end.has_landed and not air.land.is_water(end.place.spot)
+  expect end.place.height == air.land.height_at(end.place.spot)
+}
+
+test "between steps, it's drawn on the way to its next place" {
+  air = Air(7)
+  balloon = Balloon.at_launch(air).after_seconds(air, :hold(500), 60)
+  expect balloon.place_after(air, 0.0) == balloon.place
+  expect balloon.place_after(air, 1.0).spot == balloon.after(air, :hold(500)).place.spot
+}

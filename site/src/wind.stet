@@ -1,0 +1,81 @@
+// The one wind of a night. Whatever floats moves by `Air.carry`, and whatever flutters asks
+// `Air.wind_at`.
+import ./dice { Dice, NightNumber }
+import ./land { Land }
+import ./vector { Place, Vector }
+
+// The layers of air, from the ground up. Only the valleys are deep enough to hold the first.
+pub table Layer | title: Str       | bottom: F64 | top: F64 | color: Literal {
+  valley        | "Valley air"     | 0.0         | 130.0    | "#7fe3d4"
+  hilltop       | "Hilltop breeze" | 130.0       | 270.0    | "#b9e27c"
+  low           | "Low drift"      | 270.0       | 380.0    | "#ffd966"
+  middle        | "Middle drift"   | 380.0       | 490.0    | "#ff9d7a"
+  high          | "High drift"     | 490.0       | 600.0    | "#f59ad6"
+  moon          | "Moon road"      | 600.0       | 710.0    | "#b3b0ff"
+}
+
+// A height that's on a boundary belongs to the layer above.
+pub fn layer_at(height: F64) -> Layer {
+  claim every layer: Layer {
+    if layer.bottom <= height < layer.top { result == layer }
+  }
+
+  if height < 130.0 { return :valley }
+  if height < 270.0 { return :hilltop }
+  if height < 380.0 { return :low }
+  if height < 490.0 { return :middle }
+  if height < 600.0 { return :high }
+  :moon
+}
+
+// The height to ask for, to be well inside a layer. The lowest two lean away from the hills.
+pub table cruising_height(layer: Layer) -> Int {
+  :valley  => 80
+  :hilltop => 220
+  :low     => 325
+  :middle  => 435
+  :high    => 545
+  :moon    => 655
+}
+
+claim every layer: Layer { layer_at(F64(cruising_height(layer))) == layer }
+
+// Speeds are in meters a second.
+const valley_speed = 3.0
+
+pub type Air {
+  pub readonly land: Land,
+  // The wind in each layer above the valleys, from the lowest up.
+  aloft: List<Vector>,
+}
+  claim @aloft.size == 5
+
+// The winds aloft fan out from west through north to east, in any order. None of them is much use
+// for going south, which leaves the valleys as the way back.
+pub fn Air.new(night: NightNumber) -> Air {
+  var dice = Dice(night, :winds)
+  var aloft = List.filled(5, Vector {})
+  for level, degrees in dice.shuffled([-100.0, -50.0, 0.0, 50.0, 100.0]) {
+    bearing = (degrees + dice.between(-12.0, 12.0)).to_radians()
+    aloft[level] = Vector.along(bearing) * (dice.between(2.3, 3.0) + 0.3 * F64(level))
+  }
+
+  Air { land: Land(night), aloft }
+}
+
+// How a layer blows over a spot. Only the valley air differs from one spot to the next.
+pub fn Air.wind_in(self, layer: Layer, spot: Vector) -> Vector {
+  if layer == :valley { @land.downstream(spot) * valley_speed } else { @aloft[Int(layer) - 1] }
+}
+
+pub fn Air.wind_at(self, place: Place) -> Vector { @wind_in(layer_at(place.height), place.spot) }
+
+// Where the wind takes anything that floats, in one second.
+pub fn Air.carry(self, place: Place) -> Vector { place.spot + @wind_at(place) }
+
+// So one look at a layer aloft, from anywhere, tells her how it blows everywhere.
+pub proof fn a_layer_aloft_has_one_wind(air: Air, here: Place, there: Place) {
+  claim if layer_at(here.height) == layer_at(there.height) and layer_at(here.height) != :valley {
+    identical(air.wind_at(here), air.wind_at(there))
+  }
+}
