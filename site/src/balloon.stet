@@ -13,7 +13,7 @@ pub type Order = hold(Height) | land
 // The pilot stays this far above the ground until it's time to land.
 pub const clearance = 28.0
 
-const fastest_climb = 2.6
+pub const fastest_climb = 2.6
 
 // A balloon is heavy, so each second it makes only this share of a change in its climb.
 const agility = 0.2
