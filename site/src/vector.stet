@@ -20,6 +20,11 @@ pub fn Vector.with_length(self, length: F64) -> Vector {
   if @length() == 0.0 { self } else { self * (length / @length()) }
 }
 
+// The place that's this share of the way to another.
+pub fn Place.toward(self, other: Place, share: F64) -> Place {
+  Place { spot: @spot + (other.spot - @spot) * share, height: mix(@height, other.height, share) }
+}
+
 // Goes from `from` to `to` as `share` goes from 0 to 1.
 pub fn mix(from: F64, to: F64, share: F64) -> F64 { from + (to - from) * share }
 

@@ -1,0 +1,20 @@
+import ./county { County }
+import ./wind { layer_at }
+
+test "the other balloons start in each of the four highest layers" (night: NightNumber) {
+  layers = Fleet(night, Air(night)).marks().map(mark => layer_at(mark.place.height))
+  expect Layer.all.filter(layer => layers.has(layer)) == [:low, :middle, :high, :moon]
+}
+
+test "they stay in the air, and near the county, all night" {
+  night = NightNumber(each(1, 2, 77))
+  air = Air(night)
+  sights = County(night, air.land).sights
+  var fleet = Fleet(night, air)
+  for _ in 0..3 * 60 * 60 { fleet.advance(air, sights) }
+
+  for companion in fleet.companions {
+    expect not companion.balloon.has_landed
+    expect companion.balloon.place.spot.distance_to(Vector { y: 2600.0 }) < 5000.0
+  }
+}
