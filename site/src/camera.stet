@@ -1,0 +1,87 @@
+// What she can see. The camera hangs behind the balloon, and both the painter and the wind chart
+// go by it. It looks down by shifting the horizon and not by tipping, so uprights stay upright.
+import math { tau }
+import ./land { Land }
+import ./markers { Mark, Marker }
+import ./vector { Place, Vector }
+
+// The way she's looking: a bearing, and how steeply down, in meters for each meter ahead.
+pub data Gaze { bearing: F64 = 0.0, tilt: F64 = 0.13 }
+
+pub fn Gaze.turned(self, by: F64, down: F64) -> Gaze {
+  Gaze { bearing: (@bearing + by).floor_mod(tau), tilt: (@tilt + down).clamp(-0.2, 0.6) }
+}
+
+// A point on the screen, in pixels from its top left corner. `scale` is in pixels for each meter,
+// and `depth` is how many meters ahead of the camera it is.
+pub data Point { x: F64, y: F64, scale: F64, depth: F64 }
+
+// `focal` is how many pixels wide a thing looks, if it's as wide as it is far away.
+pub data Camera { eye: Place, forward: Vector, width: F64, height: F64, focal: F64, horizon: F64 }
+
+// Nothing is drawn closer to the camera than this.
+pub const nearest = 30.0
+
+// The balloon is drawn this share of the way down the screen.
+const balloon_row = 0.47
+
+// It backs away as she climbs, to keep the ground beneath her in the picture.
+pub fn Camera.following(land: Land, her: Place, gaze: Gaze, width: F64, height: F64) -> Camera {
+  forward = Vector.along(gaze.bearing)
+  distance = 230.0 + 1.6 * her.height
+  var tilt = gaze.tilt
+  for step in 3..=10 {
+    back = distance * F64(step) / 10.0
+    tilt = max(tilt, (land.height_at(her.spot - forward * back) + 25.0 - her.height) / back)
+  }
+
+  focal = min(0.88 * height, 1.25 * width)
+  eye = Place { spot: her.spot - forward * distance, height: her.height + tilt * distance }
+  Camera { eye, forward, width, height, focal, horizon: balloon_row * height - tilt * focal }
+}
+
+pub fn Camera.right(self) -> Vector { Vector { x: @forward.y, y: -@forward.x } }
+
+pub fn Camera.depth_of(self, spot: Vector) -> F64 {
+  (spot.x - @eye.spot.x) * @forward.x + (spot.y - @eye.spot.y) * @forward.y
+}
+
+// A place that's behind `nearest` is drawn as if it were there, which keeps a field that's partly
+// behind the camera in one piece.
+pub fn Camera.project(self, place: Place) -> Point {
+  depth = @depth_of(place.spot)
+  across = (place.spot.x - @eye.spot.x) * @forward.y - (place.spot.y - @eye.spot.y) * @forward.x
+  scale = @focal / max(depth, nearest)
+  Point {
+    x: @width / 2.0 + across * scale,
+    y: @horizon + (@eye.height - place.height) * scale,
+    scale,
+    depth,
+  }
+}
+
+// How far off a marker can be read, in meters.
+table reading_range(marker: Marker) -> F64 {
+  :flag       => 900.0
+  :smoke      => 2000.0
+  :balloon(_) => 2400.0
+}
+
+// She sees a mark if it's near enough to read, isn't behind a hill, and is toward the middle of the
+// picture. The edges don't count, since the instruments cover them.
+pub fn Camera.sees(self, land: Land, mark: Mark) -> Bool {
+  point = @project(mark.place)
+  nearest < point.depth < reading_range(mark.marker)
+    and 0.2 * @width < point.x < 0.8 * @width
+    and 0.08 * @height < point.y < 0.88 * @height
+    and @has_clear_view(land, mark.place)
+}
+
+fn Camera.has_clear_view(self, land: Land, place: Place) -> Bool {
+  for step in 1..24 {
+    between = @eye.toward(place, F64(step) / 24.0)
+    if between.height < land.height_at(between.spot) { return false }
+  }
+
+  true
+}
