@@ -25,14 +25,16 @@ pub const nearest = 30.0
 // The balloon is drawn this share of the way down the screen.
 const balloon_row = 0.47
 
-// It backs away as she climbs, to keep the ground beneath her in the picture.
+// It backs away as she climbs, to keep the ground beneath her in the picture, and rises
+// if a hill would get in its way.
 pub fn Camera.following(land: Land, her: Place, gaze: Gaze, width: F64, height: F64) -> Camera {
   forward = Vector.along(gaze.bearing)
   distance = 230.0 + 1.6 * her.height
   var tilt = gaze.tilt
   for step in 3..=10 {
     back = distance * F64(step) / 10.0
-    tilt = max(tilt, (land.height_at(her.spot - forward * back) + 25.0 - her.height) / back)
+    ground = land.height_at(her.spot - forward * back)
+    tilt = max(tilt, (ground - her.height) / back + 25.0 / distance)
   }
 
   focal = min(0.88 * height, 1.25 * width)

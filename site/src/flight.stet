@@ -1,0 +1,127 @@
+// Her flight: where she has been, what she has seen, and the wind chart that comes of those.
+import ./balloon { Balloon, Order }
+import ./camera { Camera }
+import ./county { Sight }
+import ./markers { Mark, Marker }
+import ./trial { Stop, seconds_of_gas }
+import ./vector { Place, Vector }
+import ./wind { Air, Layer, layer_at }
+
+// A mark that told her about a layer, and when.
+pub data Sighting { mark: Mark, second: Size }
+
+pub fn Sighting.layer(self) -> Layer { layer_at(@mark.place.height) }
+
+pub type Flight {
+  pub readonly balloon: Balloon,
+  // Her place at each second, from the launch to now.
+  pub readonly track: List<Place>,
+  pub readonly sightings: List<Sighting> = [],
+  pub readonly visits: List<Stop> = [],
+  // How much of the track is in each layer, so that it needn't be counted at every frame.
+  seconds_in: Map<Layer, Int>,
+}
+  claim @track.size > 0
+  claim every layer: Layer { (@seconds_in.get(layer) else 0) == time_in(@track, layer) }
+
+spec fn time_in(track: [Place], layer: Layer) -> Int {
+  track.count(place => layer_at(place.height) == layer)
+}
+
+pub spec fn Flight.has_visited(self, layer: Layer) -> Bool { time_in(@track, layer) > 0 }
+
+pub spec fn Flight.has_seen_marked(self, layer: Layer) -> Bool {
+  any sighting in @sightings { layer_at(sighting.mark.place.height) == layer }
+}
+
+pub fn Flight.new(air: Air) -> Flight {
+  claim identical(result.balloon, Balloon.at_launch(air))
+  claim result.track.size == 1 and identical(result.track[0], result.balloon.place)
+  claim result.sightings.is_empty() and result.visits.is_empty()
+
+  balloon = Balloon.at_launch(air)
+  var seconds_in = Map<Layer, Int>()
+  seconds_in[layer_at(balloon.place.height)] = 1
+  Flight { balloon, track: [balloon.place], seconds_in }
+}
+
+pub fn Flight.seconds(self) -> Size { @track.size - 1 }
+pub fn Flight.is_out_of_gas(self) -> Bool { @seconds() >= seconds_of_gas }
+pub fn Flight.has_passed(self, sight: Size) -> Bool { @visits.any(visit => visit.sight == sight) }
+
+// Flies on for a second.
+pub fn Flight.advance(edit self, air: Air, sights: [Sight], order: Order) {
+  require not @balloon.has_landed
+
+  // Until midnight she flies just as a trial flight would, given the same order.
+  spec obeyed = if old @seconds() < seconds_of_gas { order } else { Order.land }
+  claim identical(@balloon, (old @balloon).after(air, obeyed))
+  claim identical(@track, old @track + [@balloon.place])
+  claim identical(@sightings, old @sightings)
+  claim every i, sight in sights {
+    @has_passed(i) == ((old self).has_passed(i) or sight.is_under(@balloon.place.spot))
+  }
+
+  @balloon = @balloon.after(air, if @is_out_of_gas() { :land } else { order })
+  @track.push(@balloon.place)
+  @seconds_in.get_or_insert(layer_at(@balloon.place.height), 0) += 1
+  for i, sight in sights {
+    if sight.is_under(@balloon.place.spot) and not @has_passed(i) {
+      @visits.push(Stop { sight: i, second: @seconds() })
+    }
+  }
+}
+
+// Notes each mark in view that shows a layer which she doesn't know yet.
+pub fn Flight.look(edit self, air: Air, camera: Camera, marks: [Mark]) {
+  claim every layer: Layer {
+    @knows(layer)
+      == ((old self).knows(layer) or any mark in marks {
+        layer_at(mark.place.height) == layer and camera.sees(air.land, mark)
+      })
+  }
+
+  claim identical(self, Flight { ..old self, sightings: @sightings })
+
+  for mark in marks {
+    if not @knows(layer_at(mark.place.height)) and camera.sees(air.land, mark) {
+      @sightings.push(Sighting { mark, second: @seconds() })
+    }
+  }
+}
+
+pub fn Flight.knows(self, layer: Layer) -> Bool {
+  claim result == (@has_visited(layer) or @has_seen_marked(layer))
+
+  (@seconds_in.get(layer) else 0) > 0 or @sightings.any(sighting => sighting.layer() == layer)
+}
+
+// A line of the wind chart. `marker` is what first showed her the layer, if anything did.
+pub data Reading { key layer: Layer, wind: Vector, seconds_flown: Int, marker: Marker? }
+
+// The wind chart, from the lowest layer up. The valley air's wind is that of the valley nearest
+// her.
+pub fn Flight.chart(self, air: Air) -> List<Reading> {
+  // It holds exactly the layers that she has visited or seen marked.
+  claim every layer: Layer {
+    (any reading in result { reading.layer == layer })
+      == (@has_visited(layer) or @has_seen_marked(layer))
+  }
+
+  // It never sends her the wrong way, or gets her time in a layer wrong.
+  claim every reading in result {
+    identical(reading.wind, air.wind_in(reading.layer, @balloon.place.spot))
+      and reading.seconds_flown == time_in(@track, reading.layer)
+  }
+
+  Layer.all.filter(layer => @knows(layer)).map(layer => @reading(air, layer))
+}
+
+fn Flight.reading(self, air: Air, layer: Layer) -> Reading {
+  Reading {
+    layer,
+    wind: air.wind_in(layer, @balloon.place.spot),
+    seconds_flown: @seconds_in.get(layer) else 0,
+    marker: @sightings.first_where(sighting => sighting.layer() == layer)?.mark.marker,
+  }
+}

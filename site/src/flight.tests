@@ -1,0 +1,88 @@
+import ./balloon { Height }
+import ./camera { Gaze }
+import ./fleet { Fleet }
+import ./night { Night }
+
+fn Flight.fly(edit self, air: Air, order: Order, seconds: Int) {
+  for _ in 0..seconds {
+    if not @balloon.has_landed { @advance(air, [], order) }
+  }
+}
+
+fn Flight.layers(self, air: Air) -> List<Layer> { @chart(air).map(reading => reading.layer) }
+
+fn Flight.camera(self, air: Air, gaze: Gaze) -> Camera {
+  Camera.following(air.land, @balloon.place, gaze, 1280.0, 720.0)
+}
+
+test "the chart starts with the valley air, and gains each layer that she climbs into" {
+  air = Air(1)
+  var flight = Flight(air)
+  expect flight.layers(air) == [:valley]
+  flight.fly(air, :hold(300), 200)
+  expect flight.layers(air) == [:valley, :hilltop, :low]
+  expect flight.chart(air).sum(reading => reading.seconds_flown) == 201
+
+  // Nothing is forgotten on the way down.
+  flight.fly(air, :land, 600)
+  expect flight.layers(air) == [:valley, :hilltop, :low]
+}
+
+test "a balloon charts its layer once she turns to it, and only its layer" {
+  air = Air(1)
+  var flight = Flight(air)
+  place = Place { spot: air.land.home() + Vector { y: 1200.0 }, height: 500.0 }
+  marks = [Mark { marker: :balloon(3), place }]
+  flight.look(air, flight.camera(air, Gaze { bearing: 3.0 }), marks)
+  expect flight.layers(air) == [:valley]
+
+  for _ in 0..2 { flight.look(air, flight.camera(air, Gaze {}), marks) }
+
+  expect flight.sightings.size == 1
+  expect flight.chart(air)[1..]
+    == [Reading { layer: :high, wind: air.wind_at(place), seconds_flown: 0, marker: :balloon(3) }]
+}
+
+test "the trial flight's orders take her past every suggested sight, at the same seconds" {
+  night = Night(each(1, 2, 365))
+  tour = night.tour else panic("there's no tour")
+  var flight = Flight(night.air)
+  for order in tour.orders { flight.advance(night.air, night.county.sights, order) }
+
+  expect flight.visits == night.suggestions() and flight.balloon.has_landed
+}
+
+test "at midnight she lands, whatever she asks for" {
+  air = Air(1)
+  var flight = Flight(air)
+  flight.fly(air, :hold(700), seconds_of_gas)
+  expect flight.is_out_of_gas() and flight.balloon.place.height > 690.0
+  flight.fly(air, :hold(700), 600)
+  expect flight.balloon.has_landed
+}
+
+type Move = fly(Height) | turn(i8)
+
+const sample_night = Night(12)
+
+test "the chart agrees with a plain record of every height flown and every mark seen" (
+  moves: List<Move>,
+) {
+  air = sample_night.air
+  var flight = Flight(air), gaze = Gaze {}, heights: List<F64> = [30.0]
+  marks = sample_night.fixed_marks + Fleet(12, air).marks()
+  for move in moves[..min(moves.size, 10)] {
+    match move {
+      :fly(height) => flight.fly(air, :hold(height), 50)
+      :turn(by) => gaze = gaze.turned(F64(by), 0.0)
+    }
+
+    camera = flight.camera(air, gaze)
+    flight.look(air, camera, marks)
+    heights.extend(marks.filter(mark => camera.sees(air.land, mark)).map(mark => mark.place.height))
+  }
+
+  heights.extend(flight.track.map(place => place.height))
+  known = Layer.all.filter(layer => heights.any(height => layer.bottom <= height < layer.top))
+  expect flight.layers(air) == known
+}

@@ -1,0 +1,32 @@
+// Everything about a night that stays the same while she flies.
+import ./county { County }
+import ./dice { NightNumber }
+import ./markers { Mark, Markers }
+import ./trial { Stop, Tour, choose_tour, is_flyable }
+import ./wind { Air }
+
+pub type Night {
+  pub readonly number: NightNumber,
+  pub readonly air: Air,
+  pub readonly county: County,
+  pub readonly markers: Markers,
+  pub readonly fixed_marks: List<Mark>,
+  pub readonly tour: Tour?,
+}
+  // The tour has been flown, in this night's own air and over its own sights.
+  claim if @tour is some(tour) { is_flyable(tour, @air, @county.sights) }
+
+pub fn Night.new(number: NightNumber) -> Night {
+  air = Air(number)
+  county = County(number, air.land)
+  markers = Markers(air, county)
+  tour = choose_tour(number, air, county.sights)
+  Night { number, air, county, fixed_marks: markers.marks(), markers, tour }
+}
+
+// The sights that are suggested to her, in the order that the trial flight reached them.
+pub fn Night.suggestions(self) -> List<Stop> {
+  claim if @tour is some(tour) { result == tour.stops } else { result.is_empty() }
+
+  if @tour is some(tour) { tour.stops } else { [] }
+}
