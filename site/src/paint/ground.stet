@@ -1,0 +1,117 @@
+// Paints the fields, the trees and the water.
+import browser
+import math { tau }
+import ../land { Land, SideValley, floor_height, river_half_width }
+import ../vector { Place, Vector, ease }
+import ./color { Color, rgb }
+import ./fields { Field, within }
+import ./painter { Painter, toward_moon }
+import ./scatter { scatter }
+
+// The river and the brooks are painted in stretches of this many meters.
+pub const stretch = 40.0
+
+const hedge_distance = 2400.0
+
+pub fn paint_field(painter: Painter, field: Field) {
+  (pen, camera) = (painter.pen, painter.camera)
+  color = painter.hazed(field.color, field.middle.spot)
+  painter.polygon(field.corners.map(corner => camera.project(corner)), color)
+
+  middle = camera.project(field.middle)
+  if middle.depth > hedge_distance { return }
+  pen.close_path()
+  pen.global_alpha = 0.42 * (1.0 - ease(300.0, hedge_distance, middle.depth))
+  pen.stroke_style = "#040a18"
+  pen.line_width = (2.4 * middle.scale).clamp(1.0, 4.0)
+  pen.stroke()
+  if field.has_furrows and middle.depth < 1700.0 { paint_furrows(painter, field, middle.depth) }
+  pen.global_alpha = 1
+}
+
+fn paint_furrows(painter: Painter, field: Field, depth: F64) {
+  pen = painter.pen
+  pen.begin_path()
+  for row in 1..8 {
+    from = painter.camera.project(within(field.corners, F64(row) / 8.0, 0.07))
+    to = painter.camera.project(within(field.corners, F64(row) / 8.0, 0.93))
+    pen.move_to(from.x, from.y)
+    pen.line_to(to.x, to.y)
+  }
+
+  pen.global_alpha = 0.18 * (1.0 - ease(700.0, 1700.0, depth))
+  pen.stroke()
+}
+
+pub fn paint_trees(painter: Painter, field: Field) {
+  haziness = painter.haziness(field.middle.spot)
+  for tree in field.trees {
+    foot = painter.camera.project(tree.foot)
+    if foot.depth > 90.0 {
+      painter.stamps.tree(
+        painter.pen,
+        tree.shape,
+        haziness,
+        foot.x,
+        foot.y,
+        tree.height * foot.scale,
+      )
+    }
+  }
+}
+
+// From 0 to 1, how nearly water at this spot lies under the moon.
+fn shine(painter: Painter, spot: Vector) -> F64 {
+  max(0.0, (spot - painter.camera.eye.spot).with_length(1.0).dot(toward_moon)).powi(10)
+}
+
+fn water_color(painter: Painter, spot: Vector) -> Color {
+  rgb(58.0, 88.0, 142.0).toward(rgb(150.0, 176.0, 220.0), shine(painter, spot))
+}
+
+// A place on the river, from -1 at its west bank to 1 at its east bank.
+fn on_river(land: Land, y: F64, across: F64) -> Place {
+  spot = land.river_middle(y) + Vector { x: across * river_half_width(y) }
+  Place { spot, height: floor_height(y) }
+}
+
+// Paints the stretch of the river that begins `index` stretches north of the launch field.
+pub fn paint_river(painter: Painter, land: Land, index: Int) {
+  (south, north) = (F64(index) * stretch, F64(index + 1) * stretch)
+  spot = land.river_middle(south)
+  color = painter.hazed(water_color(painter, spot), spot)
+  banks = [(south, -1.0), (south, 1.0), (north, 1.0), (north, -1.0), (south, -1.0)].map(
+    ((y, across)) => painter.camera.project(on_river(land, y, across))
+  )
+  painter.polygon(banks, color)
+  painter.line(banks, color, 1.0)
+  if banks[0].depth < 2600.0 { paint_ripples(painter, land, index) }
+}
+
+fn paint_ripples(painter: Painter, land: Land, index: Int) {
+  pen = painter.pen
+  pen.fill_style = "#e4edff"
+  for n in 0..(river_half_width(F64(index) * stretch) / 7.0).to_int_clamped(0, 20) {
+    y = (F64(index) + scatter(index, n, 1)) * stretch
+    place = on_river(land, y, 1.5 * scatter(index, n, 2) - 0.75)
+    point = painter.camera.project(place)
+    glint = max(0.0, (painter.time * 0.13 + tau * scatter(index, n, 3)).sin())
+    pen.global_alpha = glint * (0.16 + 0.6 * shine(painter, place.spot))
+    length = 12.0 * point.scale
+    pen.fill_rect(point.x - length / 2.0, point.y, length, (0.8 * point.scale).clamp(0.6, 1.6))
+  }
+
+  pen.global_alpha = 1
+}
+
+// A brook runs from this far up each side valley.
+pub const brook_stretches = 70
+
+pub fn paint_brook(painter: Painter, land: Land, valley: SideValley, index: Int) {
+  spots = [index, index + 1].map(end => valley.middle(F64(end) * stretch))
+  if (spots[0].x - land.river_middle(spots[0].y).x) * valley.side < -stretch / 2.0 { return }
+  ends = spots.map(spot => painter.camera.project(Place { spot, height: land.height_at(spot) }))
+  width = 11.0 * (1.0 - 0.85 * F64(index) / F64(brook_stretches))
+  color = painter.hazed(water_color(painter, spots[0]) * 0.85, spots[0])
+  painter.line(ends, color, (0.45 * width * ends[0].scale).clamp(0.5, 9.0))
+}

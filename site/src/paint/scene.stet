@@ -1,0 +1,75 @@
+// Paints the whole view. It gathers what's in front of the camera, and paints the furthest first.
+import browser
+import ../camera { Camera }
+import ../land { Land }
+import ../night { Night }
+import ../vector { Vector }
+import ./fields { Field, Patchwork, field_size }
+import ./ground { brook_stretches, stretch }
+import ./painter { Painter, view_distance }
+import ./sky
+
+type Piece = field(Frozen<Field>) | trees(Frozen<Field>) | river(Int) | brook(Size, Int)
+
+// A piece is painted as if it were this many meters nearer than it is, so that the ground round it
+// doesn't cover it.
+table lead(piece: Piece) -> F64 {
+  :field(_)                 => 0.0
+  :river(_) or :brook(_, _) => 150.0
+  else                      => 190.0
+}
+
+type Pile { camera: Camera, pieces: List<(F64, Piece)> = [] }
+
+// Adds a piece if any of it might show. It reaches `radius` meters from its spot.
+fn Pile.add(edit self, take piece: Piece, spot: Vector, radius: F64) {
+  depth = @camera.depth_of(spot)
+  offset = spot - @camera.eye.spot
+  half_view = (depth + radius) * @camera.width / (2.0 * @camera.focal)
+  is_ahead = depth > 0.0 and offset.length() < view_distance
+  if is_ahead and offset.dot(@camera.right()).abs() < half_view + radius {
+    @pieces.push((lead(piece) - depth, piece))
+  }
+}
+
+fn Pile.add_fields(edit self, night: Night, edit patchwork: Patchwork) {
+  for tile in patchwork.tiles_in_view(night, @camera.eye.spot, @camera.forward) {
+    for field in tile.seen_from(@camera.eye.spot) {
+      @add(:field(field), field.middle.spot, 2.0 * field_size)
+      if not field.trees.is_empty() { @add(:trees(field), field.middle.spot, field_size) }
+    }
+  }
+}
+
+fn Pile.add_water(edit self, land: Land) {
+  first = ((@camera.eye.spot.y - view_distance) / stretch).to_int_clamped()
+  for index in first..first + (2.0 * view_distance / stretch).to_int_clamped() {
+    @add(:river(index), land.river_middle(F64(index) * stretch), 130.0)
+  }
+
+  for i, valley in land.side_valleys {
+    for index in 0..brook_stretches {
+      @add(:brook(i, index), valley.middle(F64(index) * stretch), stretch)
+    }
+  }
+}
+
+pub fn paint(painter: Painter, night: Night, edit patchwork: Patchwork) {
+  land = night.air.land
+  var pile = Pile { camera: painter.camera }
+  pile.add_fields(night, edit patchwork)
+  pile.add_water(land)
+  pile.pieces.sort_by(((order, _)) => order)
+
+  painter.pen.line_cap = :round
+  painter.pen.line_join = :round
+  sky.paint(painter)
+  for (_, piece) in pile.pieces {
+    match piece {
+      :field(field) => ground.paint_field(painter, field)
+      :trees(field) => ground.paint_trees(painter, field)
+      :river(index) => ground.paint_river(painter, land, index)
+      :brook(valley, index) => ground.paint_brook(painter, land, land.side_valleys[valley], index)
+    }
+  }
+}
