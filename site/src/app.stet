@@ -1,40 +1,28 @@
-import browser
-import ./camera { Camera, Gaze }
-import ./night { Night }
-import ./paint/fields { Patchwork }
-import ./paint/painter { Painter }
-import ./paint/stamps { Stamps }
-import ./paint/scene
-import ./vector { Place }
-
-var night = Night(1)
-
-fn animate(canvas: HTMLCanvasElement) {
-  pen = canvas.get_context("2d") else return
-  stamps = Stamps()
-  var patchwork = Patchwork()
-  loop {
-    now = await Window.next_frame()
-    (width, height) = Window.size()
-    canvas.width = width
-    canvas.height = height
-    her = Place { spot: @night.air.land.home(), height: 300.0 }
-    camera = Camera.following(@night.air.land, her, Gaze {}, F64(width), F64(height))
-    scene.paint(
-      Painter { pen, stamps: copy stamps, camera, time: now / 100.0 },
-      @night,
-      edit patchwork,
-    )
-  }
-}
+import ./controls { Controls }
+import ./lookout { Lookout }
+import ./session
 
 view Page() {
-  <main>
-    <canvas
-      class="scene"
-      role="img"
-      aria-label="The view"
-      on.mount={await animate(element)}
-    ></canvas>
+  <main class="dark" on.keydown={controls.press_key(event)} on.keyup={controls.lift_key(event)}>
+    <Lookout/>
+    match session.phase {
+      :waiting => <Welcome/>
+      :flying => {
+        <p class="height">"{session.flight.balloon.place.height.to_fixed(0)} m"</p>
+        <Controls/>
+      }
+      :landed => <p class="height">"Landed"</p>
+    }
   </main>
+}
+
+view Welcome() {
+  <section class="welcome">
+    <h1>"Night Drift" <small>"by balloon"</small></h1>
+    <p>
+      "A balloon can't be steered. But the wind blows a different way at every height, so rise and "
+      "sink until you find a layer that's going where you want to go."
+    </p>
+    <button class="primary" autofocus on.click={session.launch()}>"Cast off"</button>
+  </section>
 }

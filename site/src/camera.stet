@@ -6,7 +6,7 @@ import ./markers { Mark, Marker }
 import ./vector { Place, Vector }
 
 // The way she's looking: a bearing, and how steeply down, in meters for each meter ahead.
-pub data Gaze { bearing: F64 = 0.0, tilt: F64 = 0.13 }
+pub data Gaze { bearing: F64 = 0.0, tilt: F64 = 0.17 }
 
 pub fn Gaze.turned(self, by: F64, down: F64) -> Gaze {
   Gaze { bearing: (@bearing + by).floor_mod(tau), tilt: (@tilt + down).clamp(-0.2, 0.6) }
@@ -23,13 +23,13 @@ pub data Camera { eye: Place, forward: Vector, width: F64, height: F64, focal: F
 pub const nearest = 30.0
 
 // The balloon is drawn this share of the way down the screen.
-const balloon_row = 0.47
+const balloon_row = 0.5
 
 // It backs away as she climbs, to keep the ground beneath her in the picture, and rises
 // if a hill would get in its way.
 pub fn Camera.following(land: Land, her: Place, gaze: Gaze, width: F64, height: F64) -> Camera {
   forward = Vector.along(gaze.bearing)
-  distance = 230.0 + 1.6 * her.height
+  distance = 330.0 + 1.6 * her.height
   var tilt = gaze.tilt
   for step in 3..=10 {
     back = distance * F64(step) / 10.0
@@ -66,7 +66,7 @@ pub fn Camera.project(self, place: Place) -> Point {
 table reading_range(marker: Marker) -> F64 {
   :flag       => 900.0
   :smoke      => 2000.0
-  :balloon(_) => 2400.0
+  :balloon(_) => 2000.0
 }
 
 // She sees a mark if it's near enough to read, isn't behind a hill, and is toward the middle of the

@@ -17,15 +17,20 @@ pub data Companion { balloon: Balloon, order: Order }
 
 pub type Fleet { pub readonly companions: List<Companion>, seconds: Int = 0 }
 
-// They start in every layer aloft, and are spread up the county so that she meets them by turns.
+// They start in each of the higher layers. The first few are all round the launch field, where she
+// has to turn to find them, and the rest are up the county.
 pub fn Fleet.new(night: NightNumber, air: Air) -> Fleet {
   var dice = Dice(night, :fleet)
   layers = dice.shuffled(Layer.all[2..])
   var companions = List<Companion>()
   for i in 0..fleet_size {
     layer = layers[i % layers.size]
-    side = if i % 2 == 0 { 1.0 } else { -1.0 }
-    offset = Vector { x: side * dice.between(500.0, 1700.0), y: 500.0 + 420.0 * F64(i) }
+    offset = if i < layers.size {
+      Vector.along(F64(i) * 1.6 - 0.5) * dice.between(900.0, 1200.0)
+    } else {
+      Vector { x: dice.between(-2000.0, 2000.0), y: 520.0 * F64(i) }
+    }
+
     place = Place { spot: air.land.home() + offset, height: F64(cruising_height(layer)) }
     companions.push(Companion { balloon: Balloon { place }, order: pilot.order_for(layer) })
   }

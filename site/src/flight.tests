@@ -1,6 +1,8 @@
 import ./balloon { Height }
 import ./camera { Gaze }
+import ./county { County }
 import ./fleet { Fleet }
+import ./markers { Markers }
 import ./night { Night }
 
 fn Flight.fly(edit self, air: Air, order: Order, seconds: Int) {
@@ -63,14 +65,12 @@ test "at midnight she lands, whatever she asks for" {
 
 type Move = fly(Height) | turn(i8)
 
-const sample_night = Night(12)
-
 test "the chart agrees with a plain record of every height flown and every mark seen" (
   moves: List<Move>,
 ) {
-  air = sample_night.air
+  air = Air(12)
   var flight = Flight(air), gaze = Gaze {}, heights: List<F64> = [30.0]
-  marks = sample_night.fixed_marks + Fleet(12, air).marks()
+  marks = Markers(air, County(12, air.land)).marks() + Fleet(12, air).marks()
   for move in moves[..min(moves.size, 10)] {
     match move {
       :fly(height) => flight.fly(air, :hold(height), 50)

@@ -62,11 +62,12 @@ pub fn paint_trees(painter: Painter, field: Field) {
 
 // From 0 to 1, how nearly water at this spot lies under the moon.
 fn shine(painter: Painter, spot: Vector) -> F64 {
-  max(0.0, (spot - painter.camera.eye.spot).with_length(1.0).dot(toward_moon)).powi(10)
+  way = spot - painter.camera.eye.spot
+  max(0.0, way.with_length(1.0).dot(toward_moon)).powi(8) * ease(0.0, 1200.0, way.length())
 }
 
 fn water_color(painter: Painter, spot: Vector) -> Color {
-  rgb(58.0, 88.0, 142.0).toward(rgb(150.0, 176.0, 220.0), shine(painter, spot))
+  rgb(62.0, 92.0, 146.0).toward(rgb(150.0, 176.0, 220.0), shine(painter, spot))
 }
 
 // A place on the river, from -1 at its west bank to 1 at its east bank.

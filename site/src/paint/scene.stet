@@ -3,13 +3,22 @@ import browser
 import ../camera { Camera }
 import ../land { Land }
 import ../night { Night }
-import ../vector { Vector }
+import ../vector { Place, Vector }
+import ./balloons { balloon_height, flame, her_livery, livery_of }
 import ./fields { Field, Patchwork, field_size }
 import ./ground { brook_stretches, stretch }
 import ./painter { Painter, view_distance }
 import ./sky
 
-type Piece = field(Frozen<Field>) | trees(Frozen<Field>) | river(Int) | brook(Size, Int)
+// A balloon in the air. `index` is its position in the fleet, or none for hers.
+pub data Flier { place: Place, climb: F64, index: Size? }
+
+type Piece =
+  | field(Frozen<Field>)
+  | trees(Frozen<Field>)
+  | river(Int)
+  | brook(Size, Int)
+  | balloon(Flier)
 
 // A piece is painted as if it were this many meters nearer than it is, so that the ground round it
 // doesn't cover it.
@@ -54,11 +63,12 @@ fn Pile.add_water(edit self, land: Land) {
   }
 }
 
-pub fn paint(painter: Painter, night: Night, edit patchwork: Patchwork) {
+pub fn paint(painter: Painter, night: Night, edit patchwork: Patchwork, fliers: [Flier]) {
   land = night.air.land
   var pile = Pile { camera: painter.camera }
   pile.add_fields(night, edit patchwork)
   pile.add_water(land)
+  for flier in fliers { pile.add(:balloon(flier), flier.place.spot, balloon_height) }
   pile.pieces.sort_by(((order, _)) => order)
 
   painter.pen.line_cap = :round
@@ -70,6 +80,21 @@ pub fn paint(painter: Painter, night: Night, edit patchwork: Patchwork) {
       :trees(field) => ground.paint_trees(painter, field)
       :river(index) => ground.paint_river(painter, land, index)
       :brook(valley, index) => ground.paint_brook(painter, land, land.side_valleys[valley], index)
+      :balloon(flier) => paint_flier(painter, flier)
     }
+  }
+}
+
+fn paint_flier(painter: Painter, flier: Flier) {
+  camera = painter.camera
+  point = camera.project(flier.place)
+  if flier.index is some(index) {
+    if point.depth < 2.0 * balloon_height { return }
+    fire = flame(flier.climb, painter.time + 17.0 * F64(index))
+    balloons.paint(painter, flier.place, balloon_height * point.scale, livery_of(index), fire)
+  } else {
+    // The camera backs away as she climbs, and she would dwindle to a dot if she were to scale.
+    size = 0.6 * balloon_height * point.scale + 0.13 * camera.focal
+    balloons.paint(painter, flier.place, size, her_livery, flame(flier.climb, painter.time))
   }
 }

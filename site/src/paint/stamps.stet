@@ -9,17 +9,24 @@ const glow_size = 96
 
 pub const tree_shapes = 4
 
-const tree_size = 96
+const large_tree = 112
+const small_tree = 28
 const haze_steps = 16
 
 pub type Stamps {
   glows: List<ImageBitmap>,
-  // There's a row for each shape of tree, which gets hazier from left to right.
-  trees: ImageBitmap,
+  // There's a row for each shape of tree, which gets hazier from left to right. A large stamp
+  // sparkles if it's shrunk a long way, so there are two sizes.
+  large_trees: ImageBitmap,
+  small_trees: ImageBitmap,
 }
 
 pub fn Stamps.new() -> Stamps {
-  Stamps { glows: Light.all.map(light => glow_picture(light)), trees: tree_sheet() }
+  Stamps {
+    glows: Light.all.map(light => glow_picture(light)),
+    large_trees: tree_sheet(large_tree),
+    small_trees: tree_sheet(small_tree),
+  }
 }
 
 pub fn Stamps.glow(self, light: Light) -> read ImageBitmap { @glows[Int(light)] }
@@ -35,18 +42,14 @@ pub fn Stamps.tree(
   height: F64,
 ) {
   column = (haziness * F64(haze_steps - 1)).round().to_int_clamped(0, haze_steps - 1)
-  (left, top) = (column * tree_size, shape * tree_size)
-  pen.draw_image(
-    @trees,
-    left,
-    top,
-    tree_size,
-    tree_size,
-    x - height / 2.0,
-    y - 0.94 * height,
-    height,
-    height,
-  )
+  (sheet, size) = if height > F64(small_tree) {
+    (@large_trees, large_tree)
+  } else {
+    (@small_trees, small_tree)
+  }
+
+  (left, top) = (x - height / 2.0, y - 0.94 * height)
+  pen.draw_image(sheet, column * size, shape * size, size, size, left, top, height, height)
 }
 
 fn glow_picture(light: Light) -> ImageBitmap {
@@ -64,7 +67,7 @@ fn glow_picture(light: Light) -> ImageBitmap {
   picture.transfer_to_image_bitmap()
 }
 
-fn tree_sheet() -> ImageBitmap {
+fn tree_sheet(tree_size: Int) -> ImageBitmap {
   sheet = OffscreenCanvas(haze_steps * tree_size, tree_shapes * tree_size)
   pen = sheet.get_context("2d") else panic("there is no 2D canvas")
   for shape in 0..tree_shapes {

@@ -1,0 +1,59 @@
+// The keys and buttons that fly the balloon.
+import icons { Icon }
+import ./helm { Pull }
+import ./session { Control }
+
+table control_for(key: Str) -> Control? {
+  "ArrowUp" or "KeyW"    => :pull(:burn)
+  "ArrowDown" or "KeyS"  => :pull(:vent)
+  "ArrowLeft" or "KeyA"  => :look_left
+  "ArrowRight" or "KeyD" => :look_right
+  else                   => none
+}
+
+pub fn press_key(event: KeyEvent) {
+  if event.ctrl or event.meta or event.alt or session.phase == :landed { return }
+  control = control_for(event.code) else return
+  event.prevent_default()
+  session.hold(control)
+}
+
+pub fn lift_key(event: KeyEvent) {
+  if control_for(event.code) is some(control) { session.release(control) }
+}
+
+// A key that's let go in another window is never reported.
+task release_keys {
+  loop {
+    await Window.wait_for(["blur"])
+    session.release_all()
+  }
+}
+
+pub view Controls() {
+  live is_landing = session.order == :land
+
+  <div class="controls">
+    <Cord pull={:burn}><Icon name={icons.flame}/>"Rise"</Cord>
+    <Cord pull={:vent}><Icon name={icons.chevrons_down}/>"Sink"</Cord>
+    <button disabled={session.flight.is_out_of_gas()} on.click={session.toggle_landing()}>
+      <Icon name={icons.anchor}/>
+      if @is_landing { "Stay up" } else { "Land" }
+    </button>
+  </div>
+}
+
+// The empty move handler makes the button follow a pointer that slides off it, until it's lifted.
+view Cord(pull: Pull, children: view()) {
+  <button
+    class="cord {pull.name}"
+    disabled={session.flight.is_out_of_gas()}
+    on.pointerdown={if event.button == 0 { session.hold(:pull(pull)) }}
+    on.pointermove={}
+    on.pointerup={session.release(:pull(pull))}
+    on.pointercancel={session.release(:pull(pull))}
+    on.click={session.pull(pull)}
+  >
+    children()
+  </button>
+}

@@ -1,0 +1,119 @@
+// The state of the page, and all that can change it.
+import ./balloon { Height, Order }
+import ./camera { Camera, Gaze }
+import ./fleet { Fleet }
+import ./flight { Flight }
+import ./helm { Helm, Pull, order_after }
+import ./night { Night }
+import ./vector { Place }
+
+// This many of the flight's seconds pass in each real one.
+const usual_pace = 10.0
+const hurried_pace = 40.0
+
+// She first rises to just above the hills.
+const first_order = Order.hold(240)
+
+// In radians for each real second.
+const turning_speed = 1.5
+
+pub type Phase = waiting | flying | landed
+
+// Something that acts for as long as its key or button is held.
+pub type Control = pull(Pull) | look_left | look_right
+
+pub var night = Night(1)
+pub var fleet = Fleet(@night.number, @night.air)
+pub var flight = Flight(@night.air)
+pub var helm = Helm.own(first_order)
+pub var gaze = Gaze {}
+pub var is_paused = false
+pub var is_hurrying = false
+var has_launched = false
+var held = Set<Control>()
+
+// The flight's seconds since the page opened. The world moves in whole seconds, and is painted
+// part of the way to the next.
+pub var time = 0.0
+
+pub live phase = if not @has_launched {
+  Phase.waiting
+} else if @flight.balloon.has_landed {
+  Phase.landed
+} else {
+  Phase.flying
+}
+
+pub live order = if @flight.is_out_of_gas() {
+  Order.land
+} else {
+  @helm.order(@night.tour, @flight.seconds())
+}
+
+pub fn share_of_second() -> F64 { @time - @time.floor() }
+
+pub fn her_place() -> Place {
+  if @has_launched {
+    @flight.balloon.place_after(@night.air, share_of_second())
+  } else {
+    @flight.balloon.place
+  }
+}
+
+pub fn launch() {
+  if @has_launched { return }
+  @has_launched = true
+  @time = @time.floor()
+}
+
+pub fn give(wanted: Order) {
+  if @phase == :flying { @helm = :own(wanted) }
+}
+
+pub fn pull(cord: Pull) { give(order_after(cord, @flight.balloon.place.height)) }
+
+pub fn toggle_landing() {
+  if @order == :land { pull(:burn) } else { give(:land) }
+}
+
+pub fn hold(control: Control) {
+  @held.add(control)
+  if control is :pull(cord) { pull(cord) }
+}
+
+pub fn release(control: Control) { @held.swap_remove(control) }
+pub fn release_all() { @held = Set<Control>() }
+
+pub fn turn(by: F64, down: F64) { @gaze = @gaze.turned(by, down) }
+
+pub fn toggle_pause() { @is_paused = not @is_paused }
+pub fn toggle_hurry() { @is_hurrying = not @is_hurrying }
+
+// Moves everything on by this many real seconds.
+pub fn advance(seconds: F64) {
+  if @held.has(:look_left) { turn(-turning_speed * seconds, 0.0) }
+  if @held.has(:look_right) { turn(turning_speed * seconds, 0.0) }
+  if @is_paused { return }
+
+  later = @time + seconds * (if @is_hurrying { hurried_pace } else { usual_pace })
+  for _ in 0..(later.floor() - @time.floor()).to_int_clamped() { advance_a_second() }
+
+  @time = later
+}
+
+fn advance_a_second() {
+  @fleet.advance(@night.air, @night.county.sights)
+  if @phase != :flying { return }
+  for cord in Pull.all {
+    if @held.has(:pull(cord)) { pull(cord) }
+  }
+
+  @flight.advance(@night.air, @night.county.sights, @order)
+}
+
+// Charts whatever marks the wind in this view, which has to be the one that's painted.
+pub fn look_through(camera: Camera) {
+  if @phase != :flying { return }
+  @flight.look(@night.air, camera, @night.fixed_marks)
+  @flight.look(@night.air, camera, @fleet.marks())
+}

@@ -1,0 +1,23 @@
+// Steps that the page's tests share.
+import test_tabs { BrowserTab, css, open_blank_tab, wait }
+
+// Every frame has to be painted, so the tests ask for few of them. Each is five seconds of flight.
+pub fn open_night(number: Int) -> BrowserTab {
+  tab = open_blank_tab()
+  tab.resize(960, 540)
+  tab.set_frame_rate(2)
+  tab.visit("/?night={number}")
+  wait(1s)
+  tab
+}
+
+pub fn cast_off(number: Int) -> BrowserTab {
+  tab = open_night(number)
+  tab.click("Cast off")
+  tab
+}
+
+pub fn height(tab: BrowserTab) -> Int {
+  shown = tab.texts(css(".height"))[0]
+  (shown.strip_suffix(" m") else "").to_int() else panic("the height reads {shown}")
+}
