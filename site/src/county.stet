@@ -79,8 +79,8 @@ pub fn County.new(night: NightNumber, land: Land) -> County {
   beginnings = dice.shuffled(name_beginnings)
   lakes = [0.5, 1.5].map(lake => land.river_middle(lake * lake_spacing))
 
-  // One village is just upriver of the launch field, so there's smoke to read from the start.
-  neighbor = land.valley_middle(780.0) + Vector { x: 130.0 }
+  // One village is on the slope above the launch field, so there's smoke to read from the start.
+  neighbor = land.valley_middle(330.0) + Vector { x: 370.0 }
   var surveyor = Surveyor { dice, beginnings, taken: lakes + [land.home(), neighbor] }
 
   var sights = List<Sight>()

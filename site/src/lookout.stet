@@ -2,7 +2,6 @@
 import browser
 import extra/gestures
 import ./camera { Camera }
-import ./paint/fields { Patchwork }
 import ./paint/painter { Painter }
 import ./paint/scene
 import ./paint/stamps { Stamps }
@@ -32,7 +31,7 @@ fn fit_to_window(canvas: HTMLCanvasElement, pen: CanvasRenderingContext2D) -> (F
 fn animate(canvas: HTMLCanvasElement) {
   pen = canvas.get_context("2d", alpha: false) else return
   stamps = Stamps()
-  var patchwork = Patchwork()
+  var scenery = scene.Scenery(session.night)
   var last_frame = await Window.next_frame()
   loop {
     (width, height) = fit_to_window(canvas, pen)
@@ -40,7 +39,7 @@ fn animate(canvas: HTMLCanvasElement) {
     camera = Camera.following(session.night.air.land, her, session.gaze, width, height)
     session.look_through(camera)
     painter = Painter { pen, stamps: copy stamps, camera, time: session.time }
-    scene.paint(painter, session.night, edit patchwork, fliers())
+    scene.paint(painter, session.night, edit scenery, fliers())
 
     now = await Window.next_frame()
     session.advance(min(now - last_frame, longest_frame_ms) / 1000.0)

@@ -46,13 +46,14 @@ pub const smoke_seconds = 170
 pub const mist_seconds = 240
 
 // How high things stand above the ground, in meters. Everything is drawn larger than life.
-pub const church_flag_height = 66.0
-pub const castle_flag_height = 104.0
-pub const field_flag_height = 34.0
+const church_flag_height = 74.0
+const castle_flag_height = 110.0
+const field_flag_height = 30.0
+pub const flagpole_length = 30.0
 
 // Where a village's smoking chimney and the launch field's flag are, from the middle of each.
 pub const chimney_offset = Vector { x: 46.0, y: -30.0 }
-pub const field_flag_offset = Vector { x: -48.0, y: 24.0 }
+const field_flag_offset = Vector { x: -78.0, y: 10.0 }
 
 pub data Markers { smoke: List<Trail> = [], mist: List<Trail> = [], flags: List<Flag> = [] }
 

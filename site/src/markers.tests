@@ -28,9 +28,12 @@ test "smoke, mist and flags all go the way that her balloon would" {
 test "the smoke by the launch field bends where it leaves the valley air" {
   air = Air(1)
   trail = markers_of(1, air).smoke[0].places
-  expect layer_at(trail[0].height) == :valley and layer_at(trail[150].height) == :hilltop
-  expect (trail[10].spot - trail[0].spot).y < -20.0
-  expect (trail[150].spot - trail[140].spot).distance_to(air.wind_in(:hilltop, Vector {}) * 10.0)
+  expect layer_at(trail[0].height) == :valley and layer_at(trail[100].height) == :hilltop
+
+  // The village is on the east slope, so its smoke first slides southwest, toward the river.
+  slide = trail[10].spot - trail[0].spot
+  expect slide.x < -10.0 and slide.y < -10.0 and slide.length().is_near(30.0, 0.1)
+  expect (trail[100].spot - trail[90].spot).distance_to(air.wind_in(:hilltop, Vector {}) * 10.0)
     < 1e-6
 }
 

@@ -3,6 +3,8 @@ import ../land { river_half_width }
 import ../night { Night }
 import ../vector { Place, Vector, ease, mix }
 import ./color { Color, rgb }
+import ./layouts { cottage }
+import ./props { Fixture }
 import ./painter { toward_moon, view_distance }
 import ./scatter { scatter }
 import ./stamps { tree_shapes }
@@ -23,7 +25,7 @@ pub data Field {
   color: Color,
   trees: List<Tree>,
   has_furrows: Bool,
-  farm: Place?,
+  farm: Frozen<Fixture>?,
 }
 
 // From far away a tile is painted in `blocks`, each of which stands for four fields.
@@ -139,8 +141,12 @@ fn field(night: Night, i: Int, j: Int, corners: [Place]) -> Field {
     color: (crop * moonlight(corners)).toward(valley_damp, dampness),
     trees: if is_open { [] } else { trees_of(i, j, corners, is_wood) },
     has_furrows: not is_wood and scatter(i, j, 6) < 0.22,
-    farm: if is_open or is_wood or scatter(i, j, 7) > 0.018 { none } else { middle },
+    farm: if is_open or is_wood or scatter(i, j, 7) > 0.018 { none } else { farm_at(middle, i, j) },
   }
+}
+
+fn farm_at(place: Place, i: Int, j: Int) -> Frozen<Fixture> {
+  Frozen.of(Fixture { place, prop: :building(cottage(i, j)), seed: i + j })
 }
 
 // Nothing grows in the river or the launch field, or where it would hide something to see.

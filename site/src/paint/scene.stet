@@ -2,13 +2,29 @@
 import browser
 import ../camera { Camera }
 import ../land { Land }
+import ../markers { Flag, Markers }
 import ../night { Night }
 import ../vector { Place, Vector }
 import ./balloons { balloon_height, flame, her_livery, livery_of }
+import ./buildings
 import ./fields { Field, Patchwork, field_size }
 import ./ground { brook_stretches, stretch }
+import ./layouts
+import ./lights
 import ./painter { Painter, view_distance }
+import ./props { Fixture }
 import ./sky
+import ./weather { Puff }
+
+// The parts of a night's picture that stay where they are.
+pub type Scenery { patchwork: Patchwork, fixtures: List<Frozen<Fixture>> }
+
+pub fn Scenery.new(night: Night) -> Scenery {
+  Scenery {
+    patchwork: Patchwork(),
+    fixtures: layouts.fixtures_of(night).map(fixture => Frozen.of(fixture)),
+  }
+}
 
 // A balloon in the air. `index` is its position in the fleet, or none for hers.
 pub data Flier { place: Place, climb: F64, index: Size? }
@@ -18,14 +34,22 @@ type Piece =
   | trees(Frozen<Field>)
   | river(Int)
   | brook(Size, Int)
+  | fixture(Frozen<Fixture>)
+  | smoke(Size)
+  | wisp(Puff)
+  | flag(Flag)
   | balloon(Flier)
 
 // A piece is painted as if it were this many meters nearer than it is, so that the ground round it
 // doesn't cover it.
-table lead(piece: Piece) -> F64 {
-  :field(_)                 => 0.0
-  :river(_) or :brook(_, _) => 150.0
-  else                      => 190.0
+fn lead(piece: Piece) -> F64 {
+  match piece {
+    :field(_) => 0.0
+    :river(_) | :brook(_, _) => 150.0
+    :fixture(fixture) if fixture.prop is :pool(_, _) => 320.0
+    :flag(_) | :smoke(_) => 195.0
+    else => 190.0
+  }
 }
 
 type Pile { camera: Camera, pieces: List<(F64, Piece)> = [] }
@@ -35,7 +59,7 @@ fn Pile.add(edit self, take piece: Piece, spot: Vector, radius: F64) {
   depth = @camera.depth_of(spot)
   offset = spot - @camera.eye.spot
   half_view = (depth + radius) * @camera.width / (2.0 * @camera.focal)
-  is_ahead = depth > 0.0 and offset.length() < view_distance
+  is_ahead = depth > -radius / 2.0 and offset.length() < view_distance
   if is_ahead and offset.dot(@camera.right()).abs() < half_view + radius {
     @pieces.push((lead(piece) - depth, piece))
   }
@@ -46,6 +70,7 @@ fn Pile.add_fields(edit self, night: Night, edit patchwork: Patchwork) {
     for field in tile.seen_from(@camera.eye.spot) {
       @add(:field(field), field.middle.spot, 2.0 * field_size)
       if not field.trees.is_empty() { @add(:trees(field), field.middle.spot, field_size) }
+      if field.farm is some(farm) { @add(:fixture(farm), farm.place.spot, field_size) }
     }
   }
 }
@@ -63,25 +88,52 @@ fn Pile.add_water(edit self, land: Land) {
   }
 }
 
-pub fn paint(painter: Painter, night: Night, edit patchwork: Patchwork, fliers: [Flier]) {
-  land = night.air.land
-  var pile = Pile { camera: painter.camera }
-  pile.add_fields(night, edit patchwork)
-  pile.add_water(land)
-  for flier in fliers { pile.add(:balloon(flier), flier.place.spot, balloon_height) }
-  pile.pieces.sort_by(((order, _)) => order)
+fn Pile.add_markers(edit self, markers: Markers, time: F64) {
+  for i, trail in markers.smoke { @add(:smoke(i), trail.places[0].spot, 600.0) }
+  for flag in markers.flags { @add(:flag(flag), flag.top.spot, 40.0) }
+  for trail in markers.mist {
+    for wisp in weather.wisps(trail, time) { @add(:wisp(wisp), wisp.place.spot, 200.0) }
+  }
+}
 
+pub fn paint(painter: Painter, night: Night, edit scenery: Scenery, fliers: [Flier]) {
+  var pile = Pile { camera: painter.camera }
+  pile.add_fields(night, edit scenery.patchwork)
+  pile.add_water(night.air.land)
+  pile.add_markers(night.markers, painter.time)
+  for fixture in scenery.fixtures { pile.add(:fixture(fixture), fixture.place.spot, 200.0) }
+  for flier in fliers { pile.add(:balloon(flier), flier.place.spot, balloon_height) }
+
+  pile.pieces.sort_by(((order, _)) => order)
   painter.pen.line_cap = :round
   painter.pen.line_join = :round
   sky.paint(painter)
-  for (_, piece) in pile.pieces {
-    match piece {
-      :field(field) => ground.paint_field(painter, field)
-      :trees(field) => ground.paint_trees(painter, field)
-      :river(index) => ground.paint_river(painter, land, index)
-      :brook(valley, index) => ground.paint_brook(painter, land, land.side_valleys[valley], index)
-      :balloon(flier) => paint_flier(painter, flier)
-    }
+  for (_, piece) in pile.pieces { paint_piece(painter, night, piece) }
+}
+
+fn paint_piece(painter: Painter, night: Night, piece: Piece) {
+  land = night.air.land
+  match piece {
+    :field(field) => ground.paint_field(painter, field)
+    :trees(field) => ground.paint_trees(painter, field)
+    :river(index) => ground.paint_river(painter, land, index)
+    :brook(valley, index) => ground.paint_brook(painter, land, land.side_valleys[valley], index)
+    :fixture(fixture) => paint_fixture(painter, fixture)
+    :smoke(index) => weather.paint_smoke(painter, night.markers.smoke[index])
+    :wisp(wisp) => weather.paint_wisp(painter, wisp)
+    :flag(flag) => weather.paint_flag(painter, flag)
+    :balloon(flier) => paint_flier(painter, flier)
+  }
+}
+
+fn paint_fixture(painter: Painter, fixture: Fixture) {
+  place = fixture.place
+  if painter.camera.depth_of(place.spot) < 90.0 { return }
+  match fixture.prop {
+    :building(building) => buildings.paint_building(painter, place, building, fixture.seed)
+    :tower(tower) => buildings.paint_tower(painter, place, tower)
+    :lamp(light) => lights.paint_lamp(painter, place, light, 13.0)
+    :pool(light, radius) => lights.paint_pool(painter, place, light, radius)
   }
 }
 
