@@ -4,19 +4,22 @@ import math { pi }
 import ../camera { Point }
 import ../vector { Place, Vector }
 import ./color { Color, rgb }
+import ./landmarks { paint_dome }
 import ./lights { brightness, flatness, paint_lamp }
 import ./painter { Painter, toward_moon }
 import ./props { Building, Style, Tower }
 import ./scatter { scatter }
 
 table wall_color(style: Style) -> Color {
-  :cottage => rgb(66.0, 66.0, 92.0)
-  :stone   => rgb(96.0, 84.0, 92.0)
+  :cottage      => rgb(66.0, 66.0, 92.0)
+  :stone        => rgb(132.0, 104.0, 98.0)
+  :glass(light) => light.color * 0.72
 }
 
 table roof_color(style: Style) -> Color {
-  :cottage => rgb(44.0, 52.0, 84.0)
-  :stone   => rgb(48.0, 58.0, 90.0)
+  :cottage      => rgb(44.0, 52.0, 84.0)
+  :stone        => rgb(48.0, 58.0, 90.0)
+  :glass(light) => light.color.toward(rgb(255.0, 244.0, 214.0), 0.3) * 0.8
 }
 
 const window_light = rgb(255.0, 206.0, 120.0)
@@ -40,7 +43,8 @@ fn Side.shade(self, painter: Painter, color: Color) -> Text {
 }
 
 pub fn paint_building(painter: Painter, base: Place, building: Building, seed: Int) {
-  if building.length * painter.camera.project(base).scale < 6.0 {
+  foot = painter.camera.project(base)
+  if building.length * foot.scale < 6.0 {
     paint_lamp(painter, Place { ..base, height: base.height + 8.0 }, :lamp, 12.0)
     return
   }
@@ -57,6 +61,10 @@ pub fn paint_building(painter: Painter, base: Place, building: Building, seed: I
 
   paint_wall(painter, flanks[1], building, false, seed)
   paint_roof(painter, flanks[1], building)
+  if building.style is :glass(light) {
+    (y, radius) = (foot.y - building.height * foot.scale, building.length * foot.scale)
+    painter.glow(foot.x, y, radius, light, 0.3 * brightness(painter, base), squash: 0.8)
+  }
 }
 
 fn ridge_height(building: Building) -> F64 { building.height + 0.55 * building.width }
@@ -71,6 +79,28 @@ fn paint_roof(painter: Painter, side: Side, building: Building) {
   ]
   painter.polygon(corners, side.shade(painter, roof_color(building.style)))
   painter.line(corners[2..], painter.hazed(rgb(104.0, 124.0, 170.0), side.base.spot), 0.8)
+  if building.style is :glass(_) {
+    paint_glazing_bars(painter, side, (eaves, 0.0), (ridge, 1.0))
+  }
+}
+
+// Each bar runs between two points of a side, which are given as a height and how far inward.
+fn paint_glazing_bars(painter: Painter, side: Side, from: (F64, F64), to: (F64, F64)) {
+  (pen, scale) = (painter.pen, painter.camera.project(side.base).scale)
+  if scale < 0.4 { return }
+  count = (side.along.length() / 7.0).to_int_clamped(1, 9)
+  pen.begin_path()
+  for i in -count..=count {
+    across = F64(i) / F64(count)
+    start = side.point(painter, across, from.0, inward: from.1)
+    end = side.point(painter, across, to.0, inward: to.1)
+    pen.move_to(start.x, start.y)
+    pen.line_to(end.x, end.y)
+  }
+
+  pen.stroke_style = "rgba(40,26,30,0.55)"
+  pen.line_width = 0.6 * scale
+  pen.stroke()
 }
 
 fn paint_wall(painter: Painter, side: Side, building: Building, is_gable: Bool, seed: Int) {
@@ -79,7 +109,11 @@ fn paint_wall(painter: Painter, side: Side, building: Building, is_gable: Bool, 
   outline = [(-1.0, 0.0), (1.0, 0.0), (1.0, building.height), (0.0, peak), (-1.0, building.height)]
   corners = outline.map(((across, up)) => side.point(painter, across, up))
   painter.polygon(corners, side.shade(painter, wall_color(building.style)))
-  paint_windows(painter, side, building.height, seed)
+  if building.style is :glass(_) {
+    paint_glazing_bars(painter, side, (0.0, 0.0), (building.height, 0.0))
+  } else {
+    paint_windows(painter, side, building.height, seed)
+  }
 }
 
 fn paint_windows(painter: Painter, side: Side, height: F64, seed: Int) {
@@ -140,6 +174,7 @@ fn paint_tower_top(painter: Painter, base: Place, tower: Tower, top: Point, rim:
 
       painter.polygon(cone, slate)
     }
+    :dome => paint_dome(painter, Place { ..base, height: base.height + tower.height })
     :battlements => {
       painter.oval(top.x, top.y, radius, rim, slate)
       painter.pen.fill_style = painter.hazed(rgb(112.0, 108.0, 138.0), base.spot)

@@ -6,6 +6,7 @@ import ../night { Night }
 import ../vector { Place, Vector, mix }
 import ./props { Building, Fixture, Prop, Tower }
 import ./scatter { scatter }
+import ./sights
 
 // A village or a sight that's being laid out round its middle.
 pub type Site { land: read Land, middle: Vector, seed: Int, fixtures: List<Fixture> = [] }
@@ -70,6 +71,12 @@ pub fn fixtures_of(night: Night) -> List<Fixture> {
   for village in night.county.villages {
     var site = Site { land, middle: village.spot, seed: fixtures.size }
     site.village()
+    fixtures.extend(site.fixtures)
+  }
+
+  for sight in night.county.sights {
+    var site = Site { land, middle: sight.spot, seed: fixtures.size }
+    sights.lay_out(edit site, sight.kind)
     fixtures.extend(site.fixtures)
   }
 

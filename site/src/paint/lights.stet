@@ -13,9 +13,9 @@ pub fn brightness(painter: Painter, place: Place) -> F64 {
 pub fn paint_lamp(painter: Painter, place: Place, light: Light, radius: F64) {
   point = painter.camera.project(place)
   strength = brightness(painter, place)
-  painter.glow(point.x, point.y, radius * point.scale + 3.0, light, 0.75 * strength)
+  painter.glow(point.x, point.y, radius * (point.scale + 0.18), light, 0.62 * strength)
   core = light.color.toward(rgb(255.0, 255.0, 255.0), 0.6).faded(strength)
-  painter.disc(point.x, point.y, max(0.7, 0.09 * radius * point.scale), core)
+  painter.disc(point.x, point.y, max(0.7, (0.35 + 0.06 * radius) * point.scale), core)
 }
 
 // A circle on the ground looks flatter the more nearly it's seen edge on.

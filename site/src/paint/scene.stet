@@ -9,6 +9,8 @@ import ./balloons { balloon_height, flame, her_livery, livery_of }
 import ./buildings
 import ./fields { Field, Patchwork, field_size }
 import ./ground { brook_stretches, stretch }
+import ./amusements
+import ./landmarks
 import ./layouts
 import ./lights
 import ./painter { Painter, view_distance }
@@ -46,9 +48,10 @@ fn lead(piece: Piece) -> F64 {
   match piece {
     :field(_) => 0.0
     :river(_) | :brook(_, _) => 150.0
-    :fixture(fixture) if fixture.prop is :pool(_, _) => 320.0
-    :flag(_) | :smoke(_) => 195.0
-    else => 190.0
+    :fixture(fixture) if fixture.prop is :pool(_, _) => 340.0
+    :fixture(fixture) if fixture.prop is :pitch => 160.0
+    :flag(_) | :smoke(_) => 265.0
+    else => 260.0
   }
 }
 
@@ -134,6 +137,16 @@ fn paint_fixture(painter: Painter, fixture: Fixture) {
     :tower(tower) => buildings.paint_tower(painter, place, tower)
     :lamp(light) => lights.paint_lamp(painter, place, light, 13.0)
     :pool(light, radius) => lights.paint_pool(painter, place, light, radius)
+    :garland(to, is_colored) => amusements.paint_garland(painter, place, to, is_colored)
+    :tent(radius, spin) => amusements.paint_tent(painter, place, radius, spin, fixture.seed)
+    :crowd(radius) => amusements.paint_crowd(painter, place, radius, fixture.seed)
+    :wheel => amusements.paint_wheel(painter, place)
+    :lantern_tree => amusements.paint_lantern_tree(painter, place, fixture.seed)
+    :ferry => landmarks.paint_ferry(painter, place, fixture.seed)
+    :stone => landmarks.paint_stone(painter, place, fixture.seed)
+    :fire => landmarks.paint_fire(painter, place)
+    :pitch => landmarks.paint_pitch(painter, place)
+    :floodlight => landmarks.paint_floodlight(painter, place)
   }
 }
 
