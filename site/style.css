@@ -56,8 +56,6 @@ main::before {
 .welcome p { font-size: 1.05rem; line-height: 1.5 }
 .welcome button { min-height: 2.9rem; padding-inline: 1.4rem; border-radius: 2rem; font-size: 1rem; text-shadow: none }
 
-.height { position: fixed; top: 1rem; right: 1rem }
-
 .controls {
   position: fixed;
   bottom: 1rem;

@@ -1,3 +1,4 @@
+import ./gauge { Gauge }
 import ./controls { Controls }
 import ./lookout { Lookout }
 import ./session
@@ -8,7 +9,7 @@ view Page() {
     match session.phase {
       :waiting => <Welcome/>
       :flying => {
-        <p class="height">"{session.flight.balloon.place.height.to_fixed(0)} m"</p>
+        <Gauge/>
         <Controls/>
       }
       :landed => <p class="height">"Landed"</p>

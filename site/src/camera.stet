@@ -65,8 +65,8 @@ pub fn Camera.project(self, place: Place) -> Point {
 // How far off a marker can be read, in meters.
 table reading_range(marker: Marker) -> F64 {
   :flag       => 900.0
-  :smoke      => 2000.0
-  :balloon(_) => 2000.0
+  :smoke      => 1500.0
+  :balloon(_) => 1900.0
 }
 
 // She sees a mark if it's near enough to read, isn't behind a hill, and is toward the middle of the

@@ -36,7 +36,7 @@ test "a hill hides the smoke in the valley behind it, until she climbs" {
   land = Land(1)
   valley = land.valley_middle(-1500.0)
   smoke = mark_at(:smoke, valley.x, valley.y, 40.0)
-  eye = Place { spot: valley - Vector { x: 1900.0 }, height: 236.0 }
+  eye = Place { spot: valley - Vector { x: 1450.0 }, height: 236.0 }
   low = Camera { ..facing_north, eye, forward: Vector { x: 1.0 } }
   expect not low.sees(land, smoke)
   expect Camera { ..low, eye: Place { ..eye, height: 800.0 } }.sees(land, smoke)

@@ -2,6 +2,10 @@
 import browser
 import extra/gestures
 import ./camera { Camera }
+import ./markers { Mark }
+import ./paint/balloons { balloon_height }
+import ./paint/guides
+import ./vector { Place }
 import ./paint/painter { Painter }
 import ./paint/scene
 import ./paint/stamps { Stamps }
@@ -40,6 +44,7 @@ fn animate(canvas: HTMLCanvasElement) {
     session.look_through(camera)
     painter = Painter { pen, stamps: copy stamps, camera, time: session.time }
     scene.paint(painter, session.night, edit scenery, fliers())
+    if session.phase == :flying { paint_guides(painter) }
 
     now = await Window.next_frame()
     session.advance(min(now - last_frame, longest_frame_ms) / 1000.0)
@@ -58,6 +63,25 @@ fn fliers() -> List<scene.Flier> {
   }
 
   all
+}
+
+fn paint_guides(painter: Painter) {
+  (air, share) = (session.night.air, session.share_of_second())
+  guides.paint_course(painter, air, session.her_place())
+  for sighting in session.flight.sightings {
+    age = F64(session.flight.seconds() - sighting.second) + share
+    if age < guides.ring_seconds {
+      guides.paint_sighting(painter, air, place_now(sighting.mark), sighting.layer(), age)
+    }
+  }
+}
+
+// Smoke and flags stay put, but a ring round a balloon has to follow its envelope.
+fn place_now(mark: Mark) -> Place {
+  :balloon(index) = mark.marker else return mark.place
+  balloon = session.fleet.companions[index].balloon
+  basket = balloon.place_after(session.night.air, session.share_of_second())
+  Place { ..basket, height: basket.height + balloon_height / 2.0 }
 }
 
 pub view Lookout() {

@@ -10,13 +10,13 @@ fn shows_moon_at(tab: BrowserTab, x: F64) -> Bool {
 }
 
 test "the view begins with a dark sky, and the moon to the right" {
-  tab = open_night(1)
+  tab = open_night(1, sharpness: 1.0)
   expect tab.color_at(css(".scene"), 40.0, 10.0).r < 40
   expect shows_moon_at(tab, 692.0) and not shows_moon_at(tab, 480.0)
 }
 
 test "dragging the view to the left turns her toward the moon" {
-  tab = open_night(1)
+  tab = open_night(1, sharpness: 1.0)
   tab.point_at(css(".scene"), 800.0, 200.0)
   tab.pointer_down()
   tab.point_at(css(".scene"), 685.0, 200.0)
@@ -27,7 +27,7 @@ test "dragging the view to the left turns her toward the moon" {
 }
 
 test "half a second of the right arrow takes her just past the moon" {
-  tab = open_night(1)
+  tab = open_night(1, sharpness: 1.0)
   tab.key_down("right")
   wait(500ms)
   tab.key_up("right")

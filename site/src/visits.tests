@@ -1,10 +1,11 @@
 // Steps that the page's tests share.
 import test_tabs { BrowserTab, css, open_blank_tab, wait }
 
-// Every frame has to be painted, so the tests ask for few of them. Each is five seconds of flight.
-pub fn open_night(number: Int) -> BrowserTab {
+// Every frame has to be painted, so the tests ask for few of them, each of which is five
+// seconds of flight. They're coarse too, unless a test needs to read their pixels.
+pub fn open_night(number: Int, sharpness: F64 = 0.25) -> BrowserTab {
   tab = open_blank_tab()
-  tab.resize(960, 540)
+  tab.resize(960, 540, pixel_ratio: sharpness)
   tab.set_frame_rate(2)
   tab.visit("/?night={number}")
   wait(1s)

@@ -1,0 +1,87 @@
+// The wind chart that she fills in as she flies. It's also a scale on which to choose a height.
+import icons { Icon }
+import ./balloon { Height, highest_height, lowest_height }
+import ./flight { Reading, Sighting }
+import ./pilot { order_for }
+import ./session
+import ./vector { Vector }
+import ./wind { Layer, layer_at }
+import ./words
+
+// How far up the chart a height is, as a percentage.
+fn level(height: F64) -> F64 { 100.0 * height / Layer.moon.top }
+
+pub view Gauge() {
+  live place = session.flight.balloon.place
+  live chart = session.flight.chart(session.night.air)
+  live ground = session.night.air.land.height_at(@place.spot)
+  live wanted: Int = if session.order is :hold(height) { height } else { lowest_height }
+
+  <section class="gauge" aria-label="Wind chart">
+    <header>
+      <strong class="height">{words.height(@place.height)}</strong>
+      <span class="charted">"{@chart.size} of {Layer.all.size} winds charted"</span>
+    </header>
+    <div class="ladder">
+      <ol>
+        for reading in @chart.reversed() {
+          <Band reading={reading} is_current={reading.layer == layer_at(@place.height)}/>
+        }
+      </ol>
+      <div class="rail">
+        <div class="ground" style.height="{level(@ground).round_to(1)}%"></div>
+        <div class="her" style.bottom="{level(@place.height).round_to(1)}%"></div>
+        <input
+          type="range"
+          aria-label="Height to fly at"
+          min={lowest_height}
+          max={highest_height}
+          disabled={session.flight.is_out_of_gas()}
+          value={@wanted}
+          on.input={if Height.of(value) is some(height) { session.give(:hold(height)) }}
+        />
+      </div>
+    </div>
+    <p class="sr-only" role="status">
+      if session.flight.sightings.last() is some(sighting) { {news_of(sighting)} }
+    </p>
+  </section>
+}
+
+// What the ring in the view says, for someone who can't see it.
+fn news_of(sighting: Sighting) -> Text {
+  (mark, layer) = (sighting.mark, sighting.layer())
+  heading = words.heading(layer, session.night.air.wind_at(mark.place))
+  "{words.marker(mark.marker)} shows that the {layer.title} goes {heading}."
+}
+
+view Band(reading: Reading, is_current: Bool) {
+  layer = reading.layer
+
+  <li
+    style.bottom="{level(layer.bottom)}%"
+    style.height="{level(layer.top - layer.bottom)}%"
+    style.color={layer.color}
+  >
+    <button
+      class="plain"
+      aria-current={if is_current { "true" }}
+      disabled={session.flight.is_out_of_gas()}
+      on.click={session.give(order_for(layer))}
+    >
+      <Arrow way={reading.wind}/>
+      <span class="about">
+        <b>{layer.title}</b>
+        <span class="heading">{words.heading(layer, reading.wind)}</span>
+        <span class="speed">{words.speed(reading.wind)}</span>
+      </span>
+    </button>
+  </li>
+}
+
+// An arrow that turns with her view, so that up is the way that she's looking.
+pub view Arrow(way: Vector) {
+  degrees = (way.bearing() - session.gaze.bearing).to_degrees().floor_mod(360.0).round()
+
+  <span class="arrow" style.rotate="{degrees}deg"><Icon name={icons.arrow_up}/></span>
+}

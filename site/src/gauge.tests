@@ -1,0 +1,70 @@
+import test_tabs { BrowserTab, css, wait }
+import ./visits { cast_off, height, open_night }
+
+with test_tabs
+
+// On night 1 the winds aloft blow toward 318, 108, 251, 43 and 349 degrees, from the lowest up.
+
+fn layers(tab: BrowserTab) -> List<Text> { tab.texts(css(".gauge li b")) }
+
+// Turns her by this many half seconds of the left arrow, each of which is 43 degrees.
+fn turn_left(tab: BrowserTab, steps: Int) {
+  tab.key_down("left")
+  wait(500ms * steps)
+  tab.key_up("left")
+}
+
+test "the chart has what's in view as she casts off: a flag, its village's smoke and a balloon" {
+  tab = cast_off(1)
+  wait(1s)
+  expect layers(tab) == ["Middle drift", "Low drift", "Hilltop breeze", "Valley air"]
+  expect tab.texts(css(".gauge .heading")) == ["west", "east", "northwest", "down the valley"]
+  expect tab.texts(css(".gauge .speed")) == ["13 km/h", "10 km/h", "9 km/h", "11 km/h"]
+  expect tab.texts(css(".gauge [aria-current] b")) == ["Valley air"]
+  expect tab.is_visible("4 of 6 winds charted")
+}
+
+test "nothing is charted from before she cast off, or from behind her until she turns" {
+  tab = open_night(1)
+  turn_left(tab, 2)
+  tab.click("Cast off")
+  wait(500ms)
+  expect not layers(tab).has("Hilltop breeze")
+
+  // She's still in the valley air when the flag on the church comes round again.
+  tab.type("Height to fly at", "60")
+  turn_left(tab, 7)
+  expect layers(tab).has("Hilltop breeze") and height(tab) < 130
+}
+
+test "a layer that nothing marks is charted just as she climbs into it" {
+  tab = cast_off(1)
+
+  // Looking steeply down keeps the balloons in that layer out of view.
+  tab.point_at(css(".scene"), 480.0, 20.0)
+  tab.pointer_down()
+  tab.point_at(css(".scene"), 480.0, 420.0)
+  tab.pointer_up()
+  tab.type("Height to fly at", "520")
+  wait(17s)
+  expect 430 < height(tab) < 490 and not layers(tab).has("High drift")
+  wait(4s)
+  expect 490 < height(tab) <= 520 and layers(tab).has("High drift")
+  expect tab.texts(css(".gauge [aria-current] .heading")) == ["northeast"]
+}
+
+test "choosing a layer on the chart asks for a height in it" {
+  tab = cast_off(1)
+  wait(1s)
+  tab.click(css(".gauge li button", showing: "Low drift"))
+  expect tab.value("Height to fly at") == "325"
+}
+
+test "the arrows turn as she does" {
+  tab = cast_off(1)
+  wait(1s)
+  arrow = css(".gauge li:nth-last-child(2) .arrow")
+  expect tab.attribute(arrow, "style") == "rotate: 318deg;"
+  turn_left(tab, 2)
+  expect tab.attribute(arrow, "style") == "rotate: 44deg;"
+}

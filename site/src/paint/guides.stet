@@ -1,0 +1,85 @@
+// What's drawn over the view to help her: where she's heading, and what has just shown her a wind.
+import browser
+import math { tau }
+import ../vector { Place, Vector, ease }
+import ../wind { Air, Layer, layer_at }
+import ../words { heading }
+import ./lights { flatness }
+import ./painter { Painter }
+
+fn on_ground(air: Air, spot: Vector) -> Place { Place { spot, height: air.land.height_at(spot) } }
+
+// The spots that she'll pass over if she stays at this height, twenty seconds apart.
+fn course(air: Air, her: Place) -> List<Vector> {
+  var place = her, spots = List<Vector>()
+  for second in 1..=400 {
+    place.spot = air.carry(place)
+    if second % 20 == 0 { spots.push(place.spot) }
+  }
+
+  spots
+}
+
+// A plumb line to the ground beneath her, and a row of dots along her course from there.
+pub fn paint_course(painter: Painter, air: Air, her: Place) {
+  (pen, camera, color) = (painter.pen, painter.camera, layer_at(her.height).color)
+  below = on_ground(air, her.spot)
+  foot = camera.project(below)
+  pen.global_alpha = 0.3
+  painter.line([camera.project(her), foot], color, 1.0)
+  pen.global_alpha = 0.8
+  pen.begin_path()
+  pen.ellipse(foot.x, foot.y, 9, 9.0 * max(0.3, flatness(painter, below)), 0, 0, tau)
+  pen.stroke()
+  spots = course(air, her)
+  for i, spot in spots {
+    point = camera.project(on_ground(air, spot))
+    pen.global_alpha = 0.85 * (1.0 - F64(i) / F64(spots.size)) * ease(60.0, 200.0, point.depth)
+    painter.disc(point.x, point.y, (3.0 * point.scale).clamp(1.4, 3.0), color)
+  }
+
+  pen.global_alpha = 1
+}
+
+pub fn paint_caption(painter: Painter, x: F64, y: F64, text: Str, color: Str) {
+  pen = painter.pen
+  pen.font = "600 13px Helvetica, Arial, sans-serif"
+  pen.text_align = :center
+  pen.text_baseline = :middle
+  pen.line_width = 3
+  pen.stroke_style = "rgba(8,12,32,0.55)"
+  pen.stroke_text(text, x, y)
+  pen.fill_style = color
+  pen.fill_text(text, x, y)
+}
+
+// A sighting is ringed for this many of the flight's seconds.
+pub const ring_seconds = 60.0
+
+// A ring closes on the marker, and an arrow shows the wind that she has read from it.
+pub fn paint_sighting(painter: Painter, air: Air, place: Place, layer: Layer, age: F64) {
+  (pen, camera) = (painter.pen, painter.camera)
+  point = camera.project(place)
+  if point.depth < 100.0 { return }
+  wind = air.wind_in(layer, place.spot)
+  radius = 36.0 + 50.0 * (1.0 - ease(-3.0, 6.0, age))
+  pen.global_alpha = 1.0 - ease(0.75 * ring_seconds, ring_seconds, age)
+  pen.stroke_style = layer.color
+  pen.line_width = 1.5
+  pen.begin_path()
+  pen.arc(point.x, point.y, radius, 0, tau)
+  pen.stroke()
+
+  pen.save()
+  pen.translate(point.x, point.y)
+  pen.rotate(wind.bearing() - camera.forward.bearing())
+  pen.begin_path()
+  for (x, y) in [(-7.0, 0.0), (0.0, 13.0), (7.0, 0.0)] { pen.line_to(x, -radius - y) }
+
+  pen.fill_style = layer.color
+  pen.fill()
+  pen.restore()
+  paint_caption(painter, point.x, point.y + radius + 20.0, layer.title, layer.color)
+  paint_caption(painter, point.x, point.y + radius + 36.0, "goes {heading(layer, wind)}", "#e9eeff")
+  pen.global_alpha = 1
+}
