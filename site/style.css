@@ -56,6 +56,25 @@ main::before {
 .welcome p { font-size: 1.05rem; line-height: 1.5 }
 .welcome button { min-height: 2.9rem; padding-inline: 1.4rem; border-radius: 2rem; font-size: 1rem; text-shadow: none }
 
+.advice {
+  position: fixed;
+  inset: auto 16.5rem 4.6rem;
+  font: italic 1.1rem/1.3 var(--font-heading);
+  text-align: center;
+  text-shadow: 0 1px 3px #060a1c, 0 0 14px #060a1c;
+  text-wrap: balance;
+  pointer-events: none;
+}
+
+.advice span { animation: fade-in 1s }
+
+@keyframes fade-in { from { opacity: 0 } }
+
+/* Notices come down from the top, and don't get in the way of looking around. */
+.toasts { --toasts-inset: 0.5rem 0 auto 0; width: min(24rem, 100vw - 1rem); margin-inline: auto; pointer-events: none }
+.toast { border: 1px solid var(--edge); border-radius: 1.4rem; background: rgb(9 14 34 / 0.85); color: var(--lamp) }
+.toast button { pointer-events: auto }
+
 .controls {
   position: fixed;
   bottom: 1rem;
@@ -82,3 +101,9 @@ main::before {
 .controls button:hover { border-color: var(--dim) }
 .controls .burn { color: var(--lamp) }
 .controls .cord:active { background: var(--lamp); color: #2a1600 }
+
+@media (max-width: 760px) {
+  .advice { inset: auto 0.75rem 4.75rem 9.75rem; font-size: 0.98rem; text-align: start }
+  .controls button { padding-inline: 0.9rem }
+  .toasts { --toasts-inset: 4.25rem auto auto 0; width: calc(100vw - 5.5rem) }
+}

@@ -1,4 +1,8 @@
+import widgets/toasts
 import ./gauge { Gauge }
+import ./advice { advice }
+import ./itinerary { Itinerary }
+import ./map { Dial }
 import ./controls { Controls }
 import ./lookout { Lookout }
 import ./session
@@ -8,13 +12,23 @@ view Page() {
     <Lookout/>
     match session.phase {
       :waiting => <Welcome/>
-      :flying => {
-        <Gauge/>
-        <Controls/>
-      }
+      :flying => <Basket/>
       :landed => <p class="height">"Landed"</p>
     }
+    <toasts.ToastList/>
   </main>
+}
+
+view Basket() {
+  live said = advice(session.night, session.flight, session.order)
+
+  <Itinerary/>
+  <Gauge/>
+  <Dial/>
+  <p class="advice" role="status">
+    if @said is some(words) { <span key={words}>{words.text}</span> }
+  </p>
+  <Controls/>
 }
 
 view Welcome() {

@@ -23,7 +23,7 @@ pub data Camera { eye: Place, forward: Vector, width: F64, height: F64, focal: F
 pub const nearest = 30.0
 
 // The balloon is drawn this share of the way down the screen.
-const balloon_row = 0.5
+const balloon_row = 0.46
 
 // It backs away as she climbs, to keep the ground beneath her in the picture, and rises
 // if a hill would get in its way.

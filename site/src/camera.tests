@@ -52,5 +52,5 @@ test "the camera stays above the ground, with her balloon in the middle of the p
   her = Place { spot: land.home(), height: F64(height) }
   camera = Camera.following(land, her, Gaze {}.turned(F64(turn), F64(down) / 50.0), 1000.0, 600.0)
   expect camera.eye.height > land.height_at(camera.eye.spot) + 20.0
-  expect camera.project(her).x.is_near(500.0, 0.01) and camera.project(her).y.is_near(300.0, 0.01)
+  expect camera.project(her).x.is_near(500.0, 0.01) and camera.project(her).y.is_near(276.0, 0.01)
 }

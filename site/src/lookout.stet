@@ -68,11 +68,31 @@ fn fliers() -> List<scene.Flier> {
 fn paint_guides(painter: Painter) {
   (air, share) = (session.night.air, session.share_of_second())
   guides.paint_course(painter, air, session.her_place())
+  paint_signposts(painter)
   for sighting in session.flight.sightings {
     age = F64(session.flight.seconds() - sighting.second) + share
     if age < guides.ring_seconds {
       guides.paint_sighting(painter, air, place_now(sighting.mark), sighting.layer(), age)
     }
+  }
+}
+
+// Each suggested sight has its number until she has seen it, and its name and reach once she's
+// near.
+fn paint_signposts(painter: Painter) {
+  (air, her) = (session.night.air, session.flight.balloon.place.spot)
+  for i, stop in session.night.suggestions() {
+    if session.flight.has_passed(stop.sight) { continue }
+    sight = session.night.county.sights[stop.sight]
+    is_near = her.distance_to(sight.spot) < 1000.0
+    if is_near { guides.paint_reach(painter, air, sight.spot) }
+    guides.paint_signpost(
+      painter,
+      air,
+      sight.spot,
+      "{i + 1}",
+      if is_near { sight.name } else { none },
+    )
   }
 }
 

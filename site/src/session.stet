@@ -1,11 +1,13 @@
 // The state of the page, and all that can change it.
+import math { pi, tau }
+import widgets/toasts
 import ./balloon { Height, Order }
 import ./camera { Camera, Gaze }
 import ./fleet { Fleet }
 import ./flight { Flight }
 import ./helm { Helm, Pull, order_after }
 import ./night { Night }
-import ./vector { Place }
+import ./vector { Place, Vector }
 
 // This many of the flight's seconds pass in each real one.
 const usual_pace = 10.0
@@ -30,6 +32,7 @@ pub var gaze = Gaze {}
 pub var is_paused = false
 pub var is_hurrying = false
 var has_launched = false
+var bearing_to_face: F64? = none
 var held = Set<Control>()
 
 // The flight's seconds since the page opened. The world moves in whole seconds, and is painted
@@ -84,15 +87,31 @@ pub fn hold(control: Control) {
 pub fn release(control: Control) { @held.swap_remove(control) }
 pub fn release_all() { @held = Set<Control>() }
 
-pub fn turn(by: F64, down: F64) { @gaze = @gaze.turned(by, down) }
+pub fn turn(by: F64, down: F64) {
+  @bearing_to_face = none
+  @gaze = @gaze.turned(by, down)
+}
+
+// Starts to turn her toward a spot. It ends up a little to the right, clear of the balloon.
+pub fn face(spot: Vector) {
+  @bearing_to_face = (spot - @flight.balloon.place.spot).bearing() - 0.22
+}
+
+fn keep_turning(seconds: F64) {
+  if @held.has(:look_left) { turn(-turning_speed * seconds, 0.0) }
+  if @held.has(:look_right) { turn(turning_speed * seconds, 0.0) }
+  bearing = @bearing_to_face else return
+  left_to_turn = (bearing - @gaze.bearing + pi).floor_mod(tau) - pi
+  @gaze = @gaze.turned(left_to_turn * (1.0 - (-3.5 * seconds).exp()), 0.0)
+  if left_to_turn.abs() < 0.002 { @bearing_to_face = none }
+}
 
 pub fn toggle_pause() { @is_paused = not @is_paused }
 pub fn toggle_hurry() { @is_hurrying = not @is_hurrying }
 
 // Moves everything on by this many real seconds.
 pub fn advance(seconds: F64) {
-  if @held.has(:look_left) { turn(-turning_speed * seconds, 0.0) }
-  if @held.has(:look_right) { turn(turning_speed * seconds, 0.0) }
+  keep_turning(seconds)
   if @is_paused { return }
 
   later = @time + seconds * (if @is_hurrying { hurried_pace } else { usual_pace })
@@ -108,7 +127,11 @@ fn advance_a_second() {
     if @held.has(:pull(cord)) { pull(cord) }
   }
 
+  logged = @flight.visits.size
   @flight.advance(@night.air, @night.county.sights, @order)
+  for visit in @flight.visits[logged..] {
+    toasts.show("{@night.county.sights[visit.sight].name} is sketched in your log.")
+  }
 }
 
 // Charts whatever marks the wind in this view, which has to be the one that's painted.

@@ -1,6 +1,9 @@
-// What's drawn over the view to help her: where she's heading, and what has just shown her a wind.
+// What's drawn over the view to help her: where she's heading, where the sights are, and what has
+// just shown her a wind.
 import browser
 import math { tau }
+import ../camera { Point }
+import ../county { reach }
 import ../vector { Place, Vector, ease }
 import ../wind { Air, Layer, layer_at }
 import ../words { heading }
@@ -41,16 +44,46 @@ pub fn paint_course(painter: Painter, air: Air, her: Place) {
   pen.global_alpha = 1
 }
 
-pub fn paint_caption(painter: Painter, x: F64, y: F64, text: Str, color: Str) {
-  pen = painter.pen
-  pen.font = "600 13px Helvetica, Arial, sans-serif"
+fn set_lettering(pen: CanvasRenderingContext2D, size: Int) {
+  pen.font = "600 {size}px Helvetica, Arial, sans-serif"
   pen.text_align = :center
   pen.text_baseline = :middle
+}
+
+fn paint_caption(painter: Painter, x: F64, y: F64, text: Str, color: Str) {
+  pen = painter.pen
+  set_lettering(pen, 13)
   pen.line_width = 3
   pen.stroke_style = "rgba(8,12,32,0.55)"
   pen.stroke_text(text, x, y)
   pen.fill_style = color
   pen.fill_text(text, x, y)
+}
+
+// A label that hangs over a sight.
+pub fn paint_signpost(painter: Painter, air: Air, spot: Vector, label: Str, name: Str?) {
+  ground = on_ground(air, spot)
+  top = painter.camera.project(Place { spot, height: ground.height + 120.0 })
+  if top.depth < 150.0 { return }
+  y = top.y - 22.0
+  painter.line([top, Point { ..top, y }], "rgba(255,200,118,0.6)", 1.0)
+  painter.disc(top.x, y, 9.0, "#ffc876")
+  set_lettering(painter.pen, 12)
+  painter.pen.fill_style = "#2a1600"
+  painter.pen.fill_text(label, top.x, y + 1.0)
+  if name is some(text) { paint_caption(painter, top.x, y - 20.0, text, "#ffdca6") }
+}
+
+// The ring on the ground that she has to drift over, to have seen a sight.
+pub fn paint_reach(painter: Painter, air: Air, spot: Vector) {
+  ring = List.filled_by(41, i => {
+    painter.camera.project(on_ground(air, spot + Vector.along(tau * F64(i) / 40.0) * reach))
+  })
+
+  if ring.any(point => point.depth < 60.0) { return }
+  painter.pen.set_line_dash([2.0, 6.0])
+  painter.line(ring, "rgba(255,200,118,0.6)", 1.3)
+  painter.pen.set_line_dash(List<F64>())
 }
 
 // A sighting is ringed for this many of the flight's seconds.

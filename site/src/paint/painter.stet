@@ -19,7 +19,7 @@ pub data Painter { pen: CanvasRenderingContext2D, stamps: Stamps, camera: Camera
 // How much of a thing at this spot is lost in the haze, from 0 to 1.
 pub fn Painter.haziness(self, spot: Vector) -> F64 {
   far = min(1.0, @camera.eye.spot.distance_to(spot) / view_distance)
-  0.55 * far * far + 0.45 * ease(0.1, 1.0, far)
+  0.5 * far * far * far + 0.5 * ease(0.15, 1.0, far)
 }
 
 pub fn Painter.hazed(self, color: Color, spot: Vector) -> Text {

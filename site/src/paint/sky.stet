@@ -16,7 +16,7 @@ const stars = List.filled_by(1800, i => Star {
   size: 0.7 + 1.7 * scatter(i, 0, 3).powi(6),
 })
 
-const moon_rise = 0.25
+const moon_rise = 0.21
 
 pub fn paint(painter: Painter) {
   (pen, camera) = (painter.pen, painter.camera)

@@ -1,0 +1,29 @@
+// Each new thing that the pilot says, over a flight with these orders.
+fn all_said(night: Night, orders: [Order]) -> List<Advice> {
+  var flight = Flight(night.air), said = List<Advice>()
+  for order in orders {
+    if flight.balloon.has_landed { break }
+    if advice(night, flight, order) is some(words) and not said.has(words) { said.push(words) }
+    flight.advance(night.air, night.county.sights, order)
+  }
+
+  said
+}
+
+test "someone who stays low is taught to fly, and is then told that the lights are behind her" {
+  said = all_said(Night(1), List.filled(11_000, Order.hold(60)))
+  expect said == [:how_to_fly, :look_around, :too_far_south, :out_of_gas]
+}
+
+test "someone who's blown west is sent back to the river" {
+  night = Night(1)
+  orders = List.filled(700, Order.hold(655)) + List.filled(1500, Order.hold(435))
+  expect all_said(night, orders).last() == :too_far_out
+}
+
+test "someone who has seen every suggested sight is guided home" {
+  night = Night(1)
+  said = all_said(night, (night.tour else panic("there's no tour")).orders)
+  expect said.filter(words => words is :ride_home | :land_here | :landing)
+    == [:ride_home, :land_here, :landing]
+}
