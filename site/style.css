@@ -50,6 +50,7 @@ main::before {
 }
 
 .welcome button { pointer-events: auto }
+.welcome button:not(.primary) { border-color: var(--edge); background: var(--glass) }
 
 .welcome h1 { font-size: clamp(2.6rem, 6.5vw, 4.6rem); font-weight: 400; line-height: 1; letter-spacing: 0 }
 .welcome h1 small { display: block; margin-top: 0.3em; font-size: 0.42em; font-style: italic; color: var(--lamp) }
@@ -74,6 +75,25 @@ main::before {
 .toasts { --toasts-inset: 0.5rem 0 auto 0; width: min(24rem, 100vw - 1rem); margin-inline: auto; pointer-events: none }
 .toast { border: 1px solid var(--edge); border-radius: 1.4rem; background: rgb(9 14 34 / 0.85); color: var(--lamp) }
 .toast button { pointer-events: auto }
+
+.toolbar { position: fixed; top: 1rem; right: 1rem; display: flex; gap: 0.4rem }
+
+.toolbar button {
+  width: 2.6rem;
+  height: 2.6rem;
+  padding: 0;
+  border: 1px solid var(--edge);
+  border-radius: 50%;
+  background: var(--glass);
+  color: var(--moonlight);
+}
+
+.toolbar button:hover { border-color: var(--dim) }
+.toolbar button[aria-pressed="true"] { background: var(--lamp); color: #2a1600 }
+
+.help { border: 1px solid var(--edge); background: #111937; color: var(--moonlight) }
+.help h2 { font-size: 1.7rem; font-weight: 400 }
+.help b { color: var(--lamp); font-weight: 600 }
 
 .controls {
   position: fixed;
@@ -105,5 +125,7 @@ main::before {
 @media (max-width: 760px) {
   .advice { inset: auto 0.75rem 4.75rem 9.75rem; font-size: 0.98rem; text-align: start }
   .controls button { padding-inline: 0.9rem }
+  .toolbar { top: 0.75rem; right: 0.5rem; gap: 0.2rem }
+  .toolbar button { width: 2.2rem; height: 2.2rem; min-height: 0 }
   .toasts { --toasts-inset: 4.25rem auto auto 0; width: calc(100vw - 5.5rem) }
 }

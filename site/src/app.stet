@@ -3,19 +3,23 @@ import ./gauge { Gauge }
 import ./advice { advice }
 import ./itinerary { Itinerary }
 import ./map { Dial }
+import widgets/tooltips
+import ./toolbar { Help, Toolbar }
 import ./controls { Controls }
 import ./lookout { Lookout }
 import ./session
 
 view Page() {
-  <main class="dark" on.keydown={controls.press_key(event)} on.keyup={controls.lift_key(event)}>
+  <main class="dark" on.keydown={controls.press_key(event); toolbar.press_key(event)} on.keyup={controls.lift_key(event)}>
     <Lookout/>
     match session.phase {
       :waiting => <Welcome/>
       :flying => <Basket/>
       :landed => <p class="height">"Landed"</p>
     }
+    if session.is_reading_help { <Help/> }
     <toasts.ToastList/>
+    <tooltips.Tooltips/>
   </main>
 }
 
@@ -23,10 +27,17 @@ view Basket() {
   live said = advice(session.night, session.flight, session.order)
 
   <Itinerary/>
+  <Toolbar/>
   <Gauge/>
   <Dial/>
   <p class="advice" role="status">
-    if @said is some(words) { <span key={words}>{words.text}</span> }
+    if session.is_paused {
+      <span>"The night is paused, but you can still look around."</span>
+    } else if session.helm == :trial {
+      <span>"The pilot is repeating the trial flight. Rise or sink to take over."</span>
+    } else if @said is some(words) {
+      <span key={words}>{words.text}</span>
+    }
   </p>
   <Controls/>
 }
@@ -38,6 +49,11 @@ view Welcome() {
       "A balloon can't be steered. But the wind blows a different way at every height, so rise and "
       "sink until you find a layer that's going where you want to go."
     </p>
-    <button class="primary" autofocus on.click={session.launch()}>"Cast off"</button>
+    <div class="row">
+      <button class="primary" autofocus on.click={session.launch()}>"Cast off"</button>
+      if session.night.tour is not none {
+        <button on.click={session.launch_on_trial()}>"Ride the trial flight"</button>
+      }
+    </div>
   </section>
 }

@@ -31,6 +31,7 @@ pub var helm = Helm.own(first_order)
 pub var gaze = Gaze {}
 pub var is_paused = false
 pub var is_hurrying = false
+pub var is_reading_help = false
 var has_launched = false
 var bearing_to_face: F64? = none
 var held = Set<Control>()
@@ -61,6 +62,12 @@ pub fn her_place() -> Place {
   } else {
     @flight.balloon.place
   }
+}
+
+pub fn launch_on_trial() {
+  if @has_launched { return }
+  @helm = :trial
+  launch()
 }
 
 pub fn launch() {
@@ -109,10 +116,16 @@ fn keep_turning(seconds: F64) {
 pub fn toggle_pause() { @is_paused = not @is_paused }
 pub fn toggle_hurry() { @is_hurrying = not @is_hurrying }
 
+// A key that's let go while the help is open isn't reported to the page.
+pub fn show_help(is_shown: Bool) {
+  @is_reading_help = is_shown
+  release_all()
+}
+
 // Moves everything on by this many real seconds.
 pub fn advance(seconds: F64) {
   keep_turning(seconds)
-  if @is_paused { return }
+  if @is_paused or @is_reading_help { return }
 
   later = @time + seconds * (if @is_hurrying { hurried_pace } else { usual_pace })
   for _ in 0..(later.floor() - @time.floor()).to_int_clamped() { advance_a_second() }

@@ -1,0 +1,62 @@
+import test_tabs { BrowserTab, css, role, wait }
+import ./visits { cast_off, height, open_night }
+
+with test_tabs
+
+fn clock(tab: BrowserTab) -> Text { tab.texts(css(".clock"))[0] }
+
+test "a minute of the night takes six seconds, or a second and a half in a hurry" {
+  tab = cast_off(1)
+  wait(5s)
+  expect clock(tab) == "21:00"
+  wait(1500ms)
+  expect clock(tab) == "21:01"
+  tab.press("f")
+  wait(4500ms)
+  expect clock(tab) == "21:04" and tab.attribute("Hurry", "aria-pressed") == "true"
+}
+
+test "while it's paused she hangs still, and what she turns to is charted all the same" {
+  tab = open_night(1)
+  tab.key_down("left")
+  wait(1s)
+  tab.key_up("left")
+  tab.click("Cast off")
+  tab.click("Pause")
+  wait(500ms)
+  expect not tab.is_visible("Hilltop breeze")
+  tab.key_down("right")
+  wait(1s)
+  tab.key_up("right")
+  expect tab.is_visible("Hilltop breeze") and height(tab) == 30
+
+  tab.press("p")
+  wait(1s)
+  expect height(tab) > 40
+}
+
+test "the help stops the night, and lets go of a key that was held" {
+  tab = cast_off(1)
+  tab.key_down("up")
+  wait(2s)
+  tab.click("How to fly")
+  tab.key_up("up")
+  before = height(tab)
+  wait(2s)
+  expect tab.is_visible(role(:dialog)) and height(tab) == before
+  tab.click("Back to the basket")
+  wait(5s)
+  expect before + 20 < height(tab) < before + 40
+}
+
+test "a pull on the burner takes over from the trial flight" {
+  tab = open_night(1)
+  tab.click("Ride the trial flight")
+  wait(2s)
+  expect tab.has_text(css(".advice"), "repeating the trial flight")
+  tab.click("Rise")
+  pulled_at = height(tab)
+  wait(6s)
+  expect not tab.has_text(css(".advice"), "repeating the trial flight")
+  expect pulled_at + 28 < height(tab) < pulled_at + 36
+}
