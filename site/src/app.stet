@@ -1,21 +1,29 @@
 import widgets/toasts
+import widgets/tooltips
 import ./gauge { Gauge }
 import ./advice { advice }
 import ./itinerary { Itinerary }
 import ./map { Dial }
-import widgets/tooltips
 import ./toolbar { Help, Toolbar }
 import ./controls { Controls }
+import ./logbook { Logbook }
 import ./lookout { Lookout }
 import ./session
 
 view Page() {
-  <main class="dark" on.keydown={controls.press_key(event); toolbar.press_key(event)} on.keyup={controls.lift_key(event)}>
+  <main
+    class="dark"
+    on.keydown={
+      controls.press_key(event)
+      toolbar.press_key(event)
+    }
+    on.keyup={controls.lift_key(event)}
+  >
     <Lookout/>
     match session.phase {
       :waiting => <Welcome/>
       :flying => <Basket/>
-      :landed => <p class="height">"Landed"</p>
+      :landed => <Logbook/>
     }
     if session.is_reading_help { <Help/> }
     <toasts.ToastList/>

@@ -25,21 +25,35 @@ pub const nearest = 30.0
 // The balloon is drawn this share of the way down the screen.
 const balloon_row = 0.46
 
-// It backs away as she climbs, to keep the ground beneath her in the picture, and rises
-// if a hill would get in its way.
+// It backs away as she climbs, to keep the ground beneath her in the picture.
 pub fn Camera.following(land: Land, her: Place, gaze: Gaze, width: F64, height: F64) -> Camera {
-  forward = Vector.along(gaze.bearing)
   distance = 330.0 + 1.6 * her.height
+  (eye, tilt) = eye_behind(land, her, gaze, distance)
+  focal = min(0.88 * height, 1.25 * width)
+  horizon = balloon_row * height - tilt * focal
+  Camera { eye, forward: Vector.along(gaze.bearing), width, height, focal, horizon }
+}
+
+// A camera for a sketch of something on the ground.
+pub fn Camera.close_up(land: Land, spot: Vector, bearing: F64, width: F64, height: F64) -> Camera {
+  subject = Place { spot, height: land.height_at(spot) }
+  (eye, tilt) = eye_behind(land, subject, Gaze { bearing, tilt: 0.28 }, 430.0)
+  focal = 1.15 * width
+  horizon = 0.7 * height - tilt * focal
+  Camera { eye, forward: Vector.along(bearing), width, height, focal, horizon }
+}
+
+// Where to look at a place from, and how steeply. The eye rises if a hill would be in its way.
+fn eye_behind(land: Land, place: Place, gaze: Gaze, distance: F64) -> (Place, F64) {
+  forward = Vector.along(gaze.bearing)
   var tilt = gaze.tilt
   for step in 3..=10 {
     back = distance * F64(step) / 10.0
-    ground = land.height_at(her.spot - forward * back)
-    tilt = max(tilt, (ground - her.height) / back + 25.0 / distance)
+    ground = land.height_at(place.spot - forward * back)
+    tilt = max(tilt, (ground - place.height) / back + 45.0 / distance)
   }
 
-  focal = min(0.88 * height, 1.25 * width)
-  eye = Place { spot: her.spot - forward * distance, height: her.height + tilt * distance }
-  Camera { eye, forward, width, height, focal, horizon: balloon_row * height - tilt * focal }
+  (Place { spot: place.spot - forward * distance, height: place.height + tilt * distance }, tilt)
 }
 
 pub fn Camera.right(self) -> Vector { Vector { x: @forward.y, y: -@forward.x } }

@@ -3,6 +3,7 @@ import math { pi, tau }
 import widgets/toasts
 import ./balloon { Height, Order }
 import ./camera { Camera, Gaze }
+import ./dice { NightNumber }
 import ./fleet { Fleet }
 import ./flight { Flight }
 import ./helm { Helm, Pull, order_after }
@@ -62,6 +63,20 @@ pub fn her_place() -> Place {
   } else {
     @flight.balloon.place
   }
+}
+
+// Starts a night afresh, with her on the ground.
+pub fn begin(number: NightNumber) {
+  if number != @night.number { @night = Night(number) }
+  @fleet = Fleet(number, @night.air)
+  @flight = Flight(@night.air)
+  @helm = :own(first_order)
+  @gaze = Gaze {}
+  @bearing_to_face = none
+  @is_paused = false
+  @is_hurrying = false
+  @has_launched = false
+  release_all()
 }
 
 pub fn launch_on_trial() {

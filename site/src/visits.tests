@@ -1,5 +1,5 @@
 // Steps that the page's tests share.
-import test_tabs { BrowserTab, css, open_blank_tab, wait }
+import test_tabs { BrowserTab, becomes_true, css, open_blank_tab, wait }
 
 // Every frame has to be painted, so the tests ask for few of them, each of which is five
 // seconds of flight. They're coarse too, unless a test needs to read their pixels.
@@ -21,4 +21,15 @@ pub fn cast_off(number: Int) -> BrowserTab {
 pub fn height(tab: BrowserTab) -> Int {
   shown = tab.texts(css(".height"))[0]
   (shown.strip_suffix(" m") else "").to_int() else panic("the height reads {shown}")
+}
+
+// Waits for the log to open, and for its first sketches.
+pub fn wait_for_log(tab: BrowserTab) {
+  expect becomes_true(5m, () => tab.count(css(".entries")) == 1)
+  wait(2s)
+}
+
+pub fn land(tab: BrowserTab) {
+  tab.click("Land")
+  wait_for_log(tab)
 }

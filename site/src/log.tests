@@ -1,0 +1,46 @@
+import ./balloon { Order }
+
+fn flown_by(night: Night, orders: [Order]) -> Flight {
+  var flight = Flight(night.air)
+  for order in orders + List.filled(900, Order.land) {
+    if not flight.balloon.has_landed { flight.advance(night.air, night.county.sights, order) }
+  }
+
+  flight
+}
+
+test "the log of the trial flight has every suggested sight, and ends at home" {
+  night = Night(1)
+  log = Log(night, flown_by(night, (night.tour else panic("there's no tour")).orders))
+  names = night.suggestions().map(stop => night.county.sights[stop.sight].name)
+  expect log.entries.map(entry => entry.title) == ["Cast off"] + names + ["Home again"]
+  expect log.entries.map(entry => entry.label).join("") == "HabcdeX"
+  expect log.missed.is_empty() and log.suggestions_seen == 5
+}
+
+test "a flight down the valley drifts three meters a second, and misses everything" {
+  night = Night(1)
+  flight = flown_by(night, List.filled(1000, Order.hold(100)))
+  log = Log(night, flight)
+  expect log.meters_drifted.is_near(3.0 * F64(flight.seconds()), 0.01)
+  expect log.highest.is_near(100.0, 1.0)
+  expect log.entries.map(entry => entry.title) == ["Cast off", "Down in the dark country"]
+  expect log.missed.size == 5 and log.suggestions_seen == 0
+}
+
+test "a sight's entry says when she reached it, and in which layer" {
+  night = Night(1)
+
+  // The Moon road goes just west of the ferry, and the Low drift takes her back on the way down.
+  log = Log(night, flown_by(night, List.filled(600, Order.hold(655))))
+  expect log.entries[1].title == "Quarnby Ferry" and log.suggestions_seen == 1
+  expect log.entries[1].dateline() == "21:12, at 283 m in the Low drift"
+}
+
+test "the chart says how she knows each layer" {
+  seen = Reading { layer: :low, wind: Vector {}, seconds_flown: 0, marker: :flag }
+  expect source_of(seen) == "Shown by a flag"
+  expect source_of(Reading { ..seen, seconds_flown: 130 })
+    == "Shown by a flag, then flown for 2 min"
+  expect source_of(Reading { ..seen, seconds_flown: 9, marker: none }) == "Flown for under a minute"
+}

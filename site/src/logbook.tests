@@ -1,0 +1,43 @@
+import test_tabs { becomes_true, css, wait }
+import ./visits { cast_off, height, land, wait_for_log }
+
+with test_tabs
+
+test "a flight over the ferry ends with its sketch and its figures in the log" {
+  set_time_limit(120s)
+  tab = cast_off(1)
+  tab.click("Hurry")
+  tab.type("Height to fly at", "655")
+  wait(15s)
+  tab.click("Land")
+  expect becomes_true(5s, () => tab.is_visible("Quarnby Ferry is sketched in your log."))
+  expect tab.is_visible("1 of 5 sights seen")
+  expect tab.texts(css(".itinerary li.seen .name")) == ["Quarnby Ferry"]
+  wait_for_log(tab)
+
+  // The 600 seconds up and along cover about 2060 meters, and the 250 down about 780. The balloon
+  // overshoots its height by a meter before it settles.
+  expect tab.texts(css("dd")) == ["14 min", "2.8 km", "656 m", "1 of 5"]
+  expect tab.texts(css(".entries .title"))[..2] == ["Cast off", "Quarnby Ferry"]
+  expect tab.texts(css(".dateline")) == ["21:00", "21:12, at 283 m in the Low drift", "21:14"]
+  expect tab.texts(css(".missed")) == [
+    "Left for another flight: Crowcombe Football, Ulverford Greenhouses, Hazelley Fair, Brambleford Stones.",
+  ]
+
+  // The first sketch has her balloon in its middle.
+  box = tab.bounding_box(css("#sketch-H"))
+  expect tab.color_at(css("#sketch-H"), box.width / 2.0, 0.4 * box.height).r > 180
+}
+
+test "flying the night again starts from the ground, with a fresh chart and no hurry" {
+  tab = cast_off(1)
+  tab.click("Hurry")
+  tab.type("Height to fly at", "520")
+  wait(6s)
+  expect tab.is_visible("High drift")
+  land(tab)
+  tab.click("Fly this night again")
+  tab.click("Cast off")
+  expect height(tab) == 30 and not tab.is_visible("High drift")
+  expect tab.attribute("Hurry", "aria-pressed") == "false" and tab.is_visible("Land")
+}
