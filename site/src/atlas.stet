@@ -35,8 +35,8 @@ pub fn Frame.transform(self) -> Text {
 }
 
 // The `points` of an SVG polyline.
-pub fn points(spots: [Vector]) -> Text {
-  spots.map(spot => "{spot.x.to_fixed(0)},{spot.y.to_fixed(0)}").join(" ")
+pub fn points(spots: [Vector], places: u8 = 0) -> Text {
+  spots.map(spot => "{spot.x.to_fixed(places)},{spot.y.to_fixed(places)}").join(" ")
 }
 
 pub data Waterways { valley: Text, river: Text, side_valleys: List<Text> }

@@ -25,7 +25,7 @@ pub view Gauge() {
     <div class="ladder">
       <ol>
         for reading in @chart.reversed() {
-          <Band reading={reading} is_current={reading.layer == layer_at(@place.height)}/>
+          <Band reading={reading} is_current={reading.layer == layer_at(@place.height)} is_buried={reading.layer.top <= @ground}/>
         }
       </ol>
       <div class="rail">
@@ -55,7 +55,8 @@ fn news_of(sighting: Sighting) -> Text {
   "{words.marker(mark.marker)} shows that the {layer.title} goes {heading}."
 }
 
-view Band(reading: Reading, is_current: Bool) {
+// The valley air is buried while she's over the hills, and then has no direction to show.
+view Band(reading: Reading, is_current: Bool, is_buried: Bool) {
   layer = reading.layer
 
   <li
@@ -69,7 +70,11 @@ view Band(reading: Reading, is_current: Bool) {
       disabled={session.flight.is_out_of_gas()}
       on.click={session.give(order_for(layer))}
     >
-      <Arrow way={reading.wind}/>
+      if is_buried {
+        <span class="arrow"><Icon name={icons.mountain}/></span>
+      } else {
+        <Arrow way={reading.wind}/>
+      }
       <span class="about">
         <b>{layer.title}</b>
         <span class="heading">{words.heading(layer, reading.wind)}</span>

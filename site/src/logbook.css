@@ -29,7 +29,7 @@ article {
 }
 
 header { display: grid; gap: 1.2rem; justify-items: center; text-align: center }
-h1 { font-size: clamp(1.9rem, 5vw, 3rem); font-style: italic; font-weight: 400; outline: none }
+h1 { font-size: clamp(1.9rem, 5vw, 3rem); font-style: italic; font-weight: 400; letter-spacing: 0; outline: none }
 
 dl {
   display: flex;
@@ -62,6 +62,7 @@ dd { margin: 0; font-size: 1.35rem }
 
 /* The sketches are pasted in by hand, so none is quite straight. */
 canvas {
+  display: block;
   width: 100%;
   height: auto;
   margin-bottom: 0.8rem;
@@ -74,7 +75,7 @@ canvas {
 li:nth-child(2n) canvas { rotate: 0.9deg }
 li:nth-child(3n) canvas { rotate: -0.3deg }
 
-h3 { display: flex; gap: 0.5rem; align-items: center; font-size: 1.2rem }
+h3 { margin: 0; display: flex; gap: 0.5rem; align-items: center; font-size: 1.2rem }
 
 .letter {
   display: grid;
@@ -90,6 +91,14 @@ h3 { display: flex; gap: 0.5rem; align-items: center; font-size: 1.2rem }
 li p { margin: 0.15rem 0 0; font-style: italic; line-height: 1.35 }
 li .dateline { color: var(--faint-ink); font-size: 0.9rem; font-style: normal }
 .missed { color: var(--faint-ink); font-style: italic; text-align: center }
+
+.plates {
+  display: grid;
+  grid-template-columns: repeat(auto-fit, minmax(min(19rem, 100%), 1fr));
+  gap: 1.8rem;
+  padding-top: 2rem;
+  border-top: 3px double var(--border);
+}
 
 footer { display: flex; flex-wrap: wrap; gap: 0.6rem; justify-content: center; font-family: var(--font-sans) }
 footer :global(button) { min-height: 2.8rem; padding-inline: 1.3rem; border-radius: 2rem }

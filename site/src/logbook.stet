@@ -5,6 +5,7 @@ import ./log { Entry, Log }
 import ./paint/painter { Painter }
 import ./paint/scene { Flier, Scenery }
 import ./paint/stamps { Stamps }
+import ./plates { HeightPlate, TrackPlate, WindPlate, WindTable }
 import ./session
 import ./words
 
@@ -36,6 +37,7 @@ fn paint_sketches(entries: List<Entry>) {
 
 pub view Logbook() {
   live log = Log(session.night, session.flight)
+  live chart = session.flight.chart(session.night.air)
 
   <div class="desk">
     <article class="light" aria-labelledby="log-title">
@@ -49,6 +51,12 @@ pub view Logbook() {
       if not @log.missed.is_empty() {
         <p class="missed">"Left for another flight: {@log.missed.join(", ")}."</p>
       }
+      <section class="plates" aria-label="Charts">
+        <TrackPlate entries={@log.entries}/>
+        <WindPlate chart={@chart}/>
+        <WindTable chart={@chart}/>
+        <HeightPlate entries={@log.entries} chart={@chart}/>
+      </section>
       <footer>
         <button class="primary" on.click={session.begin(session.night.number)}>
           "Fly this night again"

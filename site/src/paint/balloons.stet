@@ -55,7 +55,7 @@ pub fn paint(painter: Painter, place: Place, size: F64, livery: Livery, fire: F6
   pen.translate(foot.x, foot.y)
   pen.scale(size, -size)
   pen.global_alpha = min(1.0, 1.6 * clearness)
-  paint_envelope(painter, livery, 0.66 + 0.34 * fire)
+  paint_envelope(painter, livery, 0.74 + 0.26 * fire)
   paint_basket(painter, fire)
   pen.restore()
   painter.glow(foot.x, foot.y - 0.19 * size, size * 0.2, :lamp, clearness * (0.3 + 0.7 * fire))

@@ -13,13 +13,13 @@ import ./scatter { scatter }
 table wall_color(style: Style) -> Color {
   :cottage      => rgb(66.0, 66.0, 92.0)
   :stone        => rgb(132.0, 104.0, 98.0)
-  :glass(light) => light.color * 0.72
+  :glass(light) => light.color * 0.85
 }
 
 table roof_color(style: Style) -> Color {
   :cottage      => rgb(44.0, 52.0, 84.0)
   :stone        => rgb(48.0, 58.0, 90.0)
-  :glass(light) => light.color.toward(rgb(255.0, 244.0, 214.0), 0.3) * 0.8
+  :glass(light) => light.color.toward(rgb(255.0, 244.0, 214.0), 0.5) * 0.85
 }
 
 const window_light = rgb(255.0, 206.0, 120.0)
@@ -63,7 +63,7 @@ pub fn paint_building(painter: Painter, base: Place, building: Building, seed: I
   paint_roof(painter, flanks[1], building)
   if building.style is :glass(light) {
     (y, radius) = (foot.y - building.height * foot.scale, building.length * foot.scale)
-    painter.glow(foot.x, y, radius, light, 0.3 * brightness(painter, base), squash: 0.8)
+    painter.glow(foot.x, y, radius, light, 0.42 * brightness(painter, base), squash: 0.8)
   }
 }
 
@@ -98,8 +98,8 @@ fn paint_glazing_bars(painter: Painter, side: Side, from: (F64, F64), to: (F64, 
     pen.line_to(end.x, end.y)
   }
 
-  pen.stroke_style = "rgba(40,26,30,0.55)"
-  pen.line_width = 0.6 * scale
+  pen.stroke_style = "rgba(40,26,30,0.7)"
+  pen.line_width = 0.9 * scale
   pen.stroke()
 }
 

@@ -1,0 +1,138 @@
+// The charts at the back of her log: her track, the winds, and her height through the night.
+import fields
+import extra/data_table
+import ./atlas { Frame }
+import ./flight { Reading }
+import ./log { Entry, source_of }
+import ./map { Country, Pin }
+import ./session
+import ./vector { Vector }
+import ./wind { Layer }
+import ./words
+
+pub view TrackPlate(entries: List<Entry>) {
+  live frame = Frame.around(
+    session.flight.track.map(place => place.spot) + entries.map(entry => entry.subject),
+    400.0,
+    400.0,
+  )
+
+  <figure class="track">
+    <svg viewBox="-200 -200 400 400" role="img" aria-label="A map of the flight">
+      <Country frame={@frame}/>
+      for entry in entries {
+        <Pin at={@frame.offset_of(entry.subject)} label={entry.label}/>
+      }
+      <path class="rule" d="M-184 180v4h{(1000.0 * @frame.scale).to_fixed(1)}v-4"/>
+      <text x="-184" y="174">"1 km"</text>
+      <text x="180" y="-178" text-anchor="middle">"N"</text>
+      <path class="rule" d="M180 -150v-22l-4 8"/>
+    </svg>
+    <figcaption>"Our track, in the colors of the winds that carried us"</figcaption>
+  </figure>
+}
+
+// On the rose, each km/h is this long.
+const rose_scale = 9.5
+
+pub view WindPlate(chart: List<Reading>) {
+  <figure class="rose">
+    <svg viewBox="-200 -200 400 400" role="img" aria-label="A rose of the winds on the chart">
+      for speed in [5, 10, 15] {
+        <circle class="faint" r={rose_scale * F64(speed)}/>
+        corner = 0.72 * rose_scale * F64(speed)
+        <text x={-corner} y={corner + 8.0} text-anchor="end">"{speed} km/h"</text>
+      }
+      <path class="faint" d="M-170 0H170M0 -170V170"/>
+      for (name, x, y) in [("N", 0, -178), ("E", 182, 4), ("S", 0, 186), ("W", -182, 4)] key name {
+        <text x={x} y={y} text-anchor="middle">{name}</text>
+      }
+      for reading in chart { <WindArrow reading={reading}/> }
+    </svg>
+    <figcaption>"The winds we sampled. A dashed one was seen, but not flown."</figcaption>
+  </figure>
+}
+
+// The valley air follows each valley, so its arrow shows how it blew where she first sampled it.
+view WindArrow(reading: Reading) {
+  wind = session.night.air.wind_in(reading.layer, session.flight.track[0].spot)
+  length = (3.6 * rose_scale * wind.length()).round()
+  degrees = wind.bearing().to_degrees().round()
+
+  <g class="wind" class.unflown={reading.seconds_flown == 0} transform="rotate({degrees})">
+    <line y2={6.0 - length} stroke={reading.layer.color}/>
+    <path d="M0 {-length}l6 14h-12z" fill={reading.layer.color}/>
+  </g>
+}
+
+// The barograph is this many units wide and high.
+const trace_width = 900.0
+const trace_height = 180.0
+
+fn on_trace(second: Int, height: F64) -> Vector {
+  Vector {
+    x: trace_width * F64(second) / F64(max(1, session.flight.seconds())),
+    y: trace_height * (1.0 - height / Layer.moon.top),
+  }
+}
+
+pub view HeightPlate(entries: List<Entry>, chart: List<Reading>) {
+  live track = session.flight.track
+  live seconds = List.filled_by(301, i => session.flight.seconds() * i / 300)
+  live air = @seconds.map(second => on_trace(second, @track[second].height))
+  live ground =
+    @seconds.map(second => on_trace(second, session.night.air.land.height_at(@track[second].spot)))
+
+  <figure class="barograph">
+    <svg viewBox="-50 -16 970 222" role="img" aria-label="Our height through the flight">
+      for reading in chart {
+        (top, bottom) = (on_trace(0, reading.layer.top).y, on_trace(0, reading.layer.bottom).y)
+        <rect y={top} width={trace_width} height={bottom - top} fill={reading.layer.color}/>
+        <text x="-8" y={top + 4.0} text-anchor="end">{words.height(reading.layer.top)}</text>
+      }
+      <polygon points="0,{trace_height} {atlas.points(@ground, places: 1)} {trace_width},{trace_height}"/>
+      <polyline points={atlas.points(@air, places: 1)}/>
+      for entry in entries {
+        <Pin at={on_trace(entry.second, entry.her.height)} label={entry.label}/>
+      }
+      <text y="198">{words.clock(0)}</text>
+      <text x={trace_width} y="198" text-anchor="end">{words.clock(session.flight.seconds())}</text>
+    </svg>
+    <figcaption>"Our height, and the ground beneath us"</figcaption>
+  </figure>
+}
+
+data WindRow { layer: Layer, heights: Text, heading: Text, speed: Text, source: Text }
+WindRow is fields.Fields
+
+fn row_of(reading: Reading) -> WindRow {
+  layer = reading.layer
+  WindRow {
+    layer,
+    heights: "{layer.bottom.to_fixed(0)} to {words.height(layer.top)}",
+    heading: words.heading(layer, reading.wind),
+    speed: words.speed(reading.wind),
+    source: source_of(reading),
+  }
+}
+
+// The rows keep the order of the air itself, so none of the columns sorts.
+pub view WindTable(chart: List<Reading>) {
+  live columns = [
+    ("layer", "Layer"), ("heights", "Height"), ("heading", "Goes"), ("speed", "Speed"),
+    ("source", "How we know"),
+  ].map(((field, label)) => data_table.column(field, label, sortable: false))
+  live rows = chart.reversed().map(reading => row_of(reading))
+  live table = data_table.table(@rows, row => row.layer.name, @columns)
+
+  <data_table.Table table={@table} label="Wind chart" class="winds">
+    view cell(row, field) {
+      if field == "layer" {
+        <span class="swatch" style.background-color={row.layer.color}></span>
+        {row.layer.title}
+      } else {
+        "{@table.cell_text(row, field)}"
+      }
+    }
+  </data_table.Table>
+}
