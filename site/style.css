@@ -37,25 +37,30 @@ main::before {
   pointer-events: none;
 }
 
+main:has(.welcome)::before { background: linear-gradient(15deg, rgb(4 7 22 / 0.85), transparent 55%) }
+
 .welcome {
   position: fixed;
   left: clamp(1.25rem, 5vw, 5rem);
-  bottom: clamp(1.25rem, 9vh, 6rem);
+  bottom: clamp(0.5rem, 5vh, 4rem);
   display: grid;
-  gap: 1rem;
+  gap: clamp(0.5rem, 2.2vh, 1.1rem);
   justify-items: start;
-  width: min(27rem, 100vw - 2.5rem);
+  width: min(29rem, 100vw - 2.5rem);
   text-shadow: 0 1px 14px #060a1c;
   pointer-events: none;
 }
 
-.welcome button { pointer-events: auto }
-.welcome button:not(.primary) { border-color: var(--edge); background: var(--glass) }
-
-.welcome h1 { font-size: clamp(2.6rem, 6.5vw, 4.6rem); font-weight: 400; line-height: 1; letter-spacing: 0 }
-.welcome h1 small { display: block; margin-top: 0.3em; font-size: 0.42em; font-style: italic; color: var(--lamp) }
+.welcome > * { margin: 0 }
+.welcome h1 { font-size: clamp(2.4rem, min(12.5vw, 10vh), 4.3rem); font-weight: 400; line-height: 1; letter-spacing: 0 }
+.welcome h1 small { margin-left: 0.35em; color: var(--lamp); font-size: 0.36em; font-style: italic; white-space: nowrap }
 .welcome p { font-size: 1.05rem; line-height: 1.5 }
-.welcome button { min-height: 2.9rem; padding-inline: 1.4rem; border-radius: 2rem; font-size: 1rem; text-shadow: none }
+.welcome button { border-radius: 2rem; text-shadow: none; pointer-events: auto }
+.welcome button:not(.ghost) { min-height: 2.9rem; padding-inline: 1.4rem; font-size: 1rem }
+.welcome button:not(.primary, .ghost) { border-color: var(--edge); background: var(--glass) }
+.nights { --gap: 0.1rem; color: var(--dim) }
+.nights button { color: inherit }
+.night { margin-right: 0.6rem; font: italic 1.05rem var(--font-heading) }
 
 .advice {
   position: fixed;

@@ -8,6 +8,7 @@ import ./toolbar { Help, Toolbar }
 import ./controls { Controls }
 import ./logbook { Logbook }
 import ./lookout { Lookout }
+import ./nights { NightButtons }
 import ./session
 
 view Page() {
@@ -62,6 +63,10 @@ view Welcome() {
       if session.night.tour is not none {
         <button on.click={session.launch_on_trial()}>"Ride the trial flight"</button>
       }
+    </div>
+    <div class="row nights">
+      <span class="night">"Night {session.night.number}"</span>
+      <NightButtons/>
     </div>
   </section>
 }

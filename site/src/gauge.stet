@@ -25,7 +25,11 @@ pub view Gauge() {
     <div class="ladder">
       <ol>
         for reading in @chart.reversed() {
-          <Band reading={reading} is_current={reading.layer == layer_at(@place.height)} is_buried={reading.layer.top <= @ground}/>
+          <Band
+            reading={reading}
+            is_current={reading.layer == layer_at(@place.height)}
+            is_buried={reading.layer.top <= @ground}
+          />
         }
       </ol>
       <div class="rail">

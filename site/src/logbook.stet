@@ -6,6 +6,7 @@ import ./paint/painter { Painter }
 import ./paint/scene { Flier, Scenery }
 import ./paint/stamps { Stamps }
 import ./plates { HeightPlate, TrackPlate, WindPlate, WindTable }
+import ./nights { NightButtons }
 import ./session
 import ./words
 
@@ -61,6 +62,7 @@ pub view Logbook() {
         <button class="primary" on.click={session.begin(session.night.number)}>
           "Fly this night again"
         </button>
+        <NightButtons/>
       </footer>
     </article>
   </div>

@@ -3,7 +3,7 @@ import ./visits { open_night }
 
 with test_tabs
 
-// At first the moon is 0.42 radians to the right of straight ahead, which is 212 pixels.
+// At first the moon is 0.3 radians to the right of straight ahead, which is 147 pixels.
 fn shows_moon_at(tab: BrowserTab, x: F64) -> Bool {
   color = tab.color_at(css(".scene"), x, 62.0)
   color.r > 200 and color.g > 200
@@ -12,25 +12,25 @@ fn shows_moon_at(tab: BrowserTab, x: F64) -> Bool {
 test "the view begins with a dark sky, and the moon to the right" {
   tab = open_night(1, sharpness: 1.0)
   expect tab.color_at(css(".scene"), 40.0, 10.0).r < 40
-  expect shows_moon_at(tab, 692.0) and not shows_moon_at(tab, 480.0)
+  expect shows_moon_at(tab, 627.0) and not shows_moon_at(tab, 480.0)
 }
 
 test "dragging the view to the left turns her toward the moon" {
   tab = open_night(1, sharpness: 1.0)
   tab.point_at(css(".scene"), 800.0, 200.0)
   tab.pointer_down()
-  tab.point_at(css(".scene"), 685.0, 200.0)
+  tab.point_at(css(".scene"), 718.0, 200.0)
   tab.pointer_up()
   tab.point_at(css(".scene"), 300.0, 200.0)
   wait(500ms)
-  expect shows_moon_at(tab, 480.0) and not shows_moon_at(tab, 692.0)
+  expect shows_moon_at(tab, 480.0) and not shows_moon_at(tab, 627.0)
 }
 
-test "half a second of the right arrow takes her just past the moon" {
+test "half a second of the right arrow takes her past the moon" {
   tab = open_night(1, sharpness: 1.0)
   tab.key_down("right")
   wait(500ms)
   tab.key_up("right")
   wait(1s)
-  expect shows_moon_at(tab, 317.0) and not shows_moon_at(tab, 692.0)
+  expect shows_moon_at(tab, 251.0) and not shows_moon_at(tab, 627.0)
 }

@@ -8,6 +8,7 @@ import ./fleet { Fleet }
 import ./flight { Flight }
 import ./helm { Helm, Pull, order_after }
 import ./night { Night }
+import ./nights
 import ./vector { Place, Vector }
 
 // This many of the flight's seconds pass in each real one.
@@ -25,7 +26,7 @@ pub type Phase = waiting | flying | landed
 // Something that acts for as long as its key or button is held.
 pub type Control = pull(Pull) | look_left | look_right
 
-pub var night = Night(1)
+pub var night = Night(nights.first_night())
 pub var fleet = Fleet(@night.number, @night.air)
 pub var flight = Flight(@night.air)
 pub var helm = Helm.own(first_order)

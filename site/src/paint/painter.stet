@@ -10,7 +10,7 @@ import ./stamps { Stamps }
 pub const view_distance = 5000.0
 
 // The moon stands a little east of north all night.
-pub const moon_bearing = 0.42
+pub const moon_bearing = 0.3
 pub const toward_moon = Vector.along(moon_bearing)
 
 // `time` is in the flight's seconds, ten of which pass in each real one.
