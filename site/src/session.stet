@@ -50,6 +50,8 @@ pub live phase = if not @has_launched {
   Phase.flying
 }
 
+pub live is_moving = @phase == :flying and not @is_paused and not @is_reading_help
+
 pub live order = if @flight.is_out_of_gas() {
   Order.land
 } else {

@@ -1,15 +1,17 @@
-// Pausing, hurrying and help, as buttons and as keys.
+// Pausing, hurrying, sound and help, as buttons and as keys.
 import icons { Icon }
 import widgets/dialog
 import widgets/shortcuts { Command }
 import ./session
+import ./sound
 
-type Action = land | pause | hurry | help
+type Action = land | pause | hurry | sound | help
 
 const commands: List<Command<Action>> = [
   Command { id: :land, label: "Land, or stay up", keys: "l" },
   Command { id: :pause, label: "Pause", keys: "p" },
   Command { id: :hurry, label: "Hurry the night along", keys: "f" },
+  Command { id: :sound, label: "Sound", keys: "m" },
   Command { id: :help, label: "How to fly", keys: "?" },
 ]
 
@@ -21,6 +23,7 @@ pub fn press_key(event: KeyEvent) {
     :land => session.toggle_landing()
     :pause => session.toggle_pause()
     :hurry => session.toggle_hurry()
+    :sound => sound.toggle()
     :help => session.show_help(true)
   }
 }
@@ -32,6 +35,9 @@ pub view Toolbar() {
     </Toggle>
     <Toggle label="Hurry" keys="F" is_on={session.is_hurrying} on.click={session.toggle_hurry()}>
       <Icon name={icons.fast_forward}/>
+    </Toggle>
+    <Toggle label="Sound" keys="M" is_on={sound.is_on} on.click={sound.toggle()}>
+      <Icon name={if sound.is_on { icons.volume_2 } else { icons.volume_x }}/>
     </Toggle>
     <button
       aria-label="How to fly"

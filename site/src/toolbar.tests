@@ -60,3 +60,13 @@ test "a pull on the burner takes over from the trial flight" {
   expect not tab.has_text(css(".advice"), "repeating the trial flight")
   expect pulled_at + 28 < height(tab) < pulled_at + 36
 }
+
+test "sound is off until she asks for it, and the flight goes on with it" {
+  tab = cast_off(1)
+  expect tab.attribute("Sound", "aria-pressed") == "false"
+  tab.click("Sound")
+  wait(2s)
+  expect tab.attribute("Sound", "aria-pressed") == "true" and height(tab) > 60
+  tab.press("m")
+  expect tab.attribute("Sound", "aria-pressed") == "false"
+}
