@@ -3,14 +3,13 @@ import ./balloon { Order }
 import ./county { county_half_width, county_length }
 import ./flight { Flight }
 import ./night { Night }
-import ./trial { home_reach }
 import ./wind { Layer, layer_at }
 
 pub table Advice | text: Str {
   how_to_fly     | "Rise or sink to catch another wind. The dots on the ground show where this one goes."
   look_around    | "Drag to look around. Smoke, flags and other balloons show winds that you haven't flown."
   use_chart      | "Choose a wind on the chart that points toward one of tonight's sights."
-  too_far_south  | "The lights are all to the north. Rise out of the valley air to go back to them."
+  too_far_south  | "The lights and the launch field are to the north. A wind aloft will take you back."
   too_far_out    | "There's only dark country out here. Find a wind that goes back toward the river."
   find_valley    | "Get over a valley and sink into it. Its cool air slides back to the launch field."
   ride_home      | "The valley air will carry you to the launch field from here."
@@ -30,14 +29,16 @@ pub fn advice(night: Night, flight: Flight, order: Order) -> Advice? {
     return if land.is_water(place.spot) { :over_water } else { :landing }
   }
 
-  is_over_home = place.spot.distance_to(land.home()) < home_reach
-  if is_over_home and not flight.visits.is_empty() { return :land_here }
-  if place.spot.y < -700.0 { return :too_far_south }
-  if place.spot.x.abs() > county_half_width + 600.0 { return :too_far_out }
+  // From higher up, the winds on the way down would carry her off again.
+  is_low = layer_at(place.height) == Layer.valley
+  is_over_home = place.spot.distance_to(land.home()) < 200.0
+  if is_low and is_over_home and not flight.visits.is_empty() { return :land_here }
 
   has_seen_all = night.suggestions().all(stop => flight.has_passed(stop.sight))
+  if place.spot.y < (if has_seen_all { 0.0 } else { -700.0 }) { return :too_far_south }
+  if place.spot.x.abs() > county_half_width + 600.0 { return :too_far_out }
   if has_seen_all or place.spot.y > county_length + 400.0 {
-    return if layer_at(place.height) == Layer.valley { :ride_home } else { :find_valley }
+    return if is_low { :ride_home } else { :find_valley }
   }
 
   if flight.visits.is_empty() {

@@ -27,3 +27,15 @@ test "someone who has seen every suggested sight is guided home" {
   expect said.filter(words => words is :ride_home | :land_here | :landing)
     == [:ride_home, :land_here, :landing]
 }
+
+test "once she has drifted past the launch field, the valley air isn't offered as the way to it" {
+  night = Night(1)
+  orders = (night.tour else panic("there's no tour")).orders.filter(order => order != :land)
+  var flight = Flight(night.air)
+  for order in orders + List.filled(150, Order.hold(80)) {
+    flight.advance(night.air, night.county.sights, order)
+  }
+
+  expect -700.0 < flight.balloon.place.spot.y < -200.0
+  expect advice(night, flight, :hold(80)) == :too_far_south
+}

@@ -10,7 +10,7 @@ import ./wind { Air }
 pub const seconds_of_gas = 3 * 60 * 60
 
 // A landing this close to the launch field counts as getting home.
-pub const home_reach = 350.0
+const home_reach = 350.0
 
 const trial_count = 6
 const most_stops = 6
