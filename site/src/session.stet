@@ -26,6 +26,9 @@ pub type Phase = waiting | flying | landed
 // Something that acts for as long as its key or button is held.
 pub type Control = pull(Pull) | look_left | look_right
 
+// A turn that goes on by itself. The higher `briskness` is, the sooner it's over.
+data Turning { bearing: F64, briskness: F64 }
+
 pub var night = Night(nights.first_night())
 pub var fleet = Fleet(@night.number, @night.air)
 pub var flight = Flight(@night.air)
@@ -35,7 +38,7 @@ pub var is_paused = false
 pub var is_hurrying = false
 pub var is_reading_help = false
 var has_launched = false
-var bearing_to_face: F64? = none
+var turning: Turning? = none
 var held = Set<Control>()
 
 // The flight's seconds since the page opened. The world moves in whole seconds, and is painted
@@ -75,7 +78,7 @@ pub fn begin(number: NightNumber) {
   @flight = Flight(@night.air)
   @helm = :own(first_order)
   @gaze = Gaze {}
-  @bearing_to_face = none
+  @turning = none
   @is_paused = false
   @is_hurrying = false
   @has_launched = false
@@ -86,6 +89,7 @@ pub fn launch_on_trial() {
   if @has_launched { return }
   @helm = :trial
   launch()
+  face_next_stop()
 }
 
 pub fn launch() {
@@ -113,22 +117,29 @@ pub fn release(control: Control) { @held.swap_remove(control) }
 pub fn release_all() { @held = Set<Control>() }
 
 pub fn turn(by: F64, down: F64) {
-  @bearing_to_face = none
+  @turning = none
   @gaze = @gaze.turned(by, down)
 }
 
 // Starts to turn her toward a spot. It ends up a little to the right, clear of the balloon.
-pub fn face(spot: Vector) {
-  @bearing_to_face = (spot - @flight.balloon.place.spot).bearing() - 0.22
+pub fn face(spot: Vector, briskness: F64 = 3.5) {
+  @turning = Turning { bearing: (spot - @flight.balloon.place.spot).bearing() - 0.22, briskness }
+}
+
+// On the trial flight, she turns slowly to wherever the pilot is going next.
+fn face_next_stop() {
+  next = @night.suggestions().first_where(stop => not @flight.has_passed(stop.sight))
+  goal = if next is some(stop) { @night.county.sights[stop.sight].spot } else { @night.air.land.home() }
+  face(goal, briskness: 0.25)
 }
 
 fn keep_turning(seconds: F64) {
   if @held.has(:look_left) { turn(-turning_speed * seconds, 0.0) }
   if @held.has(:look_right) { turn(turning_speed * seconds, 0.0) }
-  bearing = @bearing_to_face else return
+  Turning { bearing, briskness } = @turning else return
   left_to_turn = (bearing - @gaze.bearing + pi).floor_mod(tau) - pi
-  @gaze = @gaze.turned(left_to_turn * (1.0 - (-3.5 * seconds).exp()), 0.0)
-  if left_to_turn.abs() < 0.002 { @bearing_to_face = none }
+  @gaze = @gaze.turned(left_to_turn * (1.0 - (-briskness * seconds).exp()), 0.0)
+  if left_to_turn.abs() < 0.002 { @turning = none }
 }
 
 pub fn toggle_pause() { @is_paused = not @is_paused }
@@ -162,6 +173,7 @@ fn advance_a_second() {
   @flight.advance(@night.air, @night.county.sights, @order)
   for visit in @flight.visits[logged..] {
     toasts.show("{@night.county.sights[visit.sight].name} is sketched in your log.")
+    if @helm == :trial { face_next_stop() }
   }
 }
 

@@ -1,5 +1,6 @@
-import test_tabs { BrowserTab, css, role, wait }
-import ./visits { cast_off, height, open_night }
+import test_tabs { BrowserTab, becomes_true, css, role, wait }
+import ./night { Night }
+import ./visits { cast_off, height, open_night, wait_for_log }
 
 with test_tabs
 
@@ -69,4 +70,21 @@ test "sound is off until she asks for it, and the flight goes on with it" {
   expect tab.attribute("Sound", "aria-pressed") == "true" and height(tab) > 60
   tab.press("m")
   expect tab.attribute("Sound", "aria-pressed") == "false"
+}
+
+test "riding the trial flight passes every suggested sight, and ends at home" {
+  set_time_limit(5m)
+  tab = open_night(1)
+  night = Night(1)
+  names = night.suggestions().map(stop => night.county.sights[stop.sight].name)
+  tab.click("Ride the trial flight")
+  tab.click("Hurry")
+
+  // By the last stretch she has been turned round, to face down the valley.
+  expect becomes_true(2m, () => tab.is_visible("5 of 5 sights seen"))
+  wait(8s)
+  expect (tab.attribute(css(".dial .north"), "y") else "").to_float() is some(y) and y > 60.0
+  wait_for_log(tab)
+  expect tab.texts(css(".entries .title")) == ["Cast off"] + names + ["Home again"]
+  expect tab.texts(css("dd"))[3] == "5 of 5" and tab.count(css(".missed")) == 0
 }
