@@ -97,7 +97,8 @@ main:has(.welcome)::before { background: linear-gradient(15deg, rgb(4 7 22 / 0.8
 .toolbar button[aria-pressed="true"] { background: var(--lamp); color: #2a1600 }
 
 .help { border: 1px solid var(--edge); background: #111937; color: var(--moonlight) }
-.help h2 { font-size: 1.7rem; font-weight: 400 }
+.help h2 { font: 400 1.9rem var(--font-heading); outline: none }
+.help p { color: inherit }
 .help b { color: var(--lamp); font-weight: 600 }
 
 .controls {

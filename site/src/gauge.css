@@ -122,7 +122,7 @@ input::-moz-range-thumb {
 
 @keyframes arrive { from { opacity: 0; filter: brightness(3) } }
 
-@media (max-height: 500px) { .speed { display: none } }
+@media (max-height: 530px) { .speed { display: none } }
 
 /* On a small screen the chart is only its arrows. The words stay for a screen reader. */
 @media (max-width: 760px), (max-height: 420px) {

@@ -51,11 +51,11 @@ li.seen .mark, .home .mark { background: none; box-shadow: 0 0 0 1px var(--dim) 
 
 /* On a small screen it's a row of numbers, and the view has the names. */
 @media (max-width: 760px), (max-height: 500px) {
-  .itinerary { top: 0.5rem; left: 0.5rem; width: auto; padding: 0.4rem 0.2rem 0.1rem }
+  .itinerary { top: 0.5rem; left: 0.5rem; width: auto; max-width: calc(100vw - 10.75rem); padding: 0.4rem 0.2rem 0.1rem }
   header { gap: 0.6rem; padding: 0 0.4rem }
   .clock { font-size: 1.15rem }
-  ol { display: flex }
-  button { padding: 0 0.2rem }
+  ol { display: flex; flex-wrap: wrap }
+  button { padding: 0 0.1rem }
   button :global(.arrow) { display: none }
   .name, .distance { position: absolute; width: 1px; height: 1px; overflow: hidden; clip-path: inset(50%) }
 }

@@ -34,7 +34,7 @@ h1 { font-size: clamp(1.9rem, 5vw, 3rem); font-style: italic; font-weight: 400; 
 dl {
   display: flex;
   flex-wrap: wrap;
-  gap: 0.6rem 3rem;
+  gap: 0.6rem clamp(1.1rem, 4vw, 3rem);
   justify-content: center;
   width: 100%;
   padding-block: 0.8rem;
@@ -42,7 +42,7 @@ dl {
 }
 
 dt { color: var(--faint-ink); font-size: 0.75rem; letter-spacing: 0.14em; text-transform: uppercase }
-dd { margin: 0; font-size: 1.35rem }
+dd { margin: 0; font-size: clamp(1.05rem, 3.5vw, 1.35rem) }
 
 .entries {
   display: flex;

@@ -18,8 +18,7 @@ text { fill: var(--dim); font-size: 11px }
 .wind line { stroke-width: 3 }
 .wind.unflown line { stroke-dasharray: 6 5 }
 
-.barograph { grid-column: 1 / -1; overflow-x: auto }
-.barograph svg { min-width: 36rem }
+.barograph { grid-column: 1 / -1 }
 .barograph rect { opacity: 0.16 }
 .barograph polygon { fill: #080d22 }
 .barograph polyline { fill: none; stroke: var(--moonlight); stroke-width: 2; stroke-linejoin: round }
@@ -36,3 +35,10 @@ text { fill: var(--dim); font-size: 11px }
 .winds { grid-column: 1 / -1; border: 0; background: none; font-size: 1rem }
 .winds :global(:is(table, thead, tr, th, td)) { background: none; color: inherit; font-size: inherit }
 .winds :global(th) { color: var(--faint-ink); font-size: 0.75rem; letter-spacing: 0.14em; text-transform: uppercase }
+
+/* The barograph shrinks to fit a phone, so its labels are drawn larger. */
+@media (max-width: 600px) {
+  .barograph text { font-size: 26px; translate: 0 8px }
+  .barograph .level { display: none }
+  .barograph :global(.pin > *) { scale: 2.2 }
+}

@@ -58,7 +58,7 @@ view Toggle(label: Str, keys: Str, is_on: Bool, children: view(), ...button) {
 
 pub view Help() {
   <dialog.Dialog class="help" aria-label="How to fly" on.close={session.show_help(false)}>
-    <h2>"How to fly"</h2>
+    <h2 tabindex="-1" autofocus>"How to fly"</h2>
     <p>
       <b>"You choose only your height. "</b>
       "Hold Rise or Sink, or the up and down arrow keys, or pick a height on the chart. Each layer "
@@ -70,9 +70,10 @@ pub view Help() {
       "in it, or turn to face smoke, a flag or a balloon that's in it and near enough to read."
     </p>
     <p>
-      <b>"Drift inside a sight's dotted ring, "</b>
+      <b>"Drift over a sight, "</b>
       "at any height, and it's sketched in your log. The numbered ones lie along a trial flight "
-      "that was made in tonight's wind. There are others to find."
+      "that was made in tonight's wind, and a dotted ring shows how close to pass. There are "
+      "others to find."
     </p>
     <p>
       <b>"To get home, sink into a valley. "</b>
