@@ -44,7 +44,7 @@ fn Side.shade(self, painter: Painter, color: Color) -> Text {
 
 pub fn paint_building(painter: Painter, base: Place, building: Building, seed: Int) {
   foot = painter.camera.project(base)
-  if building.length * foot.scale < 6.0 {
+  if building.length * foot.scale < 8.0 {
     paint_lamp(painter, Place { ..base, height: base.height + 8.0 }, :lamp, 12.0)
     return
   }
@@ -128,7 +128,9 @@ fn paint_windows(painter: Painter, side: Side, height: F64, seed: Int) {
     )
     painter.polygon(pane, window_light.faded(strength))
     middle = side.point(painter, across, 0.5 * height)
-    painter.glow(middle.x, middle.y, 11.0 * middle.scale, :lamp, 0.3 * strength)
+    if middle.scale > 0.5 or i == 0 {
+      painter.glow(middle.x, middle.y, 11.0 * middle.scale + 2.0, :lamp, 0.3 * strength)
+    }
   }
 }
 

@@ -45,6 +45,7 @@ fn paint_furrows(painter: Painter, field: Field, depth: F64) {
 
 pub fn paint_trees(painter: Painter, field: Field) {
   haziness = painter.haziness(field.middle.spot)
+  if haziness > 0.7 { return }
   for tree in field.trees {
     foot = painter.camera.project(tree.foot)
     if foot.depth > 90.0 {
@@ -111,6 +112,7 @@ pub const brook_stretches = 70
 pub fn paint_brook(painter: Painter, land: Land, valley: SideValley, index: Int) {
   spots = [index, index + 1].map(end => valley.middle(F64(end) * stretch))
   if (spots[0].x - land.river_middle(spots[0].y).x) * valley.side < -stretch / 2.0 { return }
+  if painter.haziness(spots[0]) > 0.6 { return }
   ends = spots.map(spot => painter.camera.project(Place { spot, height: land.height_at(spot) }))
   width = 11.0 * (1.0 - 0.85 * F64(index) / F64(brook_stretches))
   color = painter.hazed(water_color(painter, spots[0]) * 0.85, spots[0])
