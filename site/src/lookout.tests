@@ -1,4 +1,6 @@
 import test_tabs { BrowserTab, css, wait }
+import ./camera { Gaze }
+import ./night { Night }
 import ./visits { open_night }
 
 with test_tabs
@@ -33,4 +35,25 @@ test "half a second of the right arrow takes her past the moon" {
   tab.key_up("right")
   wait(1s)
   expect shows_moon_at(tab, 251.0) and not shows_moon_at(tab, 627.0)
+}
+
+test "a suggested sight has a signpost over it, and another sight doesn't" {
+  night = Night(1)
+  land = night.air.land
+  tab = open_night(1, sharpness: 1.0)
+  tab.click("Cast off")
+  tab.press("p")
+  wait(500ms)
+  her = Place { spot: land.home(), height: F64(visits.height(tab)) }
+  camera = Camera.following(land, her, Gaze {}, 960.0, 540.0)
+
+  // The first is the Fair that's third on her list. The second is the far ferry.
+  (suggested, other) = (night.suggestions()[2].sight, 3)
+  expect night.suggestions().all(stop => stop.sight != other)
+  for (sight, has_signpost) in [(suggested, true), (other, false)] {
+    spot = night.county.sights[sight].spot
+    top = camera.project(Place { spot, height: land.height_at(spot) + 120.0 })
+    color = tab.color_at(css(".scene"), top.x - 6.0, top.y - 22.0)
+    expect ((color.r, color.g, color.b) == (255, 200, 118)) == has_signpost
+  }
 }
