@@ -59,7 +59,8 @@ pub fn Flight.advance(edit self, air: Air, sights: [Sight], order: Order) {
   claim identical(@track, old @track + [@balloon.place])
   claim identical(@sightings, old @sightings)
   claim every i, sight in sights {
-    @has_passed(i) == ((old self).has_passed(i) or sight.is_under(@balloon.place.spot))
+    @has_passed(i)
+      == ((old self).has_passed(i) or sight.spot.distance_to(@balloon.place.spot) <= 240.0)
   }
 
   @balloon = @balloon.after(air, if @is_out_of_gas() { :land } else { order })

@@ -88,7 +88,9 @@ pub view HeightPlate(entries: List<Entry>, chart: List<Reading>) {
       for reading in chart {
         (top, bottom) = (on_trace(0, reading.layer.top).y, on_trace(0, reading.layer.bottom).y)
         <rect y={top} width={trace_width} height={bottom - top} fill={reading.layer.color}/>
-        <text class="level" x="-8" y={top + 4.0} text-anchor="end">{words.height(reading.layer.top)}</text>
+        <text class="level" x="-8" y={top + 4.0} text-anchor="end">
+          {words.height(reading.layer.top)}
+        </text>
       }
       <polygon points="0,{trace_height} {atlas.points(@ground, places: 1)} {trace_width},{trace_height}"/>
       <polyline points={atlas.points(@air, places: 1)}/>

@@ -129,7 +129,12 @@ pub fn face(spot: Vector, briskness: F64 = 3.5) {
 // On the trial flight, she turns slowly to wherever the pilot is going next.
 fn face_next_stop() {
   next = @night.suggestions().first_where(stop => not @flight.has_passed(stop.sight))
-  goal = if next is some(stop) { @night.county.sights[stop.sight].spot } else { @night.air.land.home() }
+  goal = if next is some(stop) {
+    @night.county.sights[stop.sight].spot
+  } else {
+    @night.air.land.home()
+  }
+
   face(goal, briskness: 0.25)
 }
 

@@ -30,13 +30,17 @@ pub data Stop { sight: Size, second: Size }
 pub data Tour { orders: List<Order> = [], stops: List<Stop> = [] }
 
 // Whether the orders really do take a balloon over each stop, and then land it back home in time.
+// It spells out its own limits, so that a slip in the code's can't change it too.
 pub spec fn is_flyable(tour: Tour, air: Air, sights: [Sight]) -> Bool {
-  tour.orders.size <= seconds_of_gas
-    and is_home(flown(air, tour.orders), air)
+  end = flown(air, tour.orders)
+  tour.orders.size <= 3 * 60 * 60
+    and end.has_landed
+    and end.place.spot.distance_to(air.land.home()) <= 350.0
     and every stop in tour.stops {
       stop.sight < sights.size
         and stop.second <= tour.orders.size
-        and sights[stop.sight].is_under(flown(air, tour.orders[..stop.second]).place.spot)
+        and sights[stop.sight].spot.distance_to(flown(air, tour.orders[..stop.second]).place.spot)
+          <= 240.0
     }
 }
 
