@@ -68,3 +68,14 @@ test "the arrows turn as she does" {
   turn_left(tab, 2)
   expect tab.attribute(arrow, "style") == "rotate: 44deg;"
 }
+
+test "the little balloon on the rail is at her height, and the ground is beneath it" {
+  tab = cast_off(1)
+  tab.click("Hurry")
+  wait(4s)
+
+  // The chart is 710 meters high, so 240 meters is 33.8% of the way up it.
+  expect height(tab) == 240
+  expect tab.attribute(css(".rail .her"), "style") == "bottom: 33.8%;"
+  expect tab.bounding_box(css(".rail .ground")).y > tab.bounding_box(css(".rail .her")).y + 20.0
+}

@@ -38,6 +38,13 @@ test "the log's map and barograph follow her track" {
   expect tab.count(css(".track .leg")) == 3
   expect colors == [Layer.valley, Layer.hilltop, Layer.valley].map(layer => "{layer.color}")
 
+  // She lands northwest of the launch field, so its pin is right of the middle and below it.
+  home = tab.attribute(css(".track .pin", showing: "H"), "transform") else ""
+  expect home.starts_with("translate(") and not home.has('-')
+  expect (tab.attribute(css(".track .pin", showing: "X"), "transform") else "").split('-')
+      .list().size
+    == 3
+
   // On a trace that's 180 high for 710 meters, 30 meters is at 172.4 and 240 is at 119.2.
   trace = tab.attribute(css(".barograph polyline"), "points") else ""
   heights = trace.split(' ').list().filter_map(point => (point.cut(',').1 else "").to_float())
