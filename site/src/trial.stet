@@ -12,7 +12,10 @@ pub const seconds_of_gas = 3 * 60 * 60
 // A landing this close to the launch field counts as getting home.
 const home_reach = 350.0
 
-const trial_count = 6
+// More than the usual number of trials are flown if the best so far has too few stops.
+const usual_trials = 6
+const most_trials = 40
+const fewest_stops = 4
 const most_stops = 6
 
 // The pilot gives up on a sight after this many seconds.
@@ -131,9 +134,11 @@ pub fn choose_tour(night: NightNumber, air: Air, sights: [Sight]) -> Tour? {
 
   var dice = Dice(night, :trials)
   var best: Tour? = none
-  for _ in 0..trial_count {
+  for trials_flown in 0..most_trials {
     invariant if best is some(tour) { is_flyable(tour, air, sights) }
 
+    is_good_enough = best is some(kept) and kept.stops.size >= fewest_stops
+    if trials_flown >= usual_trials and is_good_enough { break }
     tour = fly_trial(air, sights, propose_orders(air, sights, edit dice)) else continue
     if best is some(rival) and merit(rival, sights) >= merit(tour, sights) { continue }
     best = tour

@@ -2,7 +2,8 @@ import ./county { County }
 import ./vector { Vector }
 
 test "a night's tour, flown again, passes just its stops in order and lands at home" {
-  night = NightNumber(each(1, 2, 3, 365, 9999))
+  // The first six trials of night 9341 pass only two sights.
+  night = NightNumber(each(1, 2, 3, 365, 9341, 9999))
   air = Air(night)
   sights = County(night, air.land).sights
   tour = choose_tour(night, air, sights) else panic("no trial flight was completed")
