@@ -76,7 +76,7 @@ pub fn Camera.project(self, place: Place) -> Point {
   }
 }
 
-// How far off a marker can be read, in meters.
+// How far from the camera a marker can be read, in meters along a straight line.
 table reading_range(marker: Marker) -> F64 {
   :flag       => 900.0
   :smoke      => 1500.0
@@ -86,16 +86,43 @@ table reading_range(marker: Marker) -> F64 {
 // She sees a mark if it's near enough to read, isn't behind a hill, and is toward the middle of the
 // picture. The edges don't count, since the instruments cover them.
 pub fn Camera.sees(self, land: Land, mark: Mark) -> Bool {
+  claim result == is_seen(self, land, mark)
+
   point = @project(mark.place)
-  nearest < point.depth < reading_range(mark.marker)
+  nearest < point.depth
+    and @eye.distance_to(mark.place) <= reading_range(mark.marker)
     and 0.2 * @width < point.x < 0.8 * @width
     and 0.08 * @height < point.y < 0.88 * @height
     and @has_clear_view(land, mark.place)
 }
 
+// What README.md means by "seen". It spells out its own limits, so that a slip in the code's can't
+// change it too.
+pub spec fn is_seen(camera: Camera, land: Land, mark: Mark) -> Bool {
+  (eye, place, point) = (camera.eye, mark.place, camera.project(mark.place))
+  (east, north) = (place.spot.x - eye.spot.x, place.spot.y - eye.spot.y)
+  up = place.height - eye.height
+  meters = (east * east + north * north + up * up).sqrt()
+  is_in_range = match mark.marker {
+    :flag => meters <= 900.0
+    :smoke => meters <= 1500.0
+    :balloon(_) => meters <= 1900.0
+  }
+
+  is_in_range
+    and point.depth > 30.0
+    and 0.2 * camera.width < point.x < 0.8 * camera.width
+    and 0.08 * camera.height < point.y < 0.88 * camera.height
+    and every step in 1..96 {
+      between = eye.toward(place, F64(step) / 96.0)
+      not (between.height < land.height_at(between.spot))
+    }
+}
+
+// The ground is tried at least every 20 meters, so only the very top of a ridge can be missed.
 fn Camera.has_clear_view(self, land: Land, place: Place) -> Bool {
-  for step in 1..24 {
-    between = @eye.toward(place, F64(step) / 24.0)
+  for step in 1..96 {
+    between = @eye.toward(place, F64(step) / 96.0)
     if between.height < land.height_at(between.spot) { return false }
   }
 

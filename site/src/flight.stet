@@ -1,6 +1,6 @@
 // Her flight: where she has been, what she has seen, and the wind chart that comes of those.
 import ./balloon { Balloon, Order }
-import ./camera { Camera }
+import ./camera { Camera, is_seen }
 import ./county { Sight }
 import ./markers { Mark, Marker }
 import ./trial { Stop, seconds_of_gas }
@@ -78,7 +78,7 @@ pub fn Flight.look(edit self, air: Air, camera: Camera, marks: [Mark]) {
   claim every layer: Layer {
     @knows(layer)
       == ((old self).knows(layer) or any mark in marks {
-        layer_at(mark.place.height) == layer and camera.sees(air.land, mark)
+        layer_at(mark.place.height) == layer and is_seen(camera, air.land, mark)
       })
   }
 

@@ -20,6 +20,12 @@ pub fn Vector.with_length(self, length: F64) -> Vector {
   if @length() == 0.0 { self } else { self * (length / @length()) }
 }
 
+// The length of a straight line through the air.
+pub fn Place.distance_to(self, other: Place) -> F64 {
+  (across, up) = (other.spot - @spot, other.height - @height)
+  (across.dot(across) + up * up).sqrt()
+}
+
 // The place that's this share of the way to another.
 pub fn Place.toward(self, other: Place, share: F64) -> Place {
   Place { spot: @spot + (other.spot - @spot) * share, height: mix(@height, other.height, share) }
