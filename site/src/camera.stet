@@ -83,13 +83,26 @@ table reading_range(marker: Marker) -> F64 {
   :balloon(_) => 1900.0
 }
 
-// She sees a mark if it's near enough to read, isn't behind a hill, and is toward the middle of the
-// picture. The edges don't count, since the instruments cover them.
+// A marker that's less than this many meters ahead of the camera would fill the picture, so it's
+// left out or fades away.
+pub table least_depth(marker: Marker) -> F64 {
+  :flag       => 90.0
+  :smoke      => 120.0
+  :balloon(_) => 156.0
+}
+
+// Both the painter and the wind chart ask this, so that she can't read what isn't painted.
+pub fn Camera.is_far_enough(self, marker: Marker, place: Place) -> Bool {
+  @depth_of(place.spot) >= least_depth(marker)
+}
+
+// She sees a mark if it's painted and near enough to read, isn't behind a hill, and is toward the
+// middle of the picture. The edges don't count, since the instruments cover them.
 pub fn Camera.sees(self, land: Land, mark: Mark) -> Bool {
   claim result == is_seen(self, land, mark)
 
   point = @project(mark.place)
-  nearest < point.depth
+  @is_far_enough(mark.marker, mark.place)
     and @eye.distance_to(mark.place) <= reading_range(mark.marker)
     and 0.2 * @width < point.x < 0.8 * @width
     and 0.08 * @height < point.y < 0.88 * @height
@@ -104,13 +117,12 @@ pub spec fn is_seen(camera: Camera, land: Land, mark: Mark) -> Bool {
   up = place.height - eye.height
   meters = (east * east + north * north + up * up).sqrt()
   is_in_range = match mark.marker {
-    :flag => meters <= 900.0
-    :smoke => meters <= 1500.0
-    :balloon(_) => meters <= 1900.0
+    :flag => point.depth >= 90.0 and meters <= 900.0
+    :smoke => point.depth >= 120.0 and meters <= 1500.0
+    :balloon(_) => point.depth >= 156.0 and meters <= 1900.0
   }
 
   is_in_range
-    and point.depth > 30.0
     and 0.2 * camera.width < point.x < 0.8 * camera.width
     and 0.08 * camera.height < point.y < 0.88 * camera.height
     and every step in 1..96 {

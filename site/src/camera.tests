@@ -69,6 +69,12 @@ test "a marker is read out to its range and no further, wherever it is in the pi
   expect not facing_north.sees(Land(1), mark_along(marker, range + 1.0, right, up))
 }
 
+test "a marker isn't read when it's too near to be painted" {
+  (marker, least) = each((Marker.flag, 90.0), (Marker.smoke, 120.0), (Marker.balloon(0), 156.0))
+  expect facing_north.sees(Land(1), mark_at(marker, 40.0, least + 1.0, 400.0))
+  expect not facing_north.sees(Land(1), mark_at(marker, 40.0, least - 1.0, 400.0))
+}
+
 test "a marker is read in the middle three fifths, from 8% to 88% of the way down" {
   (x, y, is_seen) = each(
     (201.0, 300.0, true),

@@ -17,10 +17,12 @@ pub const toward_moon = Vector.along(moon_bearing)
 pub data Painter { pen: CanvasRenderingContext2D, stamps: Stamps, camera: Camera, time: F64 }
 
 // How much of a thing at this spot is lost in the haze, from 0 to 1.
-pub fn Painter.haziness(self, spot: Vector) -> F64 {
-  far = min(1.0, @camera.eye.spot.distance_to(spot) / view_distance)
+pub fn haziness_from(camera: Camera, spot: Vector) -> F64 {
+  far = min(1.0, camera.eye.spot.distance_to(spot) / view_distance)
   0.5 * far * far * far + 0.5 * ease(0.15, 1.0, far)
 }
+
+pub fn Painter.haziness(self, spot: Vector) -> F64 { haziness_from(@camera, spot) }
 
 pub fn Painter.hazed(self, color: Color, spot: Vector) -> Text {
   color.toward(haze, @haziness(spot)).css()

@@ -57,15 +57,21 @@ fn lead(piece: Piece) -> F64 {
 
 type Pile { camera: Camera, pieces: List<(F64, Piece)> = [] }
 
-// Adds a piece if any of it might show. It reaches `radius` meters from its spot.
-fn Pile.add(edit self, take piece: Piece, spot: Vector, radius: F64) {
+// Whether any of a thing might show, if it reaches `radius` meters from its spot.
+fn Pile.might_show(self, spot: Vector, radius: F64) -> Bool {
   depth = @camera.depth_of(spot)
   offset = spot - @camera.eye.spot
   half_view = (depth + radius) * @camera.width / (2.0 * @camera.focal)
   is_ahead = depth > -radius / 2.0 and offset.length() < view_distance
-  if is_ahead and offset.dot(@camera.right()).abs() < half_view + radius {
-    @pieces.push((lead(piece) - depth, piece))
-  }
+  is_ahead and offset.dot(@camera.right()).abs() < half_view + radius
+}
+
+fn Pile.put(edit self, take piece: Piece, spot: Vector) {
+  @pieces.push((lead(piece) - @camera.depth_of(spot), piece))
+}
+
+fn Pile.add(edit self, take piece: Piece, spot: Vector, radius: F64) {
+  if @might_show(spot, radius) { @put(piece, spot) }
 }
 
 fn Pile.add_fields(edit self, night: Night, edit patchwork: Patchwork) {
@@ -92,10 +98,28 @@ fn Pile.add_water(edit self, land: Land) {
 }
 
 fn Pile.add_markers(edit self, markers: Markers, time: F64) {
-  for i, trail in markers.smoke { @add(:smoke(i), trail.places[0].spot, 600.0) }
-  for flag in markers.flags { @add(:flag(flag), flag.top.spot, 40.0) }
+  // Smoke can reach into the picture from a chimney that's well behind the camera.
+  for i, trail in markers.smoke {
+    middle = trail.places[trail.places.size / 2]
+    if @might_show(middle.spot, 600.0) { @put(:smoke(i), trail.places[0].spot) }
+  }
+
+  for flag in markers.flags {
+    if @camera.is_far_enough(:flag, flag.top) { @add(:flag(flag), flag.top.spot, 40.0) }
+  }
+
   for trail in markers.mist {
     for wisp in weather.wisps(trail, time) { @add(:wisp(wisp), wisp.place.spot, 200.0) }
+  }
+}
+
+fn Pile.add_fliers(edit self, fliers: [Flier]) {
+  for flier in fliers {
+    if flier.index is some(index) and not @camera.is_far_enough(:balloon(index), flier.place) {
+      continue
+    }
+
+    @add(:balloon(flier), flier.place.spot, balloon_height)
   }
 }
 
@@ -105,7 +129,7 @@ pub fn paint(painter: Painter, night: Night, edit scenery: Scenery, fliers: [Fli
   pile.add_water(night.air.land)
   pile.add_markers(night.markers, painter.time)
   for fixture in scenery.fixtures { pile.add(:fixture(fixture), fixture.place.spot, 200.0) }
-  for flier in fliers { pile.add(:balloon(flier), flier.place.spot, balloon_height) }
+  pile.add_fliers(fliers)
 
   pile.pieces.sort_by(((order, _)) => order)
   painter.pen.line_cap = :round
@@ -154,7 +178,6 @@ fn paint_flier(painter: Painter, flier: Flier) {
   camera = painter.camera
   point = camera.project(flier.place)
   if flier.index is some(index) {
-    if point.depth < 2.0 * balloon_height { return }
     fire = flame(flier.climb, painter.time + 17.0 * F64(index))
     balloons.paint(painter, flier.place, balloon_height * point.scale, livery_of(index), fire)
   } else {

@@ -1,9 +1,10 @@
 // Paints the smoke, the mist and the flags, just where the wind has put them.
 import browser
+import ../camera { Camera, least_depth }
 import ../markers { Flag, Trail, flagpole_length, mist_seconds, smoke_seconds }
 import ../vector { Place, Vector, ease, mix }
 import ./color { rgb }
-import ./painter { Painter }
+import ./painter { Painter, haziness_from }
 import ./scatter { scatter }
 
 // Puffs are let go this many seconds apart.
@@ -32,15 +33,25 @@ fn smoke_puffs(trail: Trail, time: F64) -> List<Puff> {
   })
 }
 
+// The puffs that show, each as thick as it looks from the camera. Smoke fades into the haze, and as
+// it comes close. It's at half strength where it gets too close to read.
+pub fn smoke_in_view(camera: Camera, trail: Trail, time: F64) -> List<Puff> {
+  clearness = 1.0 - haziness_from(camera, trail.places[0].spot)
+  if clearness < 0.2 { return [] }
+  var puffs = smoke_puffs(trail, time)
+  for edit puff in puffs {
+    beyond = camera.depth_of(puff.place.spot) - least_depth(:smoke)
+    puff.thickness *= ease(0.2, 0.9, clearness) * ease(-80.0, 80.0, beyond)
+  }
+
+  puffs.retain(puff => puff.thickness > 0.01)
+  puffs
+}
+
 pub fn paint_smoke(painter: Painter, trail: Trail) {
-  clearness = 1.0 - painter.haziness(trail.places[0].spot)
-  if clearness < 0.2 { return }
-  for puff in smoke_puffs(trail, painter.time) {
+  for puff in smoke_in_view(painter.camera, trail, painter.time) {
     point = painter.camera.project(puff.place)
-    opacity = puff.thickness * ease(0.2, 0.9, clearness) * ease(40.0, 200.0, point.depth)
-    if opacity > 0.01 {
-      painter.puff(point.x, point.y, puff.radius * point.scale, :smoke, opacity)
-    }
+    painter.puff(point.x, point.y, puff.radius * point.scale, :smoke, puff.thickness)
   }
 }
 
@@ -81,7 +92,6 @@ fn pennant(flag: Flag, time: F64) -> List<Place> {
 pub fn paint_flag(painter: Painter, flag: Flag) {
   (camera, spot) = (painter.camera, flag.top.spot)
   top = camera.project(flag.top)
-  if top.depth < 90.0 { return }
   foot = camera.project(Place { spot, height: flag.top.height - flagpole_length })
   painter.line([foot, top], painter.hazed(rgb(170.0, 176.0, 200.0), spot), 0.9 * top.scale)
   cloth = pennant(flag, painter.time).map(place => camera.project(place))
