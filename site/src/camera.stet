@@ -16,8 +16,23 @@ pub fn Gaze.turned(self, by: F64, down: F64) -> Gaze {
 // and `depth` is how many meters ahead of the camera it is.
 pub data Point { x: F64, y: F64, scale: F64, depth: F64 }
 
+// A part of the screen that's beneath an instrument or a notice, in pixels.
+pub data Cover { left: F64, top: F64, right: F64, bottom: F64 }
+
+fn Cover.hides(self, point: Point) -> Bool {
+  @left <= point.x <= @right and @top <= point.y <= @bottom
+}
+
 // `focal` is how many pixels wide a thing looks, if it's as wide as it is far away.
-pub data Camera { eye: Place, forward: Vector, width: F64, height: F64, focal: F64, horizon: F64 }
+pub data Camera {
+  eye: Place,
+  forward: Vector,
+  width: F64,
+  height: F64,
+  focal: F64,
+  horizon: F64,
+  covers: List<Cover> = [],
+}
 
 // Nothing is drawn closer to the camera than this.
 pub const nearest = 30.0
@@ -96,8 +111,8 @@ pub fn Camera.is_far_enough(self, marker: Marker, place: Place) -> Bool {
   @depth_of(place.spot) >= least_depth(marker)
 }
 
-// She sees a mark if it's painted and near enough to read, isn't behind a hill, and is toward the
-// middle of the picture. The edges don't count, since the instruments cover them.
+// She sees a mark if it's painted and near enough to read, is toward the middle of the picture,
+// and isn't beneath an instrument or behind a hill.
 pub fn Camera.sees(self, land: Land, mark: Mark) -> Bool {
   claim result == is_seen(self, land, mark)
 
@@ -106,6 +121,7 @@ pub fn Camera.sees(self, land: Land, mark: Mark) -> Bool {
     and @eye.distance_to(mark.place) <= reading_range(mark.marker)
     and 0.2 * @width < point.x < 0.8 * @width
     and 0.08 * @height < point.y < 0.88 * @height
+    and not @covers.any(cover => cover.hides(point))
     and @has_clear_view(land, mark.place)
 }
 
@@ -125,6 +141,9 @@ pub spec fn is_seen(camera: Camera, land: Land, mark: Mark) -> Bool {
   is_in_range
     and 0.2 * camera.width < point.x < 0.8 * camera.width
     and 0.08 * camera.height < point.y < 0.88 * camera.height
+    and (not any cover in camera.covers {
+      cover.left <= point.x <= cover.right and cover.top <= point.y <= cover.bottom
+    })
     and every step in 1..96 {
       between = eye.toward(place, F64(step) / 96.0)
       not (between.height < land.height_at(between.spot))

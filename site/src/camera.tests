@@ -75,6 +75,11 @@ test "a marker isn't read when it's too near to be painted" {
   expect not facing_north.sees(Land(1), mark_at(marker, 40.0, least - 1.0, 400.0))
 }
 
+// At 250 meters, a meter is two pixels.
+fn flag_at_pixel(x: F64, y: F64) -> Mark {
+  mark_at(:flag, (x - 500.0) / 2.0, 250.0, 400.0 - (y - 200.0) / 2.0)
+}
+
 test "a marker is read in the middle three fifths, from 8% to 88% of the way down" {
   (x, y, is_seen) = each(
     (201.0, 300.0, true),
@@ -87,9 +92,25 @@ test "a marker is read in the middle three fifths, from 8% to 88% of the way dow
     (500.0, 529.0, false),
   )
 
-  // At 250 meters, a meter is two pixels.
-  mark = mark_at(:flag, (x - 500.0) / 2.0, 250.0, 400.0 - (y - 200.0) / 2.0)
-  expect facing_north.sees(Land(1), mark) == is_seen
+  expect facing_north.sees(Land(1), flag_at_pixel(x, y)) == is_seen
+}
+
+test "a marker isn't read beneath an instrument, and is read just beside it" {
+  covers: List<Cover> = [
+    Cover { left: 0.0, top: 0.0, right: 300.0, bottom: 100.0 },
+    Cover { left: 600.0, top: 150.0, right: 700.0, bottom: 400.0 },
+  ]
+  (x, y, is_seen) = each(
+    (299.0, 99.0, false),
+    (601.0, 151.0, false),
+    (699.0, 399.0, false),
+    (599.0, 300.0, true),
+    (701.0, 300.0, true),
+    (650.0, 149.0, true),
+    (650.0, 401.0, true),
+  )
+
+  expect Camera { ..facing_north, covers }.sees(Land(1), flag_at_pixel(x, y)) == is_seen
 }
 
 type Degrees = Int where -180 <= it <= 180

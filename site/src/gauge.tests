@@ -1,5 +1,5 @@
 import test_tabs { BrowserTab, css, wait }
-import ./visits { cast_off, height, open_night }
+import ./visits { cast_off, cast_off_in_sight_of_a_balloon, height, open_night }
 
 with test_tabs
 
@@ -15,7 +15,7 @@ fn turn_left(tab: BrowserTab, steps: Int) {
 }
 
 test "the chart has what's in view as she casts off: a flag, its village's smoke and a balloon" {
-  tab = cast_off(1)
+  tab = cast_off_in_sight_of_a_balloon()
   wait(1s)
   expect layers(tab) == ["Middle drift", "Low drift", "Hilltop breeze", "Valley air"]
   expect tab.texts(css(".gauge .heading")) == ["west", "east", "northwest", "down the valley"]
@@ -35,6 +35,33 @@ test "nothing is charted from before she cast off, or from behind her until she 
   tab.type("Height to fly at", "60")
   turn_left(tab, 7)
   expect layers(tab).has("Hilltop breeze") and height(tab) < 130
+}
+
+test "a balloon beneath the list of sights isn't charted until the window leaves it clear" {
+  tab = cast_off(1)
+  wait(1s)
+  tab.press("p")
+  wait(1s)
+  expect layers(tab) == ["Low drift", "Hilltop breeze", "Valley air"]
+  tab.resize(1280, 720, pixel_ratio: 0.25)
+  wait(1s)
+  expect layers(tab) == ["Middle drift", "Low drift", "Hilltop breeze", "Valley air"]
+}
+
+test "what comes round behind the help isn't charted until the help is closed" {
+  tab = open_night(1)
+  turn_left(tab, 7)
+  tab.click("Cast off")
+  tab.press("p")
+  tab.click(css(".itinerary button", showing: "Quarnby Ferry"))
+  tab.click("How to fly")
+  wait(3s)
+
+  // The lower part of the smoke shows in the gap between the help and the chart.
+  expect layers(tab) == ["Hilltop breeze", "Valley air"]
+  tab.click("Back to the basket")
+  wait(1s)
+  expect layers(tab) == ["Middle drift", "Low drift", "Hilltop breeze", "Valley air"]
 }
 
 test "a layer that nothing marks is charted just as she climbs into it" {

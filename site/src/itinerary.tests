@@ -1,6 +1,6 @@
 import test_tabs { BrowserTab, css, wait }
 import ./night { Night }
-import ./visits { cast_off }
+import ./visits { cast_off, cast_off_in_sight_of_a_balloon }
 
 with test_tabs
 
@@ -37,7 +37,7 @@ test "choosing a sight turns her and the map to it" {
 }
 
 test "the map has a ray for each wind aloft that's charted, and for the one that she's in" {
-  tab = cast_off(1)
+  tab = cast_off_in_sight_of_a_balloon()
   wait(1s)
   expect tab.count(css(".dial .ray")) == 4
 

@@ -1,7 +1,7 @@
 // The canvas that she looks out through, and the loop that keeps the night moving.
 import browser
 import extra/gestures
-import ./camera { Camera }
+import ./camera { Camera, Cover }
 import ./markers { Mark }
 import ./paint/balloons { balloon_height }
 import ./paint/guides
@@ -32,6 +32,15 @@ fn fit_to_window(canvas: HTMLCanvasElement, pen: CanvasRenderingContext2D) -> (F
   (width, height)
 }
 
+// The boxes of all that's laid over the view. They're measured, since they change with the window,
+// the size of the text and what they say. A tooltip's backdrop fills the window, but is clear.
+fn covers() -> List<Cover> {
+  document.query_selector_all("main > :not(.scene, .floating-backdrop), .toast").map(element => {
+    box = element.get_bounding_client_rect()
+    Cover { left: box.left, top: box.top, right: box.right, bottom: box.bottom }
+  })
+}
+
 fn animate(canvas: HTMLCanvasElement) {
   pen = canvas.get_context("2d", alpha: false) else return
   stamps = Stamps()
@@ -41,7 +50,7 @@ fn animate(canvas: HTMLCanvasElement) {
     (width, height) = fit_to_window(canvas, pen)
     her = session.her_place()
     camera = Camera.following(session.night.air.land, her, session.gaze, width, height)
-    session.look_through(camera)
+    session.look_through(Camera { ..camera, covers: covers() })
     painter = Painter { pen, stamps: copy stamps, camera, time: session.time }
     scene.paint(painter, session.night, edit scenery, fliers())
     if session.phase == :flying { paint_guides(painter) }

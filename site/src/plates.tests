@@ -1,12 +1,12 @@
 import test_tabs { BrowserTab, css, wait }
-import ./visits { cast_off, land }
+import ./visits { cast_off_in_sight_of_a_balloon, land }
 
 with test_tabs
 
 // She climbs to 240 meters, in the Hilltop breeze, and is told to land after 200 seconds. Smoke
 // shows her the Low drift, and a balloon the Middle drift.
 fn after_a_short_flight() -> BrowserTab {
-  tab = cast_off(1)
+  tab = cast_off_in_sight_of_a_balloon()
   wait(1s)
   tab.click("Hurry")
   wait(4750ms)

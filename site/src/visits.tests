@@ -18,6 +18,14 @@ pub fn cast_off(number: Int) -> BrowserTab {
   tab
 }
 
+// In this larger window on night 1, a balloon in the Middle drift is clear of the list of sights.
+pub fn cast_off_in_sight_of_a_balloon() -> BrowserTab {
+  tab = open_night(1)
+  tab.resize(1280, 720, pixel_ratio: 0.25)
+  tab.click("Cast off")
+  tab
+}
+
 pub fn height(tab: BrowserTab) -> Int {
   shown = tab.texts(css(".height"))[0]
   (shown.strip_suffix(" m") else "").to_int() else panic("the height reads {shown}")
