@@ -13,12 +13,17 @@ pub data Mark { marker: Marker, place: Place }
 // chimney follows the same trail.
 pub type Trail { pub readonly places: List<Place> }
 
+// Whether each step along the trail is just what this air's wind gives.
+pub spec fn Trail.rides(self, air: Air) -> Bool {
+  every i in 1..@places.size {
+    identical(@places[i].spot, @places[i - 1].spot + air.wind_at(@places[i - 1]))
+  }
+}
+
 // `rise` is in meters a second.
 pub fn Trail.new(air: Air, start: Place, rise: F64, seconds: Size) -> Trail {
   claim result.places.size == seconds + 1 and identical(result.places[0], start)
-  claim every i in 0..seconds {
-    identical(result.places[i + 1].spot, result.places[i].spot + air.wind_at(result.places[i]))
-  }
+  claim result.rides(air)
 
   var places: List<Place> = [start]
   for i in 0..seconds {
@@ -36,8 +41,14 @@ pub fn Trail.at(self, age: F64) -> Place {
 
 pub type Flag { pub readonly top: Place, pub readonly wind: Vector }
 
+pub spec fn Flag.shows(self, air: Air) -> Bool {
+  opaque
+
+  identical(@wind, air.wind_at(@top))
+}
+
 pub fn Flag.new(air: Air, top: Place) -> Flag {
-  claim identical(result.top, top) and identical(result.wind, air.wind_at(top))
+  claim identical(result.top, top) and result.shows(air)
 
   Flag { top, wind: air.wind_at(top) }
 }
@@ -57,21 +68,38 @@ const field_flag_offset = Vector { x: -78.0, y: 10.0 }
 
 pub data Markers { smoke: List<Trail> = [], mist: List<Trail> = [], flags: List<Flag> = [] }
 
+// Whether all the smoke, mist and flags show this air's wind.
+pub spec fn Markers.obey(self, air: Air) -> Bool {
+  (every trail in @smoke { trail.rides(air) })
+    and (every trail in @mist { trail.rides(air) })
+    and every flag in @flags { flag.shows(air) }
+}
+
 fn above(air: Air, spot: Vector, height: F64) -> Place {
   Place { spot, height: air.land.height_at(spot) + height }
 }
 
-fn smoke_from(air: Air, source: Place) -> Trail { Trail(air, source, 1.25, smoke_seconds) }
+fn smoke_from(air: Air, source: Place) -> Trail {
+  claim result.rides(air)
+
+  Trail(air, source, 1.25, smoke_seconds)
+}
 
 pub fn Markers.new(air: Air, county: County) -> Markers {
+  claim result.obey(air)
+
   var markers = Markers { mist: valley_mist(air) }
   markers.flags.push(Flag(air, above(air, air.land.home() + field_flag_offset, field_flag_height)))
   for village in county.villages {
+    invariant markers.obey(air)
+
     markers.smoke.push(smoke_from(air, above(air, village.spot + chimney_offset, 24.0)))
     markers.flags.push(Flag(air, above(air, village.spot, church_flag_height)))
   }
 
   for sight in county.sights {
+    invariant markers.obey(air)
+
     match sight.kind {
       :stones => markers.smoke.push(smoke_from(air, above(air, sight.spot, 18.0)))
       :castle => markers.flags.push(Flag(air, above(air, sight.spot, castle_flag_height)))
@@ -84,6 +112,8 @@ pub fn Markers.new(air: Air, county: County) -> Markers {
 
 // Mist lies in the valley air, which she starts in, so it never marks a layer that's new to her.
 fn valley_mist(air: Air) -> List<Trail> {
+  claim every trail in result { trail.rides(air) }
+
   var starts = List<Vector>()
   for i in -4..14 {
     side = if i % 2 == 0 { 130.0 } else { -130.0 }
@@ -99,6 +129,21 @@ fn valley_mist(air: Air) -> List<Trail> {
 
 // Smoke is too thin to read in the last stretch of its trail.
 pub fn Markers.marks(self) -> List<Mark> {
+  // There's a mark on each flag, and one for each ten seconds of smoke up to 150, and no others.
+  claim result.size == @flags.size + 15 * @smoke.size
+  claim every i, flag in @flags {
+    identical(result[i], Mark { marker: :flag, place: flag.top })
+  }
+
+  claim every i, trail in @smoke {
+    every n in 0..15 {
+      mark = result[@flags.size + 15 * i + n]
+      mark.marker == :smoke
+        and trail.places.get(10 * n + 10) is some(place)
+        and identical(mark.place, place)
+    }
+  }
+
   var marks = @flags.map(flag => Mark { marker: :flag, place: flag.top })
   for trail in @smoke {
     for age in 10..=smoke_seconds - 20 by 10 {

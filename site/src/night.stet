@@ -13,6 +13,9 @@ pub type Night {
   pub readonly fixed_marks: List<Mark>,
   pub readonly tour: Tour?,
 }
+  // Its smoke, mist and flags are in its own air, and the wind chart reads just those.
+  claim @markers.obey(@air)
+  claim identical(@fixed_marks, @markers.marks())
   // The tour has been flown, in this night's own air and over its own sights.
   claim if @tour is some(tour) { is_flyable(tour, @air, @county.sights) }
 
