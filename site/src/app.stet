@@ -9,7 +9,14 @@ import ./controls { Controls }
 import ./logbook { Logbook }
 import ./lookout { Lookout }
 import ./nights { NightButtons }
+import ./land { Land }
+import ./night { Night }
 import ./session
+import ./wind { Air }
+
+// The only winds and hills that the page can make are a night's own.
+claim never uses Air.new except [Night.new]
+claim never uses Land.new except [Night.new]
 
 view Page() {
   <main

@@ -67,8 +67,19 @@ fn Balloon.height_to_seek(self, air: Air, order: Order) -> F64 {
   }
 }
 
+// How much of a second has gone.
+pub type Share = F64 where 0.0 <= it <= 1.0
+
+// Whether a place is that share of a second's wind and climb from the balloon's own.
+pub spec fn Balloon.is_painted_at(self, place: Place, air: Air, share: F64) -> Bool {
+  identical(place.spot, @place.spot + air.wind_at(@place) * share)
+    and identical(place.height, @place.height + @climb * share)
+}
+
 // Where it is part of the way through the coming second, for drawing between steps.
-pub fn Balloon.place_after(self, air: Air, share: F64) -> Place {
+pub fn Balloon.place_after(self, air: Air, share: Share) -> Place {
+  claim if @has_landed { identical(result, @place) } else { @is_painted_at(result, air, share) }
+
   if @has_landed { return @place }
   Place { spot: @place.spot + air.wind_at(@place) * share, height: @place.height + @climb * share }
 }

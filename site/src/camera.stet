@@ -128,6 +128,8 @@ pub fn Camera.sees(self, land: Land, mark: Mark) -> Bool {
 // What README.md means by "seen". It spells out its own limits, so that a slip in the code's can't
 // change it too.
 pub spec fn is_seen(camera: Camera, land: Land, mark: Mark) -> Bool {
+  opaque
+
   (eye, place, point) = (camera.eye, mark.place, camera.project(mark.place))
   (east, north) = (place.spot.x - eye.spot.x, place.spot.y - eye.spot.y)
   up = place.height - eye.height

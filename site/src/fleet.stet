@@ -1,5 +1,5 @@
 // The other balloons that are out tonight. Their pilots go from sight to sight as she does.
-import ./balloon { Balloon, Order }
+import ./balloon { Balloon, Order, Share }
 import ./county { Sight }
 import ./dice { Dice, NightNumber }
 import ./markers { Mark }
@@ -15,7 +15,14 @@ const goal_time = 1080
 
 pub data Companion { balloon: Balloon, order: Order }
 
+// A balloon as it's painted. `index` is its position in the fleet, or none for hers.
+pub data Flier { place: Place, climb: F64, index: Size? }
+
 pub type Fleet { pub readonly companions: List<Companion>, seconds: Int = 0 }
+  // They stay in the air all night.
+  claim every companion in @companions {
+    not companion.balloon.has_landed and companion.order != :land
+  }
 
 // They start in each of the higher layers. The first few are all round the launch field, where she
 // has to turn to find them, and the rest are up the county.
@@ -38,15 +45,18 @@ pub fn Fleet.new(night: NightNumber, air: Air) -> Fleet {
   Fleet { companions }
 }
 
+// Whether each balloon has gone just where a second of the wind at its own place blows, as hers
+// does.
+pub spec fn Fleet.has_drifted_from(self, earlier: Fleet, air: Air) -> Bool {
+  @companions.size == earlier.companions.size and every i, before in earlier.companions {
+    place = before.balloon.place
+    identical(@companions[i].balloon.place.spot, place.spot + air.wind_at(place))
+  }
+}
+
 // Moves every balloon on by a second.
 pub fn Fleet.advance(edit self, air: Air, sights: [Sight]) {
-  // Each goes just where the wind at its own place blows, as hers does.
-  claim @companions.size == old @companions.size
-  claim every i, before in old @companions {
-    place = before.balloon.place
-    before.balloon.has_landed
-      or identical(@companions[i].balloon.place.spot, place.spot + air.wind_at(place))
-  }
+  claim @has_drifted_from(old self, air)
 
   @seconds += 1
   for i in 0..@companions.size {
@@ -64,8 +74,25 @@ fn Fleet.order_for(self, i: Size, air: Air, sights: [Sight]) -> Order {
   pilot.order_for(pilot.best_layer(air, companion.balloon.place, goal.spot))
 }
 
-pub fn Fleet.marks(self) -> List<Mark> {
+pub fn Fleet.fliers(self, air: Air, share: Share) -> List<Flier> {
+  claim result.size == @companions.size
+  claim every i, flier in result {
+    flier.index == some(i) and @companions[i].balloon.is_painted_at(flier.place, air, share)
+  }
+
   List.filled_by(@companions.size, i => {
-    Mark { marker: :balloon(i), place: @companions[i].balloon.place }
+    balloon = @companions[i].balloon
+    Flier { place: balloon.place_after(air, share), climb: balloon.climb, index: i }
   })
+}
+
+// Each balloon marks the wind just where it's painted.
+pub fn Fleet.marks(self, air: Air, share: Share) -> List<Mark> {
+  claim result.size == @companions.size
+  claim every i, mark in result {
+    mark.marker == :balloon(i) and @companions[i].balloon.is_painted_at(mark.place, air, share)
+  }
+
+  fliers = @fliers(air, share)
+  List.filled_by(fliers.size, i => Mark { marker: :balloon(i), place: fliers[i].place })
 }

@@ -2,7 +2,8 @@ import ./county { County }
 import ./wind { layer_at }
 
 test "the other balloons start in each of the four highest layers" (night: NightNumber) {
-  layers = Fleet(night, Air(night)).marks().map(mark => layer_at(mark.place.height))
+  air = Air(night)
+  layers = Fleet(night, air).marks(air, 0.0).map(mark => layer_at(mark.place.height))
   expect Layer.all.filter(layer => layers.has(layer)) == [:low, :middle, :high, :moon]
 }
 

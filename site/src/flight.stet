@@ -2,6 +2,7 @@
 import ./balloon { Balloon, Order }
 import ./camera { Camera, is_seen }
 import ./county { Sight }
+import ./land { Land }
 import ./markers { Mark, Marker }
 import ./trial { Stop, seconds_of_gas }
 import ./vector { Place, Vector }
@@ -21,7 +22,7 @@ pub type Flight {
   // How much of the track is in each layer, so that it needn't be counted at every frame.
   seconds_in: Map<Layer, Int>,
 }
-  claim @track.size > 0
+  claim @track.size > 0 and identical(@track[@track.size - 1], @balloon.place)
   claim every layer: Layer { (@seconds_in.get(layer) else 0) == time_in(@track, layer) }
 
 spec fn time_in(track: [Place], layer: Layer) -> Int {
@@ -73,13 +74,18 @@ pub fn Flight.advance(edit self, air: Air, sights: [Sight], order: Order) {
   }
 }
 
+pub spec fn sees_layer_marked(camera: Camera, land: Land, marks: [Mark], layer: Layer) -> Bool {
+  opaque
+
+  any mark in marks {
+    layer_at(mark.place.height) == layer and is_seen(camera, land, mark)
+  }
+}
+
 // Notes each mark in view that shows a layer which she doesn't know yet.
 pub fn Flight.look(edit self, air: Air, camera: Camera, marks: [Mark]) {
   claim every layer: Layer {
-    @knows(layer)
-      == ((old self).knows(layer) or any mark in marks {
-        layer_at(mark.place.height) == layer and is_seen(camera, air.land, mark)
-      })
+    @knows(layer) == ((old self).knows(layer) or sees_layer_marked(camera, air.land, marks, layer))
   }
 
   claim identical(self, Flight { ..old self, sightings: @sightings })

@@ -70,7 +70,7 @@ test "the chart agrees with a plain record of every height flown and every mark 
 ) {
   air = Air(12)
   var flight = Flight(air), gaze = Gaze {}, heights: List<F64> = [30.0]
-  marks = Markers(air, County(12, air.land)).marks() + Fleet(12, air).marks()
+  marks = Markers(air, County(12, air.land)).marks() + Fleet(12, air).marks(air, 0.0)
   for move in moves[..min(moves.size, 10)] {
     match move {
       :fly(height) => flight.fly(air, :hold(height), 50)

@@ -13,18 +13,17 @@ fn level(height: F64) -> F64 { 100.0 * height / Layer.moon.top }
 
 pub view Gauge() {
   live place = session.flight.balloon.place
-  live chart = session.flight.chart(session.night.air)
   live ground = session.night.air.land.height_at(@place.spot)
   live wanted: Int = if session.order is :hold(height) { height } else { lowest_height }
 
   <section class="gauge" aria-label="Wind chart">
     <header>
       <strong class="height">{words.height(@place.height)}</strong>
-      <span class="charted">"{@chart.size} of {Layer.all.size} winds charted"</span>
+      <span class="charted">"{session.chart.size} of {Layer.all.size} winds charted"</span>
     </header>
     <div class="ladder">
       <ol>
-        for reading in @chart.reversed() {
+        for reading in session.chart.reversed() {
           <Band
             reading={reading}
             is_current={reading.layer == layer_at(@place.height)}

@@ -1,9 +1,10 @@
 // The illustrated log that she lands with.
 import browser
 import ./camera { Camera }
+import ./fleet { Flier }
 import ./log { Entry, Log }
 import ./paint/painter { Painter }
-import ./paint/scene { Flier, Scenery }
+import ./paint/scene { Scenery }
 import ./paint/stamps { Stamps }
 import ./plates { HeightPlate, TrackPlate, WindPlate, WindTable }
 import ./nights { NightButtons }
@@ -38,7 +39,6 @@ fn paint_sketches(entries: List<Entry>) {
 
 pub view Logbook() {
   live log = Log(session.night, session.flight)
-  live chart = session.flight.chart(session.night.air)
 
   <div class="desk">
     <article class="light" aria-labelledby="log-title">
@@ -54,9 +54,9 @@ pub view Logbook() {
       }
       <section class="plates" aria-label="Charts">
         <TrackPlate entries={@log.entries}/>
-        <WindPlate chart={@chart}/>
-        <WindTable chart={@chart}/>
-        <HeightPlate entries={@log.entries} chart={@chart}/>
+        <WindPlate chart={session.chart}/>
+        <WindTable chart={session.chart}/>
+        <HeightPlate entries={@log.entries} chart={session.chart}/>
       </section>
       <footer>
         <button class="primary" on.click={session.begin(session.night.number)}>

@@ -3,6 +3,7 @@ import browser
 import extra/gestures
 import ./camera { Camera, Cover }
 import ./markers { Mark }
+import ./outing { share_of_second }
 import ./paint/balloons { balloon_height }
 import ./paint/guides
 import ./vector { Place }
@@ -52,7 +53,7 @@ fn animate(canvas: HTMLCanvasElement) {
     camera = Camera.following(session.night.air.land, her, session.gaze, width, height)
     session.look_through(Camera { ..camera, covers: covers() })
     painter = Painter { pen, stamps: copy stamps, camera, time: session.time }
-    scene.paint(painter, session.night, edit scenery, fliers())
+    scene.paint(painter, session.night, edit scenery, session.fliers())
     if session.phase == :flying { paint_guides(painter) }
 
     now = await Window.next_frame()
@@ -61,21 +62,8 @@ fn animate(canvas: HTMLCanvasElement) {
   }
 }
 
-fn fliers() -> List<scene.Flier> {
-  (air, share) = (session.night.air, session.share_of_second())
-  var all: List<scene.Flier> = [
-    scene.Flier { place: session.her_place(), climb: session.flight.balloon.climb, index: none },
-  ]
-  for index, companion in session.fleet.companions {
-    balloon = companion.balloon
-    all.push(scene.Flier { place: balloon.place_after(air, share), climb: balloon.climb, index })
-  }
-
-  all
-}
-
 fn paint_guides(painter: Painter) {
-  (air, share) = (session.night.air, session.share_of_second())
+  (air, share) = (session.night.air, share_of_second(session.time))
   guides.paint_course(painter, air, session.her_place())
   paint_signposts(painter)
   for sighting in session.flight.sightings {
@@ -108,8 +96,7 @@ fn paint_signposts(painter: Painter) {
 // Smoke and flags stay put, but a ring round a balloon has to follow its envelope.
 fn place_now(mark: Mark) -> Place {
   :balloon(index) = mark.marker else return mark.place
-  balloon = session.fleet.companions[index].balloon
-  basket = balloon.place_after(session.night.air, session.share_of_second())
+  basket = session.fliers()[index].place
   Place { ..basket, height: basket.height + balloon_height / 2.0 }
 }
 

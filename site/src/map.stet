@@ -64,7 +64,7 @@ pub view Dial() {
 
   <svg class="dial" viewBox="-100 -100 200 200" role="img" aria-label="Map">
     <Country frame={@frame}/>
-    for reading in session.flight.chart(session.night.air) {
+    for reading in session.chart {
       is_current = reading.layer == layer_at(@her.height)
       length = if reading.layer == Layer.valley { 500.0 } else { 2600.0 }
       end = @frame.offset_of(@her.spot + reading.wind.with_length(length))

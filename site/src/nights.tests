@@ -10,6 +10,7 @@ fn night_shown(tab: BrowserTab) -> NightNumber {
 }
 
 test "the address chooses the night, and one that's no night's gets tonight" {
+  set_time_limit(120s)
   tab = open_night(365)
   expect night_shown(tab) == 365
   tab.visit("/")

@@ -4,11 +4,11 @@ import widgets/toasts
 import ./balloon { Height, Order }
 import ./camera { Camera, Gaze }
 import ./dice { NightNumber }
-import ./fleet { Fleet }
-import ./flight { Flight }
+import ./fleet { Flier }
 import ./helm { Helm, Pull, order_after }
 import ./night { Night }
 import ./nights
+import ./outing { Outing }
 import ./vector { Place, Vector }
 
 // This many of the flight's seconds pass in each real one.
@@ -21,23 +21,18 @@ const first_order = Order.hold(240)
 // In radians for each real second.
 const turning_speed = 1.5
 
-pub type Phase = waiting | flying | landed
-
 // Something that acts for as long as its key or button is held.
 pub type Control = pull(Pull) | look_left | look_right
 
 // A turn that goes on by itself. The higher `briskness` is, the sooner it's over.
 data Turning { bearing: F64, briskness: F64 }
 
-pub var night = Night(nights.first_night())
-pub var fleet = Fleet(@night.number, @night.air)
-pub var flight = Flight(@night.air)
+var outing = Outing(Night(nights.first_night()))
 pub var helm = Helm.own(first_order)
 pub var gaze = Gaze {}
 pub var is_paused = false
 pub var is_hurrying = false
 pub var is_reading_help = false
-var has_launched = false
 var turning: Turning? = none
 var held = Set<Control>()
 
@@ -45,14 +40,10 @@ var held = Set<Control>()
 // part of the way to the next.
 pub var time = 0.0
 
-pub live phase = if not @has_launched {
-  Phase.waiting
-} else if @flight.balloon.has_landed {
-  Phase.landed
-} else {
-  Phase.flying
-}
-
+pub live night = @outing.night
+pub live flight = @outing.flight
+pub live chart = @outing.chart()
+pub live phase = @outing.phase()
 pub live is_moving = @phase == :flying and not @is_paused and not @is_reading_help
 
 pub live order = if @flight.is_out_of_gas() {
@@ -61,40 +52,30 @@ pub live order = if @flight.is_out_of_gas() {
   @helm.order(@night.tour, @flight.seconds())
 }
 
-pub fn share_of_second() -> F64 { @time - @time.floor() }
-
-pub fn her_place() -> Place {
-  if @has_launched {
-    @flight.balloon.place_after(@night.air, share_of_second())
-  } else {
-    @flight.balloon.place
-  }
-}
+pub fn her_place() -> Place { @outing.her_place(@time) }
+pub fn fliers() -> List<Flier> { @outing.fliers(@time) }
 
 // Starts a night afresh, with her on the ground.
 pub fn begin(number: NightNumber) {
-  if number != @night.number { @night = Night(number) }
-  @fleet = Fleet(number, @night.air)
-  @flight = Flight(@night.air)
+  @outing = Outing(if number == @night.number { @night } else { Night(number) })
   @helm = :own(first_order)
   @gaze = Gaze {}
   @turning = none
   @is_paused = false
   @is_hurrying = false
-  @has_launched = false
   release_all()
 }
 
 pub fn launch_on_trial() {
-  if @has_launched { return }
+  if @phase != :waiting { return }
   @helm = :trial
   launch()
   face_next_stop()
 }
 
 pub fn launch() {
-  if @has_launched { return }
-  @has_launched = true
+  if @phase != :waiting { return }
+  @outing.launch()
   @time = @time.floor()
 }
 
@@ -168,14 +149,12 @@ pub fn advance(seconds: F64) {
 }
 
 fn advance_a_second() {
-  @fleet.advance(@night.air, @night.county.sights)
-  if @phase != :flying { return }
   for cord in Pull.all {
     if @held.has(:pull(cord)) { pull(cord) }
   }
 
   logged = @flight.visits.size
-  @flight.advance(@night.air, @night.county.sights, @order)
+  @outing.advance(@order)
   for visit in @flight.visits[logged..] {
     toasts.show("{@night.county.sights[visit.sight].name} is sketched in your log.")
     if @helm == :trial { face_next_stop() }
@@ -183,8 +162,4 @@ fn advance_a_second() {
 }
 
 // Charts whatever marks the wind in this view, which has to be the one that's painted.
-pub fn look_through(camera: Camera) {
-  if @phase != :flying { return }
-  @flight.look(@night.air, camera, @night.fixed_marks)
-  @flight.look(@night.air, camera, @fleet.marks())
-}
+pub fn look_through(camera: Camera) { @outing.look(camera, @time) }

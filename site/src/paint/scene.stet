@@ -1,10 +1,11 @@
 // Paints the whole view. It gathers what's in front of the camera, and paints the furthest first.
 import browser
 import ../camera { Camera }
+import ../fleet { Flier }
 import ../land { Land }
 import ../markers { Flag, Markers }
 import ../night { Night }
-import ../vector { Place, Vector }
+import ../vector { Vector }
 import ./balloons { balloon_height, flame, her_livery, livery_of }
 import ./buildings
 import ./fields { Field, Patchwork, field_size }
@@ -27,9 +28,6 @@ pub fn Scenery.new(night: Night) -> Scenery {
     fixtures: layouts.fixtures_of(night).map(fixture => Frozen.of(fixture)),
   }
 }
-
-// A balloon in the air. `index` is its position in the fleet, or none for hers.
-pub data Flier { place: Place, climb: F64, index: Size? }
 
 type Piece =
   | field(Frozen<Field>)

@@ -3,6 +3,7 @@ import ../county { County }
 import ../dice { NightNumber }
 import ../fleet { Fleet }
 import ../markers { Mark }
+import ../vector { Place }
 import ../wind { Air }
 import ../words
 
@@ -43,9 +44,9 @@ fn camera_on(
 // Looks at some of each kind of mark from all round, at the limits of where it can be read.
 fn check_that_the_seen_are_painted(night: NightNumber, time: F64) {
   air = Air(night)
-  (markers, balloons) = (Markers(air, County(night, air.land)), Fleet(night, air).marks())
-  fliers =
-    List.filled_by(balloons.size, i => Flier { place: balloons[i].place, climb: 0.0, index: i })
+  fleet = Fleet(night, air)
+  (markers, balloons) = (Markers(air, County(night, air.land)), fleet.marks(air, 0.5))
+  fliers = fleet.fliers(air, 0.5)
 
   // Smoke is culled by the trail, so the marks to try are those furthest from their chimneys.
   far_smoke = markers.smoke.map(trail => Mark { marker: :smoke, place: trail.places[150] })

@@ -1,0 +1,115 @@
+// A night with her and the other balloons out in it. They can only be moved, painted and charted
+// through here, so none of them can be given another night's air.
+import ./balloon { Balloon, Order, Share }
+import ./camera { Camera }
+import ./fleet { Fleet, Flier }
+import ./flight { Flight, Reading, sees_layer_marked }
+import ./night { Night }
+import ./vector { Place }
+import ./wind { Layer }
+
+pub type Phase = waiting | flying | landed
+
+pub type Outing {
+  pub readonly night: Night,
+  pub readonly fleet: Fleet,
+  pub readonly flight: Flight,
+  has_launched: Bool = false,
+}
+  // Every second of her track went where this night's wind blows.
+  claim every i in 1..@flight.track.size {
+    before = @flight.track[i - 1]
+    identical(@flight.track[i].spot, before.spot + @night.air.wind_at(before))
+  }
+  claim every method { identical(@night, old @night) }
+  claim every method except [advance] { identical(@fleet, old @fleet) }
+  claim every method except [look] { identical(@flight.sightings, old @flight.sightings) }
+
+pub fn Outing.new(take night: Night) -> Outing {
+  claim identical(result.night, night) and result.phase() == :waiting
+  claim identical(result.fleet, Fleet(night.number, night.air))
+  claim identical(result.flight.balloon, Balloon.at_launch(night.air))
+  claim result.flight.track.size == 1 and result.flight.sightings.is_empty()
+
+  Outing { fleet: Fleet(night.number, night.air), flight: Flight(night.air), night }
+}
+
+pub fn Outing.phase(self) -> Phase {
+  if not @has_launched { return :waiting }
+  if @flight.balloon.has_landed { :landed } else { :flying }
+}
+
+pub fn Outing.launch(edit self) { @has_launched = true }
+
+// Moves everything on by a second. The other balloons fly whether she does or not.
+pub fn Outing.advance(edit self, order: Order) {
+  claim @fleet.has_drifted_from(old @fleet, @night.air)
+  claim if (old self).phase() == :flying {
+    obeyed = if old @flight.seconds() < 3 * 60 * 60 { order } else { Order.land }
+    identical(@flight.balloon, (old @flight.balloon).after(@night.air, obeyed))
+      and every i, sight in @night.county.sights {
+        @flight.has_passed(i)
+          == ((old @flight).has_passed(i)
+            or sight.spot.distance_to(@flight.balloon.place.spot) <= 240.0)
+      }
+  } else {
+    identical(@flight, old @flight)
+  }
+
+  @fleet.advance(@night.air, @night.county.sights)
+  if @phase() == :flying { @flight.advance(@night.air, @night.county.sights, order) }
+}
+
+// Where she's painted at a time, in seconds, that's part of the way to the next `advance`.
+pub fn Outing.her_place(self, time: F64) -> Place {
+  claim if @phase() == :flying {
+    @flight.balloon.is_painted_at(result, @night.air, time - time.floor())
+  } else {
+    identical(result, @flight.balloon.place)
+  }
+
+  if not @has_launched { return @flight.balloon.place }
+  @flight.balloon.place_after(@night.air, share_of_second(time))
+}
+
+// The balloons to paint at that time. Hers is the last.
+pub fn Outing.fliers(self, time: F64) -> List<Flier> {
+  claim result.size == @fleet.companions.size + 1
+  claim every i, companion in @fleet.companions {
+    result[i].index == some(i)
+      and companion.balloon.is_painted_at(result[i].place, @night.air, time - time.floor())
+  }
+
+  claim result.last() is some(hers)
+    and hers.index is none
+    and identical(hers.place, @her_place(time))
+
+  var fliers = @fleet.fliers(@night.air, share_of_second(time))
+  fliers.push(Flier { place: @her_place(time), climb: @flight.balloon.climb, index: none })
+  fliers
+}
+
+pub fn share_of_second(time: F64) -> Share { Share(time - time.floor()) }
+
+// Charts whatever marks the wind in the view that's painted at that time.
+pub fn Outing.look(edit self, camera: Camera, time: F64) {
+  claim every layer: Layer {
+    (air, share) = (@night.air, share_of_second(time))
+    is_shown = sees_layer_marked(camera, air.land, @night.markers.marks(), layer)
+      or sees_layer_marked(camera, air.land, @fleet.marks(air, share), layer)
+    @flight.knows(layer) == ((old @flight).knows(layer) or (@phase() == :flying and is_shown))
+  }
+
+  claim identical(@flight.balloon, old @flight.balloon)
+    and identical(@flight.track, old @flight.track)
+
+  if @phase() != :flying { return }
+  @flight.look(@night.air, camera, @night.fixed_marks)
+  @flight.look(@night.air, camera, @fleet.marks(@night.air, share_of_second(time)))
+}
+
+pub fn Outing.chart(self) -> List<Reading> {
+  claim identical(result, @flight.chart(@night.air))
+
+  @flight.chart(@night.air)
+}
