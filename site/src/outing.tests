@@ -1,0 +1,165 @@
+// The proofs end at the Outing. These tests follow it the rest of the way, to what's on the screen,
+// on nights other than the first.
+import test_tabs { BrowserTab, css, open_blank_tab, wait }
+import ./camera { Cover, Gaze }
+import ./dice { NightNumber }
+import ./markers { Mark }
+import ./paint/weather
+import ./vector { Vector }
+import ./wind
+import ./words
+
+with test_tabs
+
+fn open_at(number: NightNumber, width: Int, height: Int, frame_rate: Int = 2) -> BrowserTab {
+  tab = open_blank_tab()
+  tab.resize(width, height, pixel_ratio: 0.25)
+  tab.set_frame_rate(frame_rate)
+  tab.visit("/?night={number}")
+  tab
+}
+
+fn brightness(tab: BrowserTab, x: F64, y: F64) -> Int {
+  color = tab.color_at(css(".scene"), x, y)
+  color.r + color.g + color.b
+}
+
+fn camera_at_launch(night: Night, width: F64, height: F64) -> Camera {
+  Camera.following(night.air.land, Balloon.at_launch(night.air).place, Gaze {}, width, height)
+}
+
+// Where the edge of a bright shape is, within 6 pixels of `near`. `inward` is 1 for a left edge.
+fn edge_near(tab: BrowserTab, near: F64, y: F64, inward: F64) -> F64 {
+  xs = List.filled_by(13, i => near.round() + inward * F64(i - 6))
+  sky = brightness(tab, xs[0], y)
+  first = xs.first_where(x => brightness(tab, x, y) > sky + 50) else panic("there's no edge there")
+  first + 0.5 - 0.5 * inward
+}
+
+test "another balloon is painted where this night's wind has taken it, even between seconds" {
+  set_time_limit(120s)
+
+  // On night 25 the first balloon holds its height, and crosses the view at 2.7 pixels a second.
+  night = Night(25)
+  start = Fleet(25, night.air).companions[0].balloon.place
+  camera = camera_at_launch(night, 2000.0, 1400.0)
+  tab = open_at(25, 2000, 1400, frame_rate: 8)
+  wait(1s)
+  tab.resize(2000, 1400)
+  for seconds in [11.25, 12.5, 13.75, 15.0] {
+    wait(125ms)
+    basket =
+      camera.project(Place { ..start, spot: start.spot + night.air.wind_at(start) * seconds })
+
+    // Its envelope is widest 53 meters above the basket, where it reaches 27 to each side.
+    (reach, y) = (27.3 * basket.scale, basket.y - 53.0 * basket.scale)
+    (left, right) =
+      (edge_near(tab, basket.x - reach, y, 1.0), edge_near(tab, basket.x + reach, y, -1.0))
+    expect ((left + right) / 2.0).is_near(basket.x, 0.75)
+    expect (right - left).is_near(2.0 * reach, 2.0)
+  }
+}
+
+// How much of the sky the puffs hide at a pixel. Each is thickest in its middle.
+fn smokiness(camera: Camera, puffs: [weather.Puff], x: F64, y: F64) -> F64 {
+  var clear = 1.0
+  for puff in puffs {
+    point = camera.project(puff.place)
+    out = min(1.0, Vector { x: x - point.x, y: y - point.y }.length() / (puff.radius * point.scale))
+    clear *= 1.0 - puff.thickness * (1.0 - out).powi(2) * (1.0 + out * out)
+  }
+
+  1.0 - clear
+}
+
+test "the smoke on the screen thickens and thins as this night's puffs go by" {
+  set_time_limit(120s)
+  night = Night(68)
+  (camera, trail) = (camera_at_launch(night, 960.0, 540.0), night.markers.smoke[0])
+  points = List.filled_by(24, i => camera.project(trail.places[75 + 3 * i]))
+  tab = open_at(68, 960, 540)
+  tab.resize(960, 540)
+  wait(1s)
+  before = points.map(point => brightness(tab, point.x, point.y))
+  wait(1s)
+  (earlier, later) =
+    (weather.smoke_in_view(camera, trail, 10.0), weather.smoke_in_view(camera, trail, 20.0))
+  var changes = 0
+  for i, point in points {
+    gain = smokiness(camera, later, point.x, point.y) - smokiness(camera, earlier, point.x, point.y)
+
+    // Smoke is paler than the sky, but not than the moon.
+    if gain.abs() < 0.03 or before[i] > 550 { continue }
+    expect F64(brightness(tab, point.x, point.y) - before[i]) * gain > 0.0
+    changes += 1
+  }
+
+  expect changes >= 10
+}
+
+fn covers_on(tab: BrowserTab) -> List<Cover> {
+  tab.bounding_boxes(css(".itinerary, .toolbar, .gauge, .dial, .advice, .controls")).map(box => {
+    Cover { left: box.x, top: box.y, right: box.x + box.width, bottom: box.y + box.height }
+  })
+}
+
+test "as she climbs and turns, the chart on the screen has just what she has flown in or seen" {
+  set_time_limit(5m)
+  (number, width, height) = each((68, 800, 600), (7255, 1280, 720), (365, 390, 844), (12, 844, 390))
+  night = Night(NightNumber(number))
+  (air, sights) = (night.air, night.county.sights)
+  tab = open_at(night.number, width, height, frame_rate: 4)
+  tab.click("Cast off")
+  tab.key_down("right")
+
+  // This follows the flight without an Outing, a Flight or a Fleet's marks.
+  var her = Balloon.at_launch(air), fleet = Fleet(night.number, air)
+  var known = Set.of([Layer.valley]), seconds = 0
+  for frame in 1..=34 {
+    wait(250ms)
+    while seconds < frame * 5 / 2 {
+      her = her.after(air, :hold(240))
+      fleet.advance(air, sights)
+      known.add(wind.layer_at(her.place.height))
+      seconds += 1
+    }
+
+    share = if frame % 2 == 0 { 0.0 } else { 0.5 }
+    gaze = Gaze { bearing: 0.375 * F64(frame) }
+    view =
+      Camera.following(air.land, her.place_after(air, Share(share)), gaze, F64(width), F64(height))
+    camera = Camera { ..view, covers: covers_on(tab) }
+    var marks = copy night.fixed_marks
+    for i, other in fleet.companions {
+      marks.push(Mark { marker: :balloon(i), place: other.balloon.place_after(air, Share(share)) })
+    }
+
+    for mark in marks {
+      if camera.sees(air.land, mark) { known.add(wind.layer_at(mark.place.height)) }
+    }
+
+    layers = Layer.all.reversed().filter(layer => known.has(layer))
+    expect tab.texts(css(".gauge li b")) == layers.map(layer => "{layer.title}")
+    expect tab.texts(css(".gauge .heading"))
+      == layers.map(layer => "{words.heading(layer, air.wind_in(layer, her.place.spot))}")
+  }
+
+  expect known.size >= 4
+}
+
+test "on night 68 at 800 by 600, the Hilltop breeze is read from smoke that's clear of the chart" {
+  tab = open_at(68, 800, 600)
+  tab.resize(800, 600)
+  tab.click("Cast off")
+  wait(1s)
+  expect tab.is_visible("Hilltop breeze")
+
+  // Two rings are closing on the smoke, and only the Hilltop breeze's is green.
+  green = List.filled_by(220, i => 480.0 + F64(i)).filter(x => {
+    color = tab.color_at(css(".scene"), x, 122.0)
+    color.g > color.r + 15 and color.g > color.b + 15
+  })
+
+  (left, right) = (green.first() else panic("there's no ring"), green.last() else 0.0)
+  expect right - left > 60.0 and (left + right) / 2.0 < tab.bounding_box(css(".gauge")).x
+}
