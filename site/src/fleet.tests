@@ -7,6 +7,14 @@ test "the other balloons start in each of the four highest layers" (night: Night
   expect Layer.all.filter(layer => layers.has(layer)) == [:low, :middle, :high, :moon]
 }
 
+test "they start well above the ground" (night: NightNumber) {
+  air = Air(night)
+  for companion in Fleet(night, air).companions {
+    place = companion.balloon.place
+    expect place.height > air.land.height_at(place.spot) + 50.0
+  }
+}
+
 test "they stay in the air, and near the county, all night" {
   night = NightNumber(each(1, 2, 77))
   air = Air(night)

@@ -88,6 +88,15 @@ pub fn Flight.look(edit self, air: Air, camera: Camera, marks: [Mark]) {
     @knows(layer) == ((old self).knows(layer) or sees_layer_marked(camera, air.land, marks, layer))
   }
 
+  // No sighting is lost or made up, so the ring and the log name a marker that she really saw.
+  claim @sightings.size >= old @sightings.size
+  claim every i, earlier in old @sightings { identical(@sightings[i], earlier) }
+  claim every i in old @sightings.size..@sightings.size {
+    @sightings[i].second == @seconds()
+      and is_seen(camera, air.land, @sightings[i].mark)
+      and any mark in marks { identical(mark, @sightings[i].mark) }
+  }
+
   claim identical(self, Flight { ..old self, sightings: @sightings })
 
   for mark in marks {
@@ -119,6 +128,17 @@ pub fn Flight.chart(self, air: Air) -> List<Reading> {
   claim every reading in result {
     identical(reading.wind, air.wind_in(reading.layer, @balloon.place.spot))
       and reading.seconds_flown == time_in(@track, reading.layer)
+  }
+
+  // It credits a marker just when she saw one in that layer, and then one of those.
+  claim every reading in result {
+    if reading.marker is some(marker) {
+      any sighting in @sightings {
+        sighting.mark.marker == marker and layer_at(sighting.mark.place.height) == reading.layer
+      }
+    } else {
+      not @has_seen_marked(reading.layer)
+    }
   }
 
   Layer.all.filter(layer => @knows(layer)).map(layer => @reading(air, layer))

@@ -18,6 +18,11 @@ pub fn order_after(pull: Pull, height: F64) -> Order {
 
 // The order for this second of the flight.
 pub fn Helm.order(self, tour: Tour?, second: Size) -> Order {
+  claim if self is :own(order) { result == order }
+  claim if self == :trial and tour is some(flown) and second < flown.orders.size {
+    result == flown.orders[second]
+  }
+
   match self {
     :own(order) => order
     :trial => if tour is some(flown) { flown.orders.get(second) else :land } else { :land }

@@ -23,6 +23,21 @@ test "a night's tour, flown again, passes just its stops in order and lands at h
   expect balloon.has_landed and balloon.place.spot.distance_to(air.land.home()) < 350.0
 }
 
+test "the tour is the best of the first six trials, if that has four stops" {
+  night = NightNumber(each(1, 2, 3, 4, 5, 6, 7, 8, 68, 365))
+  air = Air(night)
+  sights = County(night, air.land).sights
+  var dice = Dice(night, :trials), completed = List<Tour>()
+  for _ in 0..6 {
+    if fly_trial(air, sights, propose_orders(air, sights, edit dice)) is some(tour) {
+      completed.push(tour)
+    }
+  }
+
+  best = completed.min_by(tour => -merit(tour, sights)) else panic("none was completed")
+  expect best.stops.size >= 4 and choose_tour(night, air, sights) == best
+}
+
 test "a flight that's still in the air, or lands far from home, isn't a completed trial" {
   air = Air(1)
   away = List.filled(900, Order.hold(650))
