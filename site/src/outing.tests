@@ -163,3 +163,28 @@ test "on night 68 at 800 by 600, the Hilltop breeze is read from smoke that's cl
   (left, right) = (green.first() else panic("there's no ring"), green.last() else 0.0)
   expect right - left > 60.0 and (left + right) / 2.0 < tab.bounding_box(css(".gauge")).x
 }
+
+test "smoke beneath a notice isn't charted until the notice is gone" {
+  tab = open_at(1, 390, 600)
+  tab.click("Copy link")
+  tab.click("Cast off")
+  tab.press("p")
+  wait(1s)
+  expect tab.count(css(".toast")) == 1 and not tab.texts(css(".gauge li b")).has("Low drift")
+  wait(6s)
+  expect tab.count(css(".toast")) == 0 and tab.texts(css(".gauge li b")).has("Low drift")
+}
+
+test "the pennant on the village church is painted on the downwind side of its pole" {
+  night = Night(NightNumber(each(25, 68)))
+  (camera, top) = (camera_at_launch(night, 1280.0, 720.0), night.markers.flags[1].top)
+  tab = open_at(night.number, 1280, 720)
+  tab.resize(1280, 720)
+  wait(500ms)
+  for (meters, is_cloth) in [(10.0, true), (-10.0, false)] {
+    spot = top.spot + night.air.wind_at(top).with_length(meters)
+    point = camera.project(Place { spot, height: top.height - 5.0 })
+    color = tab.color_at(css(".scene"), point.x, point.y)
+    expect (color.r > color.g + 60 and color.r > color.b + 60) == is_cloth
+  }
+}
