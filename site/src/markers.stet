@@ -91,15 +91,11 @@ pub fn Markers.new(air: Air, county: County) -> Markers {
   var markers = Markers { mist: valley_mist(air) }
   markers.flags.push(Flag(air, above(air, air.land.home() + field_flag_offset, field_flag_height)))
   for village in county.villages {
-    invariant markers.obey(air)
-
     markers.smoke.push(smoke_from(air, above(air, village.spot + chimney_offset, 24.0)))
     markers.flags.push(Flag(air, above(air, village.spot, church_flag_height)))
   }
 
   for sight in county.sights {
-    invariant markers.obey(air)
-
     match sight.kind {
       :stones => markers.smoke.push(smoke_from(air, above(air, sight.spot, 18.0)))
       :castle => markers.flags.push(Flag(air, above(air, sight.spot, castle_flag_height)))

@@ -39,7 +39,12 @@ pub fn Outing.phase(self) -> Phase {
   if @flight.balloon.has_landed { :landed } else { :flying }
 }
 
-pub fn Outing.launch(edit self) { @has_launched = true }
+pub fn Outing.launch(edit self) {
+  claim @phase() == if @flight.balloon.has_landed { Phase.landed } else { Phase.flying }
+  claim identical(@flight, old @flight)
+
+  @has_launched = true
+}
 
 // Moves everything on by a second. The other balloons fly whether she does or not.
 pub fn Outing.advance(edit self, order: Order) {

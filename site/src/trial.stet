@@ -135,6 +135,7 @@ pub fn choose_tour(night: NightNumber, air: Air, sights: [Sight]) -> Tour? {
   var dice = Dice(night, :trials)
   var best: Tour? = none
   for trials_flown in 0..most_trials {
+    // Only a trial that was completed is ever kept.
     invariant if best is some(tour) { is_flyable(tour, air, sights) }
 
     is_good_enough = best is some(kept) and kept.stops.size >= fewest_stops
