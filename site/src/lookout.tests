@@ -57,3 +57,22 @@ test "a suggested sight has a signpost over it, and another sight doesn't" {
     expect ((color.r, color.g, color.b) == (255, 200, 118)) == has_signpost
   }
 }
+
+test "the hill behind the camera isn't painted over the sky, when she looks up from a valley" {
+  tab = open_night(16)
+  tab.click("Cast off")
+  tab.type("Height to fly at", "60")
+  wait(3s)
+  tab.press("p")
+  tab.point_at(css(".scene"), 700.0, 380.0)
+  tab.pointer_down()
+  tab.point_at(css(".scene"), 290.0, 280.0)
+  tab.pointer_up()
+  wait(500ms)
+
+  // The sky is the same right across, and a field is much greener.
+  sky = tab.color_at(css(".scene"), 600.0, 10.0)
+  for x in [20.0, 150.0, 270.0] {
+    expect (tab.color_at(css(".scene"), x, 10.0).g - sky.g).abs() < 12
+  }
+}
