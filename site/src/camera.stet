@@ -91,6 +91,14 @@ pub fn Camera.project(self, place: Place) -> Point {
   }
 }
 
+// Where a shape with these corners is on the screen.
+pub fn Camera.outline(self, corners: [Place]) -> List<Point> {
+  // Nothing that's behind the camera is painted in front of it.
+  claim every point in result { point.depth >= nearest }
+
+  corners.map(corner => @project(corner))
+}
+
 // How far from the camera a marker can be read, in meters along a straight line.
 table reading_range(marker: Marker) -> F64 {
   :flag       => 900.0

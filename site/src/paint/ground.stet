@@ -16,7 +16,7 @@ const hedge_distance = 2400.0
 pub fn paint_field(painter: Painter, field: Field) {
   (pen, camera) = (painter.pen, painter.camera)
   color = painter.hazed(field.color, field.middle.spot)
-  painter.polygon(field.corners.map(corner => camera.project(corner)), color)
+  painter.polygon(camera.outline(field.corners), color)
 
   middle = camera.project(field.middle)
   if middle.depth > hedge_distance { return }

@@ -1,4 +1,4 @@
-import ../camera { Gaze }
+import ../camera { Gaze, Point }
 import ../county { County }
 import ../dice { NightNumber }
 import ../fleet { Fleet }
@@ -74,4 +74,101 @@ test "whatever counts as seen is painted" (night: NightNumber, tenths: u16) {
 
 test "smoke that's in view is painted when its chimney is behind the camera" {
   check_that_the_seen_are_painted(255, 0.0)
+}
+
+fn encloses(outline: [Point], x: F64, y: F64) -> Bool {
+  var is_inside = false
+  for i, from in outline {
+    to = outline[(i + 1) % outline.size]
+    if (from.y > y) != (to.y > y)
+        and x < from.x + (to.x - from.x) * (y - from.y) / (to.y - from.y) {
+      is_inside = not is_inside
+    }
+  }
+
+  is_inside
+}
+
+// The place that's on the line of sight through a pixel, this many meters ahead.
+fn along_sight(camera: Camera, x: F64, y: F64, depth: F64) -> Place {
+  (aside, down) = ((x - camera.width / 2.0) / camera.focal, (y - camera.horizon) / camera.focal)
+  Place {
+    spot: camera.eye.spot + (camera.forward + camera.right() * aside) * depth,
+    height: camera.eye.height - down * depth,
+  }
+}
+
+// Whether the line of sight through a pixel meets the box that just holds a field.
+fn sight_meets(camera: Camera, x: F64, y: F64, field: Field) -> Bool {
+  places = [camera.eye, along_sight(camera, x, y, 1.0)][..] + field.corners
+  var enters = 0.0, leaves = 2.0 * view_distance
+  for axis in 0..3 {
+    values = places.map(place => [place.spot.x, place.spot.y, place.height][axis])
+    depths = values[2..].map(value => (value - values[0]) / (values[1] - values[0]))
+    enters = max(enters, depths.min() else panic("a field has corners"))
+    leaves = min(leaves, depths.max() else panic("a field has corners"))
+  }
+
+  enters <= leaves
+}
+
+type Across = Int where -700 <= it <= 700
+type Along = Int where -1000 <= it <= 5000
+
+// The camera when she's low over the main valley or its sides, which brings it close to the hills.
+fn camera_in_valley(
+  land: Land,
+  across: Across,
+  along: Along,
+  up: u8,
+  gaze: Gaze,
+  is_phone: Bool,
+) -> Camera {
+  spot = land.valley_middle(F64(along)) + Vector { x: F64(across) }
+  (width, height) = if is_phone { (390.0, 844.0) } else { (1920.0, 900.0) }
+  Camera.following(
+    land,
+    Place { spot, height: land.height_at(spot) + F64(up) },
+    gaze,
+    width,
+    height,
+  )
+}
+
+test "the ground is painted where a line of sight meets it, and nowhere else" (
+  number: NightNumber,
+  across: Across,
+  along: Along,
+  up: u8,
+  down: i8,
+  is_phone: Bool,
+) {
+  set_time_limit(120s)
+  night = Night(number)
+  var patchwork = Patchwork()
+  for turn in 1..=6 {
+    gaze = Gaze {}.turned(F64(turn), F64(down) / 250.0)
+    camera = camera_in_valley(night.air.land, across, along, up, gaze, is_phone)
+    var pile = Pile { camera }
+    pile.add_fields(night, edit patchwork)
+    var near = List<(Frozen<Field>, List<Point>)>()
+    for (_, piece) in pile.pieces {
+      if piece is :field(field) and camera.depth_of(field.middle.spot) < 900.0 {
+        near.push((field, camera.outline(field.corners)))
+      }
+    }
+
+    for pixel in 0..81 {
+      (x, y) = (camera.width * F64(pixel % 9) / 8.0, camera.height * F64(pixel / 9) / 8.0)
+      var is_ground = false
+      for (field, outline) in near {
+        if not encloses(outline, x, y) { continue }
+        expect sight_meets(camera, x, y, field)
+        is_ground = true
+      }
+
+      // A line of sight that gets below the sea has met the ground on its way.
+      expect is_ground or along_sight(camera, x, y, 700.0).height > 0.0
+    }
+  }
 }
