@@ -77,8 +77,8 @@ pub fn Camera.depth_of(self, spot: Vector) -> F64 {
   (spot.x - @eye.spot.x) * @forward.x + (spot.y - @eye.spot.y) * @forward.y
 }
 
-// A place that's behind `nearest` is drawn as if it were there, which keeps a field that's partly
-// behind the camera in one piece.
+// A place that's behind `nearest` is put where it would be if it were that far ahead. So a shape
+// that may reach behind the camera needs `outline`.
 pub fn Camera.project(self, place: Place) -> Point {
   depth = @depth_of(place.spot)
   across = (place.spot.x - @eye.spot.x) * @forward.y - (place.spot.y - @eye.spot.y) * @forward.x
@@ -91,12 +91,26 @@ pub fn Camera.project(self, place: Place) -> Point {
   }
 }
 
-// Where a shape with these corners is on the screen.
+// Where a shape or a line with these corners is on the screen, once it's cut off at `nearest`.
 pub fn Camera.outline(self, corners: [Place]) -> List<Point> {
-  // Nothing that's behind the camera is painted in front of it.
+  // Nothing that's behind the camera is painted in front of it, and no corner that's ahead is lost.
   claim every point in result { point.depth >= nearest }
+  claim every corner in corners {
+    if @depth_of(corner.spot) >= nearest { any point in result { identical(point, @project(corner)) } }
+  }
 
-  corners.map(corner => @project(corner))
+  var points = List<Point>()
+  for i, corner in corners {
+    (point, next) = (@project(corner), corners[(i + 1) % corners.size])
+    next_depth = @depth_of(next.spot)
+    if point.depth >= nearest { points.push(point) }
+    if (point.depth >= nearest) != (next_depth >= nearest) {
+      cut = corner.toward(next, (nearest - point.depth) / (next_depth - point.depth))
+      points.push(Point { ..@project(cut), depth: nearest })
+    }
+  }
+
+  points
 }
 
 // How far from the camera a marker can be read, in meters along a straight line.

@@ -33,8 +33,8 @@ fn paint_furrows(painter: Painter, field: Field, depth: F64) {
   pen = painter.pen
   pen.begin_path()
   for row in 1..8 {
-    from = painter.camera.project(within(field.corners, F64(row) / 8.0, 0.07))
-    to = painter.camera.project(within(field.corners, F64(row) / 8.0, 0.93))
+    ends = [0.07, 0.93].map(up => within(field.corners, F64(row) / 8.0, up))
+    [from, to] = painter.camera.outline(ends) else continue
     pen.move_to(from.x, from.y)
     pen.line_to(to.x, to.y)
   }
@@ -82,12 +82,11 @@ pub fn paint_river(painter: Painter, land: Land, index: Int) {
   (south, north) = (F64(index) * stretch, F64(index + 1) * stretch)
   spot = land.river_middle(south)
   color = painter.hazed(water_color(painter, spot), spot)
-  banks = [(south, -1.0), (south, 1.0), (north, 1.0), (north, -1.0), (south, -1.0)].map(
-    ((y, across)) => painter.camera.project(on_river(land, y, across))
-  )
+  corners = [(south, -1.0), (south, 1.0), (north, 1.0), (north, -1.0), (south, -1.0)]
+  banks = painter.camera.outline(corners.map(((y, across)) => on_river(land, y, across)))
   painter.polygon(banks, color)
   painter.line(banks, color, 1.0)
-  if banks[0].depth < 2600.0 { paint_ripples(painter, land, index) }
+  if painter.camera.depth_of(spot) < 2600.0 { paint_ripples(painter, land, index) }
 }
 
 fn paint_ripples(painter: Painter, land: Land, index: Int) {
@@ -113,7 +112,8 @@ pub fn paint_brook(painter: Painter, land: Land, valley: SideValley, index: Int)
   spots = [index, index + 1].map(end => valley.middle(F64(end) * stretch))
   if (spots[0].x - land.river_middle(spots[0].y).x) * valley.side < -stretch / 2.0 { return }
   if painter.haziness(spots[0]) > 0.6 { return }
-  ends = spots.map(spot => painter.camera.project(Place { spot, height: land.height_at(spot) }))
+  ends = painter.camera.outline(spots.map(spot => Place { spot, height: land.height_at(spot) }))
+  if ends.is_empty() { return }
   width = 11.0 * (1.0 - 0.85 * F64(index) / F64(brook_stretches))
   color = painter.hazed(water_color(painter, spots[0]) * 0.85, spots[0])
   painter.line(ends, color, (0.45 * width * ends[0].scale).clamp(0.5, 9.0))
