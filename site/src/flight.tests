@@ -45,6 +45,18 @@ test "a balloon charts its layer once she turns to it, and only its layer" {
     == [Reading { layer: :high, wind: air.wind_at(place), seconds_flown: 0, marker: :balloon(3) }]
 }
 
+test "a balloon that's wholly behind her own isn't charted until she turns" {
+  air = Air(1)
+  var flight = Flight(air)
+  flight.fly(air, :hold(240), 200)
+  place = Place { spot: flight.balloon.place.spot + Vector { y: 1100.0 }, height: 290.0 }
+  marks = [Mark { marker: :balloon(3), place }]
+  flight.look(air, flight.camera(air, Gaze {}), marks)
+  expect flight.layers(air) == [:valley, :hilltop]
+  flight.look(air, flight.camera(air, Gaze { bearing: 0.2 }), marks)
+  expect flight.layers(air) == [:valley, :hilltop, :low]
+}
+
 test "the trial flight's orders take her past every suggested sight, at the same seconds" {
   night = Night(each(1, 2, 365))
   tour = night.tour else panic("there's no tour")
