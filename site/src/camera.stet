@@ -32,6 +32,8 @@ pub data Camera {
   focal: F64,
   horizon: F64,
   covers: List<Cover> = [],
+  // Her balloon's place, if the camera is following it.
+  her: Place? = none,
 }
 
 // Nothing is drawn closer to the camera than this.
@@ -46,7 +48,7 @@ pub fn Camera.following(land: Land, her: Place, gaze: Gaze, width: F64, height: 
   (eye, tilt) = eye_behind(land, her, gaze, distance)
   focal = min(0.88 * height, 1.25 * width)
   horizon = balloon_row * height - tilt * focal
-  Camera { eye, forward: Vector.along(gaze.bearing), width, height, focal, horizon }
+  Camera { eye, forward: Vector.along(gaze.bearing), width, height, focal, horizon, her }
 }
 
 // A camera for a sketch of something on the ground.
@@ -113,6 +115,10 @@ pub fn Camera.outline(self, corners: [Place]) -> List<Point> {
   points
 }
 
+// How tall her balloon is painted, in pixels. The camera backs away as she climbs, and she would
+// dwindle to a dot if she were to scale.
+pub fn Camera.her_size(self, her: Place) -> F64 { 46.8 * @project(her).scale + 0.13 * @focal }
+
 // How far from the camera a marker can be read, in meters along a straight line.
 table reading_range(marker: Marker) -> F64 {
   :flag       => 900.0
@@ -162,7 +168,16 @@ pub spec fn is_seen(camera: Camera, land: Land, mark: Mark) -> Bool {
     :balloon(_) => point.depth >= 156.0 and meters <= 1900.0
   }
 
+  is_behind_hers = if camera.her is some(her) {
+    (foot, size) = (camera.project(her), camera.her_size(her))
+    (x, y) = ((point.x - foot.x) / size / 0.37, ((foot.y - point.y) / size - 0.6) / 0.42)
+    x * x + y * y <= 1.0 and (point.depth >= foot.depth or mark.marker == :smoke)
+  } else {
+    false
+  }
+
   is_in_range
+    and not is_behind_hers
     and 0.2 * camera.width < point.x < 0.8 * camera.width
     and 0.08 * camera.height < point.y < 0.88 * camera.height
     and (not any cover in camera.covers {

@@ -179,8 +179,7 @@ fn paint_flier(painter: Painter, flier: Flier) {
     fire = flame(flier.climb, painter.time + 17.0 * F64(index))
     balloons.paint(painter, flier.place, balloon_height * point.scale, livery_of(index), fire)
   } else {
-    // The camera backs away as she climbs, and she would dwindle to a dot if she were to scale.
-    size = 0.6 * balloon_height * point.scale + 0.13 * camera.focal
+    size = camera.her_size(flier.place)
     balloons.paint(painter, flier.place, size, her_livery, flame(flier.climb, painter.time))
   }
 }
