@@ -98,7 +98,9 @@ pub fn Camera.outline(self, corners: [Place]) -> List<Point> {
   // Nothing that's behind the camera is painted in front of it, and no corner that's ahead is lost.
   claim every point in result { point.depth >= nearest }
   claim every corner in corners {
-    if @depth_of(corner.spot) >= nearest { any point in result { identical(point, @project(corner)) } }
+    if @depth_of(corner.spot) >= nearest {
+      any point in result { identical(point, @project(corner)) }
+    }
   }
 
   var points = List<Point>()
@@ -118,6 +120,16 @@ pub fn Camera.outline(self, corners: [Place]) -> List<Point> {
 // How tall her balloon is painted, in pixels. The camera backs away as she climbs, and she would
 // dwindle to a dot if she were to scale.
 pub fn Camera.her_size(self, her: Place) -> F64 { 46.8 * @project(her).scale + 0.13 * @focal }
+
+// Whether a marker is behind an oval that just holds her envelope. A trail of smoke is painted all
+// at once, at its chimney's depth, so even a part that's nearer than her may be covered.
+fn Camera.is_behind_her(self, marker: Marker, point: Point) -> Bool {
+  her = @her else return false
+  (foot, size) = (@project(her), @her_size(her))
+  across = (point.x - foot.x) / size / 0.37
+  up = ((foot.y - point.y) / size - 0.6) / 0.42
+  across * across + up * up <= 1.0 and (point.depth >= foot.depth or marker == :smoke)
+}
 
 // How far from the camera a marker can be read, in meters along a straight line.
 table reading_range(marker: Marker) -> F64 {
@@ -140,7 +152,7 @@ pub fn Camera.is_far_enough(self, marker: Marker, place: Place) -> Bool {
 }
 
 // She sees a mark if it's painted and near enough to read, is toward the middle of the picture,
-// and isn't beneath an instrument or behind a hill.
+// and isn't beneath an instrument, or behind her own balloon or a hill.
 pub fn Camera.sees(self, land: Land, mark: Mark) -> Bool {
   claim result == is_seen(self, land, mark)
 
@@ -150,6 +162,7 @@ pub fn Camera.sees(self, land: Land, mark: Mark) -> Bool {
     and 0.2 * @width < point.x < 0.8 * @width
     and 0.08 * @height < point.y < 0.88 * @height
     and not @covers.any(cover => cover.hides(point))
+    and not @is_behind_her(mark.marker, point)
     and @has_clear_view(land, mark.place)
 }
 
