@@ -55,3 +55,15 @@ test "she can change her mind about landing" {
   wait(8s)
   expect height(tab) > 110 and tab.is_visible("Land")
 }
+
+test "she lands if she asks to while she's still holding the key to sink" {
+  tab = cast_off(1)
+  wait(3s)
+  tab.key_down("down")
+  wait(1s)
+  tab.press("l")
+  wait(500ms)
+  tab.key_up("down")
+  wait(10s)
+  expect tab.is_visible("The log of night 1")
+}
