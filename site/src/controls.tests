@@ -67,3 +67,56 @@ test "she lands if she asks to while she's still holding the key to sink" {
   wait(10s)
   expect tab.is_visible("The log of night 1")
 }
+
+type Grip = key | pointer
+type Choice = land | layer | height
+
+test "her latest order stands, whatever she was holding and however she lets go" {
+  set_time_limit(120s)
+  (key, button) = each(("up", "Rise"), ("down", "Sink"))
+  (grip, choice) = (each(Grip.all), each(Choice.all))
+  tab = cast_off(1)
+  wait(3s)
+  match grip {
+    :key => tab.key_down(key)
+    :pointer => {
+      tab.hover(button)
+      tab.pointer_down()
+    }
+  }
+
+  wait(500ms)
+  match choice {
+    :land => tab.press("l")
+    :layer => tab.press_in(css(".gauge li button", showing: "Low drift"), "enter")
+    :height => tab.press_in("Height to fly at", "end")
+  }
+
+  wait(500ms)
+  match grip {
+    :key => {
+      tab.key_repeat(key)
+      tab.key_up(key)
+    }
+    :pointer => tab.pointer_up()
+  }
+
+  match choice {
+    :land => expect tab.is_visible("Stay up")
+    :layer => expect tab.value("Height to fly at") == "325"
+    :height => expect tab.value("Height to fly at") == "700"
+  }
+
+  // A fresh pull is later still.
+  tab.press_in(button, "enter")
+  wanted = height(tab) + if key == "up" { 32 } else { -32 }
+  expect tab.value("Height to fly at") == "{wanted}"
+}
+
+test "a key that was held before she chose the trial flight doesn't take over from it" {
+  tab = open_night(1)
+  tab.key_down("up")
+  tab.click("Ride the trial flight")
+  wait(1s)
+  expect tab.has_text(css(".advice"), "repeating the trial flight")
+}
