@@ -15,7 +15,7 @@ pub fn press_key(event: KeyEvent) {
   if event.ctrl or event.meta or event.alt or session.phase == :landed { return }
   control = control_for(event.code) else return
   event.prevent_default()
-  session.hold(control)
+  if not event.repeat { session.hold(control) }
 }
 
 pub fn lift_key(event: KeyEvent) {
@@ -44,6 +44,7 @@ pub view Controls() {
 }
 
 // The empty move handler makes the button follow a pointer that slides off it, until it's lifted.
+// A pointer has pulled already by the time of its click, so only a key's click pulls.
 view Cord(pull: Pull, children: view()) {
   <button
     class="cord {pull.name}"
@@ -52,7 +53,7 @@ view Cord(pull: Pull, children: view()) {
     on.pointermove={}
     on.pointerup={session.release(:pull(pull))}
     on.pointercancel={session.release(:pull(pull))}
-    on.click={session.pull(pull)}
+    on.click={if event.click_count == 0 { session.pull(pull) }}
   >
     children()
   </button>

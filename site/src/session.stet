@@ -68,7 +68,7 @@ pub fn begin(number: NightNumber) {
 
 pub fn launch_on_trial() {
   if @phase != :waiting { return }
-  @helm = :trial
+  set_helm(:trial)
   launch()
   face_next_stop()
 }
@@ -79,11 +79,19 @@ pub fn launch() {
   @time = @time.floor()
 }
 
-pub fn give(wanted: Order) {
-  if @phase == :flying { @helm = :own(wanted) }
+// This lets go of the cords, since one that's held would overrule it a second later.
+fn set_helm(chosen: Helm) {
+  for cord in Pull.all { release(:pull(cord)) }
+  @helm = chosen
 }
 
-pub fn pull(cord: Pull) { give(order_after(cord, @flight.balloon.place.height)) }
+pub fn give(wanted: Order) {
+  if @phase == :flying { set_helm(:own(wanted)) }
+}
+
+pub fn pull(cord: Pull) {
+  if @phase == :flying { @helm = :own(order_after(cord, @flight.balloon.place.height)) }
+}
 
 pub fn toggle_landing() {
   if @order == :land { pull(:burn) } else { give(:land) }
