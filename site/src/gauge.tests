@@ -80,6 +80,19 @@ test "a layer that nothing marks is charted just as she climbs into it" {
   expect tab.texts(css(".gauge [aria-current] .heading")) == ["northeast"]
 }
 
+test "with only a keyboard, she can look up and chart a balloon that's high overhead" {
+  tab = cast_off(1)
+  wait(5s)
+  tab.press("p")
+  turn_left(tab, 9)
+  expect not layers(tab).has("Moon road")
+  tab.key_down("pageup")
+  wait(1s)
+  tab.key_up("pageup")
+  turn_left(tab, 9)
+  expect layers(tab).has("Moon road")
+}
+
 test "choosing a layer on the chart asks for a height in it" {
   tab = cast_off(1)
   wait(1s)
