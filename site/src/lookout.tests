@@ -37,6 +37,42 @@ test "half a second of the right arrow takes her past the moon" {
   expect shows_moon_at(tab, 251.0) and not shows_moon_at(tab, 627.0)
 }
 
+fn blues_across_view(tab: BrowserTab) -> List<Int> {
+  wait(500ms)
+  List.filled_by(12, i => tab.color_at(css(".scene"), 30.0 + 80.0 * F64(i), 20.0 + 44.0 * F64(i)).b)
+}
+
+test "each way that a drag turns the view, a key turns it too" {
+  set_time_limit(120s)
+
+  // A drag of this many pixels undoes half a second of the key.
+  (key, across, down) = each(
+    ("left", -205.714, 0.0),
+    ("right", 205.714, 0.0),
+    ("pageup", 0.0, 135.0),
+    ("pagedown", 0.0, -135.0),
+  )
+
+  // She pauses well above the valley, where the camera is free to go up and down.
+  tab = visits.cast_off(1)
+  tab.press("f")
+  wait(2s)
+  tab.press("p")
+  before = blues_across_view(tab)
+  tab.key_down(key)
+  wait(500ms)
+  tab.key_up(key)
+  turned = blues_across_view(tab)
+  expect any i in 0..12 { (turned[i] - before[i]).abs() > 10 }
+
+  tab.point_at(css(".scene"), 500.0, 250.0)
+  tab.pointer_down()
+  tab.point_at(css(".scene"), 500.0 + across, 250.0 + down)
+  tab.pointer_up()
+  after = blues_across_view(tab)
+  expect every i in 0..12 { (after[i] - before[i]).abs() <= 2 }
+}
+
 test "a suggested sight has a signpost over it, and another sight doesn't" {
   night = Night(1)
   land = night.air.land
