@@ -21,8 +21,11 @@ const first_order = Order.hold(240)
 // In radians for each real second.
 const turning_speed = 1.5
 
+// How much a gaze's tilt changes in each real second.
+const tilting_speed = 0.4
+
 // Something that acts for as long as its key or button is held.
-pub type Control = pull(Pull) | look_left | look_right
+pub type Control = pull(Pull) | look_left | look_right | look_up | look_down
 
 // A turn that goes on by itself. The higher `briskness` is, the sooner it's over.
 data Turning { bearing: F64, briskness: F64 }
@@ -130,6 +133,8 @@ fn face_next_stop() {
 fn keep_turning(seconds: F64) {
   if @held.has(:look_left) { turn(-turning_speed * seconds, 0.0) }
   if @held.has(:look_right) { turn(turning_speed * seconds, 0.0) }
+  if @held.has(:look_up) { turn(0.0, -tilting_speed * seconds) }
+  if @held.has(:look_down) { turn(0.0, tilting_speed * seconds) }
   Turning { bearing, briskness } = @turning else return
   left_to_turn = (bearing - @gaze.bearing + pi).floor_mod(tau) - pi
   @gaze = @gaze.turned(left_to_turn * (1.0 - (-briskness * seconds).exp()), 0.0)

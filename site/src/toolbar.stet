@@ -66,8 +66,9 @@ pub view Help() {
     </p>
     <p>
       <b>"Look around, "</b>
-      "by dragging or with the left and right arrow keys. A layer goes on your chart when you fly "
-      "in it, or turn to face smoke, a flag or a balloon that's in it and near enough to read."
+      "by dragging, or with the left and right arrow keys, Page Up and Page Down. A layer goes on "
+      "your chart when you fly in it, or turn to face smoke, a flag or a balloon that's in it and "
+      "near enough to read."
     </p>
     <p>
       <b>"Drift over a sight, "</b>
