@@ -1,3 +1,5 @@
+import ./log { Log }
+
 // Each new thing that the pilot says, over a flight with these orders.
 fn all_said(night: Night, orders: [Order]) -> List<Advice> {
   var flight = Flight(night.air), said = List<Advice>()
@@ -38,4 +40,30 @@ test "once she has drifted past the launch field, the valley air isn't offered a
 
   expect -700.0 < flight.balloon.place.spot.y < -200.0
   expect advice(night, flight, :hold(80)) == :too_far_south
+}
+
+// What her log would call the landing, if she asked for one now.
+fn title_if_she_lands(night: Night, take flight: Flight) -> Text {
+  while not flight.balloon.has_landed { flight.advance(night.air, night.county.sights, :land) }
+  Log(night, flight).entries.last()?.title else panic("a log has its landing")
+}
+
+// She flies the tour, but comes down the last of the valley at this height and doesn't land.
+fn check_the_place_to_land(night: Night, last_order: Order) {
+  orders = (night.tour else panic("there's no tour")).orders.filter(order => order != :land)
+  var flight = Flight(night.air), chances = 0
+  for order in orders[..orders.size - 100] + List.filled(300, last_order) {
+    flight.advance(night.air, night.county.sights, order)
+    if advice(night, flight, order) == :land_here {
+      expect title_if_she_lands(night, flight) == "Home again"
+      chances += 1
+    }
+  }
+
+  // That's five real seconds in which to act.
+  expect chances >= 50
+}
+
+test "the pilot stops calling it the place to land once she's too far past to get down in time" {
+  check_the_place_to_land(Night(1), :hold(125))
 }
