@@ -1,3 +1,5 @@
+import ./balloon { Height }
+import ./dice { NightNumber }
 import ./log { Log }
 
 // Each new thing that the pilot says, over a flight with these orders.
@@ -66,4 +68,14 @@ fn check_the_place_to_land(night: Night, last_order: Order) {
 
 test "the pilot stops calling it the place to land once she's too far past to get down in time" {
   check_the_place_to_land(Night(1), :hold(125))
+}
+
+type InValleyAir = Height where it < 130
+
+test "whenever the pilot says that this is the place to land, a landing ends at home" (
+  number: NightNumber,
+  height: InValleyAir,
+) {
+  set_time_limit(120s)
+  check_the_place_to_land(Night(number), :hold(height))
 }
