@@ -1,9 +1,10 @@
 // What the pilot says, which depends on how the flight is going.
-import ./balloon { Order }
+import ./balloon { Balloon, Order }
 import ./county { county_half_width, county_length }
 import ./flight { Flight }
 import ./night { Night }
-import ./wind { Layer, layer_at }
+import ./trial { is_home }
+import ./wind { Air, Layer, layer_at }
 
 pub table Advice | text: Str {
   how_to_fly     | "Rise or sink to catch another wind. The dots on the ground show where this one goes."
@@ -22,6 +23,17 @@ pub table Advice | text: Str {
 // The first three pieces of advice get this many of the flight's seconds each.
 const lesson_seconds = 130
 
+// A landing that takes more seconds than this ends far from where it began.
+const longest_landing = 300
+
+// A balloon drifts on as it sinks, and further if the pilot has to wait for a dry bank.
+fn would_land_at_home(balloon: Balloon, air: Air) -> Bool {
+  var later = balloon
+  for _ in 0..longest_landing { later = later.after(air, :land) }
+
+  is_home(later, air)
+}
+
 pub fn advice(night: Night, flight: Flight, order: Order) -> Advice? {
   (land, place) = (night.air.land, flight.balloon.place)
   if flight.is_out_of_gas() { return :out_of_gas }
@@ -32,7 +44,12 @@ pub fn advice(night: Night, flight: Flight, order: Order) -> Advice? {
   // From higher up, the winds on the way down would carry her off again.
   is_low = layer_at(place.height) == Layer.valley
   is_over_home = place.spot.distance_to(land.home()) < 200.0
-  if is_low and is_over_home and not flight.visits.is_empty() { return :land_here }
+  if is_low
+      and is_over_home
+      and not flight.visits.is_empty()
+      and would_land_at_home(flight.balloon, night.air) {
+    return :land_here
+  }
 
   has_seen_all = night.suggestions().all(stop => flight.has_passed(stop.sight))
   if place.spot.y < (if has_seen_all { 0.0 } else { -700.0 }) { return :too_far_south }
