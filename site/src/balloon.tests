@@ -55,6 +55,16 @@ test "a landing that begins over the river ends on dry land within ten minutes" 
   expect end.place.height == air.land.height_at(end.place.spot)
 }
 
+test "a landing in a side valley doesn't end in its brook" {
+  air = Air(1)
+  valley = air.land.side_valleys[0]
+  spot = valley.middle(each(900.0, 1200.0, 1500.0, 1800.0))
+  start = Balloon { place: Place { spot, height: air.land.height_at(spot) + clearance } }
+  end = start.after_seconds(air, :land, 600)
+  brook = valley.middle((end.place.spot.x - valley.mouth.x).abs())
+  expect end.has_landed and end.place.spot.distance_to(brook) > 2.0
+}
+
 test "between steps, it's drawn on the way to its next place" {
   air = Air(7)
   balloon = Balloon.at_launch(air).after_seconds(air, :hold(500), 60)
