@@ -65,6 +65,22 @@ test "a landing in a side valley doesn't end in its brook" {
   expect end.has_landed and end.place.spot.distance_to(brook) > 2.0
 }
 
+type UpSideValley = Int where 0 <= it <= 3500
+
+test "a landing that begins over a brook ends on dry land within ten minutes" (
+  night: NightNumber,
+  out: UpSideValley,
+  up: u8,
+) {
+  air = Air(night)
+  for valley in air.land.side_valleys {
+    spot = valley.middle(F64(out))
+    start = Balloon { place: Place { spot, height: air.land.height_at(spot) + F64(up) } }
+    end = start.after_seconds(air, :land, 600)
+    expect end.has_landed and not air.land.is_water(end.place.spot)
+  }
+}
+
 test "between steps, it's drawn on the way to its next place" {
   air = Air(7)
   balloon = Balloon.at_launch(air).after_seconds(air, :hold(500), 60)

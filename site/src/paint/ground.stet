@@ -108,13 +108,17 @@ fn paint_ripples(painter: Painter, land: Land, index: Int) {
 // A brook runs from this far up each side valley.
 pub const brook_stretches = 70
 
+// In meters. It narrows toward its source.
+fn brook_width(index: Int) -> F64 {
+  0.45 * 11.0 * (1.0 - 0.85 * F64(index) / F64(brook_stretches))
+}
+
 pub fn paint_brook(painter: Painter, land: Land, valley: SideValley, index: Int) {
   spots = [index, index + 1].map(end => valley.middle(F64(end) * stretch))
   if (spots[0].x - land.river_middle(spots[0].y).x) * valley.side < -stretch / 2.0 { return }
   if painter.haziness(spots[0]) > 0.6 { return }
   ends = painter.camera.outline(spots.map(spot => Place { spot, height: land.height_at(spot) }))
   if ends.is_empty() { return }
-  width = 11.0 * (1.0 - 0.85 * F64(index) / F64(brook_stretches))
   color = painter.hazed(water_color(painter, spots[0]) * 0.85, spots[0])
-  painter.line(ends, color, (0.45 * width * ends[0].scale).clamp(0.5, 9.0))
+  painter.line(ends, color, (brook_width(index) * ends[0].scale).clamp(0.5, 9.0))
 }
