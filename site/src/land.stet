@@ -12,6 +12,9 @@ pub const highest_hill = 235.0
 // The river broadens into a lake this often, and is narrowest at the launch field.
 pub const lake_spacing = 2800.0
 
+// A brook runs from this far up each side valley.
+pub const brook_length = 2800.0
+
 // How far the flat floor of the main valley reaches to each side.
 const floor_half_width = 220.0
 
@@ -64,6 +67,7 @@ pub fn river_half_width(y: F64) -> F64 {
 
 pub fn Land.is_water(self, spot: Vector) -> Bool {
   (spot.x - @river_middle(spot.y).x).abs() < river_half_width(spot.y)
+    or @side_valleys.any(valley => valley.is_brook(spot))
 }
 
 // The main valley's floor falls toward the south for ever, but never reaches the sea.
@@ -76,6 +80,12 @@ pub fn SideValley.middle(self, out: F64) -> Vector {
 }
 
 fn SideValley.how_far_out(self, spot: Vector) -> F64 { max(0.0, @side * (spot.x - @mouth.x)) }
+
+// This takes in the brook's wet margins, and narrows toward its source as the brook does.
+fn SideValley.is_brook(self, spot: Vector) -> Bool {
+  out = min(@how_far_out(spot), brook_length)
+  spot.distance_to(@middle(out)) < mix(3.5, 1.0, out / brook_length)
+}
 
 // What's left of the upland's height at a spot, once this valley has been cut into it.
 fn SideValley.cut(self, spot: Vector, upland: F64) -> F64 {

@@ -1,7 +1,7 @@
 // Paints the fields, the trees and the water.
 import browser
 import math { tau }
-import ../land { Land, SideValley, floor_height, river_half_width }
+import ../land { Land, SideValley, brook_length, floor_height, river_half_width }
 import ../vector { Place, Vector, ease }
 import ./color { Color, rgb }
 import ./fields { Field, within }
@@ -105,8 +105,7 @@ fn paint_ripples(painter: Painter, land: Land, index: Int) {
   pen.global_alpha = 1
 }
 
-// A brook runs from this far up each side valley.
-pub const brook_stretches = 70
+pub const brook_stretches = (brook_length / stretch).to_int_clamped()
 
 // In meters. It narrows toward its source.
 fn brook_width(index: Int) -> F64 {
