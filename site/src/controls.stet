@@ -8,8 +8,8 @@ table control_for(key: Str) -> Control? {
   "ArrowDown" or "KeyS"  => :pull(:vent)
   "ArrowLeft" or "KeyA"  => :look_left
   "ArrowRight" or "KeyD" => :look_right
-  "PageUp" => :look_up
-  "PageDown" => :look_down
+  "PageUp"               => :look_up
+  "PageDown"             => :look_down
   else                   => none
 }
 

@@ -93,7 +93,9 @@ pub fn give(wanted: Order) {
 }
 
 pub fn pull(cord: Pull) {
-  if @phase == :flying { @helm = :own(order_after(cord, @flight.balloon.place.height)) }
+  if @phase == :flying {
+    @helm = :own(order_after(cord, @flight.balloon.place.height))
+  }
 }
 
 pub fn toggle_landing() {
