@@ -35,13 +35,15 @@ pub fn Balloon.after(self, air: Air, order: Order) -> Balloon {
 
   claim if @has_landed { identical(result, self) }
 
-  // It never goes through a hill, comes down on water, or lands without being told to.
+  // It never goes through a hill, lands on water or in the air, or lands without being told to.
   claim if not @has_landed {
     not (result.place.height < air.land.height_at(result.place.spot))
   }
 
   claim if result.has_landed and not @has_landed {
-    order == :land and not air.land.is_water(result.place.spot)
+    order == :land
+      and not air.land.is_water(result.place.spot)
+      and identical(result.place.height, air.land.height_at(result.place.spot))
   }
 
   if @has_landed { return self }

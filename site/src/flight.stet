@@ -64,6 +64,16 @@ pub fn Flight.advance(edit self, air: Air, sights: [Sight], order: Order) {
       == ((old self).has_passed(i) or sight.spot.distance_to(@balloon.place.spot) <= 240.0)
   }
 
+  // The log keeps its entries, and a new one is of a new sight, at the second that she reached it.
+  claim @visits.size >= old @visits.size
+  claim every i, visit in @visits {
+    if i < old @visits.size {
+      visit == (old @visits)[i]
+    } else {
+      visit.second == @seconds() and not (old self).has_passed(visit.sight)
+    }
+  }
+
   @balloon = @balloon.after(air, if @is_out_of_gas() { :land } else { order })
   @track.push(@balloon.place)
   @seconds_in.get_or_insert(layer_at(@balloon.place.height), 0) += 1

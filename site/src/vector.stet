@@ -13,7 +13,16 @@ pub fn Vector.along(bearing: F64) -> Vector { Vector { x: bearing.sin(), y: bear
 pub fn Vector.bearing(self) -> F64 { @x.atan2(@y).floor_mod(tau) }
 pub fn Vector.dot(self, other: Vector) -> F64 { @x * other.x + @y * other.y }
 pub fn Vector.length(self) -> F64 { @dot(self).sqrt() }
-pub fn Vector.distance_to(self, other: Vector) -> F64 { (other - self).length() }
+
+pub fn Vector.distance_to(self, other: Vector) -> F64 {
+  // The claims about reaching a sight and getting home measure by this, as their code does.
+  claim identical(
+    result,
+    ((other.x - @x) * (other.x - @x) + (other.y - @y) * (other.y - @y)).sqrt(),
+  )
+
+  (other - self).length()
+}
 
 // The same direction at another length. A vector of zero has no direction, and stays zero.
 pub fn Vector.with_length(self, length: F64) -> Vector {

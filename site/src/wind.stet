@@ -68,7 +68,14 @@ pub fn Air.wind_in(self, layer: Layer, spot: Vector) -> Vector {
   if layer == :valley { @land.downstream(spot) * valley_speed } else { @aloft[Int(layer) - 1] }
 }
 
-pub fn Air.wind_at(self, place: Place) -> Vector { @wind_in(layer_at(place.height), place.spot) }
+pub fn Air.wind_at(self, place: Place) -> Vector {
+  // What carries a thing is the wind that the chart gives for the layer that it's in.
+  claim every layer: Layer {
+    if layer.bottom <= place.height < layer.top { identical(result, @wind_in(layer, place.spot)) }
+  }
+
+  @wind_in(layer_at(place.height), place.spot)
+}
 
 // Where the wind takes anything that floats, in one second.
 pub fn Air.carry(self, place: Place) -> Vector { place.spot + @wind_at(place) }
