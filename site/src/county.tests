@@ -13,6 +13,11 @@ test "only the ferries are on the water" (night: NightNumber) {
   for village in county.villages { expect not land.is_water(village.spot) }
 }
 
+test "no sight stands in a brook on night 32" {
+  land = Land(32)
+  expect County(32, land).sights.all(sight => sight.kind == :ferry or not land.is_water(sight.spot))
+}
+
 test "no two sights are within reach at once, and none from the launch field" (night: NightNumber) {
   land = Land(night)
   sights = County(night, land).sights
