@@ -59,6 +59,7 @@ fn Surveyor.free_spot(edit self, land: Land) -> Vector {
 
     is_by_river = (spot.x - land.valley_middle(spot.y).x).abs() < 340.0
     if not is_by_river
+        and not land.is_water(spot)
         and is_level(land, spot)
         and @taken.all(other => other.distance_to(spot) > elbow_room) {
       @taken.push(spot)
