@@ -135,7 +135,7 @@ fn camera_in_valley(
   )
 }
 
-test "the ground is painted where a line of sight meets it, and nowhere else" (
+fn check_the_ground(
   number: NightNumber,
   across: Across,
   along: Along,
@@ -143,7 +143,6 @@ test "the ground is painted where a line of sight meets it, and nowhere else" (
   down: i8,
   is_phone: Bool,
 ) {
-  set_time_limit(120s)
   night = Night(number)
   var patchwork = Patchwork()
   for turn in 1..=6 {
@@ -171,4 +170,20 @@ test "the ground is painted where a line of sight meets it, and nowhere else" (
       expect is_ground or along_sight(camera, x, y, 700.0).height > 0.0
     }
   }
+}
+
+test "the ground is painted where a line of sight meets it, and nowhere else" (
+  number: NightNumber,
+  across: Across,
+  along: Along,
+  up: u8,
+  down: i8,
+  is_phone: Bool,
+) {
+  set_time_limit(120s)
+  check_the_ground(number, across, along, up, down, is_phone)
+}
+
+test "a slope that's close beside the camera has no hole in it" {
+  check_the_ground(9997, -144, 4901, 46, 0, false)
 }
