@@ -36,8 +36,9 @@ pub data Camera {
   her: Place? = none,
 }
 
-// Nothing is drawn closer to the camera than this.
-pub const nearest = 30.0
+// Nothing is drawn closer to the camera than this. A steep slope in the corner of a wide window can
+// be under 30 meters ahead.
+pub const nearest = 10.0
 
 // The balloon is drawn this share of the way down the screen.
 const balloon_row = 0.46
