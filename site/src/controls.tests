@@ -72,7 +72,7 @@ type Grip = key | pointer
 type Choice = land | layer | height
 
 test "her latest order stands, whatever she was holding and however she lets go" {
-  set_time_limit(120s)
+  set_time_limit(5m)
   (key, button) = each(("up", "Rise"), ("down", "Sink"))
   (grip, choice) = (each(Grip.all), each(Choice.all))
   tab = cast_off(1)

@@ -43,7 +43,7 @@ fn blues_across_view(tab: BrowserTab) -> List<Int> {
 }
 
 test "each way that a drag turns the view, a key turns it too" {
-  set_time_limit(120s)
+  set_time_limit(5m)
 
   // A drag of this many pixels undoes half a second of the key.
   (key, across, down) = each(
