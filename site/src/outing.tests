@@ -188,3 +188,28 @@ test "the pennant on the village church is painted on the downwind side of its p
     expect (color.r > color.g + 60 and color.r > color.b + 60) == is_cloth
   }
 }
+
+// The middle of what's brighter than the sky, along 41 pixels of a row.
+fn middle_of_glow(tab: BrowserTab, near: F64, y: F64) -> F64 {
+  xs = List.filled_by(41, i => near.round() + F64(i - 20))
+  sky = brightness(tab, xs[0], y)
+  glows = xs.map(x => (x, F64(max(0, brightness(tab, x, y) - sky))))
+  glows.sum(((x, glow)) => x * glow) / glows.sum(((_, glow)) => glow)
+}
+
+test "on night 42, casting off late in a second doesn't set another balloon back" {
+  set_time_limit(120s)
+  night = Night(42)
+  start = Fleet(42, night.air).companions[0].balloon.place
+  basket = camera_at_launch(night, 1280.0, 720.0).project(start)
+  (x, y) = (basket.x, basket.y - 53.0 * basket.scale)
+
+  // Each frame is a tenth of a second, in which the wind takes it 0.04 pixels to the right.
+  tab = open_at(42, 1280, 720, frame_rate: 100)
+  tab.resize(1280, 720)
+  wait(90ms)
+  before = middle_of_glow(tab, x, y)
+  tab.click("Cast off")
+  wait(10ms)
+  expect 0.0 <= middle_of_glow(tab, x, y) - before < 0.1
+}
