@@ -3,6 +3,7 @@
 import test_tabs { BrowserTab, css, open_blank_tab, wait }
 import ./camera { Cover, Gaze }
 import ./dice { NightNumber }
+import ./helm { Helm }
 import ./markers { Mark }
 import ./paint/weather
 import ./vector { Vector }
@@ -36,6 +37,22 @@ fn edge_near(tab: BrowserTab, near: F64, y: F64, inward: F64) -> F64 {
   first + 0.5 - 0.5 * inward
 }
 
+fn expect_balloon_at(tab: BrowserTab, camera: Camera, place: Place) {
+  basket = camera.project(place)
+
+  // Its envelope is widest 53 meters above the basket, where it reaches 27 to each side.
+  (reach, y) = (27.3 * basket.scale, basket.y - 53.0 * basket.scale)
+  (left, right) =
+    (edge_near(tab, basket.x - reach, y, 1.0), edge_near(tab, basket.x + reach, y, -1.0))
+  expect ((left + right) / 2.0).is_near(basket.x, 0.75)
+  expect (right - left).is_near(2.0 * reach, 2.0)
+}
+
+// Where the wind takes a balloon that holds its height.
+fn carried(night: Night, start: Place, seconds: F64) -> Place {
+  Place { ..start, spot: start.spot + night.air.wind_at(start) * seconds }
+}
+
 test "another balloon is painted where this night's wind has taken it, even between seconds" {
   set_time_limit(120s)
 
@@ -48,15 +65,41 @@ test "another balloon is painted where this night's wind has taken it, even betw
   tab.resize(2000, 1400)
   for seconds in [11.25, 12.5, 13.75, 15.0] {
     wait(125ms)
-    basket =
-      camera.project(Place { ..start, spot: start.spot + night.air.wind_at(start) * seconds })
+    expect_balloon_at(tab, camera, carried(night, start, seconds))
+  }
+}
 
-    // Its envelope is widest 53 meters above the basket, where it reaches 27 to each side.
-    (reach, y) = (27.3 * basket.scale, basket.y - 53.0 * basket.scale)
-    (left, right) =
-      (edge_near(tab, basket.x - reach, y, 1.0), edge_near(tab, basket.x + reach, y, -1.0))
-    expect ((left + right) / 2.0).is_near(basket.x, 0.75)
-    expect (right - left).is_near(2.0 * reach, 2.0)
+test "whenever and however she casts off, no balloon jumps, and each goes on with its wind" {
+  set_time_limit(5m)
+  (frames_waited, is_riding) = (each(1..=4), each(false, true))
+  night = Night(25)
+  start = Fleet(25, night.air).companions[0].balloon.place
+  tab = open_at(25, 2000, 1400, frame_rate: 8)
+  wait(125ms * frames_waited)
+  tab.click(if is_riding { "Ride the trial flight" } else { "Cast off" })
+
+  // A drag to and fro stops the pilot from turning her.
+  tab.point_at(css(".scene"), 900.0, 900.0)
+  tab.pointer_down()
+  for x in [950.0, 900.0] { tab.point_at(css(".scene"), x, 900.0) }
+  tab.pointer_up()
+  tab.resize(2000, 1400)
+
+  // She leaves the ground as one of the night's seconds begins. The camera follows her, so a jump
+  // of hers would show too.
+  lift_off = (1.25 * F64(frames_waited)).ceil()
+  helm = if is_riding { Helm.trial } else { Helm.own(:hold(240)) }
+  for frame in frames_waited + 1..=frames_waited + 2 {
+    wait(125ms)
+    time = 1.25 * F64(frame)
+    var her = Balloon.at_launch(night.air)
+    for second in 0..(time - lift_off).floor().to_int_clamped(0) {
+      her = her.after(night.air, helm.order(night.tour, second))
+    }
+
+    place = her.place_after(night.air, share_of_second(time))
+    camera = Camera.following(night.air.land, place, Gaze {}, 2000.0, 1400.0)
+    expect_balloon_at(tab, camera, carried(night, start, time))
   }
 }
 
