@@ -3,7 +3,6 @@ import browser
 import extra/gestures
 import ./camera { Camera, Cover }
 import ./markers { Mark }
-import ./outing { share_of_second }
 import ./paint/balloons { balloon_height }
 import ./paint/guides
 import ./vector { Place }
@@ -63,11 +62,11 @@ fn animate(canvas: HTMLCanvasElement) {
 }
 
 fn paint_guides(painter: Painter) {
-  (air, share) = (session.night.air, share_of_second(session.time))
+  air = session.night.air
   guides.paint_course(painter, air, session.her_place())
   paint_signposts(painter)
   for sighting in session.flight.sightings {
-    age = F64(session.flight.seconds() - sighting.second) + share
+    age = session.time_aloft() - F64(sighting.second)
     if age < guides.ring_seconds {
       guides.paint_sighting(painter, air, place_now(sighting.mark), sighting.layer(), age)
     }

@@ -10,11 +10,14 @@ import ./wind { Layer }
 
 pub type Phase = waiting | flying | landed
 
+// Everything moves in whole seconds, so once she casts off, the ropes slip until the next begins.
+type Ropes = tied | slipping | gone
+
 pub type Outing {
   pub readonly night: Night,
   pub readonly fleet: Fleet,
   pub readonly flight: Flight,
-  has_launched: Bool = false,
+  ropes: Ropes = :tied,
 }
   // Every second of her track went where this night's wind blows.
   claim every i in 1..@flight.track.size {
@@ -35,21 +38,27 @@ pub fn Outing.new(take night: Night) -> Outing {
 }
 
 pub fn Outing.phase(self) -> Phase {
-  if not @has_launched { return :waiting }
+  if @ropes == :tied { return :waiting }
   if @flight.balloon.has_landed { :landed } else { :flying }
 }
 
-pub fn Outing.launch(edit self) {
+pub fn Outing.is_adrift(self) -> Bool { @ropes == :gone and not @flight.balloon.has_landed }
+
+pub fn Outing.launch(edit self, time: F64) {
+  require @phase() == :waiting
   claim @phase() == if @flight.balloon.has_landed { Phase.landed } else { Phase.flying }
   claim identical(@flight, old @flight)
 
-  @has_launched = true
+  // She doesn't jump ahead by the part of the second that has already gone.
+  claim @is_adrift() == (@phase() == :flying and time - time.floor() == 0.0)
+
+  @ropes = if share_of_second(time) == 0.0 { :gone } else { :slipping }
 }
 
 // Moves everything on by a second. The other balloons fly whether she does or not.
 pub fn Outing.advance(edit self, order: Order) {
   claim @fleet.has_drifted_from(old @fleet, @night.air)
-  claim if (old self).phase() == :flying {
+  claim if (old self).is_adrift() {
     obeyed = if old @flight.seconds() < 3 * 60 * 60 { order } else { Order.land }
     identical(@flight.balloon, (old @flight.balloon).after(@night.air, obeyed))
       and every i, sight in @night.county.sights {
@@ -61,20 +70,30 @@ pub fn Outing.advance(edit self, order: Order) {
     identical(@flight, old @flight)
   }
 
+  // The ropes hold her for no more than the second in which she casts off.
+  claim @is_adrift() == (@phase() == :flying)
+  claim (@phase() == :waiting) == ((old self).phase() == :waiting)
+
   @fleet.advance(@night.air, @night.county.sights)
-  if @phase() == :flying { @flight.advance(@night.air, @night.county.sights, order) }
+  if @is_adrift() { @flight.advance(@night.air, @night.county.sights, order) }
+  if @ropes == :slipping { @ropes = :gone }
 }
 
 // Where she's painted at a time, in seconds, that's part of the way to the next `advance`.
 pub fn Outing.her_place(self, time: F64) -> Place {
-  claim if @phase() == :flying {
+  claim if @is_adrift() {
     @flight.balloon.is_painted_at(result, @night.air, time - time.floor())
   } else {
     identical(result, @flight.balloon.place)
   }
 
-  if not @has_launched { return @flight.balloon.place }
+  if not @is_adrift() { return @flight.balloon.place }
   @flight.balloon.place_after(@night.air, share_of_second(time))
+}
+
+// How many seconds she has been in the air at that time.
+pub fn Outing.time_aloft(self, time: F64) -> F64 {
+  F64(@flight.seconds()) + if @is_adrift() { share_of_second(time) } else { 0.0 }
 }
 
 // The balloons to paint at that time. Hers is the last.

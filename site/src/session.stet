@@ -56,6 +56,7 @@ pub live order = if @flight.is_out_of_gas() {
 }
 
 pub fn her_place() -> Place { @outing.her_place(@time) }
+pub fn time_aloft() -> F64 { @outing.time_aloft(@time) }
 pub fn fliers() -> List<Flier> { @outing.fliers(@time) }
 
 // Starts a night afresh, with her on the ground.
@@ -77,9 +78,7 @@ pub fn launch_on_trial() {
 }
 
 pub fn launch() {
-  if @phase != :waiting { return }
-  @outing.launch()
-  @time = @time.floor()
+  if @phase == :waiting { @outing.launch(@time) }
 }
 
 // This lets go of the cords, since one that's held would overrule it a second later.
