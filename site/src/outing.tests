@@ -7,6 +7,7 @@ import ./helm { Helm }
 import ./markers { Mark }
 import ./paint/weather
 import ./vector { Vector }
+import ./visits { drag_round }
 import ./wind
 import ./words
 
@@ -255,4 +256,45 @@ test "on night 42, casting off late in a second doesn't set another balloon back
   tab.click("Cast off")
   wait(10ms)
   expect 0.0 <= middle_of_glow(tab, x, y) - before < 0.1
+}
+
+// The bearing that puts a place this many pixels from the left of a 1280 by 720 window.
+fn bearing_for(night: Night, her: Place, place: Place, x: F64) -> F64 {
+  var bearing = (place.spot - her.spot).bearing()
+  for _ in 0..40 {
+    camera = Camera.following(night.air.land, her, Gaze { bearing }, 1280.0, 720.0)
+    bearing += (camera.project(place).x - x) / 900.0
+  }
+
+  bearing
+}
+
+test "late in a second, a balloon marks the wind where it's painted, and not where it began" {
+  set_time_limit(120s)
+
+  // The middle three fifths end at 1024 pixels. One balloon is coming in, and one going out.
+  (index, title, is_painted_inside) = each((2, "High drift", true), (3, "Middle drift", false))
+  night = Night(42)
+  var her = Balloon.at_launch(night.air)
+  for _ in 0..61 { her = her.after(night.air, :hold(240)) }
+
+  place = her.place_after(night.air, 0.875)
+  start = Fleet(42, night.air).companions[index].balloon.place
+  (began, painted) = (carried(night, start, 61.0), carried(night, start, 61.875))
+  bearing = bearing_for(night, place, began.toward(painted, 0.5), 1024.0)
+  camera = Camera.following(night.air.land, place, Gaze { bearing }, 1280.0, 720.0)
+  for (spot, is_inside) in [(painted, is_painted_inside), (began, not is_painted_inside)] {
+    expect camera.sees(night.air.land, Mark { marker: :balloon(index), place: spot }) == is_inside
+  }
+
+  tab = open_at(42, 1280, 720)
+  tab.click("Cast off")
+  wait(6s)
+  tab.set_frame_rate(16)
+  wait(190ms)
+  tab.press("p")
+  expect not tab.texts(css(".gauge li b")).has(title)
+  drag_round(tab, bearing)
+  wait(125ms)
+  expect tab.texts(css(".gauge li b")).has(title) == is_painted_inside
 }

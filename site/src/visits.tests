@@ -1,4 +1,5 @@
 // Steps that the page's tests share.
+import math { pi, tau }
 import test_tabs { BrowserTab, becomes_true, css, open_blank_tab, wait }
 
 // Every frame has to be painted, so the tests ask for few of them, each of which is five
@@ -40,4 +41,13 @@ pub fn wait_for_log(tab: BrowserTab) {
 pub fn land(tab: BrowserTab) {
   tab.click("Land")
   wait_for_log(tab)
+}
+
+// Turns her by this many radians to the right in one move, in a window that's 1280 by 720.
+pub fn drag_round(tab: BrowserTab, angle: F64) {
+  pixels = ((angle + pi).floor_mod(tau) - pi) * 1280.0 / 3.5
+  tab.point_at(css(".scene"), 640.0 + pixels / 2.0, 640.0)
+  tab.pointer_down()
+  tab.point_at(css(".scene"), 640.0 - pixels / 2.0, 640.0)
+  tab.pointer_up()
 }
