@@ -34,7 +34,12 @@ pub fn Outing.new(take night: Night) -> Outing {
   claim identical(result.flight.balloon, Balloon.at_launch(night.air))
   claim result.flight.track.size == 1 and result.flight.sightings.is_empty()
 
-  Outing { fleet: Fleet(night.number, night.air), flight: Flight(night.air), night }
+  Outing.among(night, Fleet(night.number, night.air))
+}
+
+// She waits on the ground, and the other balloons have been up for a while.
+pub fn Outing.among(take night: Night, take fleet: Fleet) -> Outing {
+  Outing { fleet, flight: Flight(night.air), night }
 }
 
 pub fn Outing.phase(self) -> Phase {

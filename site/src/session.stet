@@ -8,8 +8,8 @@ import ./fleet { Flier }
 import ./helm { Helm, Pull, order_after }
 import ./night { Night }
 import ./nights
-import ./outing { Outing }
 import ./vector { Place, Vector }
+import ./voyage { Voyage }
 
 // This many of the flight's seconds pass in each real one.
 const usual_pace = 10.0
@@ -30,7 +30,7 @@ pub type Control = pull(Pull) | look_left | look_right | look_up | look_down
 // A turn that goes on by itself. The higher `briskness` is, the sooner it's over.
 data Turning { bearing: F64, briskness: F64 }
 
-var outing = Outing(Night(nights.first_night()))
+var voyage = Voyage(Night(nights.first_night()))
 pub var helm = Helm.own(first_order)
 pub var gaze = Gaze {}
 pub var is_paused = false
@@ -43,10 +43,10 @@ var held = Set<Control>()
 // part of the way to the next.
 pub var time = 0.0
 
-pub live night = @outing.night
-pub live flight = @outing.flight
-pub live chart = @outing.chart()
-pub live phase = @outing.phase()
+pub live night = @voyage.outing.night
+pub live flight = @voyage.outing.flight
+pub live chart = @voyage.outing.chart()
+pub live phase = @voyage.outing.phase()
 pub live is_moving = @phase == :flying and not @is_paused and not @is_reading_help
 
 pub live order = if @flight.is_out_of_gas() {
@@ -55,13 +55,13 @@ pub live order = if @flight.is_out_of_gas() {
   @helm.order(@night.tour, @flight.seconds())
 }
 
-pub fn her_place() -> Place { @outing.her_place(@time) }
-pub fn time_aloft() -> F64 { @outing.time_aloft(@time) }
-pub fn fliers() -> List<Flier> { @outing.fliers(@time) }
+pub fn her_place() -> Place { @voyage.outing.her_place(@time) }
+pub fn time_aloft() -> F64 { @voyage.outing.time_aloft(@time) }
+pub fn fliers() -> List<Flier> { @voyage.outing.fliers(@time) }
 
 // Starts a night afresh, with her on the ground.
 pub fn begin(number: NightNumber) {
-  @outing = Outing(if number == @night.number { @night } else { Night(number) })
+  @voyage = Voyage(if number == @night.number { @night } else { Night(number) })
   @helm = :own(first_order)
   @gaze = Gaze {}
   @turning = none
@@ -78,7 +78,7 @@ pub fn launch_on_trial() {
 }
 
 pub fn launch() {
-  if @phase == :waiting { @outing.launch(@time) }
+  if @phase == :waiting { @voyage.launch(@time) }
 }
 
 // This lets go of the cords, since one that's held would overrule it a second later.
@@ -168,7 +168,7 @@ fn advance_a_second() {
   }
 
   logged = @flight.visits.size
-  @outing.advance(@order)
+  @voyage.advance(@order)
   for visit in @flight.visits[logged..] {
     toasts.show("{@night.county.sights[visit.sight].name} is sketched in your log.")
     if @helm == :trial { face_next_stop() }
@@ -176,4 +176,4 @@ fn advance_a_second() {
 }
 
 // Charts whatever marks the wind in this view, which has to be the one that's painted.
-pub fn look_through(camera: Camera) { @outing.look(camera, @time) }
+pub fn look_through(camera: Camera) { @voyage.look(camera, @time) }
