@@ -1,4 +1,5 @@
 // How a balloon flies. Hers, the other balloons and the trial flights all move by `Balloon.after`.
+import json { Json }
 import ./vector { Place, Vector }
 import ./wind { Air }
 
@@ -9,6 +10,7 @@ pub type Height = Int where lowest_height <= it <= highest_height
 
 // All that a pilot can be asked to do. There's no way to ask for a direction.
 pub type Order = hold(Height) | land
+pub Order is Json
 
 // The pilot stays this far above the ground until it's time to land.
 pub const clearance = 28.0
@@ -19,7 +21,7 @@ pub const fastest_climb = 2.6
 const agility = 0.2
 
 // `climb` is in meters a second, and is negative while the balloon sinks.
-pub data Balloon { place: Place, climb: F64 = 0.0, has_landed: Bool = false }
+pub data Balloon is Json { place: Place, climb: F64 = 0.0, has_landed: Bool = false }
 
 pub fn Balloon.at_launch(air: Air) -> Balloon {
   home = air.land.home()

@@ -1,30 +1,34 @@
 // What she can see. The camera hangs behind the balloon, and both the painter and the wind chart
 // go by it. It looks down by shifting the horizon and not by tipping, so uprights stay upright.
+import json { Json }
 import math { tau }
 import ./land { Land }
 import ./markers { Mark, Marker }
 import ./vector { Place, Vector }
 
 // The way she's looking: a bearing, and how steeply down, in meters for each meter ahead.
-pub data Gaze { bearing: F64 = 0.0, tilt: F64 = 0.17 }
+pub data Gaze is Json { bearing: F64 = 0.0, tilt: F64 = 0.17 }
 
 pub fn Gaze.turned(self, by: F64, down: F64) -> Gaze {
   Gaze { bearing: (@bearing + by).floor_mod(tau), tilt: (@tilt + down).clamp(-0.2, 0.6) }
 }
+
+// A turn that goes on by itself. The higher `briskness` is, the sooner it's over.
+pub data Turning is Json { bearing: F64, briskness: F64 }
 
 // A point on the screen, in pixels from its top left corner. `scale` is in pixels for each meter,
 // and `depth` is how many meters ahead of the camera it is.
 pub data Point { x: F64, y: F64, scale: F64, depth: F64 }
 
 // A part of the screen that's beneath an instrument or a notice, in pixels.
-pub data Cover { left: F64, top: F64, right: F64, bottom: F64 }
+pub data Cover is Json { left: F64, top: F64, right: F64, bottom: F64 }
 
 fn Cover.hides(self, point: Point) -> Bool {
   @left <= point.x <= @right and @top <= point.y <= @bottom
 }
 
 // `focal` is how many pixels wide a thing looks, if it's as wide as it is far away.
-pub data Camera {
+pub data Camera is Json {
   eye: Place,
   forward: Vector,
   width: F64,

@@ -1,4 +1,5 @@
 // The other balloons that are out tonight. Their pilots go from sight to sight as she does.
+import json { Json }
 import ./balloon { Balloon, Order, Share }
 import ./county { Sight }
 import ./dice { Dice, NightNumber }
@@ -13,7 +14,7 @@ const fleet_size = 10
 const holding_time = 120
 const goal_time = 1080
 
-pub data Companion { balloon: Balloon, order: Order }
+pub data Companion is Json { balloon: Balloon, order: Order }
 
 // A balloon as it's painted. `index` is its position in the fleet, or none for hers.
 pub data Flier { place: Place, climb: F64, index: Size? }
@@ -23,6 +24,7 @@ pub type Fleet { pub readonly companions: List<Companion>, seconds: Int = 0 }
   claim every companion in @companions {
     not companion.balloon.has_landed and companion.order != :land
   }
+pub Fleet is Json
 
 // They start in each of the higher layers. The first few are all round the launch field, where she
 // has to turn to find them, and the rest are up the county.

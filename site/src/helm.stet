@@ -1,4 +1,5 @@
 // What her controls ask of the pilot.
+import json { Json }
 import ./balloon { Height, Order, highest_height, lowest_height }
 import ./trial { Tour }
 
@@ -6,6 +7,7 @@ pub type Pull = burn | vent
 
 // She gives the orders herself, or else the pilot repeats the trial flight.
 pub type Helm = own(Order) | trial
+pub Helm is Json
 
 // A pull asks for this many meters more or less than she has, which makes for the fastest climb.
 const pull_length = 32.0

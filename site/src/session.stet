@@ -2,7 +2,7 @@
 import math { pi, tau }
 import widgets/toasts
 import ./balloon { Height, Order }
-import ./camera { Camera, Gaze }
+import ./camera { Camera, Gaze, Turning }
 import ./dice { NightNumber }
 import ./fleet { Flier }
 import ./helm { Helm, Pull, order_after }
@@ -26,9 +26,6 @@ const tilting_speed = 0.4
 
 // Something that acts for as long as its key or button is held.
 pub type Control = pull(Pull) | look_left | look_right | look_up | look_down
-
-// A turn that goes on by itself. The higher `briskness` is, the sooner it's over.
-data Turning { bearing: F64, briskness: F64 }
 
 var voyage = Voyage(Night(nights.first_night()))
 pub var helm = Helm.own(first_order)

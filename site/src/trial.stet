@@ -1,5 +1,6 @@
 // Trial flights. Before a night begins, the program flies it several times, and the sights that it
 // suggests are those that the best of these flights passed.
+import json { Json }
 import ./balloon { Balloon, Order }
 import ./county { Sight }
 import ./dice { Dice, NightNumber }
@@ -28,7 +29,7 @@ pub spec fn flown(air: Air, orders: [Order]) -> Balloon {
 }
 
 // A sight, by its position in the county's list, and how many seconds it took to reach.
-pub data Stop { sight: Size, second: Size }
+pub data Stop is Json { sight: Size, second: Size }
 
 pub data Tour { orders: List<Order> = [], stops: List<Stop> = [] }
 

@@ -1,11 +1,12 @@
+import json { Json }
 import math { tau }
 
 // A spot on the map, or a velocity across it. x points east and y north, in meters.
-pub data Vector { x: F64 = 0.0, y: F64 = 0.0 }
+pub data Vector is Json { x: F64 = 0.0, y: F64 = 0.0 }
 pub Vector is vector
 
 // A place in the air, at a height in meters above the sea.
-pub data Place { spot: Vector, height: F64 }
+pub data Place is Json { spot: Vector, height: F64 }
 
 // One meter along a bearing, which is in radians clockwise from north.
 pub fn Vector.along(bearing: F64) -> Vector { Vector { x: bearing.sin(), y: bearing.cos() } }

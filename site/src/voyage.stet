@@ -1,5 +1,6 @@
 // An outing, and a diary of all that has changed it since she cast off. It's the diary that's kept,
 // and she comes back by going through it again, so the night's own wind carries her there.
+import json { Json }
 import ./balloon { Order }
 import ./camera { Camera }
 import ./fleet { Fleet }
@@ -8,9 +9,10 @@ import ./outing { Outing }
 
 // A look is noted only if it charted something.
 pub type Step = drift(order: Order, seconds: Size) | look(camera: Camera, time: F64)
+pub Step is Json
 
 // `fleet` and `time` are as they were when she cast off, however long she had waited by then.
-pub data Diary { fleet: Fleet, time: F64, steps: List<Step> = [] }
+pub data Diary is Json { fleet: Fleet, time: F64, steps: List<Step> = [] }
 
 pub type Voyage { pub readonly outing: Outing, pub readonly diary: Diary? = none }
   // From when she casts off there's a diary, which leaves nothing out.

@@ -1,0 +1,104 @@
+// The flight that the browser keeps: how it's written down, when it's returned to, and what may
+// take its place.
+import crc
+import json { Json }
+import ./camera { Gaze, Turning }
+import ./dice { NightNumber }
+import ./helm { Helm }
+import ./night { Night }
+import ./outing { Outing }
+import ./trial { Stop }
+import ./voyage { Diary, Voyage }
+
+// What the page knows about a flight that its diary doesn't.
+pub data Pose is Json { time: F64, helm: Helm, gaze: Gaze, turning: Turning?, is_hurrying: Bool }
+
+// What a diary should lead to. It might not, if the program has changed since it was written.
+pub data Outcome is Json {
+  has_landed: Bool,
+  meters: List<F64>,
+  visits: List<Stop>,
+  winds: List<Int>,
+}
+
+pub fn Outcome.new(outing: Outing) -> Outcome {
+  place = outing.flight.balloon.place
+  Outcome {
+    has_landed: outing.flight.balloon.has_landed,
+    meters: [place.spot.x.round(), place.spot.y.round(), place.height.round()],
+    visits: outing.flight.visits,
+    winds: outing.chart().map(reading => Int(reading.layer)),
+  }
+}
+
+// A flight that's cast off later has a higher `serial`.
+pub data Kept { serial: Int, night: NightNumber, diary: Diary, pose: Pose, outcome: Outcome }
+Kept is Json { is_saved = true }
+
+pub type Found = nothing | damaged | flight(Kept)
+
+fn checksum(text: Str) -> Text { crc.crc32(0, text).hex(8) }
+
+// The checksum catches damage that would still read as some flight, though not as hers.
+pub fn Kept.text(self) -> Text {
+  body = json.encode(self)
+  "{checksum(body)} {body}"
+}
+
+pub fn read(stored: Str?) -> Found {
+  text = stored else return :nothing
+  (sum, some(body)) = text.cut(' ') else return :damaged
+  if sum != checksum(body) { return :damaged }
+  :flight(json.try_decode<Kept>(body) else return :damaged)
+}
+
+pub fn Kept.voyage(self, take night: Night) -> Voyage? {
+  require night.number == @night
+  claim if result is some(voyage) {
+    voyage.outing.night.number == @night and identical(voyage.diary, some(@diary))
+  }
+
+  voyage = Voyage.retrace(night, @diary)
+  if Outcome(voyage.outing) == @outcome { voyage } else { none }
+}
+
+// Whether the page opens on this flight. `named` is the night in the address.
+pub fn Kept.is_opened(self, named: NightNumber?, tonight: NightNumber) -> Bool {
+  if named is some(night) { night == @night } else { tonight == @night or not @outcome.has_landed }
+}
+
+// How things stand in a tab that wants to save its flight. It's `new` until it has been saved once.
+pub type Standing = new | moving | still
+
+// Whether a tab may save this flight over what it finds, which another tab may have put there.
+pub fn Kept.may_replace(self, found: Found, standing: Standing) -> Bool {
+  // An older flight never takes a later one's place, and a log is lost only to a later flight.
+  claim if result and found is :flight(other) {
+    other.serial < @serial or (other.serial == @serial and not other.outcome.has_landed)
+  }
+
+  // A tab that was left paused on a flight doesn't undo what she has flown of it in another.
+  claim if result and standing == :still and found is :flight(other) and other.serial == @serial {
+    other.pose.time <= @pose.time
+  }
+
+  match found {
+    :nothing => true
+    :damaged => standing == :new
+    :flight(other) if other.serial != @serial => other.serial < @serial
+    :flight(other) =>
+      not other.outcome.has_landed and (standing == :moving or other.pose.time <= @pose.time)
+  }
+}
+
+// The serial for a flight that's cast off now, which is the highest even if the clock has gone
+// back.
+pub fn next_serial(found: Found, now: Moment) -> Int {
+  if found is :flight(last) { max(now.ms(), last.serial + 1) } else { now.ms() }
+}
+
+pub proof fn casting_off_replaces_whatever_is_kept(fresh: Kept, found: Found, now: Moment) {
+  claim if next_serial(found, now) returns serial {
+    fresh.serial != serial or fresh.may_replace(found, :new)
+  }
+}

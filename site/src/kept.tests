@@ -1,0 +1,91 @@
+import ./balloon { Order }
+import ./camera { Camera }
+
+type Deed = fly(Order, seconds: u8) | glance(turn: u8, share: u8)
+
+fn do(edit voyage: Voyage, deeds: [Deed]) {
+  for deed in deeds {
+    match deed {
+      :fly(order, seconds) => for _ in 0..seconds { voyage.advance(order) }
+      :glance(turn, share) => {
+        (land, time) = (voyage.outing.night.air.land, F64(share) / 257.0)
+        (her, gaze) = (voyage.outing.her_place(time), Gaze { bearing: F64(turn) })
+        voyage.look(Camera.following(land, her, gaze, 1280.0, 720.0), time)
+      }
+    }
+  }
+}
+
+fn flown(waited: F64, deeds: [Deed]) -> Voyage {
+  var voyage = Voyage(Night(42))
+  for _ in 0..waited.floor().to_int_clamped() { voyage.advance(:land) }
+
+  voyage.launch(waited)
+  do(edit voyage, deeds)
+  voyage
+}
+
+fn kept_of(voyage: Voyage, serial: Int = 5, time: F64 = 100.0 / 3.0) -> Kept {
+  turning = Turning { bearing: -0.1, briskness: 0.25 }
+  Kept {
+    serial,
+    night: 42,
+    diary: voyage.diary else panic("she has cast off"),
+    pose: Pose { time, helm: :trial, gaze: Gaze {}, turning, is_hurrying: true },
+    outcome: Outcome(voyage.outing),
+  }
+}
+
+test "a flight that's written down and read back is the same, and goes on the same" (
+  waited: u8,
+  before: [Deed; 6],
+  after: [Deed; 2],
+) {
+  var left = flown(F64(waited) / 7.0, before)
+  :flight(kept) = read(kept_of(left).text()) else panic("it wasn't read")
+  expect kept == kept_of(left)
+  var back = kept.voyage(left.outing.night) else panic("it wasn't retraced")
+  expect back == left
+  do(edit left, after)
+  do(edit back, after)
+  expect back == left
+}
+
+test "any character that's changed or cut off is noticed" {
+  text = kept_of(flown(0.0, [:glance(0, 0), :fly(:hold(240), 9)])).text()
+  for at in 0..text.size {
+    expect read(text[..at]) == :damaged
+    expect read("{text[..at]}{if text[at] == '1' { 2 } else { 1 }}{text[at + 1..]}") == :damaged
+  }
+
+  expect read("{checksum("[]")} []") == :damaged and read(none) == :nothing
+}
+
+test "a diary that doesn't lead to the flight that she left is refused" {
+  kept = kept_of(flown(0.0, [:glance(0, 0), :fly(:hold(240), 9)]))
+  expect kept.voyage(Night(42)) is not none
+  for steps in [kept.diary.steps[..1], kept.diary.steps[1..]] {
+    expect Kept { ..kept, diary: Diary { ..kept.diary, steps } }.voyage(Night(42)) is none
+  }
+}
+
+test "the page opens on a flight of its own night, or on one aloft if no night is named" {
+  (aloft, landed) = (kept_of(flown(0.0, [])), kept_of(flown(0.0, [:fly(:land, 9)])))
+  for kept in [aloft, landed] {
+    expect kept.is_opened(42, 7) and kept.is_opened(none, 42) and not kept.is_opened(7, 42)
+  }
+
+  expect aloft.is_opened(none, 7) and not landed.is_opened(none, 7)
+}
+
+test "a tab saves its own flight as it goes on, and only a new flight replaces a damaged one" {
+  voyage = flown(0.0, [])
+  (earlier, later) = (kept_of(voyage, time: 1.0), kept_of(voyage, time: 2.0))
+  standing = each(Standing.all)
+  expect later.may_replace(:flight(earlier), standing)
+    and later.may_replace(:flight(later), standing)
+  expect later.may_replace(:flight(kept_of(voyage, serial: 4, time: 9.0)), standing)
+  expect later.may_replace(:nothing, standing)
+  expect earlier.may_replace(:flight(later), standing) == (standing == :moving)
+  expect later.may_replace(:damaged, standing) == (standing == :new)
+}
