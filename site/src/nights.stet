@@ -6,10 +6,11 @@ import widgets/toasts
 import ./dice { NightNumber, last_night }
 import ./session
 
+pub fn named_night() -> NightNumber? { NightNumber.of(try (try router.query("night")).to_int()) }
+
 // An address that names no night, or one that there isn't, gets tonight's.
 pub fn first_night() -> NightNumber {
-  asked = (router.query("night") else "").to_int()
-  if asked is some(number) and NightNumber.of(number) is some(night) { return night }
+  if named_night() is some(night) { return night }
   local_time = Clock.now().ms() + Window.utc_offset_minutes() * 60_000
   NightNumber(local_time.floor_div(24h.ms()).floor_mod(last_night) + 1)
 }

@@ -6,13 +6,15 @@ import ./camera { Camera, Gaze, Turning }
 import ./dice { NightNumber }
 import ./fleet { Flier }
 import ./helm { Helm, Pull, order_after }
+import ./keeping
+import ./kept { Pose }
 import ./night { Night }
 import ./nights
 import ./vector { Place, Vector }
 import ./voyage { Voyage }
 
 // This many of the flight's seconds pass in each real one.
-const usual_pace = 10.0
+pub const usual_pace = 10.0
 const hurried_pace = 40.0
 
 // She first rises to just above the hills.
@@ -27,7 +29,7 @@ const tilting_speed = 0.4
 // Something that acts for as long as its key or button is held.
 pub type Control = pull(Pull) | look_left | look_right | look_up | look_down
 
-var voyage = Voyage(Night(nights.first_night()))
+pub var voyage = Voyage(Night(nights.first_night()))
 pub var helm = Helm.own(first_order)
 pub var gaze = Gaze {}
 pub var is_paused = false
@@ -36,8 +38,12 @@ pub var is_reading_help = false
 var turning: Turning? = none
 var held = Set<Control>()
 
-// The flight's seconds since the page opened. The world moves in whole seconds, and is painted
-// part of the way to the next.
+// From when she comes back until she turns or goes on, nothing moves and nothing is charted. The
+// window may have changed, or a notice gone, and that mustn't add a wind to the chart that she left.
+pub var has_just_come_back = false
+
+// The flight's seconds that have gone by. The world moves in whole seconds, and is painted part of
+// the way to the next.
 pub var time = 0.0
 
 pub live night = @voyage.outing.night
@@ -45,6 +51,14 @@ pub live flight = @voyage.outing.flight
 pub live chart = @voyage.outing.chart()
 pub live phase = @voyage.outing.phase()
 pub live is_moving = @phase == :flying and not @is_paused and not @is_reading_help
+
+pub live pose = Pose {
+  time: @time,
+  helm: @helm,
+  gaze: @gaze,
+  turning: @turning,
+  is_hurrying: @is_hurrying,
+}
 
 pub live order = if @flight.is_out_of_gas() {
   Order.land
@@ -56,14 +70,31 @@ pub fn her_place() -> Place { @voyage.outing.her_place(@time) }
 pub fn time_aloft() -> F64 { @voyage.outing.time_aloft(@time) }
 pub fn fliers() -> List<Flier> { @voyage.outing.fliers(@time) }
 
+pub fn night_numbered(number: NightNumber) -> Night {
+  if number == @night.number { @night } else { Night(number) }
+}
+
 // Starts a night afresh, with her on the ground.
 pub fn begin(number: NightNumber) {
-  @voyage = Voyage(if number == @night.number { @night } else { Night(number) })
+  @voyage = Voyage(night_numbered(number))
   @helm = :own(first_order)
   @gaze = Gaze {}
   @turning = none
   @is_paused = false
   @is_hurrying = false
+  @has_just_come_back = false
+  release_all()
+}
+
+pub fn come_back(take retraced: Voyage, left: Pose) {
+  @voyage = retraced
+  @time = left.time
+  @helm = left.helm
+  @gaze = left.gaze
+  @turning = left.turning
+  @is_paused = true
+  @is_hurrying = left.is_hurrying
+  @has_just_come_back = true
   release_all()
 }
 
@@ -75,7 +106,9 @@ pub fn launch_on_trial() {
 }
 
 pub fn launch() {
-  if @phase == :waiting { @voyage.launch(@time) }
+  if @phase != :waiting { return }
+  @voyage.launch(@time)
+  keeping.start_new_flight()
 }
 
 // This lets go of the cords, since one that's held would overrule it a second later.
@@ -107,12 +140,14 @@ pub fn release(control: Control) { @held.swap_remove(control) }
 pub fn release_all() { @held = Set<Control>() }
 
 pub fn turn(by: F64, down: F64) {
+  @has_just_come_back = false
   @turning = none
   @gaze = @gaze.turned(by, down)
 }
 
 // Starts to turn her toward a spot. It ends up a little to the right, clear of the balloon.
 pub fn face(spot: Vector, briskness: F64 = 3.5) {
+  @has_just_come_back = false
   @turning = Turning { bearing: (spot - @flight.balloon.place.spot).bearing() - 0.22, briskness }
 }
 
@@ -133,13 +168,18 @@ fn keep_turning(seconds: F64) {
   if @held.has(:look_right) { turn(turning_speed * seconds, 0.0) }
   if @held.has(:look_up) { turn(0.0, -tilting_speed * seconds) }
   if @held.has(:look_down) { turn(0.0, tilting_speed * seconds) }
+  if @has_just_come_back { return }
   Turning { bearing, briskness } = @turning else return
   left_to_turn = (bearing - @gaze.bearing + pi).floor_mod(tau) - pi
   @gaze = @gaze.turned(left_to_turn * (1.0 - (-briskness * seconds).exp()), 0.0)
   if left_to_turn.abs() < 0.002 { @turning = none }
 }
 
-pub fn toggle_pause() { @is_paused = not @is_paused }
+pub fn toggle_pause() {
+  @has_just_come_back = false
+  @is_paused = not @is_paused
+}
+
 pub fn toggle_hurry() { @is_hurrying = not @is_hurrying }
 
 // A key that's let go while the help is open isn't reported to the page.
@@ -173,4 +213,6 @@ fn advance_a_second() {
 }
 
 // Charts whatever marks the wind in this view, which has to be the one that's painted.
-pub fn look_through(camera: Camera) { @voyage.look(camera, @time) }
+pub fn look_through(camera: Camera) {
+  if not @has_just_come_back { @voyage.look(camera, @time) }
+}

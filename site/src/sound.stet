@@ -41,7 +41,7 @@ fn filtered(context: AudioContext, noise: AudioBufferSourceNode, pitch: F64) -> 
 
 fn chime(pitches: [F64]) {
   context = @band?.context else return
-  if not @is_on { return }
+  if not @is_on or session.has_just_come_back { return }
   for i, pitch in pitches {
     start = context.current_time + 0.16 * F64(i)
     tone = OscillatorNode(context, frequency: pitch, type: :sine)

@@ -13,6 +13,14 @@ pub fn open_night(number: Int, sharpness: F64 = 0.25) -> BrowserTab {
   tab
 }
 
+pub fn open_at_720p(address: Str, sharpness: F64 = 0.25) -> BrowserTab {
+  tab = open_blank_tab()
+  tab.resize(1280, 720, pixel_ratio: sharpness)
+  tab.set_frame_rate(2)
+  tab.visit(address)
+  tab
+}
+
 pub fn cast_off(number: Int) -> BrowserTab {
   tab = open_night(number)
   tab.click("Cast off")
