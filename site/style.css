@@ -58,6 +58,8 @@ main:has(.welcome)::before { background: linear-gradient(15deg, rgb(4 7 22 / 0.8
 .welcome button { border-radius: 2rem; text-shadow: none; pointer-events: auto }
 .welcome button:not(.ghost) { min-height: 2.9rem; padding-inline: 1.4rem; font-size: 1rem }
 .welcome button:not(.primary, .ghost) { border-color: var(--edge); background: var(--glass) }
+.welcome .last-flight { color: var(--dim); font-size: 0.92rem }
+.welcome p.last-flight { color: var(--lamp) }
 .nights { --gap: 0.1rem; color: var(--dim) }
 .nights button { color: inherit }
 .night { margin-right: 0.6rem; font: italic 1.05rem var(--font-heading) }

@@ -3,6 +3,7 @@ import widgets/tooltips
 import ./gauge { Gauge }
 import ./advice { advice }
 import ./itinerary { Itinerary }
+import ./keeping { LastFlight }
 import ./map { Dial }
 import ./toolbar { Help, Toolbar }
 import ./controls { Controls }
@@ -17,6 +18,9 @@ import ./wind { Air }
 // The only winds and hills that the page can make are a night's own.
 claim never uses Air.new except [Night.new]
 claim never uses Land.new except [Night.new]
+
+// Nothing else touches the flight that's kept.
+claim never uses Storage.set except [keeping.save]
 
 view Page() {
   <main
@@ -71,6 +75,7 @@ view Welcome() {
         <button on.click={session.launch_on_trial()}>"Ride the trial flight"</button>
       }
     </div>
+    <LastFlight/>
     <div class="row nights">
       <span class="night">"Night {session.night.number}"</span>
       <NightButtons/>

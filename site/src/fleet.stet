@@ -24,6 +24,7 @@ pub type Fleet { pub readonly companions: List<Companion>, seconds: Int = 0 }
   claim every companion in @companions {
     not companion.balloon.has_landed and companion.order != :land
   }
+
 pub Fleet is Json
 
 // They start in each of the higher layers. The first few are all round the launch field, where she

@@ -1,5 +1,7 @@
 // Keeps her flight in the browser as it goes on, and takes her back to it.
+import icons { Icon }
 import router
+import storage
 import widgets/toasts
 import ./kept { Found, Kept, Outcome, Standing, next_serial }
 import ./nights
@@ -12,13 +14,18 @@ data Keeping { serial: Int = 0, is_new: Bool = true, has_warned: Bool = false }
 
 var keeping = Keeping {}
 
+// The serial of a flight whose diary didn't lead to the flight that she left.
+var refused: Int? = none
+
 fn find() -> Found { kept.read(Storage.get(:local, storage_key)) }
 
 pub fn start_new_flight() {
   @keeping = Keeping { serial: next_serial(find(), Clock.now()) }
 }
 
-fn save() {
+pub fn save() {
+  claim before Storage.set(_, _, _) { last Kept.may_replace returned true }
+
   diary = session.voyage.diary else return
   flight = Kept {
     serial: @keeping.serial,
@@ -67,9 +74,12 @@ task keep_log {
   save()
 }
 
-// Returns false if the diary doesn't lead to the flight that she left.
 fn come_back(flight: Kept) -> Bool {
-  voyage = flight.voyage(session.night_numbered(flight.night)) else return false
+  voyage = flight.voyage(session.night_numbered(flight.night)) else {
+    @refused = flight.serial
+    return false
+  }
+
   session.come_back(voyage, flight.pose)
   @keeping = Keeping { serial: flight.serial, is_new: false }
   true
@@ -80,4 +90,24 @@ task come_back_on_opening {
   opened_on = session.night.number
   if not flight.is_opened(nights.named_night(), opened_on) or not come_back(flight) { return }
   if flight.night != opened_on { router.replace("?night={flight.night}") }
+}
+
+// On the welcome screen, this offers the flight that's kept, whichever tab flew it.
+pub view LastFlight() {
+  var found = find()
+  live other_tabs = storage.watch(storage_key, on.outside_change: @found = find())
+
+  fn go_back() {
+    @found = find()
+    if @found is :flight(flight) and come_back(flight) { router.replace("?night={flight.night}") }
+  }
+
+  match @found {
+    :nothing => {}
+    :flight(flight) if @refused != flight.serial => <div class="row last-flight">
+      <button on.click={go_back()}><Icon name={icons.undo_2}/>"Back to your last flight"</button>
+      <span>"It's on night {flight.night}, and casting off replaces it."</span>
+    </div>
+    else => <p class="last-flight" role="status">"Your last flight couldn't be read."</p>
+  }
 }

@@ -12,6 +12,13 @@ fn cast_off() -> BrowserTab {
 fn is_paused(tab: BrowserTab) -> Bool { tab.attribute("Pause", "aria-pressed") == "true" }
 fn layers(tab: BrowserTab) -> List<Text> { tab.texts(css(".gauge li b")) }
 
+fn offer(tab: BrowserTab) -> List<Text> { tab.texts(css(".last-flight > *")) }
+
+const offer_of_night_42: List<Text> = [
+  "Back to your last flight",
+  "It's on night 42, and casting off replaces it.",
+]
+
 // What the instruments show, including her order, her track and the way that she's facing.
 fn instruments(tab: BrowserTab) -> List<Text> {
   tab.texts(css(".itinerary, .gauge")) + [
@@ -31,7 +38,7 @@ fn picture(tab: BrowserTab) -> List<Int> {
   })
 }
 
-test "a ride that's paused at 21:20 comes back as it was, and the pilot finishes it" {
+test "a ride that's paused at 21:20 comes back as it was, and ends in a log that's kept too" {
   set_time_limit(10m)
   tab = open_at_720p("/?night=42")
   tab.click("Ride the trial flight")
@@ -54,6 +61,20 @@ test "a ride that's paused at 21:20 comes back as it was, and the pilot finishes
   log = tab.texts(css("article"))
   tab.reload()
   expect tab.texts(css("article")) == log
+
+  tab.click("Another night")
+  expect offer(tab) == offer_of_night_42
+  tab.click("Back to your last flight")
+  expect tab.texts(css("article")) == log and tab.address() == "/?night=42"
+
+  tab.click("Fly this night again")
+  expect offer(tab) == offer_of_night_42
+  tab.click("Cast off")
+  wait(1s)
+  tab.click("Pause")
+  afresh = instruments(tab)
+  tab.reload()
+  expect instruments(tab) == afresh and tab.is_visible("21:00")
 }
 
 test "a wind that another balloon showed her is kept, and so are the balloons" {
@@ -192,4 +213,131 @@ test "a flight is kept from when there's room for it again" {
   left = instruments(tab)
   tab.reload()
   expect instruments(tab) == left
+}
+
+test "another night offers her flight, and the next day returns to it unless it has landed" {
+  set_time_limit(5m)
+  has_landed = each(false, true)
+  tab = cast_off()
+  wait(2s)
+  if has_landed { land(tab) } else { tab.click("Pause") }
+  left = tab.texts(css("main"))
+  tab.visit("/?night=7")
+  expect tab.is_visible("Night 7") and offer(tab) == offer_of_night_42
+  tab.close()
+
+  wait(24h)
+  later = open_at_720p("/")
+  if has_landed {
+    expect later.is_visible("Cast off") and not later.is_visible("Night 42")
+    expect offer(later) == offer_of_night_42 and later.address() == "/"
+    later.click("Back to your last flight")
+  }
+
+  expect later.texts(css("main")) == left and later.address() == "/?night=42"
+}
+
+test "an address that names no night returns to the log of tonight's flight" {
+  tab = open_at_720p("/")
+  expect tab.count(css(".last-flight")) == 0
+  tab.click("Cast off")
+  land(tab)
+  tab.reload()
+  expect tab.count(css(".entries")) == 1 and tab.address() == "/"
+}
+
+test "if what's kept is damaged, the welcome screen says so, and casting off replaces it" {
+  set_time_limit(5m)
+  tab = cast_off()
+  wait(1s)
+  :flight(flight) = kept.read(tab.stored(:local, storage_key)) else panic("nothing is kept")
+  elsewhere = Kept { ..flight, night: 7 }
+  tab.store(
+    :local,
+    storage_key,
+    each("nonsense", "", "\{}", flight.text()[..900], elsewhere.text()),
+  )
+  tab.visit("/")
+  expect tab.texts(css(".last-flight")) == ["Your last flight couldn't be read."]
+  tab.click("Cast off")
+  tab.reload()
+  expect is_paused(tab)
+}
+
+test "two tabs fly on undisturbed, and what's kept is the one that cast off last" {
+  set_time_limit(5m)
+  second = open_at_720p("/?night=7")
+  first = cast_off()
+  first.type("Height to fly at", "80")
+  wait(2s)
+  expect offer(second) == offer_of_night_42
+  second.click("Ride the trial flight")
+  wait(4s)
+  second.click("Pause")
+
+  // The pilot would go on turning her.
+  drag_round(second, 0.1)
+  left = instruments(second)
+
+  expect not is_paused(first) and first.value("Height to fly at") == "80" and height(first) > 75
+  first.click("Land")
+  second.hide()
+  wait_for_log(first)
+  expect first.is_visible("The log of night 42")
+  second.show()
+  second.reload()
+  expect instruments(second) == left
+  first.reload()
+  expect first.is_visible("Cast off") and first.has_text(css(".last-flight"), "night 7,")
+}
+
+test "a second tab on the same flight neither sets it back nor loses its log" {
+  set_time_limit(5m)
+  first = cast_off()
+  wait(1s)
+  second = open_at_720p("/?night=42")
+  behind = height(second)
+  wait(3s)
+  expect not is_paused(first) and is_paused(second) and height(second) == behind
+  first.click("Pause")
+  left = instruments(first)
+  drag_round(second, 1.0)
+  wait(1s)
+  first.reload()
+  expect instruments(first) == left
+
+  first.click("Pause")
+  land(first)
+  second.click("Pause")
+  wait(2s)
+  expect height(second) > behind
+  second.reload()
+  expect second.is_visible("The log of night 42")
+}
+
+test "if she goes on with a flight in a second tab, that's the one that's kept" {
+  set_time_limit(5m)
+  first = cast_off()
+  second = open_at_720p("/?night=42")
+  wait(6s)
+  first.hide()
+  second.type("Height to fly at", "60")
+  second.click("Pause")
+  wait(2s)
+  second.click("Pause")
+  left = instruments(second)
+  wait(3s)
+  second.reload()
+  expect instruments(second) == left
+}
+
+test "the welcome screen fits each window, with a flight to go back to" {
+  tab = cast_off()
+  tab.visit("/?night=7")
+  for (width, tall) in [(360, 640), (844, 390), (1280, 720)] {
+    tab.resize(width, tall, pixel_ratio: 0.25)
+    box = tab.bounding_box(css(".welcome"))
+    expect box.y >= 0.0 and box.x + box.width <= F64(width)
+    expect not tab.overflows_horizontally(css(".welcome"))
+  }
 }

@@ -39,7 +39,8 @@ var turning: Turning? = none
 var held = Set<Control>()
 
 // From when she comes back until she turns or goes on, nothing moves and nothing is charted. The
-// window may have changed, or a notice gone, and that mustn't add a wind to the chart that she left.
+// window may have changed, or a notice gone, and that mustn't add a wind to the chart that she
+// left.
 pub var has_just_come_back = false
 
 // The flight's seconds that have gone by. The world moves in whole seconds, and is painted part of

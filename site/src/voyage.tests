@@ -1,5 +1,4 @@
 import ./camera { Gaze }
-import ./dice { NightNumber }
 
 type Deed = fly(Order, seconds: u8) | glance(turn: u8, share: u8)
 
