@@ -1,4 +1,9 @@
 import test_tabs { BrowserTab, becomes_true, css, wait }
+import ./balloon { Height }
+import ./camera { Gaze }
+import ./kept { Pose }
+import ./night { Night }
+import ./voyage { Voyage }
 import ./visits { drag_round, height, land, open_at_720p, wait_for_log }
 
 with test_tabs
@@ -340,4 +345,26 @@ test "the welcome screen fits each window, with a flight to go back to" {
     expect box.y >= 0.0 and box.x + box.width <= F64(width)
     expect not tab.overflows_horizontally(css(".welcome"))
   }
+}
+
+test "the longest flight, with a new order every second, comes back and is kept to its end" {
+  set_time_limit(5m)
+  var voyage = Voyage(Night(42))
+  voyage.launch(0.0)
+  for second in 0..10_790 {
+    voyage.advance(:hold(Height(40 + second / 3 % 600 + second % 2 * 9)))
+  }
+
+  pose = Pose { time: 10_790.0, helm: :own(:land), gaze: Gaze {}, turning: none, is_hurrying: true }
+  diary = voyage.diary else panic("she has cast off")
+  flight = Kept { serial: 1, night: 42, diary, pose, outcome: Outcome(voyage.outing) }
+  tab = open_at_720p("/?night=7")
+  tab.store(:local, storage_key, flight.text())
+  tab.click("Back to your last flight")
+  expect tab.is_visible("23:59") and diary.steps.size == 10_790
+  tab.click("Pause")
+  wait_for_log(tab)
+  log = tab.texts(css("article"))
+  tab.reload()
+  expect tab.texts(css("article")) == log
 }
