@@ -1,7 +1,8 @@
 import test_tabs { BrowserTab, css, wait }
-import ./camera { Gaze }
+import ./camera { Gaze, Point }
 import ./night { Night }
-import ./visits { open_night }
+import ./outing { Outing }
+import ./visits { open_at_720p, open_night }
 
 with test_tabs
 
@@ -110,5 +111,44 @@ test "the hill behind the camera isn't painted over the sky, when she looks up f
   sky = tab.color_at(css(".scene"), 600.0, 10.0)
   for x in [20.0, 150.0, 270.0] {
     expect (tab.color_at(css(".scene"), x, 10.0).g - sky.g).abs() < 12
+  }
+}
+
+// Night 42, paused after she has cast off and risen for this many real seconds.
+fn paused_on_night_42(seconds: Int) -> (BrowserTab, Outing) {
+  tab = open_at_720p("/?night=42")
+  tab.click("Cast off")
+  wait(1s * seconds)
+  tab.press("p")
+  tab.resize(1280, 720)
+  wait(500ms)
+  var outing = Outing(Night(42))
+  outing.launch(0.0)
+  for _ in 0..10 * seconds { outing.advance(:hold(240)) }
+
+  (tab, outing)
+}
+
+fn camera_of(outing: Outing, gaze: Gaze = Gaze {}) -> Camera {
+  Camera.following(outing.night.air.land, outing.her_place(0.0), gaze, 1280.0, 720.0)
+}
+
+// The middle of the disc of the signpost with this number.
+fn signpost(night: Night, camera: Camera, number: Int) -> Point {
+  spot = night.county.sights[night.suggestions()[number - 1].sight].spot
+  top = camera.project(Place { spot, height: night.air.land.height_at(spot) + 120.0 })
+  Point { ..top, y: top.y - 22.0 }
+}
+
+fn is_lamp_colored(tab: BrowserTab, x: F64, y: F64) -> Bool {
+  color = tab.color_at(css(".scene"), x, y)
+  (color.r, color.g, color.b) == (255, 200, 118)
+}
+
+test "her envelope hides the signposts that are behind it, and no others" {
+  (tab, outing) = paused_on_night_42(4)
+  for (number, shows) in [(3, false), (4, false), (5, true), (6, true)] {
+    disc = signpost(outing.night, camera_of(outing), number)
+    expect is_lamp_colored(tab, disc.x + 6.0, disc.y) == shows
   }
 }

@@ -61,6 +61,19 @@ pub fn paint(painter: Painter, place: Place, size: F64, livery: Livery, fire: F6
   painter.glow(foot.x, foot.y - 0.19 * size, size * 0.2, :lamp, clearness * (0.3 + 0.7 * fire))
 }
 
+// Until the pen is restored, it leaves her envelope as it is.
+pub fn mask_her_envelope(painter: Painter, her: Place) {
+  (pen, camera) = (painter.pen, painter.camera)
+  (foot, size) = (camera.project(her), camera.her_size(her))
+  pen.save()
+  pen.translate(foot.x, foot.y)
+  pen.scale(size, -size)
+  trace_gore(pen, -pi / 2.0, pi / 2.0)
+  pen.restore()
+  pen.rect(0, 0, camera.width, camera.height)
+  pen.clip(:evenodd)
+}
+
 // The stripes turn with the camera, which is what makes it look round.
 fn paint_envelope(painter: Painter, livery: Livery, brightness: F64) {
   pen = painter.pen

@@ -7,6 +7,7 @@ import ../county { reach }
 import ../vector { Place, Vector, ease }
 import ../wind { Air, Layer, layer_at }
 import ../words { heading }
+import ./balloons { mask_her_envelope }
 import ./lights { flatness }
 import ./painter { Painter }
 
@@ -60,11 +61,16 @@ fn paint_caption(painter: Painter, x: F64, y: F64, text: Str, color: Str) {
   pen.fill_text(text, x, y)
 }
 
-// A label that hangs over a sight.
+// A label that hangs over a sight. Her envelope hides it if it's further off than she is.
 pub fn paint_signpost(painter: Painter, air: Air, spot: Vector, label: Str, name: Str?) {
   ground = on_ground(air, spot)
   top = painter.camera.project(Place { spot, height: ground.height + 120.0 })
   if top.depth < 150.0 { return }
+  painter.pen.save()
+  if painter.camera.her is some(her) and top.depth >= painter.camera.depth_of(her.spot) {
+    mask_her_envelope(painter, her)
+  }
+
   y = top.y - 22.0
   painter.line([top, Point { ..top, y }], "rgba(255,200,118,0.6)", 1.0)
   painter.disc(top.x, y, 9.0, "#ffc876")
@@ -72,6 +78,7 @@ pub fn paint_signpost(painter: Painter, air: Air, spot: Vector, label: Str, name
   painter.pen.fill_style = "#2a1600"
   painter.pen.fill_text(label, top.x, y + 1.0)
   if name is some(text) { paint_caption(painter, top.x, y - 20.0, text, "#ffdca6") }
+  painter.pen.restore()
 }
 
 // The ring on the ground that she has to drift over, to have seen a sight.
