@@ -49,8 +49,9 @@ fn animate(canvas: HTMLCanvasElement) {
   loop {
     (width, height) = fit_to_window(canvas, pen)
     her = session.her_place()
-    camera = Camera.following(session.night.air.land, her, session.gaze, width, height)
-    session.look_through(Camera { ..camera, covers: covers() })
+    following = Camera.following(session.night.air.land, her, session.gaze, width, height)
+    camera = Camera { ..following, covers: covers() }
+    session.look_through(camera)
     painter = Painter { pen, stamps: copy stamps, camera, time: session.time }
     scene.paint(painter, session.night, edit scenery, session.fliers())
     if session.phase == :flying { paint_guides(painter) }
@@ -64,18 +65,26 @@ fn animate(canvas: HTMLCanvasElement) {
 fn paint_guides(painter: Painter) {
   air = session.night.air
   guides.paint_course(painter, air, session.her_place())
-  paint_signposts(painter)
+  var taken = List<Cover>()
+  paint_signposts(painter, edit taken)
   for sighting in session.flight.sightings {
     age = session.time_aloft() - F64(sighting.second)
     if age < guides.ring_seconds {
-      guides.paint_sighting(painter, air, place_now(sighting.mark), sighting.layer(), age)
+      guides.paint_sighting(
+        painter,
+        air,
+        place_now(sighting.mark),
+        sighting.layer(),
+        age,
+        edit taken,
+      )
     }
   }
 }
 
 // Each suggested sight has its number until she has seen it, and its name and reach once she's
 // near.
-fn paint_signposts(painter: Painter) {
+fn paint_signposts(painter: Painter, edit taken: List<Cover>) {
   (air, her) = (session.night.air, session.flight.balloon.place.spot)
   for i, stop in session.night.suggestions() {
     if session.flight.has_passed(stop.sight) { continue }
@@ -88,6 +97,7 @@ fn paint_signposts(painter: Painter) {
       sight.spot,
       "{i + 1}",
       if is_near { sight.name } else { none },
+      edit taken,
     )
   }
 }

@@ -2,7 +2,8 @@ import test_tabs { BrowserTab, css, wait }
 import ./camera { Gaze, Point }
 import ./night { Night }
 import ./outing { Outing }
-import ./visits { open_at_720p, open_night }
+import ./vector { Vector }
+import ./visits { drag_round, open_at_720p, open_night }
 
 with test_tabs
 
@@ -151,4 +152,43 @@ test "her envelope hides the signposts that are behind it, and no others" {
     disc = signpost(outing.night, camera_of(outing), number)
     expect is_lamp_colored(tab, disc.x + 6.0, disc.y) == shows
   }
+}
+
+// How many pixels of a patch have the white of a caption's second line, of every third across.
+fn lettering_in(tab: BrowserTab, left: F64, top: F64, width: Int, height: Int) -> Int {
+  var count = 0
+  for y in 0..height by 3 {
+    for x in 0..width by 3 {
+      color = tab.color_at(css(".scene"), left + F64(x), top + F64(y))
+      if color.r > 190 and color.b > 200 { count += 1 }
+    }
+  }
+
+  count
+}
+
+test "the caption of the Low drift is clear of signpost 2, and still beneath its ring" {
+  set_time_limit(120s)
+  (tab, outing) = paused_on_night_42(4)
+  disc = signpost(outing.night, camera_of(outing), 2)
+  for step in 0..12 {
+    edge = Vector.along(F64(step) * 0.52) * 7.0
+    expect is_lamp_colored(tab, disc.x + edge.x, disc.y + edge.y)
+  }
+
+  expect lettering_in(tab, disc.x - 9.0, disc.y + 9.0, 18, 13) == 0
+  expect lettering_in(tab, disc.x - 30.0, disc.y + 38.0, 81, 18) > 10
+}
+
+test "a caption moves out from under the list of sights, while its ring is beside the list" {
+  set_time_limit(120s)
+  (tab, outing) = paused_on_night_42(4)
+  drag_round(tab, 0.285)
+  wait(500ms)
+  list = tab.bounding_box(css(".itinerary"))
+  edge = list.x + list.width
+  balloon = camera_of(outing, gaze: Gaze { bearing: 0.285 }).project(outing.fliers(0.0)[0].place)
+  expect edge < balloon.x < edge + 20.0
+  expect lettering_in(tab, edge - 30.0, 205.0, 30, 60) == 0
+  expect lettering_in(tab, edge, 205.0, 90, 75) > 10
 }

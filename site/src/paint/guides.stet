@@ -2,7 +2,8 @@
 // just shown her a wind.
 import browser
 import math { tau }
-import ../camera { Point }
+import ../camera { Cover, Point }
+import ../captions { bounds_for, box_around, nearest_room }
 import ../county { reach }
 import ../vector { Place, Vector, ease }
 import ../wind { Air, Layer, layer_at }
@@ -61,8 +62,15 @@ fn paint_caption(painter: Painter, x: F64, y: F64, text: Str, color: Str) {
   pen.fill_text(text, x, y)
 }
 
-// A label that hangs over a sight. Her envelope hides it if it's further off than she is.
-pub fn paint_signpost(painter: Painter, air: Air, spot: Vector, label: Str, name: Str?) {
+// How far a caption reaches to each side of its middle.
+fn half_width(pen: CanvasRenderingContext2D, text: Str) -> F64 {
+  set_lettering(pen, 13)
+  pen.measure_text(text).width / 2.0 + 2.0
+}
+
+// A label that hangs over a sight. Her envelope hides it if it's further off than she is. This adds
+// its boxes to `taken`.
+pub fn paint_signpost(painter: Painter, air: Air, spot: Vector, label: Str, name: Str?, edit taken: List<Cover>) {
   ground = on_ground(air, spot)
   top = painter.camera.project(Place { spot, height: ground.height + 120.0 })
   if top.depth < 150.0 { return }
@@ -77,7 +85,12 @@ pub fn paint_signpost(painter: Painter, air: Air, spot: Vector, label: Str, name
   set_lettering(painter.pen, 12)
   painter.pen.fill_style = "#2a1600"
   painter.pen.fill_text(label, top.x, y + 1.0)
-  if name is some(text) { paint_caption(painter, top.x, y - 20.0, text, "#ffdca6") }
+  taken.push(Cover { ..box_around(top.x, y, 9.0, 9.0), bottom: top.y })
+  if name is some(text) {
+    paint_caption(painter, top.x, y - 20.0, text, "#ffdca6")
+    taken.push(box_around(top.x, y - 20.0, half_width(painter.pen, text), 9.0))
+  }
+
   painter.pen.restore()
 }
 
@@ -96,8 +109,9 @@ pub fn paint_reach(painter: Painter, air: Air, spot: Vector) {
 // A sighting is ringed for this many of the flight's seconds.
 pub const ring_seconds = 60.0
 
-// A ring closes on the marker, and an arrow shows the wind that she has read from it.
-pub fn paint_sighting(painter: Painter, air: Air, place: Place, layer: Layer, age: F64) {
+// A ring closes on the marker, and an arrow shows the wind that she has read from it. Its caption
+// keeps clear of what's `taken`, and is added to that.
+pub fn paint_sighting(painter: Painter, air: Air, place: Place, layer: Layer, age: F64, edit taken: List<Cover>) {
   (pen, camera) = (painter.pen, painter.camera)
   point = camera.project(place)
   if point.depth < 100.0 { return }
@@ -119,7 +133,16 @@ pub fn paint_sighting(painter: Painter, air: Air, place: Place, layer: Layer, ag
   pen.fill_style = layer.color
   pen.fill()
   pen.restore()
-  paint_caption(painter, point.x, point.y + radius + 20.0, layer.title, layer.color)
-  paint_caption(painter, point.x, point.y + radius + 36.0, "goes {heading(layer, wind)}", "#e9eeff")
+
+  goes = "goes {heading(layer, wind)}"
+  across = max(half_width(pen, layer.title), half_width(pen, goes))
+  below = box_around(point.x, point.y + radius + 28.0, across, 17.0)
+  ring = box_around(point.x, point.y, radius + 8.0, radius + 8.0)
+  if nearest_room(below, taken + [ring] + bounds_for(camera, point)) is some(box) {
+    paint_caption(painter, box.left + across, box.top + 9.0, layer.title, layer.color)
+    paint_caption(painter, box.left + across, box.top + 25.0, goes, "#e9eeff")
+    taken.push(box)
+  }
+
   pen.global_alpha = 1
 }
