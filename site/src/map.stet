@@ -1,5 +1,6 @@
 // The map of the county, as she has it in the basket and as it's drawn in her log.
 import ./atlas { Frame, Waterways, legs, points }
+import ./pins { Label }
 import ./session
 import ./vector { Vector }
 import ./wind { Layer, layer_at }
@@ -43,10 +44,18 @@ pub view Pin(at: Vector, label: Str, is_done: Bool = false) {
 
 const dial_radius = 100.0
 
-// A pin that would be off the dial is kept at its rim.
-fn on_dial(frame: Frame, spot: Vector) -> Vector {
-  offset = frame.offset_of(spot)
-  offset.with_length(min(offset.length(), dial_radius - 10.0))
+// The pins of home and of the suggested sights.
+fn dial_pins(frame: Frame, north: Vector) -> List<Label> {
+  home = Label { text: "H", at: frame.offset_of(session.night.air.land.home()), is_done: true }
+  stops = session.night.suggestions()
+  sights = List.filled_by(stops.size, i => Label {
+    text: "{i + 1}",
+    at: frame.offset_of(session.night.county.sights[stops[i].sight].spot),
+    is_done: session.flight.has_passed(stops[i].sight),
+  })
+
+  unseen = sights.filter(sight => not sight.is_done)
+  pins.on_dial(north, [home] + unseen, sights.filter(sight => sight.is_done))
 }
 
 // The round map in the basket. It turns with her view, and has a ray for each wind that she knows.
@@ -61,6 +70,7 @@ pub view Dial() {
   }
 
   live north = @frame.offset_of(@her.spot + Vector { y: 2400.0 })
+  live labels = dial_pins(@frame, @north)
 
   <svg class="dial" viewBox="-100 -100 200 200" role="img" aria-label="Map">
     <Country frame={@frame}/>
@@ -79,15 +89,11 @@ pub view Dial() {
       }
     }
     <text class="north" x={@north.x.round()} y={@north.y.round() + 4.0}>"N"</text>
-    <Pin at={on_dial(@frame, session.night.air.land.home())} label="H" is_done={true}/>
-    for i, stop in session.night.suggestions() key i {
-      spot = session.night.county.sights[stop.sight].spot
-      <Pin
-        at={on_dial(@frame, spot)}
-        label="{i + 1}"
-        is_done={session.flight.has_passed(stop.sight)}
-      />
+
+    // Her dot would hide a pin that she's over, so it goes beneath, and grows to show round it.
+    <circle class="her" r={if @labels.any(label => label.at.length() < 7.5) { 11 } else { 4 }}/>
+    for label in @labels {
+      <Pin at={label.at} label={label.text} is_done={label.is_done}/>
     }
-    <circle class="her" r="4"/>
   </svg>
 }

@@ -5,6 +5,7 @@ import ./atlas { Frame }
 import ./flight { Reading }
 import ./log { Entry, source_of }
 import ./map { Country, Pin }
+import ./pins
 import ./session
 import ./vector { Vector }
 import ./wind { Layer }
@@ -17,12 +18,12 @@ pub view TrackPlate(entries: List<Entry>) {
     400.0,
   )
 
+  live offsets = pins.spread(entries.map(entry => @frame.offset_of(entry.subject)))
+
   <figure class="track">
     <svg viewBox="-200 -200 400 400" role="img" aria-label="A map of the flight">
       <Country frame={@frame}/>
-      for entry in entries {
-        <Pin at={@frame.offset_of(entry.subject)} label={entry.label}/>
-      }
+      for i, entry in entries { <Pin at={@offsets[i]} label={entry.label}/> }
       <path class="rule" d="M-184 180v4h{(1000.0 * @frame.scale).to_fixed(1)}v-4"/>
       <text x="-184" y="174">"1 km"</text>
       <text x="180" y="-178" text-anchor="middle">"N"</text>

@@ -1,0 +1,43 @@
+import test_tabs { BrowserTab, css, wait }
+import ./visits { open_at_720p, wait_for_log }
+
+with test_tabs
+
+fn middles(tab: BrowserTab, selector: Str) -> List<Vector> {
+  tab.bounding_boxes(css(selector)).map(box => {
+    Vector { x: box.x + box.width / 2.0, y: box.y + box.height / 2.0 }
+  })
+}
+
+// Whether the middles of all of these are at least a pin's width apart.
+fn are_apart(tab: BrowserTab, map: Str) -> Bool {
+  width = tab.bounding_boxes(css("{map} .pin circle")).map(box => box.width).min() else 0.0
+  spots = middles(tab, "{map} .pin circle, {map} .north")
+  every i in 0..spots.size {
+    spots[..i].all(other => other.distance_to(spots[i]) >= width)
+  }
+}
+
+test "just after casting off, N, H and each number can be read on the round map" {
+  tab = open_at_720p("/?night=42")
+  tab.click("Cast off")
+  wait(4s)
+  expect tab.texts(css(".dial .pin")).sorted() == ["1", "2", "3", "4", "5", "6", "H"]
+  expect are_apart(tab, ".dial")
+
+  // She's over home, and shows round its pin from beneath.
+  expect tab.attribute(css(".dial .her"), "r") == "11" and tab.count(css(".her ~ .pin")) == 7
+}
+
+test "on the trial flight H can be read at 21:46, and the log's map shows both H and X" {
+  set_time_limit(10m)
+  tab = open_at_720p("/?night=42")
+  tab.click("Ride the trial flight")
+  tab.click("Hurry")
+  wait(69s)
+  expect tab.is_visible("21:46") and tab.texts(css(".dial .pin")).has("H")
+  expect are_apart(tab, ".dial")
+
+  wait_for_log(tab)
+  expect tab.texts(css(".track .pin")).join("") == "HabcdefX" and are_apart(tab, ".track")
+}
