@@ -3,19 +3,38 @@ import ./dice { Dice, NightNumber }
 import ./land { Land, lake_spacing }
 import ./vector { Vector }
 
-// `note` is what she writes in her log.
-pub table Kind | title: Str    | note: Str {
-  fair         | "Fair"        | "The big wheel turned below us, and the organ came up in scraps."
-  ferry        | "Ferry"       | "It crossed with one cart aboard, and towed its lamps behind it in the water."
-  greenhouses  | "Greenhouses" | "Rows of glass, lit like lanterns, with summer shut up inside."
-  castle       | "Castle"      | "Every window was awake. Somebody on the tower raised a glass to us."
-  stones       | "Stones"      | "A fire burned in the ring, and long shadows walked round it."
-  observatory  | "Observatory" | "The dome stood open. I hope that we were written down as a comet."
-  wedding      | "Wedding"     | "Lanterns hung all through the orchard, and the dancers stopped to wave."
-  football     | "Football"    | "A roar went up as we passed. It was for a goal, but we bowed."
+pub table Kind | title: Str {
+  fair         | "Fair"
+  ferry        | "Ferry"
+  greenhouses  | "Greenhouses"
+  castle       | "Castle"
+  stones       | "Stones"
+  observatory  | "Observatory"
+  wedding      | "Wedding"
+  football     | "Football"
 }
 
-pub data Sight { kind: Kind, name: Text, spot: Vector }
+// A county has two sights of each kind, and this is what she writes in her log about each.
+table note_on(kind: Kind, is_second: Bool) -> Str {
+  :fair        | false => "The big wheel turned below us, and the organ came up in scraps."
+  :fair        | true  => "The swingboats rose to meet us, and the air smelled of burnt sugar."
+  :ferry       | false => "It crossed with one cart aboard, and towed its lamps behind it in the water."
+  :ferry       | true  => "The ferryman rang his bell for us, and the sound came back off both banks."
+  :greenhouses | false => "Rows of glass, lit like lanterns, with summer shut up inside."
+  :greenhouses | true  => "Someone went down the rows with a can, and the panes steamed behind her."
+  :castle      | false => "Every window was awake. Somebody on the tower raised a glass to us."
+  :castle      | true  => "The moon lay in the courtyard, and jackdaws grumbled along the walls."
+  :stones      | false => "A fire burned in the ring, and long shadows walked round it."
+  :stones      | true  => "We counted them twice, by the light of the embers, and got two answers."
+  :observatory | false => "The dome stood open. I hope that we were written down as a comet."
+  :observatory | true  => "The great telescope swung slowly round, and looked straight past us."
+  :wedding     | false => "Lanterns hung all through the orchard, and the dancers stopped to wave."
+  :wedding     | true  => "A fiddle was going under the apple trees, and the bride threw us a flower."
+  :football    | false => "A roar went up as we passed. It was for a goal, but we bowed."
+  :football    | true  => "The pitch shone green under its lamps, and the goalkeeper looked up too long."
+}
+
+pub data Sight { kind: Kind, name: Text, note: Text, spot: Vector }
 pub data Village { name: Text, spot: Vector }
 
 // She has seen a sight once she has drifted this close to it, at any height.
@@ -86,9 +105,10 @@ pub fn County.new(night: NightNumber, land: Land) -> County {
 
   var sights = List<Sight>()
   for kind in Kind.all {
-    for lake in lakes {
+    for i, lake in lakes {
       spot = if kind == :ferry { lake } else { surveyor.free_spot(land) }
-      sights.push(Sight { kind, name: "{surveyor.name()} {kind.title}", spot })
+      name = "{surveyor.name()} {kind.title}"
+      sights.push(Sight { kind, name, note: note_on(kind, i == 1), spot })
     }
   }
 

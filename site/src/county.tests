@@ -28,7 +28,12 @@ test "no two sights are within reach at once, and none from the launch field" (n
 }
 
 test "a sight is within reach up to 240 meters away" {
-  sight = Sight { kind: :fair, name: "Elmby Fair", spot: Vector { x: 100.0, y: 50.0 } }
+  sight = Sight { kind: :fair, name: "Elmby Fair", note: "", spot: Vector { x: 100.0, y: 50.0 } }
   expect sight.is_under(Vector { x: 100.0, y: 290.0 })
   expect not sight.is_under(Vector { x: 341.0, y: 50.0 })
+}
+
+test "each sight has a sentence of its own" (night: NightNumber) {
+  sights = County(night, Land(night)).sights
+  expect Set.of(sights.map(sight => sight.note)).size == sights.size
 }

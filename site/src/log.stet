@@ -67,7 +67,7 @@ fn sight_entry(night: Night, track: [Place], visit: Stop, index: Size) -> Entry 
   Entry {
     label: "{Char(u8('a') + u8(index))}",
     title: sight.name,
-    note: sight.kind.note,
+    note: sight.note,
     second: visit.second,
     her,
     subject: sight.spot,

@@ -44,3 +44,11 @@ test "the chart says how she knows each layer" {
     == "Shown by a flag, then flown for 2 min"
   expect source_of(Reading { ..seen, seconds_flown: 9, marker: none }) == "Flown for under a minute"
 }
+
+test "the two ferries of night 42's trial flight have different sentences" {
+  night = Night(42)
+  log = Log(night, flown_by(night, (night.tour else panic("there's no tour")).orders))
+  ferries = log.entries.filter(entry => entry.title.ends_with("Ferry"))
+  expect ferries.map(entry => entry.title) == ["Otterford Ferry", "Glimley Ferry"]
+  expect ferries[0].note != ferries[1].note
+}

@@ -48,8 +48,20 @@ test "a flight that's still in the air, or lands far from home, isn't a complete
 
 test "a sight that the trial flight didn't pass isn't one of its stops" {
   air = Air(1)
-  far = Sight { kind: :fair, name: "Far Fair", spot: air.land.home() + Vector { x: 900.0 } }
-  near = Sight { kind: :castle, name: "Near Castle", spot: air.land.home() + Vector { x: 90.0 } }
+  far = Sight {
+    kind: :fair,
+    name: "Far Fair",
+    note: "",
+    spot: air.land.home() + Vector { x: 900.0 },
+  }
+
+  near = Sight {
+    kind: :castle,
+    name: "Near Castle",
+    note: "",
+    spot: air.land.home() + Vector { x: 90.0 },
+  }
+
   tour = fly_trial(air, [far, near], List.filled(60, Order.land)) else panic("it didn't get home")
   expect tour.stops == [Stop { sight: 1, second: 1 }]
 }

@@ -70,7 +70,14 @@ fn half_width(pen: CanvasRenderingContext2D, text: Str) -> F64 {
 
 // A label that hangs over a sight. Her envelope hides it if it's further off than she is. This adds
 // its boxes to `taken`.
-pub fn paint_signpost(painter: Painter, air: Air, spot: Vector, label: Str, name: Str?, edit taken: List<Cover>) {
+pub fn paint_signpost(
+  painter: Painter,
+  air: Air,
+  spot: Vector,
+  label: Str,
+  name: Str?,
+  edit taken: List<Cover>,
+) {
   ground = on_ground(air, spot)
   top = painter.camera.project(Place { spot, height: ground.height + 120.0 })
   if top.depth < 150.0 { return }
@@ -111,7 +118,14 @@ pub const ring_seconds = 60.0
 
 // A ring closes on the marker, and an arrow shows the wind that she has read from it. Its caption
 // keeps clear of what's `taken`, and is added to that.
-pub fn paint_sighting(painter: Painter, air: Air, place: Place, layer: Layer, age: F64, edit taken: List<Cover>) {
+pub fn paint_sighting(
+  painter: Painter,
+  air: Air,
+  place: Place,
+  layer: Layer,
+  age: F64,
+  edit taken: List<Cover>,
+) {
   (pen, camera) = (painter.pen, painter.camera)
   point = camera.project(place)
   if point.depth < 100.0 { return }
