@@ -135,5 +135,5 @@ main:has(.welcome)::before { background: linear-gradient(15deg, rgb(4 7 22 / 0.8
   .controls button { padding-inline: 0.9rem }
   .toolbar { top: 0.75rem; right: 0.5rem; gap: 0.2rem }
   .toolbar button { width: 2.2rem; height: 2.2rem; min-height: 0 }
-  .toasts { --toasts-inset: 4.25rem auto auto 0; width: calc(100vw - 5.5rem) }
+  .toasts { --toasts-inset: 5.5rem auto auto 0; width: calc(100vw - 5.5rem) }
 }

@@ -1,4 +1,5 @@
 // Her flight: where she has been, what she has seen, and the wind chart that comes of those.
+import json { Json }
 import ./balloon { Balloon, Order }
 import ./camera { Camera, is_seen }
 import ./county { Sight }
@@ -49,6 +50,16 @@ pub fn Flight.new(air: Air) -> Flight {
 pub fn Flight.seconds(self) -> Size { @track.size - 1 }
 pub fn Flight.is_out_of_gas(self) -> Bool { @seconds() >= seconds_of_gas }
 pub fn Flight.has_passed(self, sight: Size) -> Bool { @visits.any(visit => visit.sight == sight) }
+
+// Somewhere that's on her list. A sight is known by its position in the county's.
+pub type Goal = sight(Size) | home
+pub Goal is Json
+
+// The first of these stops that she hasn't seen, or home once she has seen them all.
+pub fn Flight.next_goal(self, stops: [Stop]) -> Goal {
+  next = stops.first_where(stop => not @has_passed(stop.sight)) else return :home
+  :sight(next.sight)
+}
 
 // Flies on for a second.
 pub fn Flight.advance(edit self, air: Air, sights: [Sight], order: Order) {

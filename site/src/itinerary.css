@@ -49,7 +49,9 @@ button:hover { background: var(--edge) }
 li.seen { color: var(--dim) }
 li.seen .mark, .home .mark { background: none; box-shadow: 0 0 0 1px var(--dim) inset; color: var(--moonlight) }
 
-/* On a small screen it's a row of numbers, and the view has the names. */
+.goal { display: none }
+
+/* On a small screen it's a row of numbers, with the name and distance of one beneath. */
 @media (max-width: 760px), (max-height: 500px) {
   .itinerary { top: 0.5rem; left: 0.5rem; width: auto; max-width: calc(100vw - 10.75rem); padding: 0.4rem 0.2rem 0.1rem }
   header { gap: 0.6rem; padding: 0 0.4rem }
@@ -58,4 +60,6 @@ li.seen .mark, .home .mark { background: none; box-shadow: 0 0 0 1px var(--dim) 
   button { padding: 0 0.1rem }
   button :global(.arrow) { display: none }
   .name, .distance { position: absolute; width: 1px; height: 1px; overflow: hidden; clip-path: inset(50%) }
+  .goal { display: flex; justify-content: space-between; gap: 0.5rem; margin: 0; padding: 0 0.4rem 0.25rem; font-size: 0.8rem; line-height: 1.2 }
+  .goal > :last-child { color: var(--dim); font-variant-numeric: tabular-nums; white-space: nowrap }
 }

@@ -1,5 +1,6 @@
 // The list of tonight's suggested sights. Choosing one turns her to face it.
 import icons { Icon }
+import ./flight { Goal }
 import ./gauge { Arrow }
 import ./session
 import ./vector { Vector }
@@ -16,9 +17,8 @@ pub view Itinerary() {
     </header>
     <ol>
       for i, stop in @stops key i {
-        sight = session.night.county.sights[stop.sight]
         is_seen = session.flight.has_passed(stop.sight)
-        <Place name={sight.name} spot={sight.spot} is_seen={is_seen}>
+        <Place goal={:sight(stop.sight)} is_seen={is_seen}>
           if is_seen {
             <Icon name={icons.check}/><span class="sr-only">"Seen"</span>
           } else {
@@ -26,25 +26,26 @@ pub view Itinerary() {
           }
         </Place>
       }
-      <Place
-        name="Launch field"
-        spot={session.night.air.land.home()}
-        is_seen={false}
-        is_home={true}
-      >
-        "H"
-      </Place>
+      <Place goal={:home} is_seen={false}>"H"</Place>
     </ol>
+    <p class="goal">
+      <span>{session.night.name_of(session.goal)}</span>
+      <span>{words.distance(way_to(session.goal).length())}</span>
+    </p>
   </section>
 }
 
-view Place(name: Str, spot: Vector, is_seen: Bool, is_home: Bool = false, children: view()) {
-  way = spot - session.flight.balloon.place.spot
+fn way_to(goal: Goal) -> Vector {
+  session.night.spot_of(goal) - session.flight.balloon.place.spot
+}
 
-  <li class.seen={is_seen} class.home={is_home}>
-    <button class="plain" on.click={session.face(spot)}>
+view Place(goal: Goal, is_seen: Bool, children: view()) {
+  way = way_to(goal)
+
+  <li class.seen={is_seen} class.home={goal == :home}>
+    <button class="plain" on.click={session.choose(goal)}>
       <span class="mark">children()</span>
-      <span class="name">{name}</span>
+      <span class="name">{session.night.name_of(goal)}</span>
       if not is_seen {
         <span class="distance">{words.distance(way.length())}</span>
         <Arrow way={way}/>

@@ -1,6 +1,6 @@
-import test_tabs { BrowserTab, css, wait }
+import test_tabs { BrowserTab, becomes_true, css, wait }
 import ./night { Night }
-import ./visits { cast_off, cast_off_in_sight_of_a_balloon }
+import ./visits { cast_off, cast_off_in_sight_of_a_balloon, open_at_720p }
 
 with test_tabs
 
@@ -44,4 +44,37 @@ test "the map has a ray for each wind aloft that's charted, and for the one that
   // The Low drift blows toward 108 degrees, and a ray is 100 long.
   low = css(".dial .ray[stroke='#ffd966']")
   expect (tab.attribute(low, "x2"), tab.attribute(low, "y2")) == (some("95"), some("30"))
+}
+
+fn goal(tab: BrowserTab) -> List<Text> { tab.texts(css(".goal span")) }
+
+fn choose(tab: BrowserTab, name: Str) { tab.click(css(".itinerary button", showing: name)) }
+
+test "on a phone the list names the first sight, until she chooses another, which is kept" {
+  tab = open_at_720p("/?night=42")
+  tab.click("Cast off")
+  expect goal(tab).is_empty()
+  tab.resize(390, 800, pixel_ratio: 0.25)
+  expect goal(tab) == ["Kingsstow Stones", "1.5 km"]
+  wait(4s)
+  expect goal(tab) == ["Kingsstow Stones", "1.6 km"]
+  tab.press("p")
+  choose(tab, "Launch field")
+  expect goal(tab) == ["Launch field", "120 m"]
+  choose(tab, "Brambleley Castle")
+  tab.reload()
+  expect goal(tab) == ["Brambleley Castle", "4.9 km"]
+}
+
+test "once she has seen the sight that she chose, it names the next unseen one, and then home" {
+  set_time_limit(10m)
+  tab = open_at_720p("/?night=42")
+  tab.resize(390, 800, pixel_ratio: 0.25)
+  tab.click("Ride the trial flight")
+  tab.click("Hurry")
+  choose(tab, "Penley Greenhouses")
+  for (seen, name) in [(1, "Penley Greenhouses"), (2, "Otterford Ferry"), (6, "Launch field")] {
+    expect becomes_true(2m, () => tab.is_visible("{seen} of 6 sights seen"))
+    expect goal(tab)[0] == name
+  }
 }

@@ -4,6 +4,7 @@ import crc
 import json { Json }
 import ./camera { Gaze, Turning }
 import ./dice { NightNumber }
+import ./flight { Goal }
 import ./helm { Helm }
 import ./night { Night }
 import ./outing { Outing }
@@ -11,7 +12,14 @@ import ./trial { Stop }
 import ./voyage { Diary, Voyage }
 
 // What the page knows about a flight that its diary doesn't.
-pub data Pose is Json { time: F64, helm: Helm, gaze: Gaze, turning: Turning?, is_hurrying: Bool }
+pub data Pose is Json {
+  time: F64,
+  helm: Helm,
+  gaze: Gaze,
+  turning: Turning?,
+  is_hurrying: Bool,
+  chosen: Goal? = none,
+}
 
 // What a diary should lead to. It might not, if the program has changed since it was written.
 pub data Outcome is Json {

@@ -1,8 +1,10 @@
 // Everything about a night that stays the same while she flies.
 import ./county { County }
 import ./dice { NightNumber }
+import ./flight { Goal }
 import ./markers { Mark, Markers }
 import ./trial { Stop, Tour, choose_tour, is_flyable }
+import ./vector { Vector }
 import ./wind { Air }
 
 pub type Night {
@@ -32,4 +34,12 @@ pub fn Night.suggestions(self) -> List<Stop> {
   claim if @tour is some(tour) { result == tour.stops } else { result.is_empty() }
 
   if @tour is some(tour) { tour.stops } else { [] }
+}
+
+pub fn Night.spot_of(self, goal: Goal) -> Vector {
+  if goal is :sight(index) { @county.sights[index].spot } else { @air.land.home() }
+}
+
+pub fn Night.name_of(self, goal: Goal) -> Str {
+  if goal is :sight(index) { @county.sights[index].name } else { "Launch field" }
 }

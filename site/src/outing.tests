@@ -209,7 +209,7 @@ test "on night 68 at 800 by 600, the Hilltop breeze is read from smoke that's cl
 }
 
 test "smoke beneath a notice isn't charted until the notice is gone" {
-  tab = open_at(1, 390, 600)
+  tab = open_at(1, 390, 644)
   tab.click("Copy link")
   tab.click("Cast off")
   tab.press("p")

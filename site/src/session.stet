@@ -5,6 +5,7 @@ import ./balloon { Height, Order }
 import ./camera { Camera, Gaze, Turning }
 import ./dice { NightNumber }
 import ./fleet { Flier }
+import ./flight { Goal }
 import ./helm { Helm, Pull, order_after }
 import ./keeping
 import ./kept { Pose }
@@ -36,6 +37,7 @@ pub var is_paused = false
 pub var is_hurrying = false
 pub var is_reading_help = false
 var turning: Turning? = none
+var chosen: Goal? = none
 var held = Set<Control>()
 
 // From when she comes back until she turns or goes on, nothing moves and nothing is charted. The
@@ -53,12 +55,15 @@ pub live chart = @voyage.outing.chart()
 pub live phase = @voyage.outing.phase()
 pub live is_moving = @phase == :flying and not @is_paused and not @is_reading_help
 
+pub live goal = @chosen else @flight.next_goal(@night.suggestions())
+
 pub live pose = Pose {
   time: @time,
   helm: @helm,
   gaze: @gaze,
   turning: @turning,
   is_hurrying: @is_hurrying,
+  chosen: @chosen,
 }
 
 pub live order = if @flight.is_out_of_gas() {
@@ -81,6 +86,7 @@ pub fn begin(number: NightNumber) {
   @helm = :own(first_order)
   @gaze = Gaze {}
   @turning = none
+  @chosen = none
   @is_paused = false
   @is_hurrying = false
   @has_just_come_back = false
@@ -93,6 +99,7 @@ pub fn come_back(take retraced: Voyage, left: Pose) {
   @helm = left.helm
   @gaze = left.gaze
   @turning = left.turning
+  @chosen = left.chosen
   @is_paused = true
   @is_hurrying = left.is_hurrying
   @has_just_come_back = true
@@ -113,9 +120,9 @@ pub fn launch() {
 }
 
 // This lets go of the cords, since one that's held would overrule it a second later.
-fn set_helm(chosen: Helm) {
+fn set_helm(wanted: Helm) {
   for cord in Pull.all { release(:pull(cord)) }
-  @helm = chosen
+  @helm = wanted
 }
 
 pub fn give(wanted: Order) {
@@ -147,21 +154,20 @@ pub fn turn(by: F64, down: F64) {
 }
 
 // Starts to turn her toward a spot. It ends up a little to the right, clear of the balloon.
-pub fn face(spot: Vector, briskness: F64 = 3.5) {
+fn face(spot: Vector, briskness: F64 = 3.5) {
   @has_just_come_back = false
   @turning = Turning { bearing: (spot - @flight.balloon.place.spot).bearing() - 0.22, briskness }
 }
 
+// Her choice stands until she makes another, or the sight goes in her log.
+pub fn choose(wanted: Goal) {
+  @chosen = wanted
+  face(@night.spot_of(wanted))
+}
+
 // On the trial flight, she turns slowly to wherever the pilot is going next.
 fn face_next_stop() {
-  next = @night.suggestions().first_where(stop => not @flight.has_passed(stop.sight))
-  goal = if next is some(stop) {
-    @night.county.sights[stop.sight].spot
-  } else {
-    @night.air.land.home()
-  }
-
-  face(goal, briskness: 0.25)
+  face(@night.spot_of(@flight.next_goal(@night.suggestions())), briskness: 0.25)
 }
 
 fn keep_turning(seconds: F64) {
@@ -209,6 +215,7 @@ fn advance_a_second() {
   @voyage.advance(@order)
   for visit in @flight.visits[logged..] {
     toasts.show("{@night.county.sights[visit.sight].name} is sketched in your log.")
+    if @chosen == :sight(visit.sight) { @chosen = none }
     if @helm == :trial { face_next_stop() }
   }
 }
