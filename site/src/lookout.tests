@@ -1,9 +1,11 @@
 import test_tabs { BrowserTab, css, wait }
 import ./camera { Gaze, Point }
+import ./kept { Kept, Outcome, Pose }
 import ./night { Night }
 import ./outing { Outing }
 import ./vector { Vector }
 import ./visits { drag_round, open_at_720p, open_night }
+import ./voyage { Voyage }
 
 with test_tabs
 
@@ -152,6 +154,30 @@ test "her envelope hides the signposts that are behind it, and no others" {
     disc = signpost(outing.night, camera_of(outing), number)
     expect is_lamp_colored(tab, disc.x + 6.0, disc.y) == shows
   }
+}
+
+test "a signpost that's between her and the camera is painted over her envelope" {
+  // The trial flight is low in the valley, and about to reach its last ferry. She looks back.
+  night = Night(42)
+  (orders, stop) = ((night.tour else panic("there's no tour")).orders, night.suggestions()[5])
+  var voyage = Voyage(night)
+  voyage.launch(0.0)
+  for order in orders[..stop.second - 2] { voyage.advance(order) }
+
+  her = voyage.outing.her_place(0.0)
+  gaze = Gaze { bearing: (her.spot - night.county.sights[stop.sight].spot).bearing() }
+  camera = camera_of(voyage.outing, gaze: gaze)
+  disc = signpost(night, camera, 6)
+  expect 0.4 < (camera.project(her).y - disc.y) / camera.her_size(her) < 0.9
+
+  pose = Pose { time: 0.0, helm: :trial, gaze, turning: none, is_hurrying: false }
+  diary = voyage.diary else panic("she has cast off")
+  flight = Kept { serial: 1, night: 42, diary, pose, outcome: Outcome(voyage.outing) }
+  tab = open_at_720p("/?night=42", sharpness: 1.0)
+  tab.store(:local, "flight", flight.text())
+  tab.reload()
+  wait(1s)
+  expect is_lamp_colored(tab, disc.x + 6.0, disc.y)
 }
 
 // How many pixels of a patch have the white of a caption's second line, of every third across.
