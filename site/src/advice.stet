@@ -1,5 +1,5 @@
 // What the pilot says, which depends on how the flight is going.
-import ./balloon { Balloon, Order }
+import ./balloon { Order }
 import ./county { county_half_width, county_length }
 import ./flight { Flight }
 import ./night { Night }
@@ -27,9 +27,9 @@ const lesson_seconds = 130
 const longest_landing = 300
 
 // A balloon drifts on as it sinks, and further if the pilot has to wait for a dry bank.
-fn would_land_at_home(balloon: Balloon, air: Air) -> Bool {
-  var later = balloon
-  for _ in 0..longest_landing { later = later.after(air, :land) }
+fn would_land_at_home(flight: Flight, air: Air) -> Bool {
+  var later = flight.balloon
+  for i in 0..longest_landing { later = later.after(air, flight.seconds() + i, :land) }
 
   is_home(later, air)
 }
@@ -47,7 +47,7 @@ pub fn advice(night: Night, flight: Flight, order: Order) -> Advice? {
   if is_low
       and is_over_home
       and not flight.visits.is_empty()
-      and would_land_at_home(flight.balloon, night.air) {
+      and would_land_at_home(flight, night.air) {
     return :land_here
   }
 

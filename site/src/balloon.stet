@@ -28,11 +28,11 @@ pub fn Balloon.at_launch(air: Air) -> Balloon {
   Balloon { place: Place { spot: home, height: air.land.height_at(home) } }
 }
 
-// The balloon one second later.
-pub fn Balloon.after(self, air: Air, order: Order) -> Balloon {
+// The balloon at the end of this second.
+pub fn Balloon.after(self, air: Air, second: Size, order: Order) -> Balloon {
   // It can't be steered. Whatever the order, it goes just where the wind at its place blows.
   claim if not @has_landed {
-    identical(result.place.spot, @place.spot + air.wind_at(@place))
+    identical(result.place.spot, @place.spot + air.wind_at(@place, second))
   }
 
   claim if @has_landed { identical(result, self) }
@@ -49,9 +49,9 @@ pub fn Balloon.after(self, air: Air, order: Order) -> Balloon {
   }
 
   if @has_landed { return self }
-  spot = air.carry(@place)
+  spot = air.carry(@place, second)
   ground = air.land.height_at(spot)
-  wanted_climb = (@height_to_seek(air, order) - @place.height) / 12.0
+  wanted_climb = (@height_to_seek(air, second, order) - @place.height) / 12.0
   climb = @climb + (wanted_climb.clamp(-fastest_climb, fastest_climb) - @climb) * agility
   height = @place.height + climb
   if height > ground { return Balloon { place: Place { spot, height }, climb } }
@@ -61,8 +61,8 @@ pub fn Balloon.after(self, air: Air, order: Order) -> Balloon {
 }
 
 // The pilot looks ahead, to clear a rising slope and to wait for a dry bank.
-fn Balloon.height_to_seek(self, air: Air, order: Order) -> F64 {
-  ahead = @place.spot + air.wind_at(@place) * 15.0
+fn Balloon.height_to_seek(self, air: Air, second: Size, order: Order) -> F64 {
+  ahead = @place.spot + air.wind_at(@place, second) * 15.0
   ground = air.land.height_at(ahead)
   match order {
     :hold(height) => max(F64(height), ground + clearance)
@@ -75,15 +75,22 @@ fn Balloon.height_to_seek(self, air: Air, order: Order) -> F64 {
 pub type Share = F64 where 0.0 <= it <= 1.0
 
 // Whether a place is that share of a second's wind and climb from the balloon's own.
-pub spec fn Balloon.is_painted_at(self, place: Place, air: Air, share: F64) -> Bool {
-  identical(place.spot, @place.spot + air.wind_at(@place) * share)
+pub spec fn Balloon.is_painted_at(self, place: Place, air: Air, second: Size, share: F64) -> Bool {
+  identical(place.spot, @place.spot + air.wind_at(@place, second) * share)
     and identical(place.height, @place.height + @climb * share)
 }
 
 // Where it is part of the way through the coming second, for drawing between steps.
-pub fn Balloon.place_after(self, air: Air, share: Share) -> Place {
-  claim if @has_landed { identical(result, @place) } else { @is_painted_at(result, air, share) }
+pub fn Balloon.place_after(self, air: Air, second: Size, share: Share) -> Place {
+  claim if @has_landed {
+    identical(result, @place)
+  } else {
+    @is_painted_at(result, air, second, share)
+  }
 
   if @has_landed { return @place }
-  Place { spot: @place.spot + air.wind_at(@place) * share, height: @place.height + @climb * share }
+  Place {
+    spot: @place.spot + air.wind_at(@place, second) * share,
+    height: @place.height + @climb * share,
+  }
 }

@@ -3,7 +3,7 @@ import ./wind { Layer, cruising_height, layer_at }
 
 fn Balloon.after_seconds(self, air: Air, order: Order, seconds: Int) -> Balloon {
   var balloon = self
-  for _ in 0..seconds { balloon = balloon.after(air, order) }
+  for _ in 0..seconds { balloon = balloon.after(air, 0, order) }
 
   balloon
 }
@@ -20,8 +20,8 @@ test "it settles at the height that's asked for, and then keeps pace with that l
   expect layer_at(settled.place.height) == layer
   expect layer == :hilltop or settled.place.height.is_near(F64(height), 1.0)
 
-  moved = settled.after(air, :hold(height)).place.spot - settled.place.spot
-  expect moved.distance_to(air.wind_in(layer, settled.place.spot)) < 1e-6
+  moved = settled.after(air, 0, :hold(height)).place.spot - settled.place.spot
+  expect moved.distance_to(air.wind_in(layer, settled.place.spot, 0)) < 1e-6
 }
 
 test "however it's flown, it stays well clear of the ground until it's told to land" (
@@ -32,7 +32,7 @@ test "however it's flown, it stays well clear of the ground until it's told to l
   var balloon = Balloon.at_launch(air).after_seconds(air, :hold(lowest_height), 40)
   for height in heights[..min(heights.size, 8)] {
     for _ in 0..150 {
-      balloon = balloon.after(air, :hold(height))
+      balloon = balloon.after(air, 0, :hold(height))
       expect balloon.place.height > air.land.height_at(balloon.place.spot) + 10.0
     }
   }
@@ -84,6 +84,6 @@ test "a landing that begins over a brook ends on dry land within ten minutes" (
 test "between steps, it's drawn on the way to its next place" {
   air = Air(7)
   balloon = Balloon.at_launch(air).after_seconds(air, :hold(500), 60)
-  expect balloon.place_after(air, 0.0) == balloon.place
-  expect balloon.place_after(air, 1.0).spot == balloon.after(air, :hold(500)).place.spot
+  expect balloon.place_after(air, 0, 0.0) == balloon.place
+  expect balloon.place_after(air, 0, 1.0).spot == balloon.after(air, 0, :hold(500)).place.spot
 }

@@ -8,7 +8,7 @@ pub const last_night = 9999
 pub type NightNumber = Int where 1 <= it <= last_night
 
 // Each part of a night has dice of its own, so that changing one part leaves the others alone.
-pub type Part = land | winds | county | trials | fleet
+pub type Part = land | winds | county | trials | fleet | changes
 
 pub type Dice { rng: Rng }
 

@@ -50,52 +50,53 @@ pub fn Fleet.new(night: NightNumber, air: Air) -> Fleet {
 
 // Whether each balloon has gone just where a second of the wind at its own place blows, as hers
 // does.
-pub spec fn Fleet.has_drifted_from(self, earlier: Fleet, air: Air) -> Bool {
+pub spec fn Fleet.has_drifted_from(self, earlier: Fleet, air: Air, second: Size) -> Bool {
   @companions.size == earlier.companions.size and every i, before in earlier.companions {
     place = before.balloon.place
-    identical(@companions[i].balloon.place.spot, place.spot + air.wind_at(place))
+    identical(@companions[i].balloon.place.spot, place.spot + air.wind_at(place, second))
   }
 }
 
-// Moves every balloon on by a second.
-pub fn Fleet.advance(edit self, air: Air, sights: [Sight]) {
-  claim @has_drifted_from(old self, air)
+// Moves every balloon through this second of hers. Their own count began while she was waiting.
+pub fn Fleet.advance(edit self, air: Air, second: Size, sights: [Sight]) {
+  claim @has_drifted_from(old self, air, second)
 
   @seconds += 1
   for i in 0..@companions.size {
-    order = @order_for(i, air, sights)
-    @companions[i] = Companion { balloon: @companions[i].balloon.after(air, order), order }
+    order = @order_for(i, air, second, sights)
+    @companions[i] = Companion { balloon: @companions[i].balloon.after(air, second, order), order }
   }
 }
 
 // The pilots take turns to think, so that they don't all light their burners at once.
-fn Fleet.order_for(self, i: Size, air: Air, sights: [Sight]) -> Order {
+fn Fleet.order_for(self, i: Size, air: Air, second: Size, sights: [Sight]) -> Order {
   companion = @companions[i]
   is_turn = @seconds > holding_time and (@seconds + 37 * i) % holding_time == 0
   if not is_turn { return companion.order }
   goal = sights[(3 * i + 5 * (@seconds / goal_time)) % sights.size]
-  pilot.order_for(pilot.best_layer(air, companion.balloon.place, goal.spot))
+  pilot.order_for(pilot.best_layer(air, second, companion.balloon.place, goal.spot))
 }
 
-pub fn Fleet.fliers(self, air: Air, share: Share) -> List<Flier> {
+pub fn Fleet.fliers(self, air: Air, second: Size, share: Share) -> List<Flier> {
   claim result.size == @companions.size
   claim every i, flier in result {
-    flier.index == some(i) and @companions[i].balloon.is_painted_at(flier.place, air, share)
+    flier.index == some(i) and @companions[i].balloon.is_painted_at(flier.place, air, second, share)
   }
 
   List.filled_by(@companions.size, i => {
     balloon = @companions[i].balloon
-    Flier { place: balloon.place_after(air, share), climb: balloon.climb, index: i }
+    Flier { place: balloon.place_after(air, second, share), climb: balloon.climb, index: i }
   })
 }
 
 // Each balloon marks the wind just where it's painted.
-pub fn Fleet.marks(self, air: Air, share: Share) -> List<Mark> {
+pub fn Fleet.marks(self, air: Air, second: Size, share: Share) -> List<Mark> {
   claim result.size == @companions.size
   claim every i, mark in result {
-    mark.marker == :balloon(i) and @companions[i].balloon.is_painted_at(mark.place, air, share)
+    mark.marker == :balloon(i)
+      and @companions[i].balloon.is_painted_at(mark.place, air, second, share)
   }
 
-  fliers = @fliers(air, share)
+  fliers = @fliers(air, second, share)
   List.filled_by(fliers.size, i => Mark { marker: :balloon(i), place: fliers[i].place })
 }

@@ -67,7 +67,7 @@ pub fn Flight.advance(edit self, air: Air, sights: [Sight], order: Order) {
 
   // Until midnight she flies just as a trial flight would, given the same order.
   spec obeyed = if old @seconds() < seconds_of_gas { order } else { Order.land }
-  claim identical(@balloon, (old @balloon).after(air, obeyed))
+  claim identical(@balloon, (old @balloon).after(air, old @seconds(), obeyed))
   claim identical(@track, old @track + [@balloon.place])
   claim identical(@sightings, old @sightings)
   claim every i, sight in sights {
@@ -85,7 +85,7 @@ pub fn Flight.advance(edit self, air: Air, sights: [Sight], order: Order) {
     }
   }
 
-  @balloon = @balloon.after(air, if @is_out_of_gas() { :land } else { order })
+  @balloon = @balloon.after(air, @seconds(), if @is_out_of_gas() { :land } else { order })
   @track.push(@balloon.place)
   @seconds_in.get_or_insert(layer_at(@balloon.place.height), 0) += 1
   for i, sight in sights {
@@ -147,7 +147,7 @@ pub fn Flight.chart(self, air: Air) -> List<Reading> {
 
   // It never sends her the wrong way, or gets her time in a layer wrong.
   claim every reading in result {
-    identical(reading.wind, air.wind_in(reading.layer, @balloon.place.spot))
+    identical(reading.wind, air.wind_in(reading.layer, @balloon.place.spot, @seconds()))
       and reading.seconds_flown == time_in(@track, reading.layer)
   }
 
@@ -168,7 +168,7 @@ pub fn Flight.chart(self, air: Air) -> List<Reading> {
 fn Flight.reading(self, air: Air, layer: Layer) -> Reading {
   Reading {
     layer,
-    wind: air.wind_in(layer, @balloon.place.spot),
+    wind: air.wind_in(layer, @balloon.place.spot, @seconds()),
     seconds_flown: @seconds_in.get(layer) else 0,
     marker: @sightings.first_where(sighting => sighting.layer() == layer)?.mark.marker,
   }

@@ -1,5 +1,6 @@
 import ./balloon { Height }
 import ./camera { Gaze }
+import ./changes { Winds }
 import ./county { County }
 import ./fleet { Fleet }
 import ./markers { Markers }
@@ -41,8 +42,9 @@ test "a balloon charts its layer once she turns to it, and only its layer" {
   for _ in 0..2 { flight.look(air, flight.camera(air, Gaze {}), marks) }
 
   expect flight.sightings.size == 1
-  expect flight.chart(air)[1..]
-    == [Reading { layer: :high, wind: air.wind_at(place), seconds_flown: 0, marker: :balloon(3) }]
+  expect flight.chart(air)[1..] == [
+    Reading { layer: :high, wind: air.wind_at(place, 0), seconds_flown: 0, marker: :balloon(3) },
+  ]
 }
 
 test "a balloon that's wholly behind her own isn't charted until she turns" {
@@ -58,7 +60,7 @@ test "a balloon that's wholly behind her own isn't charted until she turns" {
 }
 
 test "the trial flight's orders take her past every suggested sight, at the same seconds" {
-  night = Night(each(1, 2, 365))
+  night = Night(each(1, 2, 42, 365), winds: each(Winds.all))
   tour = night.tour else panic("there's no tour")
   var flight = Flight(night.air)
   for order in tour.orders { flight.advance(night.air, night.county.sights, order) }
@@ -82,7 +84,7 @@ test "the chart agrees with a plain record of every height flown and every mark 
 ) {
   air = Air(12)
   var flight = Flight(air), gaze = Gaze {}, heights: List<F64> = [30.0]
-  marks = Markers(air, County(12, air.land)).marks() + Fleet(12, air).marks(air, 0.0)
+  marks = Markers(air, County(12, air.land)).marks() + Fleet(12, air).marks(air, 0, 0.0)
   for move in moves[..min(moves.size, 10)] {
     match move {
       :fly(height) => flight.fly(air, :hold(height), 50)

@@ -54,7 +54,7 @@ pub view Gauge() {
 // What the ring in the view says, for someone who can't see it.
 fn news_of(sighting: Sighting) -> Text {
   (mark, layer) = (sighting.mark, sighting.layer())
-  heading = words.heading(layer, session.night.air.wind_at(mark.place))
+  heading = words.heading(layer, session.night.air.wind_at(mark.place, sighting.second))
   "{words.marker(mark.marker)} shows that the {layer.title} goes {heading}."
 }
 

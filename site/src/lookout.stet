@@ -64,7 +64,7 @@ fn animate(canvas: HTMLCanvasElement) {
 
 fn paint_guides(painter: Painter) {
   air = session.night.air
-  guides.paint_course(painter, air, session.her_place())
+  guides.paint_course(painter, air, session.flight.seconds(), session.her_place())
   var taken = List<Cover>()
   paint_signposts(painter, edit taken)
   for sighting in session.flight.sightings {
@@ -72,9 +72,9 @@ fn paint_guides(painter: Painter) {
     if age < guides.ring_seconds {
       guides.paint_sighting(
         painter,
-        air,
         place_now(sighting.mark),
         sighting.layer(),
+        air.wind_at(sighting.mark.place, sighting.second),
         age,
         edit taken,
       )

@@ -16,7 +16,7 @@ pub type Trail { pub readonly places: List<Place> }
 // Whether each step along the trail is just what this air's wind gives.
 pub spec fn Trail.rides(self, air: Air) -> Bool {
   every i in 1..@places.size {
-    identical(@places[i].spot, @places[i - 1].spot + air.wind_at(@places[i - 1]))
+    identical(@places[i].spot, @places[i - 1].spot + air.wind_at(@places[i - 1], 0))
   }
 }
 
@@ -27,7 +27,7 @@ pub fn Trail.new(air: Air, start: Place, rise: F64, seconds: Size) -> Trail {
 
   var places: List<Place> = [start]
   for i in 0..seconds {
-    places.push(Place { spot: air.carry(places[i]), height: places[i].height + rise })
+    places.push(Place { spot: air.carry(places[i], 0), height: places[i].height + rise })
   }
 
   Trail { places }
@@ -44,13 +44,13 @@ pub type Flag { pub readonly top: Place, pub readonly wind: Vector }
 pub spec fn Flag.shows(self, air: Air) -> Bool {
   opaque
 
-  identical(@wind, air.wind_at(@top))
+  identical(@wind, air.wind_at(@top, 0))
 }
 
 pub fn Flag.new(air: Air, top: Place) -> Flag {
   claim identical(result.top, top) and result.shows(air)
 
-  Flag { top, wind: air.wind_at(top) }
+  Flag { top, wind: air.wind_at(top, 0) }
 }
 
 pub const smoke_seconds = 170

@@ -6,7 +6,7 @@ fn markers_of(night: NightNumber, air: Air) -> Markers { Markers(air, County(nig
 
 // How far her balloon would go in a second, if it were here.
 fn her_drift(air: Air, place: Place) -> Vector {
-  Balloon { place }.after(air, :hold(400)).place.spot - place.spot
+  Balloon { place }.after(air, 0, :hold(400)).place.spot - place.spot
 }
 
 test "smoke, mist and flags all go the way that her balloon would" {
@@ -33,7 +33,7 @@ test "the smoke by the launch field bends where it leaves the valley air" {
   // The village is on the east slope, so its smoke first slides southwest, toward the river.
   slide = trail[10].spot - trail[0].spot
   expect slide.x < -10.0 and slide.y < -10.0 and slide.length().is_near(30.0, 0.1)
-  expect (trail[100].spot - trail[90].spot).distance_to(air.wind_in(:hilltop, Vector {}) * 10.0)
+  expect (trail[100].spot - trail[90].spot).distance_to(air.wind_in(:hilltop, Vector {}, 0) * 10.0)
     < 1e-6
 }
 

@@ -1,4 +1,5 @@
 // Everything about a night that stays the same while she flies.
+import ./changes { Winds }
 import ./county { County }
 import ./dice { NightNumber }
 import ./flight { Goal }
@@ -21,8 +22,10 @@ pub type Night {
   // The tour has been flown, in this night's own air and over its own sights.
   claim if @tour is some(tour) { is_flyable(tour, @air, @county.sights) }
 
-pub fn Night.new(number: NightNumber) -> Night {
-  air = Air(number)
+pub fn Night.new(number: NightNumber, winds: Winds = :steady) -> Night {
+  claim result.number == number and result.air.winds == winds
+
+  air = Air(number, winds: winds)
   county = County(number, air.land)
   markers = Markers(air, county)
   tour = choose_tour(number, air, county.sights)

@@ -19,10 +19,10 @@ pub type Outing {
   pub readonly flight: Flight,
   ropes: Ropes = :tied,
 }
-  // Every second of her track went where this night's wind blows.
+  // Every second of her track went where this night's wind blew at that second.
   claim every i in 1..@flight.track.size {
     before = @flight.track[i - 1]
-    identical(@flight.track[i].spot, before.spot + @night.air.wind_at(before))
+    identical(@flight.track[i].spot, before.spot + @night.air.wind_at(before, i - 1))
   }
   claim every method { identical(@night, old @night) }
   claim every method except [advance] { identical(@fleet, old @fleet) }
@@ -60,12 +60,16 @@ pub fn Outing.launch(edit self, time: F64) {
   @ropes = if share_of_second(time) == 0.0 { :gone } else { :slipping }
 }
 
-// Moves everything on by a second. The other balloons fly whether she does or not.
+// Moves everything on by a second. The other balloons fly whether she does or not, in the wind
+// that her clock gives.
 pub fn Outing.advance(edit self, order: Order) {
-  claim @fleet.has_drifted_from(old @fleet, @night.air)
+  claim @fleet.has_drifted_from(old @fleet, @night.air, old @flight.seconds())
   claim if (old self).is_adrift() {
     obeyed = if old @flight.seconds() < 3 * 60 * 60 { order } else { Order.land }
-    identical(@flight.balloon, (old @flight.balloon).after(@night.air, obeyed))
+    identical(
+      @flight.balloon,
+      (old @flight.balloon).after(@night.air, old @flight.seconds(), obeyed),
+    )
       and every i, sight in @night.county.sights {
         @flight.has_passed(i)
           == ((old @flight).has_passed(i)
@@ -79,7 +83,7 @@ pub fn Outing.advance(edit self, order: Order) {
   claim @is_adrift() == (@phase() == :flying)
   claim (@phase() == :waiting) == ((old self).phase() == :waiting)
 
-  @fleet.advance(@night.air, @night.county.sights)
+  @fleet.advance(@night.air, @flight.seconds(), @night.county.sights)
   if @is_adrift() { @flight.advance(@night.air, @night.county.sights, order) }
   if @ropes == :slipping { @ropes = :gone }
 }
@@ -87,13 +91,13 @@ pub fn Outing.advance(edit self, order: Order) {
 // Where she's painted at a time, in seconds, that's part of the way to the next `advance`.
 pub fn Outing.her_place(self, time: F64) -> Place {
   claim if @is_adrift() {
-    @flight.balloon.is_painted_at(result, @night.air, time - time.floor())
+    @flight.balloon.is_painted_at(result, @night.air, @flight.seconds(), time - time.floor())
   } else {
     identical(result, @flight.balloon.place)
   }
 
   if not @is_adrift() { return @flight.balloon.place }
-  @flight.balloon.place_after(@night.air, share_of_second(time))
+  @flight.balloon.place_after(@night.air, @flight.seconds(), share_of_second(time))
 }
 
 // How many seconds she has been in the air at that time.
@@ -106,14 +110,19 @@ pub fn Outing.fliers(self, time: F64) -> List<Flier> {
   claim result.size == @fleet.companions.size + 1
   claim every i, companion in @fleet.companions {
     result[i].index == some(i)
-      and companion.balloon.is_painted_at(result[i].place, @night.air, time - time.floor())
+      and companion.balloon.is_painted_at(
+        result[i].place,
+        @night.air,
+        @flight.seconds(),
+        time - time.floor(),
+      )
   }
 
   claim result.last() is some(hers)
     and hers.index is none
     and identical(hers.place, @her_place(time))
 
-  var fliers = @fleet.fliers(@night.air, share_of_second(time))
+  var fliers = @fleet.fliers(@night.air, @flight.seconds(), share_of_second(time))
   fliers.push(Flier { place: @her_place(time), climb: @flight.balloon.climb, index: none })
   fliers
 }
@@ -125,7 +134,7 @@ pub fn Outing.look(edit self, camera: Camera, time: F64) {
   claim every layer: Layer {
     (air, share) = (@night.air, share_of_second(time))
     is_shown = sees_layer_marked(camera, air.land, @night.markers.marks(), layer)
-      or sees_layer_marked(camera, air.land, @fleet.marks(air, share), layer)
+      or sees_layer_marked(camera, air.land, @fleet.marks(air, @flight.seconds(), share), layer)
     @flight.knows(layer) == ((old @flight).knows(layer) or (@phase() == :flying and is_shown))
   }
 
@@ -134,7 +143,11 @@ pub fn Outing.look(edit self, camera: Camera, time: F64) {
 
   if @phase() != :flying { return }
   @flight.look(@night.air, camera, @night.fixed_marks)
-  @flight.look(@night.air, camera, @fleet.marks(@night.air, share_of_second(time)))
+  @flight.look(
+    @night.air,
+    camera,
+    @fleet.marks(@night.air, @flight.seconds(), share_of_second(time)),
+  )
 }
 
 pub fn Outing.chart(self) -> List<Reading> {

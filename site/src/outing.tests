@@ -51,7 +51,7 @@ fn expect_balloon_at(tab: BrowserTab, camera: Camera, place: Place) {
 
 // Where the wind takes a balloon that holds its height.
 fn carried(night: Night, start: Place, seconds: F64) -> Place {
-  Place { ..start, spot: start.spot + night.air.wind_at(start) * seconds }
+  Place { ..start, spot: start.spot + night.air.wind_at(start, 0) * seconds }
 }
 
 test "another balloon is painted where this night's wind has taken it, even between seconds" {
@@ -95,10 +95,10 @@ test "whenever and however she casts off, no balloon jumps, and each goes on wit
     time = 1.25 * F64(frame)
     var her = Balloon.at_launch(night.air)
     for second in 0..(time - lift_off).floor().to_int_clamped(0) {
-      her = her.after(night.air, helm.order(night.tour, second))
+      her = her.after(night.air, 0, helm.order(night.tour, second))
     }
 
-    place = her.place_after(night.air, share_of_second(time))
+    place = her.place_after(night.air, 0, share_of_second(time))
     camera = Camera.following(night.air.land, place, Gaze {}, 2000.0, 1400.0)
     expect_balloon_at(tab, camera, carried(night, start, time))
   }
@@ -162,20 +162,28 @@ test "as she climbs and turns, the chart on the screen has just what she has flo
   for frame in 1..=34 {
     wait(250ms)
     while seconds < frame * 5 / 2 {
-      her = her.after(air, :hold(240))
-      fleet.advance(air, sights)
+      her = her.after(air, 0, :hold(240))
+      fleet.advance(air, 0, sights)
       known.add(wind.layer_at(her.place.height))
       seconds += 1
     }
 
     share = if frame % 2 == 0 { 0.0 } else { 0.5 }
     gaze = Gaze { bearing: 0.375 * F64(frame) }
-    view =
-      Camera.following(air.land, her.place_after(air, Share(share)), gaze, F64(width), F64(height))
+    view = Camera.following(
+      air.land,
+      her.place_after(air, 0, Share(share)),
+      gaze,
+      F64(width),
+      F64(height),
+    )
     camera = Camera { ..view, covers: covers_on(tab) }
     var marks = copy night.fixed_marks
     for i, other in fleet.companions {
-      marks.push(Mark { marker: :balloon(i), place: other.balloon.place_after(air, Share(share)) })
+      marks.push(Mark {
+        marker: :balloon(i),
+        place: other.balloon.place_after(air, 0, Share(share)),
+      })
     }
 
     for mark in marks {
@@ -185,7 +193,7 @@ test "as she climbs and turns, the chart on the screen has just what she has flo
     layers = Layer.all.reversed().filter(layer => known.has(layer))
     expect tab.texts(css(".gauge li b")) == layers.map(layer => "{layer.title}")
     expect tab.texts(css(".gauge .heading"))
-      == layers.map(layer => "{words.heading(layer, air.wind_in(layer, her.place.spot))}")
+      == layers.map(layer => "{words.heading(layer, air.wind_in(layer, her.place.spot, 0))}")
   }
 
   expect known.size >= 4
@@ -226,7 +234,7 @@ test "the pennant on the village church is painted on the downwind side of its p
   tab.resize(1280, 720)
   wait(500ms)
   for (meters, is_cloth) in [(10.0, true), (-10.0, false)] {
-    spot = top.spot + night.air.wind_at(top).with_length(meters)
+    spot = top.spot + night.air.wind_at(top, 0).with_length(meters)
     point = camera.project(Place { spot, height: top.height - 5.0 })
     color = tab.color_at(css(".scene"), point.x, point.y)
     expect (color.r > color.g + 60 and color.r > color.b + 60) == is_cloth
@@ -276,9 +284,9 @@ test "late in a second, a balloon marks the wind where it's painted, and not whe
   (index, title, is_painted_inside) = each((2, "High drift", true), (3, "Middle drift", false))
   night = Night(42)
   var her = Balloon.at_launch(night.air)
-  for _ in 0..61 { her = her.after(night.air, :hold(240)) }
+  for _ in 0..61 { her = her.after(night.air, 0, :hold(240)) }
 
-  place = her.place_after(night.air, 0.875)
+  place = her.place_after(night.air, 0, 0.875)
   start = Fleet(42, night.air).companions[index].balloon.place
   (began, painted) = (carried(night, start, 61.0), carried(night, start, 61.875))
   bearing = bearing_for(night, place, began.toward(painted, 0.5), 1024.0)

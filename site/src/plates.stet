@@ -56,7 +56,12 @@ pub view WindPlate(chart: List<Reading>) {
 
 // The valley air follows each valley, so its arrow shows how it blew where she first sampled it.
 view WindArrow(reading: Reading) {
-  wind = session.night.air.wind_in(reading.layer, session.flight.track[0].spot)
+  wind = if reading.layer == :valley {
+    session.night.air.wind_at(session.flight.track[0], 0)
+  } else {
+    reading.wind
+  }
+
   length = (3.6 * rose_scale * wind.length()).round()
   degrees = wind.bearing().to_degrees().round()
 

@@ -25,7 +25,7 @@ const patience = 700
 // Where a balloon is after it's launched and given one of these orders each second.
 pub spec fn flown(air: Air, orders: [Order]) -> Balloon {
   last = orders.last() else return Balloon.at_launch(air)
-  flown(air, orders[..orders.size - 1]).after(air, last)
+  flown(air, orders[..orders.size - 1]).after(air, orders.size - 1, last)
 }
 
 // A sight, by its position in the county's list, and how many seconds it took to reach.
@@ -61,7 +61,7 @@ fn fly_trial(air: Air, sights: [Sight], orders: [Order]) -> Tour? {
   for second, order in orders {
     invariant identical(balloon, flown(air, orders[..second]))
 
-    balloon = balloon.after(air, order)
+    balloon = balloon.after(air, second, order)
     if sights.find_where(sight => sight.is_under(balloon.place.spot)) is some(sight) {
       if not stops.any(stop => stop.sight == sight) {
         stops.push(Stop { sight, second: second + 1 })
@@ -79,7 +79,7 @@ type Attempt { balloon: Balloon, orders: List<Order> = [], passed: List<Sight> =
 fn Attempt.follow(edit self, air: Air, sights: [Sight], order: Order) {
   for _ in 0..pilot.thinking_time {
     if @balloon.has_landed { return }
-    @balloon = @balloon.after(air, order)
+    @balloon = @balloon.after(air, @orders.size, order)
     @orders.push(order)
     for sight in sights {
       if sight.is_under(@balloon.place.spot) and not @passed.has(sight) { @passed.push(sight) }
@@ -108,13 +108,17 @@ fn propose_orders(air: Air, sights: [Sight], edit dice: Dice) -> List<Order> {
     goal = attempt.next_goal(sights, edit dice) else break
     deadline = attempt.orders.size + patience
     while attempt.orders.size < deadline and not attempt.passed.has(goal) {
-      layer = pilot.best_layer(air, attempt.balloon.place, goal.spot)
+      layer = pilot.best_layer(air, attempt.orders.size, attempt.balloon.place, goal.spot)
       attempt.follow(air, sights, pilot.order_for(layer))
     }
   }
 
   while attempt.orders.size < seconds_of_gas and not attempt.balloon.has_landed {
-    attempt.follow(air, sights, pilot.order_for_home(air, attempt.balloon.place))
+    attempt.follow(
+      air,
+      sights,
+      pilot.order_for_home(air, attempt.orders.size, attempt.balloon.place),
+    )
   }
 
   attempt.orders

@@ -1,16 +1,17 @@
+import ./changes { Winds }
 import ./county { County }
 import ./vector { Vector }
 
 test "a night's tour, flown again, passes just its stops in order and lands at home" {
   // The first six trials of night 9341 pass only two sights.
   night = NightNumber(each(1, 2, 3, 365, 9341, 9999))
-  air = Air(night)
+  air = Air(night, winds: each(Winds.all))
   sights = County(night, air.land).sights
   tour = choose_tour(night, air, sights) else panic("no trial flight was completed")
 
   var balloon = Balloon.at_launch(air), passed = List<Int>()
-  for order in tour.orders {
-    balloon = balloon.after(air, order)
+  for second, order in tour.orders {
+    balloon = balloon.after(air, second, order)
     for i, sight in sights {
       if sight.spot.distance_to(balloon.place.spot) <= 240.0 and not passed.has(i) {
         passed.push(i)

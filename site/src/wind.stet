@@ -1,8 +1,9 @@
 // The one wind of a night. Whatever floats moves by `Air.carry`, and whatever flutters asks
-// `Air.wind_at`.
+// `Air.wind_at`. Each takes the second by her clock.
+import ./changes { Winds, changes_begun, last_change, share_turned, spell_at }
 import ./dice { Dice, NightNumber }
 import ./land { Land }
-import ./vector { Place, Vector }
+import ./vector { Place, Vector, mix }
 
 // The layers of air, from the ground up. Only the valleys are deep enough to hold the first.
 pub table Layer | title: Str       | bottom: F64 | top: F64 | color: Literal {
@@ -45,14 +46,17 @@ const valley_speed = 3.0
 
 pub type Air {
   pub readonly land: Land,
-  // The wind in each layer above the valleys, from the lowest up.
-  aloft: List<Vector>,
+  pub readonly winds: Winds,
+  // For each calm spell, the wind in each layer above the valleys, from the lowest up. A steady
+  // night has only the first spell's.
+  spells: List<List<Vector>>,
 }
-  claim @aloft.size == 5
 
 // The winds aloft fan out from west through north to east, in any order. None of them is much use
 // for going south, which leaves the valleys as the way back.
-pub fn Air.new(night: NightNumber) -> Air {
+pub fn Air.new(night: NightNumber, winds: Winds = :steady) -> Air {
+  claim result.winds == winds
+
   var dice = Dice(night, :winds)
   var aloft = List.filled(5, Vector {})
   for level, degrees in dice.shuffled([-100.0, -50.0, 0.0, 50.0, 100.0]) {
@@ -60,29 +64,66 @@ pub fn Air.new(night: NightNumber) -> Air {
     aloft[level] = Vector.along(bearing) * (dice.between(2.3, 3.0) + 0.3 * F64(level))
   }
 
-  Air { land: Land(night), aloft }
+  spells = if winds == :turning { traded_all_night(night, aloft) } else { [aloft] }
+  Air { land: Land(night), winds, spells }
+}
+
+// In each change, two layers trade directions and keep their own speeds.
+fn traded_all_night(night: NightNumber, take aloft: List<Vector>) -> List<List<Vector>> {
+  var dice = Dice(night, :changes)
+  var spells: List<List<Vector>> = [aloft]
+  for _ in 0..last_change {
+    levels = dice.shuffled([0, 1, 2, 3, 4])
+    (one, other) = (aloft[levels[0]], aloft[levels[1]])
+    aloft[levels[0]] = other.with_length(one.length())
+    aloft[levels[1]] = one.with_length(other.length())
+    spells.push(aloft)
+  }
+
+  spells
+}
+
+// These angles run from south through north to south again, so a turn never passes south.
+fn turned(from: Vector, to: Vector, share: F64) -> Vector {
+  if from == to { return from }
+  Vector.along(mix(from.x.atan2(from.y), to.x.atan2(to.y), share)) * from.length()
+}
+
+fn Air.wind_aloft(self, level: Int, second: Size) -> Vector {
+  if @winds == :steady { return @spells[0][level] }
+  if spell_at(second) is some(spell) { return @spells[spell][level] }
+  next = changes_begun(second)
+  turned(@spells[next - 1][level], @spells[next][level], share_turned(second))
 }
 
 // How a layer blows over a spot. Only the valley air differs from one spot to the next.
-pub fn Air.wind_in(self, layer: Layer, spot: Vector) -> Vector {
-  if layer == :valley { @land.downstream(spot) * valley_speed } else { @aloft[Int(layer) - 1] }
+pub fn Air.wind_in(self, layer: Layer, spot: Vector, second: Size) -> Vector {
+  if layer == :valley {
+    @land.downstream(spot) * valley_speed
+  } else {
+    @wind_aloft(Int(layer) - 1, second)
+  }
 }
 
-pub fn Air.wind_at(self, place: Place) -> Vector {
+pub fn Air.wind_at(self, place: Place, second: Size) -> Vector {
   // What carries a thing is the wind that the chart gives for the layer that it's in.
   claim every layer: Layer {
-    if layer.bottom <= place.height < layer.top { identical(result, @wind_in(layer, place.spot)) }
+    if layer.bottom <= place.height < layer.top {
+      identical(result, @wind_in(layer, place.spot, second))
+    }
   }
 
-  @wind_in(layer_at(place.height), place.spot)
+  @wind_in(layer_at(place.height), place.spot, second)
 }
 
 // Where the wind takes anything that floats, in one second.
-pub fn Air.carry(self, place: Place) -> Vector { place.spot + @wind_at(place) }
+pub fn Air.carry(self, place: Place, second: Size) -> Vector {
+  place.spot + @wind_at(place, second)
+}
 
 // So one look at a layer aloft, from anywhere, tells her how it blows everywhere.
-pub proof fn a_layer_aloft_has_one_wind(air: Air, here: Place, there: Place) {
+pub proof fn a_layer_aloft_has_one_wind(air: Air, here: Place, there: Place, second: Size) {
   claim if layer_at(here.height) == layer_at(there.height) and layer_at(here.height) != :valley {
-    identical(air.wind_at(here), air.wind_at(there))
+    identical(air.wind_at(here, second), air.wind_at(there, second))
   }
 }

@@ -14,11 +14,12 @@ import ./painter { Painter }
 
 fn on_ground(air: Air, spot: Vector) -> Place { Place { spot, height: air.land.height_at(spot) } }
 
-// The spots that she'll pass over if she stays at this height, twenty seconds apart.
-fn course(air: Air, her: Place) -> List<Vector> {
+// The spots that she'll pass over if she stays at this height, twenty seconds apart. They go by the
+// wind as it is now, so they don't give a change away.
+fn course(air: Air, now: Size, her: Place) -> List<Vector> {
   var place = her, spots = List<Vector>()
   for second in 1..=400 {
-    place.spot = air.carry(place)
+    place.spot = air.carry(place, now)
     if second % 20 == 0 { spots.push(place.spot) }
   }
 
@@ -26,7 +27,7 @@ fn course(air: Air, her: Place) -> List<Vector> {
 }
 
 // A plumb line to the ground beneath her, and a row of dots along her course from there.
-pub fn paint_course(painter: Painter, air: Air, her: Place) {
+pub fn paint_course(painter: Painter, air: Air, now: Size, her: Place) {
   (pen, camera, color) = (painter.pen, painter.camera, layer_at(her.height).color)
   below = on_ground(air, her.spot)
   foot = camera.project(below)
@@ -36,7 +37,7 @@ pub fn paint_course(painter: Painter, air: Air, her: Place) {
   pen.begin_path()
   pen.ellipse(foot.x, foot.y, 9, 9.0 * max(0.3, flatness(painter, below)), 0, 0, tau)
   pen.stroke()
-  spots = course(air, her)
+  spots = course(air, now, her)
   for i, spot in spots {
     point = camera.project(on_ground(air, spot))
     pen.global_alpha = 0.85 * (1.0 - F64(i) / F64(spots.size)) * ease(60.0, 200.0, point.depth)
@@ -120,16 +121,15 @@ pub const ring_seconds = 60.0
 // keeps clear of what's `taken`, and is added to that.
 pub fn paint_sighting(
   painter: Painter,
-  air: Air,
   place: Place,
   layer: Layer,
+  wind: Vector,
   age: F64,
   edit taken: List<Cover>,
 ) {
   (pen, camera) = (painter.pen, painter.camera)
   point = camera.project(place)
   if point.depth < 100.0 { return }
-  wind = air.wind_in(layer, place.spot)
   radius = 36.0 + 50.0 * (1.0 - ease(-3.0, 6.0, age))
   pen.global_alpha = 1.0 - ease(0.75 * ring_seconds, ring_seconds, age)
   pen.stroke_style = layer.color

@@ -45,8 +45,8 @@ fn camera_on(
 fn check_that_the_seen_are_painted(night: NightNumber, time: F64) {
   air = Air(night)
   fleet = Fleet(night, air)
-  (markers, balloons) = (Markers(air, County(night, air.land)), fleet.marks(air, 0.5))
-  fliers = fleet.fliers(air, 0.5)
+  (markers, balloons) = (Markers(air, County(night, air.land)), fleet.marks(air, 0, 0.5))
+  fliers = fleet.fliers(air, 0, 0.5)
 
   // Smoke is culled by the trail, so the marks to try are those furthest from their chimneys.
   far_smoke = markers.smoke.map(trail => Mark { marker: :smoke, place: trail.places[150] })

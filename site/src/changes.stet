@@ -1,0 +1,43 @@
+// When the winds turn. Every second here is by her clock, which starts at 21:00 as she lifts off.
+import json { Json }
+
+pub table Winds | title: Str {
+  steady        | "Steady winds"
+  turning       | "Turning winds"
+}
+
+pub Winds is Json
+
+// In seconds, how often a change begins, and how long it lasts.
+const change_gap = 600
+const change_length = 120
+
+pub const last_change = 17
+
+// A calm spell is known by how many changes came before it. The last has no end.
+pub type Spell = Int where 0 <= it <= last_change
+
+// The calm spell that this second is in, or that the change which is under way leads to.
+pub fn changes_begun(second: Size) -> Spell { Spell(min(second / change_gap, last_change)) }
+
+pub fn spell_start(spell: Spell) -> Size {
+  if spell == 0 { 0 } else { spell * change_gap + change_length }
+}
+
+// The ticket's timetable. It spells out its own figures, so that a slip in the code's can't change
+// it too.
+pub spec fn is_change_under_way(second: Int) -> Bool {
+  10 * 60 <= second < 2 * 60 * 60 + 52 * 60 and second / 60 % 10 < 2
+}
+
+// The calm spell that this second is in, or none during a change.
+pub fn spell_at(second: Size) -> Spell? {
+  claim (result is none) == is_change_under_way(second)
+  claim if result is some(spell) { spell == min(second / 600, 17) }
+
+  spell = changes_begun(second)
+  if second < spell_start(spell) { none } else { spell }
+}
+
+// How far the change that's under way has got, from 0 to 1.
+pub fn share_turned(second: Size) -> F64 { F64(second % change_gap) / F64(change_length) }
