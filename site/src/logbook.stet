@@ -33,7 +33,8 @@ fn paint_sketches(entries: List<Entry>) {
     }
 
     painter = Painter { pen, stamps: copy stamps, camera, time: F64(entry.second) }
-    scene.paint(painter, session.night, edit scenery, fliers)
+    markers = session.night.markers.at(session.night.air, entry.second)
+    scene.paint(painter, session.night, edit scenery, markers, fliers)
   }
 }
 

@@ -53,7 +53,7 @@ fn animate(canvas: HTMLCanvasElement) {
     camera = Camera { ..following, covers: covers() }
     session.look_through(camera)
     painter = Painter { pen, stamps: copy stamps, camera, time: session.time }
-    scene.paint(painter, session.night, edit scenery, session.fliers())
+    scene.paint(painter, session.night, edit scenery, session.markers(), session.fliers())
     if session.phase == :flying { paint_guides(painter) }
 
     now = await Window.next_frame()

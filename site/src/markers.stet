@@ -1,7 +1,8 @@
 // The things that show the wind from a fixed spot: smoke, mist and flags.
+import ./balloon { Share }
 import ./county { County }
 import ./vector { Place, Vector }
-import ./wind { Air }
+import ./wind { Air, layer_at }
 
 // What can mark a layer. A balloon is known by its position in the fleet.
 pub type Marker = smoke | flag | balloon(Size)
@@ -9,21 +10,31 @@ pub type Marker = smoke | flag | balloon(Size)
 // A marker, and a place where it shows the wind.
 pub data Mark { marker: Marker, place: Place }
 
-// Where a puff is at each second after it's let go. The wind is steady, so every puff from one
-// chimney follows the same trail.
+// Where the puffs from one source are at a moment, from the newest to the oldest. They were let go
+// a second apart.
 pub type Trail { pub readonly places: List<Place> }
 
-// Whether each step along the trail is just what this air's wind gives.
-pub spec fn Trail.rides(self, air: Air) -> Bool {
-  every i in 1..@places.size {
-    identical(@places[i].spot, @places[i - 1].spot + air.wind_at(@places[i - 1], 0))
+// Whether each puff of an earlier trail has gone just where the wind blew at its own place in that
+// second, and a new one has been let go at the same source.
+pub spec fn Trail.follows(self, earlier: Trail, air: Air, second: Size) -> Bool {
+  @places.size == earlier.places.size and every i, place in @places {
+    identical(place.height, earlier.places[i].height)
+      and if i == 0 {
+        identical(place.spot, earlier.places[0].spot)
+      } else {
+        before = earlier.places[i - 1]
+        identical(place.spot, before.spot + air.wind_at(before, second))
+      }
   }
 }
 
-// `rise` is in meters a second.
+// Whether each step along the trail is just what that second's wind gives, so it keeps its shape.
+pub spec fn Trail.rides(self, air: Air, second: Size) -> Bool { @follows(self, air, second) }
+
+// The trail as it lies at 21:00, when the wind has long been steady. `rise` is in meters a second.
 pub fn Trail.new(air: Air, start: Place, rise: F64, seconds: Size) -> Trail {
   claim result.places.size == seconds + 1 and identical(result.places[0], start)
-  claim result.rides(air)
+  claim result.rides(air, 0)
 
   var places: List<Place> = [start]
   for i in 0..seconds {
@@ -31,6 +42,27 @@ pub fn Trail.new(air: Air, start: Place, rise: F64, seconds: Size) -> Trail {
   }
 
   Trail { places }
+}
+
+// The trail at the end of this second.
+pub fn Trail.after(self, air: Air, second: Size) -> Trail {
+  claim result.follows(self, air, second)
+
+  places = List.filled_by(@places.size, i => {
+    if i == 0 {
+      @places[0]
+    } else {
+      Place { spot: air.carry(@places[i - 1], second), height: @places[i].height }
+    }
+  })
+
+  Trail { places }
+}
+
+// The trail part of the way through this second, for drawing between steps.
+fn Trail.part_way(self, air: Air, second: Size, share: Share) -> Trail {
+  next = @after(air, second)
+  Trail { places: List.filled_by(@places.size, i => @places[i].toward(next.places[i], share)) }
 }
 
 // Where a puff of this age is, which may be between two seconds.
@@ -41,16 +73,16 @@ pub fn Trail.at(self, age: F64) -> Place {
 
 pub type Flag { pub readonly top: Place, pub readonly wind: Vector }
 
-pub spec fn Flag.shows(self, air: Air) -> Bool {
+pub spec fn Flag.shows(self, air: Air, second: Size) -> Bool {
   opaque
 
-  identical(@wind, air.wind_at(@top, 0))
+  identical(@wind, air.wind_at(@top, second))
 }
 
-pub fn Flag.new(air: Air, top: Place) -> Flag {
-  claim identical(result.top, top) and result.shows(air)
+pub fn Flag.new(air: Air, second: Size, top: Place) -> Flag {
+  claim identical(result.top, top) and result.shows(air, second)
 
-  Flag { top, wind: air.wind_at(top, 0) }
+  Flag { top, wind: air.wind_at(top, second) }
 }
 
 pub const smoke_seconds = 170
@@ -66,13 +98,12 @@ pub const flagpole_length = 30.0
 pub const chimney_offset = Vector { x: 46.0, y: -30.0 }
 const field_flag_offset = Vector { x: -78.0, y: 10.0 }
 
-pub data Markers { smoke: List<Trail> = [], mist: List<Trail> = [], flags: List<Flag> = [] }
+// The smoke and the flags at one moment.
+pub data Markers { smoke: List<Trail> = [], flags: List<Flag> = [] }
 
-// Whether all the smoke, mist and flags show this air's wind.
+// Whether all the smoke and flags show this air's wind at 21:00.
 pub spec fn Markers.obey(self, air: Air) -> Bool {
-  (every trail in @smoke { trail.rides(air) })
-    and (every trail in @mist { trail.rides(air) })
-    and every flag in @flags { flag.shows(air) }
+  (every trail in @smoke { trail.rides(air, 0) }) and every flag in @flags { flag.shows(air, 0) }
 }
 
 fn above(air: Air, spot: Vector, height: F64) -> Place {
@@ -80,7 +111,7 @@ fn above(air: Air, spot: Vector, height: F64) -> Place {
 }
 
 fn smoke_from(air: Air, source: Place) -> Trail {
-  claim result.rides(air)
+  claim result.rides(air, 0)
 
   Trail(air, source, 1.25, smoke_seconds)
 }
@@ -88,17 +119,19 @@ fn smoke_from(air: Air, source: Place) -> Trail {
 pub fn Markers.new(air: Air, county: County) -> Markers {
   claim result.obey(air)
 
-  var markers = Markers { mist: valley_mist(air) }
-  markers.flags.push(Flag(air, above(air, air.land.home() + field_flag_offset, field_flag_height)))
+  var markers = Markers {}
+  markers.flags.push(
+    Flag(air, 0, above(air, air.land.home() + field_flag_offset, field_flag_height))
+  )
   for village in county.villages {
     markers.smoke.push(smoke_from(air, above(air, village.spot + chimney_offset, 24.0)))
-    markers.flags.push(Flag(air, above(air, village.spot, church_flag_height)))
+    markers.flags.push(Flag(air, 0, above(air, village.spot, church_flag_height)))
   }
 
   for sight in county.sights {
     match sight.kind {
       :stones => markers.smoke.push(smoke_from(air, above(air, sight.spot, 18.0)))
-      :castle => markers.flags.push(Flag(air, above(air, sight.spot, castle_flag_height)))
+      :castle => markers.flags.push(Flag(air, 0, above(air, sight.spot, castle_flag_height)))
       else => continue
     }
   }
@@ -106,9 +139,36 @@ pub fn Markers.new(air: Air, county: County) -> Markers {
   markers
 }
 
-// Mist lies in the valley air, which she starts in, so it never marks a layer that's new to her.
-fn valley_mist(air: Air) -> List<Trail> {
-  claim every trail in result { trail.rides(air) }
+// The markers to paint part of the way through a second, given where its smoke began.
+pub fn Markers.during(self, smoke: [Trail], air: Air, second: Size, share: Share) -> Markers {
+  claim result.flags.size == @flags.size and result.smoke.size == smoke.size
+  claim every i, flag in result.flags {
+    identical(flag.top, @flags[i].top) and flag.shows(air, second)
+  }
+
+  Markers {
+    smoke: smoke.map(trail => trail.part_way(air, second, share)),
+    flags: @flags.map(flag => Flag(air, second, flag.top)),
+  }
+}
+
+// What the markers of 21:00 have become by a later second. No puff is older than `smoke_seconds`,
+// so the seconds before that don't matter.
+pub fn Markers.at(self, air: Air, second: Size) -> Markers {
+  var smoke = @smoke
+  for earlier in max(0, second - smoke_seconds)..second {
+    smoke = smoke.map(trail => trail.after(air, earlier))
+  }
+
+  @during(smoke, air, second, 0.0)
+}
+
+// Mist lies in the valley air, which she starts in and which never changes. So it never marks a
+// layer that's new to her, and its trails keep their shape all night.
+pub fn valley_mist(air: Air) -> List<Trail> {
+  claim every trail in result {
+    every second: Size { trail.rides(air, second) }
+  }
 
   var starts = List<Vector>()
   for i in -4..14 {
@@ -120,7 +180,18 @@ fn valley_mist(air: Air) -> List<Trail> {
     for out in [700.0, 1300.0, 1900.0, 2500.0] { starts.push(valley.middle(out)) }
   }
 
-  starts.map(spot => Trail(air, above(air, spot, 22.0), 0.0, mist_seconds))
+  starts.map(spot => mist_from(air, above(air, spot, 22.0)))
+}
+
+fn mist_from(air: Air, source: Place) -> Trail {
+  claim every second: Size { result.rides(air, second) }
+
+  trail = Trail(air, source, 0.0, mist_seconds)
+  if trail.places.any(place => layer_at(place.height) != :valley) {
+    panic("mist has left the valley air")
+  }
+
+  trail
 }
 
 // Smoke is too thin to read in the last stretch of its trail.

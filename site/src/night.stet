@@ -3,7 +3,7 @@ import ./changes { Winds }
 import ./county { County }
 import ./dice { NightNumber }
 import ./flight { Goal }
-import ./markers { Mark, Markers }
+import ./markers { Markers, Trail, valley_mist }
 import ./trial { Stop, Tour, choose_tour, is_flyable }
 import ./vector { Vector }
 import ./wind { Air }
@@ -12,13 +12,16 @@ pub type Night {
   pub readonly number: NightNumber,
   pub readonly air: Air,
   pub readonly county: County,
+  // These are as they stand at 21:00. An Outing has them as they are now.
   pub readonly markers: Markers,
-  pub readonly fixed_marks: List<Mark>,
+  pub readonly mist: List<Trail>,
   pub readonly tour: Tour?,
 }
-  // Its smoke, mist and flags are in its own air, and the wind chart reads just those.
+  // Its smoke, mist and flags are in its own air.
   claim @markers.obey(@air)
-  claim identical(@fixed_marks, @markers.marks())
+  claim every trail in @mist {
+    every second: Size { trail.rides(@air, second) }
+  }
   // The tour has been flown, in this night's own air and over its own sights.
   claim if @tour is some(tour) { is_flyable(tour, @air, @county.sights) }
 
@@ -29,7 +32,7 @@ pub fn Night.new(number: NightNumber, winds: Winds = :steady) -> Night {
   county = County(number, air.land)
   markers = Markers(air, county)
   tour = choose_tour(number, air, county.sights)
-  Night { number, air, county, fixed_marks: markers.marks(), markers, tour }
+  Night { number, air, county, markers, mist: valley_mist(air), tour }
 }
 
 // The sights that are suggested to her, in the order that the trial flight reached them.

@@ -1,9 +1,10 @@
-// A night with her and the other balloons out in it. They can only be moved, painted and charted
-// through here, so none of them can be given another night's air.
+// A night with her, the other balloons and the smoke out in it. They can only be moved, painted and
+// charted through here, so none of them can be given another night's air.
 import ./balloon { Balloon, Order, Share }
 import ./camera { Camera }
 import ./fleet { Fleet, Flier }
 import ./flight { Flight, Reading, sees_layer_marked }
+import ./markers { Markers, Trail }
 import ./night { Night }
 import ./vector { Place }
 import ./wind { Layer }
@@ -17,6 +18,7 @@ pub type Outing {
   pub readonly night: Night,
   pub readonly fleet: Fleet,
   pub readonly flight: Flight,
+  pub readonly smoke: List<Trail>,
   ropes: Ropes = :tied,
 }
   // Every second of her track went where this night's wind blew at that second.
@@ -24,13 +26,18 @@ pub type Outing {
     before = @flight.track[i - 1]
     identical(@flight.track[i].spot, before.spot + @night.air.wind_at(before, i - 1))
   }
+  // In a steady wind each puff takes the place of the one before, so the trails needn't be moved.
+  claim if @night.air.winds == :steady { identical(@smoke, @night.markers.smoke) }
   claim every method { identical(@night, old @night) }
-  claim every method except [advance] { identical(@fleet, old @fleet) }
+  claim every method except [advance] {
+    identical(@fleet, old @fleet) and identical(@smoke, old @smoke)
+  }
   claim every method except [look] { identical(@flight.sightings, old @flight.sightings) }
 
 pub fn Outing.new(take night: Night) -> Outing {
   claim identical(result.night, night) and result.phase() == :waiting
   claim identical(result.fleet, Fleet(night.number, night.air))
+  claim identical(result.smoke, night.markers.smoke)
   claim identical(result.flight.balloon, Balloon.at_launch(night.air))
   claim result.flight.track.size == 1 and result.flight.sightings.is_empty()
 
@@ -39,7 +46,7 @@ pub fn Outing.new(take night: Night) -> Outing {
 
 // She waits on the ground, and the other balloons have been up for a while.
 pub fn Outing.among(take night: Night, take fleet: Fleet) -> Outing {
-  Outing { fleet, flight: Flight(night.air), night }
+  Outing { fleet, flight: Flight(night.air), smoke: night.markers.smoke, night }
 }
 
 pub fn Outing.phase(self) -> Phase {
@@ -64,6 +71,10 @@ pub fn Outing.launch(edit self, time: F64) {
 // that her clock gives.
 pub fn Outing.advance(edit self, order: Order) {
   claim @fleet.has_drifted_from(old @fleet, @night.air, old @flight.seconds())
+  claim @smoke.size == old @smoke.size and every i, trail in @smoke {
+    trail.follows((old @smoke)[i], @night.air, old @flight.seconds())
+  }
+
   claim if (old self).is_adrift() {
     obeyed = if old @flight.seconds() < 3 * 60 * 60 { order } else { Order.land }
     identical(
@@ -84,6 +95,10 @@ pub fn Outing.advance(edit self, order: Order) {
   claim (@phase() == :waiting) == ((old self).phase() == :waiting)
 
   @fleet.advance(@night.air, @flight.seconds(), @night.county.sights)
+  if @night.air.winds == :turning {
+    @smoke = @smoke.map(trail => trail.after(@night.air, @flight.seconds()))
+  }
+
   if @is_adrift() { @flight.advance(@night.air, @night.county.sights, order) }
   if @ropes == :slipping { @ropes = :gone }
 }
@@ -127,13 +142,20 @@ pub fn Outing.fliers(self, time: F64) -> List<Flier> {
   fliers
 }
 
+// The smoke and flags to paint at that time.
+pub fn Outing.markers(self, time: F64) -> Markers {
+  claim every flag in result.flags { flag.shows(@night.air, @flight.seconds()) }
+
+  @night.markers.during(@smoke, @night.air, @flight.seconds(), share_of_second(time))
+}
+
 pub fn share_of_second(time: F64) -> Share { Share(time - time.floor()) }
 
 // Charts whatever marks the wind in the view that's painted at that time.
 pub fn Outing.look(edit self, camera: Camera, time: F64) {
   claim every layer: Layer {
     (air, share) = (@night.air, share_of_second(time))
-    is_shown = sees_layer_marked(camera, air.land, @night.markers.marks(), layer)
+    is_shown = sees_layer_marked(camera, air.land, @markers(time).marks(), layer)
       or sees_layer_marked(camera, air.land, @fleet.marks(air, @flight.seconds(), share), layer)
     @flight.knows(layer) == ((old @flight).knows(layer) or (@phase() == :flying and is_shown))
   }
@@ -142,7 +164,7 @@ pub fn Outing.look(edit self, camera: Camera, time: F64) {
     and identical(@flight.track, old @flight.track)
 
   if @phase() != :flying { return }
-  @flight.look(@night.air, camera, @night.fixed_marks)
+  @flight.look(@night.air, camera, @markers(time).marks())
   @flight.look(
     @night.air,
     camera,

@@ -178,7 +178,7 @@ test "as she climbs and turns, the chart on the screen has just what she has flo
       F64(height),
     )
     camera = Camera { ..view, covers: covers_on(tab) }
-    var marks = copy night.fixed_marks
+    var marks = night.markers.marks()
     for i, other in fleet.companions {
       marks.push(Mark {
         marker: :balloon(i),

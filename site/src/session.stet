@@ -9,6 +9,7 @@ import ./flight { Goal }
 import ./helm { Helm, Pull, order_after }
 import ./keeping
 import ./kept { Pose }
+import ./markers { Markers }
 import ./night { Night }
 import ./nights
 import ./vector { Place, Vector }
@@ -74,6 +75,7 @@ pub live order = if @flight.is_out_of_gas() {
 
 pub fn her_place() -> Place { @voyage.outing.her_place(@time) }
 pub fn time_aloft() -> F64 { @voyage.outing.time_aloft(@time) }
+pub fn markers() -> Markers { @voyage.outing.markers(@time) }
 pub fn fliers() -> List<Flier> { @voyage.outing.fliers(@time) }
 
 pub fn night_numbered(number: NightNumber) -> Night {

@@ -3,7 +3,7 @@ import browser
 import ../camera { Camera }
 import ../fleet { Flier }
 import ../land { Land }
-import ../markers { Flag, Markers }
+import ../markers { Flag, Markers, Trail }
 import ../night { Night }
 import ../vector { Vector }
 import ./balloons { balloon_height, flame, her_livery, livery_of }
@@ -95,7 +95,7 @@ fn Pile.add_water(edit self, land: Land) {
   }
 }
 
-fn Pile.add_markers(edit self, markers: Markers, time: F64) {
+fn Pile.add_markers(edit self, markers: Markers) {
   // Smoke can reach into the picture from a chimney that's well behind the camera.
   for i, trail in markers.smoke {
     middle = trail.places[trail.places.size / 2]
@@ -105,8 +105,10 @@ fn Pile.add_markers(edit self, markers: Markers, time: F64) {
   for flag in markers.flags {
     if @camera.is_far_enough(:flag, flag.top) { @add(:flag(flag), flag.top.spot, 40.0) }
   }
+}
 
-  for trail in markers.mist {
+fn Pile.add_mist(edit self, mist: [Trail], time: F64) {
+  for trail in mist {
     for wisp in weather.wisps(trail, time) { @add(:wisp(wisp), wisp.place.spot, 200.0) }
   }
 }
@@ -121,11 +123,18 @@ fn Pile.add_fliers(edit self, fliers: [Flier]) {
   }
 }
 
-pub fn paint(painter: Painter, night: Night, edit scenery: Scenery, fliers: [Flier]) {
+pub fn paint(
+  painter: Painter,
+  night: Night,
+  edit scenery: Scenery,
+  markers: Markers,
+  fliers: [Flier],
+) {
   var pile = Pile { camera: painter.camera }
   pile.add_fields(night, edit scenery.patchwork)
   pile.add_water(night.air.land)
-  pile.add_markers(night.markers, painter.time)
+  pile.add_markers(markers)
+  pile.add_mist(night.mist, painter.time)
   for fixture in scenery.fixtures { pile.add(:fixture(fixture), fixture.place.spot, 200.0) }
   pile.add_fliers(fliers)
 
@@ -133,10 +142,10 @@ pub fn paint(painter: Painter, night: Night, edit scenery: Scenery, fliers: [Fli
   painter.pen.line_cap = :round
   painter.pen.line_join = :round
   sky.paint(painter)
-  for (_, piece) in pile.pieces { paint_piece(painter, night, piece) }
+  for (_, piece) in pile.pieces { paint_piece(painter, night, markers, piece) }
 }
 
-fn paint_piece(painter: Painter, night: Night, piece: Piece) {
+fn paint_piece(painter: Painter, night: Night, markers: Markers, piece: Piece) {
   land = night.air.land
   match piece {
     :field(field) => ground.paint_field(painter, field)
@@ -144,7 +153,7 @@ fn paint_piece(painter: Painter, night: Night, piece: Piece) {
     :river(index) => ground.paint_river(painter, land, index)
     :brook(valley, index) => ground.paint_brook(painter, land, land.side_valleys[valley], index)
     :fixture(fixture) => paint_fixture(painter, fixture)
-    :smoke(index) => weather.paint_smoke(painter, night.markers.smoke[index])
+    :smoke(index) => weather.paint_smoke(painter, markers.smoke[index])
     :wisp(wisp) => weather.paint_wisp(painter, wisp)
     :flag(flag) => weather.paint_flag(painter, flag)
     :balloon(flier) => paint_flier(painter, flier)

@@ -1,4 +1,5 @@
 import ../camera { Gaze, Point }
+import ../changes { Winds }
 import ../county { County }
 import ../dice { NightNumber }
 import ../fleet { Fleet }
@@ -11,7 +12,7 @@ import ../words
 // see.
 fn is_painted(camera: Camera, markers: Markers, fliers: [Flier], time: F64, mark: Mark) -> Bool {
   var pile = Pile { camera }
-  pile.add_markers(Markers { ..markers, mist: [] }, time)
+  pile.add_markers(markers)
   pile.add_fliers(fliers)
   pile.pieces.any(((_, piece)) => match (mark.marker, piece) {
     (:flag, :flag(flag)) => flag.top == mark.place
@@ -42,10 +43,11 @@ fn camera_on(
 }
 
 // Looks at some of each kind of mark from all round, at the limits of where it can be read.
-fn check_that_the_seen_are_painted(night: NightNumber, time: F64) {
-  air = Air(night)
+fn check_that_the_seen_are_painted(night: NightNumber, time: F64, winds: Winds = :steady) {
+  air = Air(night, winds: winds)
   fleet = Fleet(night, air)
-  (markers, balloons) = (Markers(air, County(night, air.land)), fleet.marks(air, 0, 0.5))
+  markers = Markers(air, County(night, air.land)).at(air, time.to_int_clamped(0, 9999))
+  balloons = fleet.marks(air, 0, 0.5)
   fliers = fleet.fliers(air, 0, 0.5)
 
   // Smoke is culled by the trail, so the marks to try are those furthest from their chimneys.
@@ -70,6 +72,15 @@ fn check_that_the_seen_are_painted(night: NightNumber, time: F64) {
 
 test "whatever counts as seen is painted" (night: NightNumber, tenths: u16) {
   check_that_the_seen_are_painted(night, F64(tenths) / 10.0)
+}
+
+test "smoke that a change has bent is painted wherever it counts as seen" (
+  night: NightNumber,
+  change: u8,
+  gone: u8,
+) {
+  set_time_limit(120s)
+  check_that_the_seen_are_painted(night, F64(600 * (1 + Int(change) % 15) + gone), winds: :turning)
 }
 
 test "smoke that's in view is painted when its chimney is behind the camera" {
