@@ -41,3 +41,21 @@ pub fn spell_at(second: Size) -> Spell? {
 
 // How far the change that's under way has got, from 0 to 1.
 pub fn share_turned(second: Size) -> F64 { F64(second % change_gap) / F64(change_length) }
+
+// Whether a change has been under way at any time since a reading.
+pub fn has_changed_since(read: Size, now: Size) -> Bool {
+  claim if read <= now {
+    result == (read < now and any second in read..=now { is_change_under_way(second) })
+  }
+
+  read != now and (spell_at(read) is none or spell_at(read) != spell_at(now))
+}
+
+expect not has_changed_since(0, 599) and has_changed_since(599, 600)
+
+expect not has_changed_since(660, 660)
+  and has_changed_since(660, 661)
+  and has_changed_since(719, 720)
+
+expect not has_changed_since(720, 1199) and has_changed_since(599, 720)
+expect has_changed_since(10_319, 10_320) and not has_changed_since(10_320, 11_500)

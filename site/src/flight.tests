@@ -12,7 +12,9 @@ fn Flight.fly(edit self, air: Air, order: Order, seconds: Int) {
   }
 }
 
-fn Flight.layers(self, air: Air) -> List<Layer> { @chart(air).map(reading => reading.layer) }
+fn Flight.layers(self, air: Air) -> List<Layer> {
+  @chart(air, Glimpses()).map(reading => reading.layer)
+}
 
 fn Flight.camera(self, air: Air, gaze: Gaze) -> Camera {
   Camera.following(air.land, @balloon.place, gaze, 1280.0, 720.0)
@@ -24,7 +26,7 @@ test "the chart starts with the valley air, and gains each layer that she climbs
   expect flight.layers(air) == [:valley]
   flight.fly(air, :hold(300), 200)
   expect flight.layers(air) == [:valley, :hilltop, :low]
-  expect flight.chart(air).sum(reading => reading.seconds_flown) == 201
+  expect flight.chart(air, Glimpses()).sum(reading => reading.seconds_flown) == 201
 
   // Nothing is forgotten on the way down.
   flight.fly(air, :land, 600)
@@ -42,7 +44,7 @@ test "a balloon charts its layer once she turns to it, and only its layer" {
   for _ in 0..2 { flight.look(air, flight.camera(air, Gaze {}), marks) }
 
   expect flight.sightings.size == 1
-  expect flight.chart(air)[1..] == [
+  expect flight.chart(air, Glimpses())[1..] == [
     Reading { layer: :high, wind: air.wind_at(place, 0), seconds_flown: 0, marker: :balloon(3) },
   ]
 }

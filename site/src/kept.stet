@@ -10,6 +10,7 @@ import ./night { Night }
 import ./outing { Outing }
 import ./trial { Stop }
 import ./voyage { Diary, Voyage }
+import ./wind { Layer }
 
 // What the page knows about a flight that its diary doesn't.
 pub data Pose is Json {
@@ -35,7 +36,7 @@ pub fn Outcome.new(outing: Outing) -> Outcome {
     has_landed: outing.flight.balloon.has_landed,
     meters: [place.spot.x.round(), place.spot.y.round(), place.height.round()],
     visits: outing.flight.visits,
-    winds: outing.chart().map(reading => Int(reading.layer)),
+    winds: Layer.all.filter(layer => outing.flight.knows(layer)).map(layer => Int(layer)),
   }
 }
 

@@ -1,4 +1,5 @@
 // The things that show the wind from a fixed spot: smoke, mist and flags.
+import json { Json }
 import ./balloon { Share }
 import ./county { County }
 import ./vector { Place, Vector }
@@ -6,9 +7,10 @@ import ./wind { Air, layer_at }
 
 // What can mark a layer. A balloon is known by its position in the fleet.
 pub type Marker = smoke | flag | balloon(Size)
+pub Marker is Json
 
 // A marker, and a place where it shows the wind.
-pub data Mark { marker: Marker, place: Place }
+pub data Mark is Json { marker: Marker, place: Place }
 
 // Where the puffs from one source are at a moment, from the newest to the oldest. They were let go
 // a second apart.

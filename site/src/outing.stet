@@ -4,6 +4,7 @@ import ./balloon { Balloon, Order, Share }
 import ./camera { Camera }
 import ./fleet { Fleet, Flier }
 import ./flight { Flight, Reading, sees_layer_marked }
+import ./glimpses { Glimpses }
 import ./markers { Markers, Trail }
 import ./night { Night }
 import ./vector { Place }
@@ -151,13 +152,23 @@ pub fn Outing.markers(self, time: F64) -> Markers {
 
 pub fn share_of_second(time: F64) -> Share { Share(time - time.floor()) }
 
-// Charts whatever marks the wind in the view that's painted at that time.
+// Whether she's flying, and sees a mark in this layer in the view that's painted at that time.
+pub spec fn Outing.is_shown(self, layer: Layer, camera: Camera, time: F64) -> Bool {
+  air = @night.air
+  @phase() == :flying
+    and (sees_layer_marked(camera, air.land, @markers(time).marks(), layer)
+      or sees_layer_marked(
+        camera,
+        air.land,
+        @fleet.marks(air, @flight.seconds(), share_of_second(time)),
+        layer,
+      ))
+}
+
+// Charts whatever marks a new layer in that view.
 pub fn Outing.look(edit self, camera: Camera, time: F64) {
   claim every layer: Layer {
-    (air, share) = (@night.air, share_of_second(time))
-    is_shown = sees_layer_marked(camera, air.land, @markers(time).marks(), layer)
-      or sees_layer_marked(camera, air.land, @fleet.marks(air, @flight.seconds(), share), layer)
-    @flight.knows(layer) == ((old @flight).knows(layer) or (@phase() == :flying and is_shown))
+    @flight.knows(layer) == ((old @flight).knows(layer) or (old self).is_shown(layer, camera, time))
   }
 
   claim identical(@flight.balloon, old @flight.balloon)
@@ -172,8 +183,26 @@ pub fn Outing.look(edit self, camera: Camera, time: F64) {
   )
 }
 
-pub fn Outing.chart(self) -> List<Reading> {
-  claim identical(result, @flight.chart(@night.air))
+// In turning winds, notes that she has now read each layer aloft that's marked in that view.
+pub fn Outing.glimpse(self, edit glimpses: Glimpses, camera: Camera, time: F64) {
+  claim every layer: Layer {
+    is_read = @night.air.winds == :turning and layer != :valley and @is_shown(layer, camera, time)
+    glimpses.latest.get(layer)
+      == if is_read { some(@flight.seconds()) } else { (old glimpses.latest).get(layer) }
+  }
 
-  @flight.chart(@night.air)
+  if @phase() != :flying or @night.air.winds == :steady { return }
+  glimpses.look(@night.air, @flight, camera, @markers(time).marks())
+  glimpses.look(
+    @night.air,
+    @flight,
+    camera,
+    @fleet.marks(@night.air, @flight.seconds(), share_of_second(time)),
+  )
+}
+
+pub fn Outing.chart(self, glimpses: Glimpses) -> List<Reading> {
+  claim identical(result, @flight.chart(@night.air, glimpses))
+
+  @flight.chart(@night.air, glimpses)
 }

@@ -52,7 +52,7 @@ pub var time = 0.0
 
 pub live night = @voyage.outing.night
 pub live flight = @voyage.outing.flight
-pub live chart = @voyage.outing.chart()
+pub live chart = @voyage.chart()
 pub live phase = @voyage.outing.phase()
 pub live is_moving = @phase == :flying and not @is_paused and not @is_reading_help
 

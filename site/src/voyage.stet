@@ -4,15 +4,25 @@ import json { Json }
 import ./balloon { Order }
 import ./camera { Camera }
 import ./fleet { Fleet }
+import ./flight { Reading, Sighting }
+import ./glimpses { Glimpses }
 import ./night { Night }
 import ./outing { Outing }
+import ./wind { Layer }
 
-// A look is noted only if it charted something.
+// A look is noted only if it charted a new layer.
 pub type Step = drift(order: Order, seconds: Size) | look(camera: Camera, time: F64)
 pub Step is Json
 
-// `fleet` and `time` are as they were when she cast off, however long she had waited by then.
-pub data Diary is Json { fleet: Fleet, time: F64, steps: List<Step> = [] }
+// `fleet` and `time` are as they were when she cast off, however long she had waited by then. A
+// step for each look that reads a layer again would be too many to keep, so `glimpses` has what
+// came of them.
+pub data Diary is Json {
+  fleet: Fleet,
+  time: F64,
+  steps: List<Step> = [],
+  glimpses: Glimpses = Glimpses(),
+}
 
 pub type Voyage { pub readonly outing: Outing, pub readonly diary: Diary? = none }
   // From when she casts off there's a diary, which leaves nothing out.
@@ -25,6 +35,7 @@ pub type Voyage { pub readonly outing: Outing, pub readonly diary: Diary? = none
   } else {
     identical(some(@outing), waiting(@outing.night, @outing.fleet))
   }
+  claim every method except [look] { identical(@glimpses(), old @glimpses()) }
 
 // These four are for the claims. To a proof, each gives none if it doesn't return.
 fn waiting(night: Night, fleet: Fleet) -> Outing? { Outing.among(night, fleet) }
@@ -91,12 +102,33 @@ pub fn Voyage.advance(edit self, order: Order) {
 
 pub fn Voyage.look(edit self, camera: Camera, time: F64) {
   claim identical(some(@outing), looked(old @outing, camera, time))
+  claim every layer: Layer {
+    is_read = @outing.night.air.winds == :turning
+      and layer != :valley
+      and (old @outing).is_shown(layer, camera, time)
+    @glimpses().latest.get(layer)
+      == if is_read { some(@outing.flight.seconds()) } else { (old @glimpses()).latest.get(layer) }
+  }
 
+  if edit @diary is some(diary) { @outing.glimpse(edit diary.glimpses, camera, time) }
   sighted = @outing.flight.sightings.size
   @outing.look(camera, time)
   if @outing.flight.sightings.size > sighted and edit @diary is some(diary) {
     diary.steps.push(:look(camera, time))
   }
+}
+
+pub fn Voyage.glimpses(self) -> Glimpses { @diary?.glimpses else Glimpses() }
+
+pub fn Voyage.chart(self) -> List<Reading> {
+  claim identical(result, @outing.chart(@glimpses()))
+
+  @outing.chart(@glimpses())
+}
+
+// Each mark that has shown her a new layer or moved a line a long way, from the earliest on.
+pub fn Voyage.news(self) -> List<Sighting> {
+  (@outing.flight.sightings + @glimpses().corrections).sorted_by(sighting => sighting.second)
 }
 
 pub fn Voyage.retrace(take night: Night, take diary: Diary) -> Voyage {

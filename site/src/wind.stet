@@ -1,5 +1,6 @@
 // The one wind of a night. Whatever floats moves by `Air.carry`, and whatever flutters asks
 // `Air.wind_at`. Each takes the second by her clock.
+import json { Json }
 import ./changes { Winds, changes_begun, last_change, share_turned, spell_at }
 import ./dice { Dice, NightNumber }
 import ./land { Land }
@@ -14,6 +15,8 @@ pub table Layer | title: Str       | bottom: F64 | top: F64 | color: Literal {
   high          | "High drift"     | 490.0       | 600.0    | "#f59ad6"
   moon          | "Moon road"      | 600.0       | 710.0    | "#b3b0ff"
 }
+
+pub Layer is Json
 
 // A height that's on a boundary belongs to the layer above.
 pub fn layer_at(height: F64) -> Layer {
