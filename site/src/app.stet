@@ -9,7 +9,7 @@ import ./toolbar { Help, Toolbar }
 import ./controls { Controls }
 import ./logbook { Logbook }
 import ./lookout { Lookout }
-import ./nights { NightButtons }
+import ./nights { NightButtons, WindChoice }
 import ./land { Land }
 import ./night { Night }
 import ./session
@@ -69,6 +69,7 @@ view Welcome() {
       "A balloon can't be steered. But the wind blows a different way at every height, so rise and "
       "sink until you find a layer that's going where you want to go."
     </p>
+    <WindChoice/>
     <div class="row">
       <button class="primary" autofocus on.click={session.launch()}>"Cast off"</button>
       if session.night.tour is not none {

@@ -1,6 +1,5 @@
 // Keeps her flight in the browser as it goes on, and takes her back to it.
 import icons { Icon }
-import router
 import storage
 import widgets/toasts
 import ./kept { Found, Kept, Outcome, Standing, next_serial }
@@ -30,6 +29,7 @@ pub fn save() {
   flight = Kept {
     serial: @keeping.serial,
     night: session.night.number,
+    winds: session.winds,
     diary,
     pose: session.pose,
     outcome: Outcome(session.voyage.outing),
@@ -57,13 +57,19 @@ pub fn save() {
 }
 
 // While the night moves, it's saved each real second, and at once if the chart grows. Otherwise
-// every change is saved. This goes by the night's time, which stops in a hidden tab.
+// every change is saved, including what she reads in the frame after a turn. This goes by the
+// night's time, which stops in a hidden tab.
 live beat = (session.time / session.usual_pace).floor()
-live resting_pose = if session.is_moving { none } else { some(session.pose) }
+
+live at_rest = if session.is_moving {
+  none
+} else {
+  some((session.pose, session.voyage.glimpses()))
+}
 
 task keep_flight_aloft {
   run while session.phase == :flying
-  restart on @beat, @resting_pose, session.chart.size
+  restart on @beat, @at_rest, session.chart.size
 
   save()
 }
@@ -75,7 +81,7 @@ task keep_log {
 }
 
 fn come_back(flight: Kept) -> Bool {
-  voyage = flight.voyage(session.night_numbered(flight.night)) else {
+  voyage = flight.voyage(session.night_numbered(flight.night, flight.winds)) else {
     @refused = flight.serial
     return false
   }
@@ -87,9 +93,9 @@ fn come_back(flight: Kept) -> Bool {
 
 task come_back_on_opening {
   :flight(flight) = find() else return
-  opened_on = session.night.number
-  if not flight.is_opened(nights.named_night(), opened_on) or not come_back(flight) { return }
-  if flight.night != opened_on { router.replace("?night={flight.night}") }
+  (number, winds) = (session.night.number, session.winds)
+  if not flight.is_opened(nights.named_night(), winds, number) or not come_back(flight) { return }
+  if (flight.night, flight.winds) != (number, winds) { nights.put_in_address() }
 }
 
 // On the welcome screen, this offers the flight that's kept, whichever tab flew it.
@@ -99,14 +105,15 @@ pub view LastFlight() {
 
   fn go_back() {
     @found = find()
-    if @found is :flight(flight) and come_back(flight) { router.replace("?night={flight.night}") }
+    if @found is :flight(flight) and come_back(flight) { nights.put_in_address() }
   }
 
   match @found {
     :nothing => {}
     :flight(flight) if @refused != flight.serial => <div class="row last-flight">
       <button on.click={go_back()}><Icon name={icons.undo_2}/>"Back to your last flight"</button>
-      <span>"It's on night {flight.night}, and casting off replaces it."</span>
+      winds = if flight.winds == session.winds { "" } else { " in {flight.winds.name} winds" }
+      <span>"It's on night {flight.night}{winds}, and casting off replaces it."</span>
     </div>
     else => <p class="last-flight" role="status">"Your last flight couldn't be read."</p>
   }

@@ -70,7 +70,7 @@ test "a ride that's paused at 21:20 comes back as it was, and ends in a log that
   tab.click("Another night")
   expect offer(tab) == offer_of_night_42
   tab.click("Back to your last flight")
-  expect tab.texts(css("article")) == log and tab.address() == "/?night=42"
+  expect tab.texts(css("article")) == log and tab.address() == "/?night=42&winds=steady"
 
   tab.click("Fly this night again")
   expect offer(tab) == offer_of_night_42
@@ -235,11 +235,12 @@ test "another night offers her flight, and the next day returns to it unless it 
   later = open_at_720p("/")
   if has_landed {
     expect later.is_visible("Cast off") and not later.is_visible("Night 42")
-    expect offer(later) == offer_of_night_42 and later.address() == "/"
+    expect offer(later)[1] == "It's on night 42 in steady winds, and casting off replaces it."
+    expect later.address() == "/"
     later.click("Back to your last flight")
   }
 
-  expect later.texts(css("main")) == left and later.address() == "/?night=42"
+  expect later.texts(css("main")) == left and later.address() == "/?night=42&winds=steady"
 }
 
 test "an address that names no night returns to the log of tonight's flight" {
@@ -367,4 +368,55 @@ test "the longest flight, with a new order every second, comes back and is kept 
   log = tab.texts(css("article"))
   tab.reload()
   expect tab.texts(css("article")) == log
+}
+
+// A ride on night 42's trial flight, as the page kept it at 21:20 before the winds could turn.
+const kept_before_turning: [u8] = embed "kept_before_turning.txt"
+
+test "a flight that was kept before the winds could turn comes back steady, and ends as it would have" {
+  set_time_limit(10m)
+  tab = open_at_720p("/?night=42&winds=turning")
+  tab.store(:local, storage_key, kept_before_turning.utf8())
+  tab.reload()
+  expect offer(tab)[1] == "It's on night 42 in steady winds, and casting off replaces it."
+  tab.visit("/?night=42")
+  expect is_paused(tab) and tab.is_visible("21:20") and layers(tab).size == 6
+  tab.visit("/")
+  expect tab.address() == "/?night=42&winds=steady"
+  tab.click("Pause")
+  wait_for_log(tab)
+  expect tab.texts(css("dd")) == ["1 h 19 min", "15.1 km", "656 m", "6 of 6"]
+}
+
+test "tonight's steady flight comes back from an address that names nothing, which then says so" {
+  tab = open_at_720p("/")
+  tab.click("Steady winds")
+  address = tab.address()
+  tab.click("Cast off")
+  tab.visit("/")
+  expect is_paused(tab) and tab.address() == address
+}
+
+test "a flight that's paused during a change comes back as it was, but not in the other winds" {
+  set_time_limit(10m)
+  tab = open_at_720p("/?night=42&winds=turning")
+  wait(3s)
+  tab.click("Cast off")
+  tab.click("Hurry")
+
+  // The second change bends the smoke.
+  (real_time, clock) = each((16_500ms, "21:11"), (31_500ms, "21:21"))
+  wait(real_time)
+  tab.click("Pause")
+  wait(6s)
+  drag_round(tab, 2.5)
+  (view, left) = (picture(tab), instruments(tab))
+  tab.reload()
+  expect tab.is_visible(clock) and instruments(tab) == left and picture(tab) == view
+
+  tab.visit("/?night=42")
+  expect tab.attribute("Steady winds", "aria-pressed") == "true"
+  expect offer(tab)[1] == "It's on night 42 in turning winds, and casting off replaces it."
+  tab.click("Back to your last flight")
+  expect tab.address() == "/?night=42&winds=turning" and instruments(tab) == left
 }

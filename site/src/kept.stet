@@ -3,6 +3,7 @@
 import crc
 import json { Json }
 import ./camera { Gaze, Turning }
+import ./changes { Winds }
 import ./dice { NightNumber }
 import ./flight { Goal }
 import ./helm { Helm }
@@ -40,8 +41,17 @@ pub fn Outcome.new(outing: Outing) -> Outcome {
   }
 }
 
-// A flight that's cast off later has a higher `serial`.
-pub data Kept { serial: Int, night: NightNumber, diary: Diary, pose: Pose, outcome: Outcome }
+// A flight that's cast off later has a higher `serial`. One from before the winds could turn has no
+// `winds`.
+pub data Kept {
+  serial: Int,
+  night: NightNumber,
+  winds: Winds = :steady,
+  diary: Diary,
+  pose: Pose,
+  outcome: Outcome,
+}
+
 Kept is Json { is_saved = true }
 
 pub type Found = nothing | damaged | flight(Kept)
@@ -62,18 +72,25 @@ pub fn read(stored: Str?) -> Found {
 }
 
 pub fn Kept.voyage(self, take night: Night) -> Voyage? {
-  require night.number == @night
+  require night.number == @night and night.air.winds == @winds
   claim if result is some(voyage) {
-    voyage.outing.night.number == @night and identical(voyage.diary, some(@diary))
+    voyage.outing.night.number == @night
+      and voyage.outing.night.air.winds == @winds
+      and identical(voyage.diary, some(@diary))
   }
 
   voyage = Voyage.retrace(night, @diary)
   if Outcome(voyage.outing) == @outcome { voyage } else { none }
 }
 
-// Whether the page opens on this flight. `named` is the night in the address.
-pub fn Kept.is_opened(self, named: NightNumber?, tonight: NightNumber) -> Bool {
-  if named is some(night) { night == @night } else { tonight == @night or not @outcome.has_landed }
+// Whether the page opens on this flight. `named` is the night in the address, and `winds` are those
+// that the address means.
+pub fn Kept.is_opened(self, named: NightNumber?, winds: Winds, tonight: NightNumber) -> Bool {
+  if named is some(night) {
+    night == @night and winds == @winds
+  } else {
+    tonight == @night or not @outcome.has_landed
+  }
 }
 
 // How things stand in a tab that wants to save its flight. It's `new` until it has been saved once.

@@ -16,8 +16,8 @@ fn do(edit voyage: Voyage, deeds: [Deed]) {
   }
 }
 
-fn flown(waited: F64, deeds: [Deed]) -> Voyage {
-  var voyage = Voyage(Night(42))
+fn flown(waited: F64, deeds: [Deed], winds: Winds = :steady) -> Voyage {
+  var voyage = Voyage(Night(42, winds: winds))
   for _ in 0..waited.floor().to_int_clamped() { voyage.advance(:land) }
 
   voyage.launch(waited)
@@ -30,6 +30,7 @@ fn kept_of(voyage: Voyage, serial: Int = 5, time: F64 = 100.0 / 3.0) -> Kept {
   Kept {
     serial,
     night: 42,
+    winds: voyage.outing.night.air.winds,
     diary: voyage.diary else panic("she has cast off"),
     pose: Pose { time, helm: :trial, gaze: Gaze {}, turning, is_hurrying: true },
     outcome: Outcome(voyage.outing),
@@ -37,11 +38,13 @@ fn kept_of(voyage: Voyage, serial: Int = 5, time: F64 = 100.0 / 3.0) -> Kept {
 }
 
 test "a flight that's written down and read back is the same, and goes on the same" (
+  winds: Winds,
   waited: u8,
   before: [Deed; 6],
   after: [Deed; 2],
 ) {
-  var left = flown(F64(waited) / 7.0, before)
+  set_time_limit(120s)
+  var left = flown(F64(waited) / 7.0, before, winds: winds)
   :flight(kept) = read(kept_of(left).text()) else panic("it wasn't read")
   expect kept == kept_of(left)
   var back = kept.voyage(left.outing.night) else panic("it wasn't retraced")
@@ -72,10 +75,11 @@ test "a diary that doesn't lead to the flight that she left is refused" {
 test "the page opens on a flight of its own night, or on one aloft if no night is named" {
   (aloft, landed) = (kept_of(flown(0.0, [])), kept_of(flown(0.0, [:fly(:land, 9)])))
   for kept in [aloft, landed] {
-    expect kept.is_opened(42, 7) and kept.is_opened(none, 42) and not kept.is_opened(7, 42)
+    expect kept.is_opened(42, :steady, 7) and kept.is_opened(none, :turning, 42)
+    expect not kept.is_opened(7, :steady, 42) and not kept.is_opened(42, :turning, 42)
   }
 
-  expect aloft.is_opened(none, 7) and not landed.is_opened(none, 7)
+  expect aloft.is_opened(none, :turning, 7) and not landed.is_opened(none, :turning, 7)
 }
 
 test "a tab saves its own flight as it goes on, and only a new flight replaces a damaged one" {

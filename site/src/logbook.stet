@@ -60,7 +60,7 @@ pub view Logbook() {
         <HeightPlate entries={@log.entries} chart={session.chart}/>
       </section>
       <footer>
-        <button class="primary" on.click={session.begin(session.night.number)}>
+        <button class="primary" on.click={session.begin(session.night.number, session.winds)}>
           "Fly this night again"
         </button>
         <NightButtons/>

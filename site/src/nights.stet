@@ -1,8 +1,10 @@
-// Which night it is. Each day has its own, and the address can name any other.
+// Which night it is, and in which winds. Each day has its own night, and the address can name any
+// other.
 import browser
 import icons { Icon }
 import router
 import widgets/toasts
+import ./changes { Winds }
 import ./dice { NightNumber, last_night }
 import ./session
 
@@ -15,22 +17,46 @@ pub fn first_night() -> NightNumber {
   NightNumber(local_time.floor_div(24h.ms()).floor_mod(last_night) + 1)
 }
 
+// A link from before there was a choice names only its night, and is still steady.
+pub fn first_winds() -> Winds {
+  if Winds.from_name(router.query("winds") else "") is some(winds) { return winds }
+  if named_night() is none { :turning } else { :steady }
+}
+
+pub fn put_in_address() {
+  router.replace("?night={session.night.number}&winds={session.winds.name}")
+}
+
+fn choose(winds: Winds) {
+  if winds != session.winds { session.begin(session.night.number, winds) }
+  put_in_address()
+}
+
 // It's never the night that she's on.
 fn begin_another() {
   number = NightNumber((session.night.number + Random.below(last_night - 1)) % last_night + 1)
-  session.begin(number)
-  router.replace("?night={number}")
+  session.begin(number, session.winds)
+  put_in_address()
 }
 
 action copy_link() {
   skip if running
 
-  link = "{window.location.origin}{window.location.pathname}?night={session.night.number}"
+  page = "{window.location.origin}{window.location.pathname}"
+  link = "{page}?night={session.night.number}&winds={session.winds.name}"
   if await Clipboard.write(link) {
     toasts.show("Copied. Whoever opens it gets the same country and the same winds.")
   } else {
     toasts.show("This browser wouldn't copy it. The link is {link}", duration: 20s)
   }
+}
+
+pub view WindChoice() {
+  <div class="segmented" role="group" aria-label="Winds">
+    for winds in Winds.all {
+      <button aria-pressed={winds == session.winds} on.click={choose(winds)}>{winds.title}</button>
+    }
+  </div>
 }
 
 pub view NightButtons() {

@@ -32,12 +32,47 @@ test "another night has its own sights, and its link and address both name it" {
   land(tab)
   tab.click("Another night")
   number = night_shown(tab)
-  expect number != 1 and tab.address() == "/?night={number}"
+  expect number != 1 and tab.address() == "/?night={number}&winds=steady"
   tab.click("Copy link")
-  expect (tab.copied() else "").ends_with("/?night={number}")
+  expect (tab.copied() else "").ends_with("/?night={number}&winds=steady")
 
   tab.click("Cast off")
   night = Night(number)
   expect tab.texts(css(".itinerary .name"))[0]
     == night.county.sights[night.suggestions()[0].sight].name
+}
+
+fn winds_shown(tab: BrowserTab) -> List<Text> { tab.texts(css(".welcome [aria-pressed='true']")) }
+
+test "the address says which winds, or else they're steady just if it names a night" {
+  set_time_limit(120s)
+  tab = open_night(42)
+  for query in ["night=42", "night=42&winds=steady", "winds=steady", "night=42&winds=wild"] {
+    tab.visit("/?" + query)
+    expect winds_shown(tab) == ["Steady winds"]
+  }
+
+  for query in ["", "night=42&winds=turning", "winds=turning", "night=0"] {
+    tab.visit("/?" + query)
+    expect winds_shown(tab) == ["Turning winds"]
+  }
+}
+
+test "her choice of winds is in the address and the link, and lasts through other flights" {
+  set_time_limit(120s)
+  winds = each(Winds.all)
+  tab = open_night(42)
+  tab.click("Turning winds")
+  tab.click(winds.title)
+  tab.click("Copy link")
+  expect tab.address() == "/?night=42&winds={winds.name}"
+  expect (tab.copied() else "").ends_with(tab.address())
+
+  tab.click("Cast off")
+  land(tab)
+  tab.click("Fly this night again")
+  expect winds_shown(tab) == [winds.title] and night_shown(tab) == 42
+  tab.click("Another night")
+  expect winds_shown(tab) == [winds.title]
+  expect tab.address() == "/?night={night_shown(tab)}&winds={winds.name}"
 }

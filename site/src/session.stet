@@ -3,6 +3,7 @@ import math { pi, tau }
 import widgets/toasts
 import ./balloon { Height, Order }
 import ./camera { Camera, Gaze, Turning }
+import ./changes { Winds }
 import ./dice { NightNumber }
 import ./fleet { Flier }
 import ./flight { Goal }
@@ -31,7 +32,7 @@ const tilting_speed = 0.4
 // Something that acts for as long as its key or button is held.
 pub type Control = pull(Pull) | look_left | look_right | look_up | look_down
 
-pub var voyage = Voyage(Night(nights.first_night()))
+pub var voyage = Voyage(Night(nights.first_night(), winds: nights.first_winds()))
 pub var helm = Helm.own(first_order)
 pub var gaze = Gaze {}
 pub var is_paused = false
@@ -51,6 +52,7 @@ pub var has_just_come_back = false
 pub var time = 0.0
 
 pub live night = @voyage.outing.night
+pub live winds = @night.air.winds
 pub live flight = @voyage.outing.flight
 pub live chart = @voyage.chart()
 pub live phase = @voyage.outing.phase()
@@ -78,13 +80,13 @@ pub fn time_aloft() -> F64 { @voyage.outing.time_aloft(@time) }
 pub fn markers() -> Markers { @voyage.outing.markers(@time) }
 pub fn fliers() -> List<Flier> { @voyage.outing.fliers(@time) }
 
-pub fn night_numbered(number: NightNumber) -> Night {
-  if number == @night.number { @night } else { Night(number) }
+pub fn night_numbered(number: NightNumber, wanted: Winds) -> Night {
+  if number == @night.number and wanted == @winds { @night } else { Night(number, winds: wanted) }
 }
 
 // Starts a night afresh, with her on the ground.
-pub fn begin(number: NightNumber) {
-  @voyage = Voyage(night_numbered(number))
+pub fn begin(number: NightNumber, wanted: Winds) {
+  @voyage = Voyage(night_numbered(number, wanted))
   @helm = :own(first_order)
   @gaze = Gaze {}
   @turning = none
