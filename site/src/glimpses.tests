@@ -5,8 +5,8 @@ import ./night { Night }
 import ./vector { Place }
 import ./voyage { Voyage }
 
-// On night 42, the change at 21:10 turns the High drift from 320 degrees to 48, and the Moon road
-// the other way. She's in the Hilltop breeze, and sees only the balloons that she's shown.
+// On night 42, the change at 21:10 turns the High drift from 320 degrees to 265, and the Middle
+// drift the other way. She's in the Hilltop breeze, and sees only the balloons that she's shown.
 type Watch { air: Air, flight: Flight, glimpses: Glimpses = Glimpses() }
 
 fn Watch.new() -> Watch {
@@ -44,12 +44,12 @@ test "a line keeps the wind of its latest reading, and is in doubt until she rea
   watch.fly_until(600)
   expect watch.line(:high) == (320.0, some(210), true)
   watch.see(545.0, 660)
-  expect watch.line(:high) == (4.0, some(660), false)
+  expect watch.line(:high) == (293.0, some(660), false)
   expect watch.line(:hilltop) == (100.0, some(660), false)
   watch.fly_until(900)
-  expect watch.line(:high) == (4.0, some(660), true)
+  expect watch.line(:high) == (293.0, some(660), true)
   watch.see(545.0, 900)
-  expect watch.line(:high) == (48.0, some(900), false)
+  expect watch.line(:high) == (265.0, some(900), false)
   expect watch.line(:valley).1 is none and not watch.line(:valley).2
 }
 
@@ -57,14 +57,13 @@ test "a marker is ringed if it moves a line by 20 degrees, and not if it only cl
   var watch = Watch()
   for height in [325.0, 545.0] { watch.see(height, 500) }
 
-  // The High drift turns 0.73 degrees a second, so 27 seconds is too few and 28 is enough.
-  for second in [627, 655, 655, 656, 900] { watch.see(545.0, second) }
+  // The High drift turns 0.452 degrees a second, so 44 seconds is too few and 45 is enough.
+  for second in [644, 689, 689, 690, 900] { watch.see(545.0, second) }
 
   expect watch.line(:low) == (353.0, some(500), true)
   watch.see(325.0, 900)
   expect watch.line(:low) == (353.0, some(900), false)
-  expect watch.glimpses.corrections.map(ring => (ring.layer(), ring.second))
-    == [(:high, 655), (:high, 900)]
+  expect watch.glimpses.corrections.map(ring => (ring.layer(), ring.second)) == [(:high, 689)]
 }
 
 test "a layer that she first sees after it has turned is new, and moves no line" {

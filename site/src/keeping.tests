@@ -403,16 +403,13 @@ test "a flight that's paused during a change comes back as it was, but not in th
   wait(3s)
   tab.click("Cast off")
   tab.click("Hurry")
-
-  // The second change bends the smoke.
-  (real_time, clock) = each((16_500ms, "21:11"), (31_500ms, "21:21"))
-  wait(real_time)
+  wait(16_500ms)
   tab.click("Pause")
   wait(6s)
   drag_round(tab, 2.5)
   (view, left) = (picture(tab), instruments(tab))
   tab.reload()
-  expect tab.is_visible(clock) and instruments(tab) == left and picture(tab) == view
+  expect tab.is_visible("21:11") and instruments(tab) == left and picture(tab) == view
 
   tab.visit("/?night=42")
   expect tab.attribute("Steady winds", "aria-pressed") == "true"

@@ -76,10 +76,11 @@ fn traded_all_night(night: NightNumber, take aloft: List<Vector>) -> List<List<V
   var dice = Dice(night, :changes)
   var spells: List<List<Vector>> = [aloft]
   for _ in 0..last_change {
-    levels = dice.shuffled([0, 1, 2, 3, 4])
-    (one, other) = (aloft[levels[0]], aloft[levels[1]])
-    aloft[levels[0]] = other.with_length(one.length())
-    aloft[levels[1]] = one.with_length(other.length())
+    level = dice.below(5)
+    partner = (level + 1 + dice.below(4)) % 5
+    (one, other) = (aloft[level], aloft[partner])
+    aloft[level] = other.with_length(one.length())
+    aloft[partner] = one.with_length(other.length())
     spells.push(aloft)
   }
 

@@ -40,10 +40,10 @@ test "night 42 has its twin's winds until 21:10, and then two of them trade dire
   for second in [0, 599, 600] { expect rounded(turning, second) == first }
   for second in [0, 660, 720, 20_000] { expect compass(steady, second) == compass(turning, 0) }
 
-  // The High drift and the Moon road meet midway between 40 degrees west and 48 east.
-  expect rounded(turning, 660) == first[..3] + ["4 at 12", "4 at 15"]
+  // The Middle drift and the High drift meet midway.
+  expect rounded(turning, 660) == first[..2] + ["293 at 11", "293 at 12", "48 at 15"]
   for second in [720, 1199, 1200] {
-    expect rounded(turning, second) == first[..3] + ["48 at 12", "320 at 15"]
+    expect rounded(turning, second) == first[..2] + ["320 at 11", "265 at 12", "48 at 15"]
   }
 }
 
