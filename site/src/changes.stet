@@ -39,6 +39,12 @@ pub fn spell_at(second: Size) -> Spell? {
   if second < spell_start(spell) { none } else { spell }
 }
 
+pub fn does_change_begin(second: Size) -> Bool {
+  claim result == (is_change_under_way(second) and not is_change_under_way(second - 1))
+
+  second > 0 and changes_begun(second) > changes_begun(second - 1)
+}
+
 // How far the change that's under way has got, from 0 to 1.
 pub fn share_turned(second: Size) -> F64 { F64(second % change_gap) / F64(change_length) }
 

@@ -57,7 +57,11 @@ li button[aria-current] { background: color-mix(in srgb, currentColor 28%, #0e15
 .about { display: grid; font-size: 0.76rem; line-height: 1.25 }
 .about b { font-size: 0.84rem; font-weight: 600 }
 .heading { color: var(--moonlight) }
-.speed { color: var(--dim) }
+.speed, .age { color: var(--dim) }
+.about:has(.age) { line-height: 1.15 }
+
+.doubtful :is(.arrow, .about) { opacity: 0.62 }
+li .doubt { position: absolute; right: 0.4rem; bottom: 0.3rem; color: var(--moonlight); font-size: 1.1rem; font-weight: 700; line-height: 1 }
 
 .arrow { display: grid; flex: none; place-items: center }
 li .arrow { width: 1.8rem; height: 1.8rem; border: 1.5px solid; border-radius: 50%; font-size: 1.1rem }
@@ -122,7 +126,9 @@ input::-moz-range-thumb {
 
 @keyframes arrive { from { opacity: 0; filter: brightness(3) } }
 
+@media (max-height: 570px) { .about:has(.age) .speed { display: none } }
 @media (max-height: 530px) { .speed { display: none } }
+@media (420px < height <= 480px) { .about:has(.age) { font-size: 0.7rem; line-height: 1 } }
 
 /* On a small screen the chart is only its arrows. The words stay for a screen reader. */
 @media (max-width: 760px), (max-height: 420px) {
@@ -132,5 +138,7 @@ input::-moz-range-thumb {
   .ladder { gap: 0 }
   li button { justify-content: center; padding: 0 }
   li .arrow { width: 1.5rem; height: 1.5rem; border: 0 }
+  .doubtful .arrow { margin-right: 0.6rem }
+  li .doubt { right: 0.15rem; bottom: calc(50% - 0.5rem); font-size: 1rem }
   .charted, .about { position: absolute; width: 1px; height: 1px; overflow: hidden; clip-path: inset(50%) }
 }

@@ -46,7 +46,7 @@ pub view Gauge() {
       </div>
     </div>
     <p class="sr-only" role="status">
-      if session.flight.sightings.last() is some(sighting) { {news_of(sighting)} }
+      if session.news.last() is some(sighting) { {news_of(sighting)} }
     </p>
   </section>
 }
@@ -63,6 +63,7 @@ view Band(reading: Reading, is_current: Bool, is_buried: Bool) {
   layer = reading.layer
 
   <li
+    class.doubtful={reading.is_in_doubt}
     style.bottom="{level(layer.bottom)}%"
     style.height="{level(layer.top - layer.bottom)}%"
     style.color={layer.color}
@@ -82,9 +83,18 @@ view Band(reading: Reading, is_current: Bool, is_buried: Bool) {
         <b>{layer.title}</b>
         <span class="heading">{words.heading(layer, reading.wind)}</span>
         <span class="speed">{words.speed(reading.wind)}</span>
+        if reading.second is some(read) {
+          <span class="age">{words.age(session.flight.seconds() - read)}</span>
+        }
       </span>
+      if reading.is_in_doubt { <Doubt/> }
     </button>
   </li>
+}
+
+pub view Doubt() {
+  <span class="doubt" aria-hidden="true">"?"</span>
+  <span class="sr-only">"in doubt"</span>
 }
 
 // An arrow that turns with her view, so that up is the way that she's looking.

@@ -67,18 +67,15 @@ fn paint_guides(painter: Painter) {
   guides.paint_course(painter, air, session.flight.seconds(), session.her_place())
   var taken = List<Cover>()
   paint_signposts(painter, edit taken)
-  for sighting in session.flight.sightings {
-    age = session.time_aloft() - F64(sighting.second)
-    if age < guides.ring_seconds {
-      guides.paint_sighting(
-        painter,
-        place_now(sighting.mark),
-        sighting.layer(),
-        air.wind_at(sighting.mark.place, sighting.second),
-        age,
-        edit taken,
-      )
+  for i, sighting in session.news {
+    (layer, age) = (sighting.layer(), session.time_aloft() - F64(sighting.second))
+    if age >= guides.ring_seconds or session.news[i + 1..].any(later => later.layer() == layer) {
+      continue
     }
+
+    line = session.chart.first_where(line => line.layer == layer)
+      else panic("a layer that's ringed is charted")
+    guides.paint_sighting(painter, place_now(sighting.mark), layer, line.wind, age, edit taken)
   }
 }
 
@@ -102,11 +99,17 @@ fn paint_signposts(painter: Painter, edit taken: List<Cover>) {
   }
 }
 
-// Smoke and flags stay put, but a ring round a balloon has to follow its envelope.
+// A flag stays put, but a ring has to follow a balloon's envelope, or smoke that a change is
+// bending. Each part of a trail keeps its own height, and is known by that.
 fn place_now(mark: Mark) -> Place {
-  :balloon(index) = mark.marker else return mark.place
-  basket = session.fliers()[index].place
-  Place { ..basket, height: basket.height + balloon_height / 2.0 }
+  match mark.marker {
+    :flag => mark.place
+    :smoke => session.markers().smoke_once_at(mark.place)
+    :balloon(index) => {
+      basket = session.fliers()[index].place
+      Place { ..basket, height: basket.height + balloon_height / 2.0 }
+    }
+  }
 }
 
 pub view Lookout() {

@@ -24,6 +24,7 @@ text { font-size: 9.5px; font-weight: 700; text-anchor: middle }
 
 .ray { stroke-dasharray: 2 4; stroke-linecap: round; opacity: 0.85 }
 .ray.current { stroke-width: 2; stroke-dasharray: none; opacity: 1 }
+.ray.doubtful { opacity: 0.5 }
 .north { fill: var(--dim); stroke: #0b1126; stroke-width: 4; stroke-linejoin: round; paint-order: stroke }
 .her { fill: #ff8a52; stroke: #fff; stroke-width: 1.2 }
 

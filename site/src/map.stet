@@ -82,6 +82,7 @@ pub view Dial() {
         <line
           class="ray"
           class.current={is_current}
+          class.doubtful={reading.is_in_doubt}
           x2={end.x.round()}
           y2={end.y.round()}
           stroke={reading.layer.color}

@@ -196,6 +196,13 @@ fn mist_from(air: Air, source: Place) -> Trail {
   trail
 }
 
+// Where the smoke that was at a place is now. A change bends a trail, but each part of it keeps its
+// own height, and is known by that.
+pub fn Markers.smoke_once_at(self, earlier: Place) -> Place {
+  places = @smoke.flat_map(trail => trail.places)
+  places.min_by(place => (place.height - earlier.height).abs()) else panic("there is no smoke")
+}
+
 // Smoke is too thin to read in the last stretch of its trail.
 pub fn Markers.marks(self) -> List<Mark> {
   // There's a mark on each flag, and one for each ten seconds of smoke up to 150, and no others.

@@ -113,3 +113,14 @@ test "on a steady night, the smoke and flags stay just as they were" (
   markers = markers_of(night, air)
   expect markers.during(markers.smoke, air, second, Share(F64(part) / 256.0)) == markers
 }
+
+test "a ring finds its own part of its own trail again, however that has bent" (
+  night: NightNumber,
+) {
+  air = Air(night, winds: :turning)
+  markers = markers_of(night, air)
+  later = markers.at(air, 700)
+  for i, trail in markers.smoke {
+    expect later.smoke_once_at(trail.places[150]) == later.smoke[i].places[150]
+  }
+}

@@ -3,7 +3,7 @@ import math { pi, tau }
 import widgets/toasts
 import ./balloon { Height, Order }
 import ./camera { Camera, Gaze, Turning }
-import ./changes { Winds }
+import ./changes { Winds, does_change_begin }
 import ./dice { NightNumber }
 import ./fleet { Flier }
 import ./flight { Goal }
@@ -55,6 +55,7 @@ pub live night = @voyage.outing.night
 pub live winds = @night.air.winds
 pub live flight = @voyage.outing.flight
 pub live chart = @voyage.chart()
+pub live news = @voyage.news()
 pub live phase = @voyage.outing.phase()
 pub live is_moving = @phase == :flying and not @is_paused and not @is_reading_help
 
@@ -217,6 +218,10 @@ fn advance_a_second() {
 
   logged = @flight.visits.size
   @voyage.advance(@order)
+  if @winds == :turning and @phase == :flying and does_change_begin(@flight.seconds()) {
+    toasts.show("The winds are turning.")
+  }
+
   for visit in @flight.visits[logged..] {
     toasts.show("{@night.county.sights[visit.sight].name} is sketched in your log.")
     if @chosen == :sight(visit.sight) { @chosen = none }

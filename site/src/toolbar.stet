@@ -70,6 +70,15 @@ pub view Help() {
       "your chart when you fly in it, or turn to face smoke, a flag or a balloon that's in it and "
       "near enough to read."
     </p>
+    if session.winds == :turning {
+      <p>
+        <b>"The winds turn. "</b>
+        "Every ten minutes there's a change, which lasts two, and two layers aloft trade "
+        "directions. Your chart gives each wind as you last flew in it or saw it marked. If there has "
+        "been a change since, its line is in doubt, and is faded with a “?” until you read it again. "
+        "The valley air never changes."
+      </p>
+    }
     <p>
       <b>"Drift over a sight, "</b>
       "at any height, and it's sketched in your log. The numbered ones lie along a trial flight "

@@ -38,6 +38,11 @@ pub fn duration(seconds: Int) -> Text {
   if minutes < 60 { "{minutes} min" } else { "{minutes / 60} h {minutes % 60} min" }
 }
 
+// How long ago a reading was.
+pub fn age(seconds: Int) -> Text {
+  if seconds < 60 { "now" } else { "{seconds / 60} min ago" }
+}
+
 pub table marker(kind: Marker) -> Str {
   :smoke      => "Smoke"
   :flag       => "A flag"
