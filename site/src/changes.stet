@@ -24,8 +24,11 @@ pub fn spell_start(spell: Spell) -> Size {
   if spell == 0 { 0 } else { spell * change_gap + change_length }
 }
 
-// The ticket's timetable. It spells out its own figures, so that a slip in the code's can't change
-// it too.
+// When the next change begins, or midnight after the last.
+pub fn spell_end(spell: Spell) -> Size { (spell + 1) * change_gap }
+
+// The timetable that README.md gives. It spells out its own figures, so that a slip in the code's
+// can't change it too.
 pub spec fn is_change_under_way(second: Int) -> Bool {
   10 * 60 <= second < 2 * 60 * 60 + 52 * 60 and second / 60 % 10 < 2
 }

@@ -1,9 +1,11 @@
 // What her log says about a flight that has ended.
+import ./changes { Spell, last_change, spell_at, spell_end, spell_start }
 import ./flight { Flight, Reading }
+import ./glimpses { Glimpses }
 import ./night { Night }
 import ./trial { Stop, is_home }
 import ./vector { Place, Vector }
-import ./wind { layer_at }
+import ./wind { Air, Layer, layer_at }
 import ./words
 
 // An entry is illustrated with `subject`, seen along `bearing`. `label` is its pin on the map.
@@ -117,4 +119,35 @@ pub fn source_of(reading: Reading) -> Text {
   marker = reading.marker else return flown
   shown = "Shown by {words.marker(marker).lower_ascii()}"
   if reading.seconds_flown == 0 { shown } else { "{shown}, then {flown.lower_ascii()}" }
+}
+
+// The calm spells that she flew in.
+pub fn spells_flown(flight: Flight) -> List<Spell> {
+  spells = List.filled_by(last_change + 1, i => Spell(i))
+  spells.filter(spell => spell_start(spell) <= flight.seconds())
+}
+
+// Such as "21:12 to 21:20". If she was still coming down at midnight, the last runs until she
+// landed.
+pub fn spell_title(spell: Spell, flight: Flight) -> Text {
+  end = if spell == last_change {
+    max(spell_end(spell), flight.seconds())
+  } else {
+    spell_end(spell)
+  }
+
+  "{words.clock(spell_start(spell))} to {words.clock(end)}"
+}
+
+// A row of the grid: for each spell that she flew in, the layer's wind if she read it then.
+pub fn winds_by_spell(air: Air, flight: Flight, glimpses: Glimpses, layer: Layer) -> List<Vector?> {
+  var flown = Set<Spell>()
+  for second, place in flight.track {
+    if layer_at(place.height) == layer and spell_at(second) is some(spell) { flown.add(spell) }
+  }
+
+  spells_flown(flight).map(spell => {
+    is_read = flown.has(spell) or glimpses.spells.has((layer, spell))
+    if is_read { some(air.wind_in(layer, Vector {}, spell_start(spell))) } else { none }
+  })
 }

@@ -52,3 +52,17 @@ test "the two ferries of night 42's trial flight have different sentences" {
   expect ferries.map(entry => entry.title) == ["Otterford Ferry", "Glimley Ferry"]
   expect ferries[0].note != ferries[1].note
 }
+
+test "the grid has a layer's wind in each calm spell that she read it in, and not for a change" {
+  night = Night(42, winds: :turning)
+
+  // She's in the Middle drift until 21:20. On her way down she's in the Low drift only while the
+  // winds are turning.
+  flight = flown_by(night, List.filled(1200, Order.hold(435)) + List.filled(300, Order.hold(240)))
+  rows = [Layer.middle, Layer.low].map(layer => {
+    winds_by_spell(night.air, flight, Glimpses(), layer)
+      .map(cell => cell.map(wind => wind.bearing().to_degrees().round()))
+  })
+
+  expect rows[0] == [some(265.0), some(320.0), none] and rows[1] == [some(353.0), none, none]
+}

@@ -30,6 +30,7 @@ article {
 
 header { display: grid; gap: 1.2rem; justify-items: center; text-align: center }
 h1 { font-size: clamp(1.9rem, 5vw, 3rem); font-style: italic; font-weight: 400; letter-spacing: 0; outline: none }
+.turning { margin: -0.6rem 0 0 }
 
 dl {
   display: flex;
@@ -90,7 +91,7 @@ h3 { margin: 0; display: flex; gap: 0.5rem; align-items: center; font-size: 1.2r
 
 li p { margin: 0.15rem 0 0; font-style: italic; line-height: 1.35 }
 li .dateline { color: var(--faint-ink); font-size: 0.9rem; font-style: normal }
-.missed { color: var(--faint-ink); font-style: italic; text-align: center }
+.missed, .turning { color: var(--faint-ink); font-style: italic; text-align: center }
 
 .plates {
   display: grid;

@@ -6,7 +6,7 @@ import ./log { Entry, Log }
 import ./paint/painter { Painter }
 import ./paint/scene { Scenery }
 import ./paint/stamps { Stamps }
-import ./plates { HeightPlate, TrackPlate, WindPlate, WindTable }
+import ./plates { HeightPlate, TrackPlate, WindGrid, WindPlate, WindTable }
 import ./nights { NightButtons }
 import ./session
 import ./words
@@ -45,6 +45,7 @@ pub view Logbook() {
     <article class="light" aria-labelledby="log-title">
       <header>
         <h1 id="log-title" tabindex="-1" autofocus>"The log of night {session.night.number}"</h1>
+        if session.winds == :turning { <p class="turning">"The winds were turning."</p> }
         <Figures log={@log}/>
       </header>
       <ol class="entries" on.mount={await paint_sketches(@log.entries)}>
@@ -57,6 +58,7 @@ pub view Logbook() {
         <TrackPlate entries={@log.entries}/>
         <WindPlate chart={session.chart}/>
         <WindTable chart={session.chart}/>
+        if session.winds == :turning { <WindGrid chart={session.chart}/> }
         <HeightPlate entries={@log.entries} chart={session.chart}/>
       </section>
       <footer>

@@ -1,5 +1,5 @@
 import test_tabs { becomes_true, css, wait }
-import ./visits { cast_off, height, land, wait_for_log }
+import ./visits { cast_off, come_back_to, height, land, turning_voyage, wait_for_log }
 
 with test_tabs
 
@@ -40,4 +40,31 @@ test "flying the night again starts from the ground, with a fresh chart and no h
   tab.click("Cast off")
   expect height(tab) == 30 and not tab.is_visible("High drift")
   expect tab.attribute("Hurry", "aria-pressed") == "false" and tab.is_visible("Land")
+}
+
+test "each sketch shows the church flag as it flew at the sketch's own moment" {
+  set_time_limit(5m)
+  var voyage = turning_voyage()
+  night = voyage.outing.night
+  for order in (night.tour else panic("there's no tour")).orders { voyage.advance(order) }
+
+  tab = come_back_to(voyage)
+  wait(6s)
+  (track, top) = (voyage.outing.flight.track, night.markers.flags[1].top)
+
+  // Its wind goes east at the launch, and a little west of north at the landing.
+  for (label, place, side) in [("H", track[0], 1.0), ("X", track[track.size - 1], -1.0)] {
+    sketch = css("#sketch-{label}")
+    pole =
+      Camera.close_up(night.air.land, place.spot, 0.2, sketch_width, sketch_height).project(top)
+
+    // A sketch has a border of 6 pixels, and its box is 3 wider for being askew.
+    scale = (tab.bounding_box(sketch).width - 15.0) / sketch_width
+    cloth = List.filled_by(24, i => F64(i) - 11.5).filter(aside => {
+      color = tab.color_at(sketch, 7.5 + pole.x * scale + aside, 9.5 + pole.y * scale)
+      color.r > color.g + 60 and color.r > color.b + 60
+    })
+
+    expect cloth.size > 5 and side * cloth.sum() / F64(cloth.size) > 2.0
+  }
 }

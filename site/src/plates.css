@@ -32,9 +32,18 @@ text { fill: var(--dim); font-size: 11px }
   box-shadow: 0 0 0 1px var(--ink);
 }
 
-.winds { grid-column: 1 / -1; border: 0; background: none; font-size: 1rem }
-.winds :global(:is(table, thead, tr, th, td)) { background: none; color: inherit; font-size: inherit }
+.winds, .spells > :global(div) { grid-column: 1 / -1; border: 0; background: none; font-size: 1rem }
+:is(.winds, .spells) :global(:is(table, thead, tr, th, td)) { background: none; color: inherit; font-size: inherit }
 .winds :global(th) { color: var(--faint-ink); font-size: 0.75rem; letter-spacing: 0.14em; text-transform: uppercase }
+.winds .doubtful { color: var(--faint-ink) }
+.wind.doubtful { opacity: 0.55 }
+
+/* A whole night's grid just fits a wide page, and scrolls by itself on a narrow one. */
+.spells { grid-column: 1 / -1; min-width: 0 }
+.spells :global(th) { color: var(--faint-ink); font-size: 0.75rem; line-height: 1.15; white-space: normal }
+.spells :global(:is(th, td):not(:first-child)) { padding-inline: 0.25rem; text-align: center }
+.spells :global(td) { white-space: nowrap }
+.way { display: inline-grid; vertical-align: middle }
 
 /* The barograph shrinks to fit a phone, so its labels are drawn larger. */
 @media (max-width: 600px) {

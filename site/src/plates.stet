@@ -1,9 +1,11 @@
 // The charts at the back of her log: her track, the winds, and her height through the night.
 import fields
+import icons { Icon }
 import extra/data_table
 import ./atlas { Frame }
 import ./flight { Reading }
-import ./log { Entry, source_of }
+import ./gauge { Doubt }
+import ./log { Entry, source_of, spell_title, spells_flown, winds_by_spell }
 import ./map { Country, Pin }
 import ./pins
 import ./session
@@ -65,7 +67,12 @@ view WindArrow(reading: Reading) {
   length = (3.6 * rose_scale * wind.length()).round()
   degrees = wind.bearing().to_degrees().round()
 
-  <g class="wind" class.unflown={reading.seconds_flown == 0} transform="rotate({degrees})">
+  <g
+    class="wind"
+    class.doubtful={reading.is_in_doubt}
+    class.unflown={reading.seconds_flown == 0}
+    transform="rotate({degrees})"
+  >
     <line y2={6.0 - length} stroke={reading.layer.color}/>
     <path d="M0 {-length}l6 14h-12z" fill={reading.layer.color}/>
   </g>
@@ -110,7 +117,16 @@ pub view HeightPlate(entries: List<Entry>, chart: List<Reading>) {
   </figure>
 }
 
-data WindRow { layer: Layer, heights: Text, heading: Text, speed: Text, source: Text }
+data WindRow {
+  layer: Layer,
+  heights: Text,
+  heading: Text,
+  speed: Text,
+  read: Text,
+  source: Text,
+  is_in_doubt: Bool,
+}
+
 WindRow is fields.Fields
 
 fn row_of(reading: Reading) -> WindRow {
@@ -120,7 +136,9 @@ fn row_of(reading: Reading) -> WindRow {
     heights: "{layer.bottom.to_fixed(0)} to {words.height(layer.top)}",
     heading: words.heading(layer, reading.wind),
     speed: words.speed(reading.wind),
+    read: if reading.second is some(second) { words.clock(second) } else { "Never changes" },
     source: source_of(reading),
+    is_in_doubt: reading.is_in_doubt,
   }
 }
 
@@ -128,19 +146,78 @@ fn row_of(reading: Reading) -> WindRow {
 pub view WindTable(chart: List<Reading>) {
   live columns = [
     ("layer", "Layer"), ("heights", "Height"), ("heading", "Goes"), ("speed", "Speed"),
-    ("source", "How we know"),
-  ].map(((field, label)) => data_table.column(field, label, sortable: false))
+    ("read", "Read at"), ("source", "How we know"),
+  ]
+    .filter(((field, _)) => field != "read" or session.winds == :turning)
+    .map(((field, label)) => data_table.column(field, label, sortable: false))
   live rows = chart.reversed().map(reading => row_of(reading))
   live table = data_table.table(@rows, row => row.layer.name, @columns)
 
   <data_table.Table table={@table} label="Wind chart" class="winds">
     view cell(row, field) {
       if field == "layer" {
-        <span class="swatch" style.background-color={row.layer.color}></span>
-        {row.layer.title}
+        <LayerName layer={row.layer}/>
+      } else if field == "heading" and row.is_in_doubt {
+        <span class="doubtful">{row.heading}" "<Doubt/></span>
       } else {
         "{@table.cell_text(row, field)}"
       }
     }
   </data_table.Table>
+}
+
+view LayerName(layer: Layer) {
+  <span class="swatch" style.background-color={layer.color}></span>
+  {layer.title}
+}
+
+data GridRow { layer: Layer }
+GridRow is fields.Fields
+
+// What she read of each layer aloft in each calm spell. A spell's column is named by its number.
+pub view WindGrid(chart: List<Reading>) {
+  live columns = [data_table.column("layer", "Layer", sortable: false)][..]
+    + spells_flown(session.flight).map(spell => {
+      data_table.column(
+        "{spell}",
+        spell_title(spell, session.flight),
+        sortable: false,
+        has_data: false,
+      )
+    })
+
+  live rows = chart.reversed()
+    .filter(line => line.layer != :valley)
+    .map(line => GridRow { layer: line.layer })
+  live winds = Layer.all.map(
+    layer => winds_by_spell(session.night.air, session.flight, session.voyage.glimpses(), layer)
+  )
+  live table = data_table.table(@rows, row => row.layer.name, @columns)
+
+  <figure class="spells">
+    <data_table.Table
+      table={@table}
+      label="Winds in each calm spell"
+      cards={false}
+      empty="We read no wind aloft."
+    >
+      view cell(row, field) {
+        if field.to_int() is some(spell) {
+          if @winds[Int(row.layer)][spell] is some(wind) {
+            <span
+              class="way"
+              role="img"
+              aria-label={words.direction(wind)}
+              style.rotate="{wind.bearing().to_degrees().round()}deg"
+            >
+              <Icon name={icons.arrow_up}/>
+            </span>
+          }
+        } else {
+          <LayerName layer={row.layer}/>
+        }
+      }
+    </data_table.Table>
+    <figcaption>"The winds that we read in each calm spell. North is up."</figcaption>
+  </figure>
 }

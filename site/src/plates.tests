@@ -1,5 +1,11 @@
 import test_tabs { BrowserTab, css, wait }
-import ./visits { cast_off_in_sight_of_a_balloon, land }
+import ./balloon { Height }
+import ./camera { Camera, Gaze }
+import ./visits {
+  cast_off_in_sight_of_a_balloon, come_back_to, fly_until, land, spy_on, turning_voyage,
+  wait_for_log,
+}
+import ./voyage { Voyage }
 
 with test_tabs
 
@@ -49,4 +55,91 @@ test "the log's map and barograph follow her track" {
   trace = tab.attribute(css(".barograph polyline"), "points") else ""
   heights = trace.split(' ').list().filter_map(point => (point.cut(',').1 else "").to_float())
   expect trace.starts_with("0.0,172.4 ") and (heights.min() else 0.0).is_near(119.2, 0.5)
+}
+
+fn grid_row(tab: BrowserTab, row: Int) -> List<Text> {
+  List.filled_by(tab.count(css(".spells th")) - 1, i => {
+    arrow = css(".spells tbody tr:nth-child({row}) td:nth-child({i + 2}) .way")
+    if tab.count(arrow) == 0 { "" } else { tab.attribute(arrow, "style") else "" }
+  })
+}
+
+// She stays beneath the High drift, and sees it marked only at 21:04 and 21:24.
+fn landed_at_21_28() -> Voyage {
+  var voyage = turning_voyage()
+  for second in [240, 1440] {
+    fly_until(edit voyage, second, :hold(325))
+    spy_on(edit voyage, :high)
+  }
+
+  fly_until(edit voyage, 1630, :hold(325))
+  fly_until(edit voyage, 1800, :land)
+  voyage
+}
+
+test "the log of turning winds has the time of each reading, and a grid of the calm spells" {
+  tab = come_back_to(landed_at_21_28())
+  expect tab.is_visible("The winds were turning.") and tab.texts(css(".dateline")).last() == "21:28"
+  expect tab.texts(css(".winds tbody tr:first-child td"))[..5]
+    == ["High drift", "490 to 600 m", "northwest", "12 km/h", "21:24"]
+  expect tab.texts(css(".spells th"))
+    == ["Layer", "21:00 to 21:10", "21:12 to 21:20", "21:22 to 21:30"]
+  expect tab.texts(css(".spells td:first-child")) == ["High drift", "Low drift", "Hilltop breeze"]
+
+  // The change at 21:20 gives the High drift its first direction back.
+  expect grid_row(tab, 1) == ["rotate: 320deg;", "", "rotate: 320deg;"]
+  expect grid_row(tab, 2) == ["rotate: 353deg;", "rotate: 353deg;", "rotate: 353deg;"]
+}
+
+test "the log gives a line that was in doubt at landing as she last read it" {
+  var voyage = turning_voyage()
+  fly_until(edit voyage, 240, :hold(220))
+  spy_on(edit voyage, :high)
+  fly_until(edit voyage, 630, :hold(220))
+  fly_until(edit voyage, 719, :land)
+  tab = come_back_to(voyage)
+  expect tab.texts(css(".winds tbody tr:first-child td"))[2..5]
+    == ["northwest ? in doubt", "12 km/h", "21:04"]
+  expect tab.count(css(".rose .doubtful[transform='rotate(320)']")) == 1
+
+  // She landed during the change, so she never flew in the second spell.
+  expect tab.texts(css(".spells th")) == ["Layer", "21:00 to 21:10"]
+}
+
+test "the log of a steady night has no grid, and no times of reading" {
+  tab = after_a_short_flight()
+  expect tab.count(css(".spells, .turning, .doubt")) == 0 and tab.count(css(".winds th")) == 5
+}
+
+// She gives a new order and looks somewhere else at every second.
+fn restless_night() -> Voyage {
+  var voyage = turning_voyage()
+  for second in 0..10_790 {
+    voyage.advance(:hold(Height(150 + second / 3 % 400 + second % 2 * 9)))
+    (land, her) = (voyage.outing.night.air.land, voyage.outing.her_place(0.0))
+    voyage.look(
+      Camera.following(land, her, Gaze { bearing: F64(second) / 7.0 }, 1280.0, 720.0),
+      0.0,
+    )
+  }
+
+  voyage
+}
+
+test "a flight that looks around until midnight comes back, and its grid doesn't widen the page" {
+  set_time_limit(10m)
+  tab = come_back_to(restless_night())
+  expect tab.is_visible("23:59")
+  tab.click("Pause")
+  wait_for_log(tab)
+  log = tab.texts(css("article"))
+  tab.reload()
+  expect tab.texts(css("article")) == log
+  titles = tab.texts(css(".spells th"))[1..]
+  expect titles.size == 18 and titles[17] == "23:52 to {tab.texts(css(".dateline")).last() else ""}"
+  for (width, tall) in [(390, 800), (844, 390), (1280, 720)] {
+    tab.resize(width, tall, pixel_ratio: 0.25)
+    expect not tab.overflows_horizontally(css(".desk"))
+      and not tab.overflows_horizontally(css("article"))
+  }
 }

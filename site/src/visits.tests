@@ -67,8 +67,8 @@ pub fn drag_round(tab: BrowserTab, angle: F64) {
   tab.pointer_up()
 }
 
-// The rest is for a flight on night 42 in turning winds. It's flown away from the page, where a test
-// can say just what she sees, and the page then comes back to it.
+// The rest is for a flight on night 42 in turning winds. It's flown away from the page, where a
+// test can say just what she sees, and the page then comes back to it.
 pub fn turning_voyage() -> Voyage {
   var voyage = Voyage(Night(42, winds: :turning))
   voyage.launch(0.0)
@@ -86,14 +86,32 @@ pub fn spy_on(edit voyage: Voyage, layer: Layer) {
   places = voyage.outing.fleet.companions.map(other => other.balloon.place)
   place = places.first_where(place => layer_at(place.height) == layer) else panic("none is there")
   eye = Place { ..place, spot: place.spot - Vector { y: 200.0 } }
-  voyage.look(Camera { eye, forward: Vector { y: 1.0 }, width: 100.0, height: 100.0, focal: 9000.0, horizon: 50.0 }, 0.0)
+  voyage.look(
+    Camera {
+      eye,
+      forward: Vector { y: 1.0 },
+      width: 100.0,
+      height: 100.0,
+      focal: 9000.0,
+      horizon: 50.0,
+    },
+    0.0,
+  )
 }
 
 pub fn come_back_to(voyage: Voyage, gaze: Gaze = Gaze {}) -> BrowserTab {
   time = F64(voyage.outing.flight.seconds())
   pose = Pose { time, helm: :own(:hold(655)), gaze, turning: none, is_hurrying: false }
   diary = voyage.diary else panic("she has cast off")
-  flight = Kept { serial: 1, night: 42, winds: :turning, diary, pose, outcome: Outcome(voyage.outing) }
+  flight = Kept {
+    serial: 1,
+    night: 42,
+    winds: :turning,
+    diary,
+    pose,
+    outcome: Outcome(voyage.outing),
+  }
+
   tab = open_at_720p("/?night=42&winds=turning")
   tab.store(:local, "flight", flight.text())
   tab.reload()
