@@ -43,26 +43,38 @@ main:has(.welcome)::before { background: linear-gradient(15deg, rgb(4 7 22 / 0.8
   position: fixed;
   left: clamp(1.25rem, 5vw, 5rem);
   bottom: clamp(0.5rem, 5vh, 4rem);
-  display: grid;
-  gap: clamp(0.5rem, 2.2vh, 1.1rem);
-  justify-items: start;
   width: min(29rem, 100vw - 2.5rem);
   text-shadow: 0 1px 14px #060a1c;
   pointer-events: none;
 }
 
-.welcome > * { margin: 0 }
+.welcome, .welcome > * { display: grid; gap: clamp(0.5rem, 2.2vh, 1.1rem); justify-items: start }
+.welcome > * > * { margin: 0 }
 .welcome h1 { font-size: clamp(2.4rem, min(12.5vw, 10vh), 4.3rem); font-weight: 400; line-height: 1; letter-spacing: 0 }
 .welcome h1 small { margin-left: 0.35em; color: var(--lamp); font-size: 0.36em; font-style: italic; white-space: nowrap }
 .welcome p { font-size: 1.05rem; line-height: 1.5 }
 .welcome button { border-radius: 2rem; text-shadow: none; pointer-events: auto }
 .welcome button:not(.ghost) { min-height: 2.9rem; padding-inline: 1.4rem; font-size: 1rem }
 .welcome button:not(.primary, .ghost) { border-color: var(--edge); background: var(--glass) }
+.welcome .segmented { padding: 0.2rem; border: 1px solid var(--edge); border-radius: 2rem; background: var(--glass) }
+.welcome .segmented button { min-height: 2.2rem; padding-inline: 1rem; border: 0; background: none; color: var(--dim); font-size: 0.92rem }
+.welcome .segmented button[aria-pressed="true"] { background: var(--moonlight); color: #111937 }
 .welcome .last-flight { color: var(--dim); font-size: 0.92rem }
 .welcome p.last-flight { color: var(--lamp) }
 .nights { --gap: 0.1rem; color: var(--dim) }
 .nights button { color: inherit }
 .night { margin-right: 0.6rem; font: italic 1.05rem var(--font-heading) }
+
+/* Her envelope is in the middle of the window, so a small one has the words on either side of it. */
+@media (orientation: portrait) and (max-width: 760px) {
+  .welcome { top: clamp(0.5rem, 2vh, 2rem); align-content: space-between }
+  .welcome header { gap: 0.4rem }
+  .welcome header p { font-size: 1rem; line-height: 1.35 }
+}
+
+@media (orientation: landscape) and (max-width: 1150px) {
+  .welcome { inset-inline: clamp(1.25rem, 3vw, 5rem); grid-template-columns: 1fr 1fr; column-gap: 24vh; align-items: end; width: auto }
+}
 
 .advice {
   position: fixed;

@@ -64,22 +64,26 @@ view Basket() {
 
 view Welcome() {
   <section class="welcome">
-    <h1>"Night Drift" <small>"by balloon"</small></h1>
-    <p>
-      "A balloon can't be steered. But the wind blows a different way at every height, so rise and "
-      "sink until you find a layer that's going where you want to go."
-    </p>
-    <WindChoice/>
-    <div class="row">
-      <button class="primary" autofocus on.click={session.launch()}>"Cast off"</button>
-      if session.night.tour is not none {
-        <button on.click={session.launch_on_trial()}>"Ride the trial flight"</button>
-      }
-    </div>
-    <LastFlight/>
-    <div class="row nights">
-      <span class="night">"Night {session.night.number}"</span>
-      <NightButtons/>
+    <header>
+      <h1>"Night Drift" <small>"by balloon"</small></h1>
+      <p>
+        "A balloon can't be steered. But the wind blows a different way at every height, so rise "
+        "and sink until you find a layer that's going where you want to go."
+      </p>
+    </header>
+    <div class="choices">
+      <WindChoice/>
+      <div class="row">
+        <button class="primary" autofocus on.click={session.launch()}>"Cast off"</button>
+        if session.night.tour is not none {
+          <button on.click={session.launch_on_trial()}>"Ride the trial flight"</button>
+        }
+      </div>
+      <LastFlight/>
+      <div class="row nights">
+        <span class="night">"Night {session.night.number}"</span>
+        <NightButtons/>
+      </div>
     </div>
   </section>
 }
