@@ -15,7 +15,7 @@ const home_reach = 350.0
 
 // More than the usual number of trials are flown if the best so far has too few stops.
 const usual_trials = 6
-const most_trials = 40
+const most_trials = 80
 const fewest_stops = 4
 const most_stops = 6
 

@@ -3,8 +3,9 @@ import ./county { County }
 import ./vector { Vector }
 
 test "a night's tour, flown again, passes just its stops in order and lands at home" {
-  // The first six trials of night 9341 pass only two sights.
-  night = NightNumber(each(1, 2, 3, 365, 9341, 9999))
+  // The first six trials of night 9341 pass only two sights. In turning winds, the best of night
+  // 4086's first forty passes only three.
+  night = NightNumber(each(1, 2, 3, 365, 4086, 9341, 9999))
   air = Air(night, winds: each(Winds.all))
   sights = County(night, air.land).sights
   tour = choose_tour(night, air, sights) else panic("no trial flight was completed")
