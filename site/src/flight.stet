@@ -78,6 +78,10 @@ pub fn Flight.advance(edit self, air: Air, sights: [Sight], order: Order) {
   spec obeyed = if old @seconds() < seconds_of_gas { order } else { Order.land }
   claim identical(@balloon, (old @balloon).after(air, old @seconds(), obeyed))
   claim identical(@track, old @track + [@balloon.place])
+  claim identical(
+    @balloon.place.spot,
+    old @balloon.place.spot + air.wind_at(old @balloon.place, old @seconds()),
+  )
   claim identical(@sightings, old @sightings)
   claim every i, sight in sights {
     @has_passed(i)
@@ -97,7 +101,7 @@ pub fn Flight.advance(edit self, air: Air, sights: [Sight], order: Order) {
   @balloon = @balloon.after(air, @seconds(), if @is_out_of_gas() { :land } else { order })
   @track.push(@balloon.place)
   @seconds_in.get_or_insert(layer_at(@balloon.place.height), 0) += 1
-  @last_in[layer_at(@balloon.place.height)] = @seconds()
+  @last_in[layer_at(@balloon.place.height)] = @track.size - 1
   for i, sight in sights {
     if sight.is_under(@balloon.place.spot) and not @has_passed(i) {
       @visits.push(Stop { sight: i, second: @seconds() })

@@ -54,6 +54,8 @@ pub type Air {
   // night has only the first spell's.
   spells: List<List<Vector>>,
 }
+  claim @spells.size == if @winds == :turning { 18 } else { 1 }
+  claim every aloft in @spells { aloft.size == 5 }
 
 // The winds aloft fan out from west through north to east, in any order. None of them is much use
 // for going south, which leaves the valleys as the way back.
