@@ -61,11 +61,7 @@ pub fn save() {
 // night's time, which stops in a hidden tab.
 live beat = (session.time / session.usual_pace).floor()
 
-live at_rest = if session.is_moving {
-  none
-} else {
-  some((session.pose, session.voyage.glimpses()))
-}
+live at_rest = if session.is_moving { none } else { some((session.pose, session.glimpses)) }
 
 task keep_flight_aloft {
   run while session.phase == :flying

@@ -190,7 +190,7 @@ pub view WindGrid(chart: List<Reading>) {
     .filter(line => line.layer != :valley)
     .map(line => GridRow { layer: line.layer })
   live winds = Layer.all.map(
-    layer => winds_by_spell(session.night.air, session.flight, session.voyage.glimpses(), layer)
+    layer => winds_by_spell(session.night.air, session.flight, session.glimpses, layer)
   )
   live table = data_table.table(@rows, row => row.layer.name, @columns)
 
