@@ -61,8 +61,27 @@ pub fn Trail.after(self, air: Air, second: Size) -> Trail {
   Trail { places }
 }
 
+// Whether each part of the trail is that share of the way to where the next puff is being carried.
+pub spec fn Trail.is_part_way_from(
+  self,
+  earlier: Trail,
+  air: Air,
+  second: Size,
+  share: F64,
+) -> Bool {
+  @places.size == earlier.places.size and every i in 1..@places.size {
+    (here, next) = (earlier.places[i], earlier.places[i - 1])
+    identical(
+      @places[i],
+      here.toward(Place { ..here, spot: next.spot + air.wind_at(next, second) }, share),
+    )
+  }
+}
+
 // The trail part of the way through this second, for drawing between steps.
 fn Trail.part_way(self, air: Air, second: Size, share: Share) -> Trail {
+  claim result.is_part_way_from(self, air, second, share)
+
   next = @after(air, second)
   Trail { places: List.filled_by(@places.size, i => @places[i].toward(next.places[i], share)) }
 }
@@ -144,6 +163,7 @@ pub fn Markers.new(air: Air, county: County) -> Markers {
 // The markers to paint part of the way through a second, given where its smoke began.
 pub fn Markers.during(self, smoke: [Trail], air: Air, second: Size, share: Share) -> Markers {
   claim result.flags.size == @flags.size and result.smoke.size == smoke.size
+  claim every i, trail in result.smoke { trail.is_part_way_from(smoke[i], air, second, share) }
   claim every i, flag in result.flags {
     identical(flag.top, @flags[i].top) and flag.shows(air, second)
   }

@@ -145,7 +145,14 @@ pub fn Outing.fliers(self, time: F64) -> List<Flier> {
 
 // The smoke and flags to paint at that time.
 pub fn Outing.markers(self, time: F64) -> Markers {
-  claim every flag in result.flags { flag.shows(@night.air, @flight.seconds()) }
+  claim result.flags.size == @night.markers.flags.size and result.smoke.size == @smoke.size
+  claim every i, flag in result.flags {
+    identical(flag.top, @night.markers.flags[i].top) and flag.shows(@night.air, @flight.seconds())
+  }
+
+  claim every i, trail in result.smoke {
+    trail.is_part_way_from(@smoke[i], @night.air, @flight.seconds(), time - time.floor())
+  }
 
   @night.markers.during(@smoke, @night.air, @flight.seconds(), share_of_second(time))
 }

@@ -1,7 +1,7 @@
 // The one wind of a night. Whatever floats moves by `Air.carry`, and whatever flutters asks
 // `Air.wind_at`. Each takes the second by her clock.
 import json { Json }
-import ./changes { Winds, changes_begun, last_change, share_turned, spell_at }
+import ./changes { Winds, changes_begun, is_change_under_way, last_change, share_turned, spell_at }
 import ./dice { Dice, NightNumber }
 import ./land { Land }
 import ./vector { Place, Vector, mix }
@@ -131,5 +131,22 @@ pub fn Air.carry(self, place: Place, second: Size) -> Vector {
 pub proof fn a_layer_aloft_has_one_wind(air: Air, here: Place, there: Place, second: Size) {
   claim if layer_at(here.height) == layer_at(there.height) and layer_at(here.height) != :valley {
     identical(air.wind_at(here, second), air.wind_at(there, second))
+  }
+}
+
+// A wind can differ from one second to the next only while a change is under way, and never in the
+// valleys or on a steady night.
+pub proof fn only_a_change_turns_a_wind(
+  air: Air,
+  layer: Layer,
+  spot: Vector,
+  second: Size,
+  next: Size,
+) {
+  claim if next == second + 1
+      and (layer == :valley
+        or air.winds == :steady
+        or not (is_change_under_way(second) or is_change_under_way(next))) {
+    identical(air.wind_in(layer, spot, second), air.wind_in(layer, spot, next))
   }
 }
