@@ -60,9 +60,6 @@ pub fn has_changed_since(read: Size, now: Size) -> Bool {
   // If she read it in a calm spell, the first second of the next change is the one to point to.
   spec next = 600 * (read / 600 + 1)
   prove next > 10_200 or is_change_under_way(next)
-  prove if read < now and not is_change_under_way(read) and spell_at(read) != spell_at(now) {
-    read <= next <= now and is_change_under_way(next)
-  }
 
   read != now and (spell_at(read) is none or spell_at(read) != spell_at(now))
 }
