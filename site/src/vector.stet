@@ -25,6 +25,11 @@ pub fn Vector.distance_to(self, other: Vector) -> F64 {
   (other - self).length()
 }
 
+// The angle between two directions, from 0 to 180.
+pub fn Vector.degrees_from(self, other: Vector) -> F64 {
+  (@x * other.y - @y * other.x).abs().atan2(@dot(other)).to_degrees()
+}
+
 // The same direction at another length. A vector of zero has no direction, and stays zero.
 pub fn Vector.with_length(self, length: F64) -> Vector {
   if @length() == 0.0 { self } else { self * (length / @length()) }
