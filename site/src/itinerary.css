@@ -51,6 +51,11 @@ li.seen .mark, .home .mark { background: none; box-shadow: 0 0 0 1px var(--dim) 
 
 .goal { display: none }
 
+/* On a large screen her goal's row stands out instead. */
+@media (width > 760px) and (height > 500px) {
+  button[aria-current] { background: rgb(255 200 118 / 0.16); box-shadow: 0 0 0 1px var(--lamp) inset; color: var(--lamp) }
+}
+
 /* On a small screen it's a row of numbers, with the name and distance of one beneath. */
 @media (max-width: 760px), (max-height: 500px) {
   .itinerary { top: 0.5rem; left: 0.5rem; width: auto; max-width: calc(100vw - 10.75rem); padding: 0.4rem 0.2rem 0.1rem }

@@ -43,7 +43,11 @@ view Place(goal: Goal, is_seen: Bool, children: view()) {
   way = way_to(goal)
 
   <li class.seen={is_seen} class.home={goal == :home}>
-    <button class="plain" on.click={session.choose(goal)}>
+    <button
+      class="plain"
+      aria-current={if goal == session.goal { "true" }}
+      on.click={session.choose(goal)}
+    >
       <span class="mark">children()</span>
       <span class="name">{session.night.name_of(goal)}</span>
       if not is_seen {

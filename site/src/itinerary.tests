@@ -1,6 +1,6 @@
 import test_tabs { BrowserTab, becomes_true, css, wait }
 import ./night { Night }
-import ./visits { cast_off, cast_off_in_sight_of_a_balloon, open_at_720p }
+import ./visits { cast_off, cast_off_in_sight_of_a_balloon, choose, goal_rows, open_at_720p }
 
 with test_tabs
 
@@ -48,8 +48,6 @@ test "the map has a ray for each wind aloft that's charted, and for the one that
 
 fn goal(tab: BrowserTab) -> List<Text> { tab.texts(css(".goal span")) }
 
-fn choose(tab: BrowserTab, name: Str) { tab.click(css(".itinerary button", showing: name)) }
-
 test "on a phone the list names the first sight, until she chooses another, which is kept" {
   tab = open_at_720p("/?night=42")
   tab.click("Cast off")
@@ -76,5 +74,15 @@ test "once she has seen the sight that she chose, it names the next unseen one, 
   for (seen, name) in [(1, "Penley Greenhouses"), (2, "Otterford Ferry"), (6, "Launch field")] {
     expect becomes_true(2m, () => tab.is_visible("{seen} of 6 sights seen"))
     expect goal(tab)[0] == name
+  }
+}
+
+test "in a large window only her goal's row stands out" {
+  tab = open_at_720p("/?night=42")
+  tab.click("Cast off")
+  expect goal_rows(tab) == ["Kingsstow Stones"]
+  for name in ["Launch field", "Brambleley Castle"] {
+    choose(tab, name)
+    expect goal_rows(tab) == [name]
   }
 }

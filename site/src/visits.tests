@@ -47,6 +47,13 @@ pub fn height(tab: BrowserTab) -> Int {
   (shown.strip_suffix(" m") else "").to_int() else panic("the height reads {shown}")
 }
 
+pub fn choose(tab: BrowserTab, name: Str) { tab.click(css(".itinerary button", showing: name)) }
+
+// The rows of the list that stand out.
+pub fn goal_rows(tab: BrowserTab) -> List<Text> {
+  tab.texts(css(".itinerary [aria-current] .name"))
+}
+
 // Waits for the log to open, and for its first sketches.
 pub fn wait_for_log(tab: BrowserTab) {
   expect becomes_true(5m, () => tab.count(css(".entries")) == 1)
