@@ -90,7 +90,8 @@ test "at 21:15 only the layer that she's in is sure, and the rest are as she las
   expect arrows(tab) == ["48", "320", "265", "353", "100"]
   expect rays(tab) == ["74,-67", "-65,-76", "-100,8", "-13,-99", "99,17"]
   expect tab.texts(css(".gauge .speed"))[..2] == ["15 km/h", "12 km/h"]
-  expect tab.name_of(css(".gauge li:nth-child(3) button")).ends_with("11 min ago in doubt")
+  expect tab.name_of(css(".gauge li:nth-child(3) button"))
+    == "Middle drift west 11 km/h 11 min ago in doubt best for Kingsstow Stones 14° off"
   expect not tab.name_of(css(".gauge li:nth-child(1) button")).contains("doubt")
 }
 
@@ -109,7 +110,7 @@ test "a line's question mark is inside its band, and clear of its arrow, in each
   for (width, tall) in [(390, 800), (844, 390), (1280, 720)] {
     tab.resize(width, tall, pixel_ratio: 0.25)
     (bands, icons) =
-      (tab.bounding_boxes(css(".gauge .doubtful")), tab.bounding_boxes(css(".doubtful svg")))
+      (tab.bounding_boxes(css(".gauge .doubtful")), tab.bounding_boxes(css(".doubtful .arrow svg")))
     expect bands.size == 4
     for i, mark in tab.bounding_boxes(css(".gauge .doubt")) {
       band = bands[i]

@@ -60,11 +60,18 @@ li button[aria-current] { background: color-mix(in srgb, currentColor 28%, #0e15
 .speed, .age { color: var(--dim) }
 .about:has(.age) { line-height: 1.15 }
 
-.doubtful :is(.arrow, .about) { opacity: 0.62 }
+.doubtful :is(.arrow, .about, .off) { opacity: 0.62 }
 li .doubt { position: absolute; right: 0.4rem; bottom: 0.3rem; color: var(--moonlight); font-size: 1.1rem; font-weight: 700; line-height: 1 }
 
 .arrow { display: grid; flex: none; place-items: center }
 li .arrow { width: 1.8rem; height: 1.8rem; border: 1.5px solid; border-radius: 50%; font-size: 1.1rem }
+
+/* The star is above its line's arrow, and the degrees are beneath. */
+.starred button { box-shadow: 0 0 0 1px var(--lamp) inset }
+.star, .off { position: absolute; left: 0; display: grid; justify-items: center; width: 2.7rem; color: var(--lamp); line-height: 1 }
+.star { bottom: calc(50% + 0.95rem); font-size: 0.85rem }
+.star :global(svg) { width: 1em; height: 1em; fill: currentColor }
+.off { top: calc(50% + 1rem); font-size: 0.72rem; white-space: nowrap }
 
 .rail { position: relative }
 .rail::before, .ground { position: absolute; bottom: 0; left: calc(50% - 2px); width: 4px; border-radius: 2px }
@@ -130,6 +137,16 @@ input::-moz-range-thumb {
 @media (max-height: 530px) { .speed { display: none } }
 @media (420px < height <= 480px) { .about:has(.age) { font-size: 0.7rem; line-height: 1 } }
 
+/* A short line has no room for the degrees, and its arrow makes way for the star. */
+@media (max-height: 550px), (max-width: 760px) {
+  .off { width: 1px; height: 1px; overflow: hidden; clip-path: inset(50%) }
+}
+
+@media (420px < height <= 550px) and (width > 760px) {
+  .starred .arrow { margin-top: 0.8rem; border: 0 }
+  .star { bottom: calc(50% + 0.25rem) }
+}
+
 /* On a small screen the chart is only its arrows. The words stay for a screen reader. */
 @media (max-width: 760px), (max-height: 420px) {
   .gauge { right: 0.5rem; bottom: 5rem; width: 4.7rem; max-height: 21rem; padding: 0.5rem 0.2rem 0.5rem 0.35rem }
@@ -138,7 +155,10 @@ input::-moz-range-thumb {
   .ladder { gap: 0 }
   li button { justify-content: center; padding: 0 }
   li .arrow { width: 1.5rem; height: 1.5rem; border: 0 }
-  .doubtful .arrow { margin-right: 0.6rem }
+  :is(.doubtful, .starred) .arrow { margin-right: 0.6rem }
   li .doubt { right: 0.15rem; bottom: calc(50% - 0.5rem); font-size: 1rem }
+  .star { right: 0.1rem; bottom: calc(50% - 0.375rem); left: auto; width: auto; font-size: 0.75rem }
+  .starred.doubtful .star { bottom: calc(50% + 0.05rem) }
+  .starred.doubtful .doubt { right: 0.2rem; bottom: calc(50% - 0.9rem); font-size: 0.9rem }
   .charted, .about { position: absolute; width: 1px; height: 1px; overflow: hidden; clip-path: inset(50%) }
 }

@@ -61,8 +61,10 @@ fn news_of(sighting: Sighting) -> Text {
 // The valley air is buried while she's over the hills, and then has no direction to show.
 view Band(reading: Reading, is_current: Bool, is_buried: Bool) {
   layer = reading.layer
+  is_starred = layer == session.star.layer
 
   <li
+    class.starred={is_starred}
     class.doubtful={reading.is_in_doubt}
     style.bottom="{level(layer.bottom)}%"
     style.height="{level(layer.top - layer.bottom)}%"
@@ -88,8 +90,15 @@ view Band(reading: Reading, is_current: Bool, is_buried: Bool) {
         }
       </span>
       if reading.is_in_doubt { <Doubt/> }
+      if is_starred { <StarMark/> }
     </button>
   </li>
+}
+
+view StarMark() {
+  <span class="star"><Icon name={icons.star}/></span>
+  <span class="sr-only">"best for {session.night.name_of(session.goal)}"</span>
+  if session.star.degrees_off is some(degrees) { <span class="off">{words.off(degrees)}</span> }
 }
 
 pub view Doubt() {

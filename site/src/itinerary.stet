@@ -3,7 +3,6 @@ import icons { Icon }
 import ./flight { Goal }
 import ./gauge { Arrow }
 import ./session
-import ./vector { Vector }
 import ./words
 
 pub view Itinerary() {
@@ -30,17 +29,13 @@ pub view Itinerary() {
     </ol>
     <p class="goal">
       <span>{session.night.name_of(session.goal)}</span>
-      <span>{words.distance(way_to(session.goal).length())}</span>
+      <span>{words.distance(session.way_to(session.goal).length())}</span>
     </p>
   </section>
 }
 
-fn way_to(goal: Goal) -> Vector {
-  session.night.spot_of(goal) - session.flight.balloon.place.spot
-}
-
 view Place(goal: Goal, is_seen: Bool, children: view()) {
-  way = way_to(goal)
+  way = session.way_to(goal)
 
   <li class.seen={is_seen} class.home={goal == :home}>
     <button

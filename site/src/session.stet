@@ -13,6 +13,7 @@ import ./kept { Pose }
 import ./markers { Markers }
 import ./night { Night }
 import ./nights
+import ./star { Star }
 import ./vector { Place, Vector }
 import ./voyage { Voyage }
 
@@ -61,6 +62,7 @@ pub live phase = @voyage.outing.phase()
 pub live is_moving = @phase == :flying and not @is_paused and not @is_reading_help
 
 pub live goal = @chosen else @flight.next_goal(@night.suggestions())
+pub live star = Star(@chart, way_to(@goal))
 
 pub live pose = Pose {
   time: @time,
@@ -77,6 +79,7 @@ pub live order = if @flight.is_out_of_gas() {
   @helm.order(@night.tour, @flight.seconds())
 }
 
+pub fn way_to(wanted: Goal) -> Vector { @night.spot_of(wanted) - @flight.balloon.place.spot }
 pub fn her_place() -> Place { @voyage.outing.her_place(@time) }
 pub fn time_aloft() -> F64 { @voyage.outing.time_aloft(@time) }
 pub fn markers() -> Markers { @voyage.outing.markers(@time) }

@@ -1,7 +1,13 @@
+import test_tabs { BoundingBox, BrowserTab, becomes_true, css, wait }
 import ./changes { Winds }
 import ./dice { NightNumber }
 import ./flight { Flight }
 import ./glimpses { Glimpses }
+import ./night { Night }
+import ./visits {
+  choose, come_back_to, fly_until, goal_rows, open_at_720p, spy_on, starred, turning_voyage,
+  wait_for_log,
+}
 import ./wind { Air }
 
 const north = Vector { y: 900.0 }
@@ -78,5 +84,165 @@ test "a flight on any night starts with the valley air's line, for the star to g
   for number in 1..=9999 {
     air = Air(NightNumber(number))
     expect Flight(air).chart(air, Glimpses()).map(reading => reading.layer) == [:valley]
+  }
+}
+
+// The rest is what the page shows, on night 42.
+fn paused_at_21_05(winds: Winds) -> BrowserTab {
+  tab = open_at_720p("/?night=42&winds={winds.name}")
+  tab.click("Cast off")
+  tab.type("Height to fly at", "655")
+  tab.click("Hurry")
+  wait(7500ms)
+  tab.click("Pause")
+  expect tab.is_visible("21:05")
+  tab
+}
+
+fn heard(tab: BrowserTab) -> Text { tab.name_of(css(".starred button")) }
+
+test "the star follows her goal at once while she's paused, gives no order, and is kept"
+    with test_tabs {
+  set_time_limit(5m)
+  tab = paused_at_21_05(:steady)
+  expect goal_rows(tab) == ["Kingsstow Stones"] and starred(tab) == ["Middle drift", "25° off"]
+  expect heard(tab) == "Middle drift west 11 km/h best for Kingsstow Stones 25° off"
+
+  cases: List<(Text, List<Text>)> = [
+    ("Penley Greenhouses", ["High drift", "1° off"]),
+    ("Brambleley Castle", ["Low drift", "18° off"]),
+    ("Launch field", ["Valley air"]),
+  ]
+
+  for (name, star) in cases {
+    choose(tab, name)
+    expect goal_rows(tab) == [name] and starred(tab) == star
+    expect heard(tab).contains("best for {name}") and tab.value("Height to fly at") == "655"
+  }
+
+  choose(tab, "Brambleley Castle")
+  tab.reload()
+  expect goal_rows(tab) == ["Brambleley Castle"] and starred(tab) == ["Low drift", "18° off"]
+  tab.click(css(".star"))
+  expect tab.value("Height to fly at") == "325"
+}
+
+test "the star keeps up with the trial flight, which ends as it did, with none in its log"
+    with test_tabs {
+  set_time_limit(10m)
+  stops = Night(42).suggestions()
+  tab = open_at_720p("/?night=42")
+  tab.click("Ride the trial flight")
+  cases: List<(Size, Text, Text, List<Text>)> = [
+    (3, "Hazelby Football", "21:26", ["Moon road", "23° off"]),
+    (4, "Brambleley Castle", "21:42", ["Middle drift", "6° off"]),
+    (5, "Glimley Ferry", "21:54", ["Valley air"]),
+  ]
+
+  var flown = 0
+  for (stop, name, clock, star) in cases {
+    // She hurries, at 20 seconds to a frame, and then comes up to the sight a second at a time.
+    tab.click("Hurry")
+    for _ in 0..(stops[stop].second - flown) / 20 - 1 {
+      wait(500ms)
+      expect tab.count(css(".star")) == 1
+    }
+
+    tab.click("Hurry")
+    tab.set_frame_rate(10)
+    expect becomes_true(10s, () => tab.is_visible("{name} is sketched in your log."))
+    expect tab.is_visible(clock) and starred(tab) == star
+    tab.set_frame_rate(2)
+    flown = stops[stop].second
+  }
+
+  tab.click("Hurry")
+  wait_for_log(tab)
+  expect tab.texts(css("dd")) == ["1 h 19 min", "15.1 km", "656 m", "6 of 6"]
+  expect tab.count(css(".star, .starred, .off")) == 0
+}
+
+fn holds(outer: BoundingBox, inner: BoundingBox) -> Bool {
+  outer.x <= inner.x
+    and inner.x + inner.width <= outer.x + outer.width
+    and outer.y <= inner.y
+    and inner.y + inner.height <= outer.y + outer.height
+}
+
+// Whether the star is big enough to see, and all that its line shows is inside it and kept apart.
+fn is_clear(tab: BrowserTab) -> Bool {
+  (band, star) = (tab.bounding_box(css(".starred")), tab.bounding_box(css(".star svg")))
+
+  // An arrow reaches 7 pixels from its middle, whichever way it's turned.
+  icon = tab.bounding_box(css(".starred .arrow svg"))
+  (x, y) = (icon.x + icon.width / 2.0, icon.y + icon.height / 2.0)
+  arrow = BoundingBox { x: x - 7.0, y: y - 7.0, width: 14.0, height: 14.0 }
+
+  // Words that are there only for a screen reader are one pixel wide.
+  words =
+    tab.bounding_boxes(css(".starred :is(.about, .off, .doubt)")).filter(box => box.width > 1.0)
+  parts = words + [star, arrow]
+  star.width >= 12.0
+    and parts.all(part => holds(band, part) and parts.count(other => other.overlaps(part)) == 1)
+}
+
+const windows: List<(Int, Int)> = [
+  (800, 600), (390, 800), (844, 390), (900, 430), (900, 551), (1280, 720),
+]
+
+test "the star moves to the winds that she has read since they turned, and fits each window"
+    with test_tabs {
+  set_time_limit(5m)
+  tab = paused_at_21_05(:turning)
+  choose(tab, "Otterford Ferry")
+  expect starred(tab) == ["Low drift", "2° off"]
+  tab.click("Pause")
+  wait(10_500ms)
+  tab.type("Height to fly at", "220")
+  wait(4500ms)
+  tab.click("Pause")
+  expect tab.is_visible("21:15") and starred(tab) == ["High drift", "7° off"]
+  choose(tab, "Glimley Ferry")
+  expect starred(tab) == ["Middle drift", "1° off"]
+
+  for (width, tall) in windows {
+    tab.resize(width, tall, pixel_ratio: 0.25)
+    expect is_clear(tab) and heard(tab).contains("best for Glimley Ferry")
+    bands = tab.bounding_boxes(css(".gauge li"))
+    for i, words in tab.bounding_boxes(css(".gauge .about")) { expect holds(bands[i], words) }
+  }
+
+  expect tab.bounding_box(css(".off")).height > 10.0
+}
+
+// From the launch, Kingsstow Stones bears 302 degrees, and the High drift blows toward 320.
+test "the best wind isn't starred, or put on the chart, until she has seen it marked"
+    with test_tabs {
+  is_seen = each(false, true)
+  var voyage = turning_voyage()
+  if is_seen { spy_on(edit voyage, :high) }
+  tab = come_back_to(voyage)
+  expect starred(tab).join(", ") == if is_seen { "High drift, 18° off" } else { "Valley air" }
+  expect tab.count(css(".gauge li")) == if is_seen { 2 } else { 1 }
+}
+
+// By 21:15 Kingsstow Stones bears 251 degrees. The Middle drift blew toward 265 as she climbed
+// through it, and has since traded that with the High drift.
+test "a line in doubt is judged by its arrow, until she reads the wind that has turned"
+    with test_tabs {
+  set_time_limit(2m)
+  is_read = each(false, true)
+  var voyage = turning_voyage()
+  fly_until(edit voyage, 900, :hold(655))
+  if is_read {
+    for layer in [Layer.middle, Layer.high] { spy_on(edit voyage, layer) }
+  }
+
+  tab = come_back_to(voyage)
+  expect starred(tab) == [if is_read { "High drift" } else { "Middle drift" }, "14° off"]
+  expect tab.count(css(".starred .doubt")) == if is_read { 0 } else { 1 }
+  for (width, tall) in windows {
+    tab.resize(width, tall, pixel_ratio: 0.25)
+    expect is_clear(tab)
   }
 }

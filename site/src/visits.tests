@@ -54,6 +54,11 @@ pub fn goal_rows(tab: BrowserTab) -> List<Text> {
   tab.texts(css(".itinerary [aria-current] .name"))
 }
 
+// Each line of the chart that has a star, and then any degrees that the chart shows.
+pub fn starred(tab: BrowserTab) -> List<Text> {
+  tab.texts(css(".gauge li:has(.star svg) b")) + tab.texts(css(".gauge .off"))
+}
+
 // Waits for the log to open, and for its first sketches.
 pub fn wait_for_log(tab: BrowserTab) {
   expect becomes_true(5m, () => tab.count(css(".entries")) == 1)

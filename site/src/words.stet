@@ -19,6 +19,9 @@ pub fn heading(layer: Layer, wind: Vector) -> Str {
 
 pub fn speed(wind: Vector) -> Text { "{(wind.length() * 3.6).to_fixed(0)} km/h" }
 
+// How far a wind blows to one side of her goal.
+pub fn off(degrees: F64) -> Text { "{degrees.to_fixed(0)}° off" }
+
 pub fn height(meters: F64) -> Text { "{meters.to_fixed(0)} m" }
 
 pub fn distance(meters: F64) -> Text {
