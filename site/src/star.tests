@@ -246,3 +246,29 @@ test "a line in doubt is judged by its arrow, until she reads the wind that has 
     expect is_clear(tab)
   }
 }
+
+test "a goal that she chose a moment before a reload is kept, though she hadn't paused"
+    with test_tabs {
+  tab = paused_at_21_05(:steady)
+  choose(tab, "Brambleley Castle")
+  tab.click("Pause")
+
+  // Both are on the Low drift, so it's only her goal that changes.
+  choose(tab, "Glimley Ferry")
+  expect starred(tab)[0] == "Low drift"
+  tab.reload()
+  expect goal_rows(tab) == ["Glimley Ferry"] and starred(tab)[0] == "Low drift"
+}
+
+test "a star that moved as she drifted, a moment before a reload, is kept too" with test_tabs {
+  set_time_limit(5m)
+  tab = paused_at_21_05(:steady)
+  choose(tab, "Otterford Ferry")
+  tab.click("Hurry")
+  tab.click("Pause")
+  tab.set_frame_rate(4)
+  expect becomes_true(1m, () => starred(tab)[0] != "Low drift")
+  left = starred(tab)
+  tab.reload()
+  expect starred(tab) == left and left[0] == "High drift"
+}
