@@ -115,6 +115,9 @@ main:has(.welcome)::before { background: linear-gradient(15deg, rgb(4 7 22 / 0.8
 .help p { color: inherit }
 .help b { color: var(--lamp); font-weight: 600 }
 
+/* Wider lines keep the way back to the basket in view. */
+@media (min-width: 1200px) { .help { width: 37rem } }
+
 .controls {
   position: fixed;
   bottom: 1rem;

@@ -70,6 +70,12 @@ pub view Help() {
       "your chart when you fly in it, or turn to face smoke, a flag or a balloon that's in it and "
       "near enough to read."
     </p>
+    <p>
+      <b>"The star "</b>
+      "is on the wind on your chart that points most nearly toward your goal: the place that you "
+      "chose in the list, or else the next sight, or home. If none is within 45°, it's on the valley "
+      "air."
+    </p>
     if session.winds == :turning {
       <p>
         <b>"The winds turn. "</b>

@@ -50,6 +50,15 @@ test "the help stops the night, and lets go of a key that was held" {
   expect before + 20 < height(tab) < before + 40
 }
 
+test "the help explains the star, and on a steady night still fits a large window" {
+  tab = cast_off(1)
+  tab.resize(1280, 720, pixel_ratio: 0.25)
+  tab.click("How to fly")
+  expect tab.has_text(css(".help"), "The star is on the wind on your chart that points most nearly")
+  (help, back) = (tab.bounding_box(css(".help")), tab.bounding_box("Back to the basket"))
+  expect back.y + back.height < help.y + help.height
+}
+
 test "a pull on the burner takes over from the trial flight" {
   tab = open_night(1)
   tab.click("Ride the trial flight")
