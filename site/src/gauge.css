@@ -67,7 +67,8 @@ li .doubt { position: absolute; right: 0.4rem; bottom: 0.3rem; color: var(--moon
 li .arrow { width: 1.8rem; height: 1.8rem; border: 1.5px solid; border-radius: 50%; font-size: 1.1rem }
 
 /* The star is above its line's arrow, and the degrees are beneath. */
-.starred button { box-shadow: 0 0 0 1px var(--lamp) inset }
+.starred { background: #0e1530 }
+.starred button { border-radius: 0.6rem; box-shadow: 0 0 0 1px var(--lamp) inset }
 .star, .off { position: absolute; left: 0; display: grid; justify-items: center; width: 2.7rem; color: var(--lamp); line-height: 1 }
 .star { bottom: calc(50% + 0.95rem); font-size: 0.85rem }
 .star :global(svg) { width: 1em; height: 1em; fill: currentColor }
