@@ -187,4 +187,10 @@ test "riding the trial flight through the changes passes every suggested sight, 
   wait_for_log(tab)
   expect tab.texts(css(".entries .title")) == ["Cast off"] + suggested + ["Home again"]
   expect tab.texts(css("dd"))[3] == "6 of 6"
+
+  // Some of its winds were last read before the latest change.
+  expect tab.count(css(".rose .doubtful")) > 0
+  expect tab.texts(css(".rose figcaption")) == [
+    "The winds we sampled. A dashed one was seen, but not flown. A faded one, or a “?”, was in doubt when we landed.",
+  ]
 }

@@ -52,7 +52,12 @@ pub view WindPlate(chart: List<Reading>) {
       }
       for reading in chart { <WindArrow reading={reading}/> }
     </svg>
-    <figcaption>"The winds we sampled. A dashed one was seen, but not flown."</figcaption>
+    <figcaption>
+      "The winds we sampled. A dashed one was seen, but not flown."
+      if chart.any(reading => reading.is_in_doubt) {
+        " A faded one, or a “?”, was in doubt when we landed."
+      }
+    </figcaption>
   </figure>
 }
 

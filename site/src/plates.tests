@@ -106,6 +106,15 @@ test "the log gives a line that was in doubt at landing as she last read it" {
   expect tab.texts(css(".spells th")) == ["Layer", "21:00 to 21:10"]
 }
 
+test "the log of turning winds doesn't speak of doubt if no line was in it" {
+  var voyage = turning_voyage()
+  fly_until(edit voyage, 240, :hold(220))
+  fly_until(edit voyage, 599, :land)
+  tab = come_back_to(voyage)
+  expect tab.texts(css(".rose figcaption"))
+    == ["The winds we sampled. A dashed one was seen, but not flown."]
+}
+
 test "the log of a steady night has no grid, and no times of reading" {
   tab = after_a_short_flight()
   expect tab.count(css(".spells, .turning, .doubt")) == 0 and tab.count(css(".winds th")) == 5

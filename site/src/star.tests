@@ -159,7 +159,7 @@ test "the star keeps up with the trial flight, which ends as it did, with none i
   tab.click("Hurry")
   wait_for_log(tab)
   expect tab.texts(css("dd")) == ["1 h 19 min", "15.1 km", "656 m", "6 of 6"]
-  expect tab.count(css(".star, .starred, .off")) == 0
+  expect tab.count(css(".star, .starred, .off")) == 0 and not tab.has_text(css("article"), "doubt")
 }
 
 fn holds(outer: BoundingBox, inner: BoundingBox) -> Bool {
