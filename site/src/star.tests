@@ -19,6 +19,10 @@ fn line(layer: Layer, wind: Vector) -> Reading {
   Reading { layer, wind, seconds_flown: 1, marker: none }
 }
 
+fn doubted(layer: Layer, wind: Vector) -> Reading {
+  Reading { ..line(layer, wind), is_in_doubt: true }
+}
+
 fn Star.is_on(self, layer: Layer, degrees: F64) -> Bool {
   @layer == layer and @degrees_off is some(off) and off.is_near(degrees, 1e-6)
 }
@@ -35,6 +39,16 @@ test "of two winds that are equally near, it's on the lower" {
   side = each(-1.0, 1.0)
   chart = [line(:low, Vector { x: side, y: 2.0 }), line(:high, Vector { x: -2.0 * side, y: 4.0 })]
   expect Star(chart, north).layer == :low and Star(chart.reversed(), north).layer == :low
+}
+
+test "two lines that a trade has left pointing the same way are equally near, whatever their speeds" {
+  (low, high) = (toward(265.3) * 2.9, (toward(265.3) * 2.9).with_length(3.7))
+  for bearing in 221..310 {
+    way = toward(F64(bearing)) * 700.0
+    expect Star([doubted(:low, low), doubted(:high, high)], way).layer == :low
+    expect Star([line(:low, low), doubted(:high, high)], way).layer == :low
+    expect Star([doubted(:low, low), line(:high, high)], way).layer == :high
+  }
 }
 
 test "a wind that's 45 degrees off is starred, and one that only rounds to 45 isn't" {
@@ -77,6 +91,27 @@ test "with all five winds freshly charted, it's on the best of them as they blow
     (layer, off) = wind_to_take(air, 900, F64(bearing))
     star = Star(chart, toward(F64(bearing)) * 700.0)
     expect if off > 45.0 { star == on_the_valley_air } else { star.is_on(layer, off) }
+  }
+}
+
+test "after a change, it's on the best of the five whenever she has read that one again" (
+  number: NightNumber,
+) {
+  air = Air(number, winds: :turning)
+  var flight = Flight(air)
+
+  // She climbs through every layer before the change, and sinks through the top three after it.
+  for second in 0..900 {
+    flight.advance(air, [], :hold(if second < 720 { 655 } else { 435 }))
+  }
+
+  chart = flight.chart(air, Glimpses())
+  expect chart.count(reading => reading.is_in_doubt) == 2
+  for bearing in 0..360 {
+    (layer, off) = wind_to_take(air, 900, F64(bearing))
+    if off <= 45.0 and not chart[Int(layer)].is_in_doubt {
+      expect Star(chart, toward(F64(bearing)) * 700.0).is_on(layer, off)
+    }
   }
 }
 
