@@ -192,6 +192,11 @@ pub fn Flight.chart(self, air: Air, glimpses: Glimpses) -> List<Reading> {
       == (@has_visited(layer) or @has_seen_marked(layer))
   }
 
+  // No layer has two lines.
+  claim every i, reading in result {
+    every j, other in result { i == j or reading.layer != other.layer }
+  }
+
   // A line that isn't in doubt never sends her the wrong way.
   claim every reading in result {
     reading.is_in_doubt

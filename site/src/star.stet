@@ -1,8 +1,9 @@
 // The star on her chart, which marks the wind to take toward her goal. It goes by the chart's own
 // lines, so it can't tell her of a wind that she hasn't read.
-import ./flight { Reading }
+import ./flight { Flight, Reading }
+import ./glimpses { Glimpses }
 import ./vector { Vector }
-import ./wind { Layer }
+import ./wind { Air, Layer, layer_at }
 
 // The starred line, and how far off its wind blows. The valley air has no degrees.
 pub data Star { layer: Layer, degrees_off: F64? }
@@ -13,8 +14,37 @@ const most_degrees_off = 45.0
 // differ only by rounding. So angles that are this close count as equal.
 const tie_degrees = 1e-9
 
+// These two spell out their own figures, so that a slip in the code's can't change them too.
+spec fn will_do(line: Reading, way: Vector) -> Bool {
+  way != Vector {} and line.layer != :valley and line.wind.degrees_from(way) <= 45.0
+}
+
+spec fn is_nearest(line: Reading, chart: [Reading], way: Vector) -> Bool {
+  will_do(line, way) and every other in chart {
+    not will_do(other, way) or line.wind.degrees_from(way) <= other.wind.degrees_from(way) + 1e-9
+  }
+}
+
 // `way` leads from her to her goal. No wind blows toward a goal that she's exactly over.
 pub fn Star.new(chart: [Reading], way: Vector) -> Star {
+  claim (result.layer == :valley) == not any line in chart { will_do(line, way) }
+  claim (result.layer == :valley) == (result.degrees_off is none)
+
+  // It's on the nearest line, with that line's degrees. In a tie a sure line wins, and then the
+  // lower.
+  claim if result.degrees_off is some(degrees) {
+    any line in chart {
+      line.layer == result.layer
+        and degrees == line.wind.degrees_from(way)
+        and is_nearest(line, chart, way)
+        and every rival in chart {
+          not is_nearest(rival, chart, way)
+            or (rival.is_in_doubt and not line.is_in_doubt)
+            or (rival.is_in_doubt == line.is_in_doubt and Int(line.layer) <= Int(rival.layer))
+        }
+    }
+  }
+
   on_valley_air = Star { layer: :valley, degrees_off: none }
   if way == Vector {} { return on_valley_air }
   near =
@@ -24,5 +54,52 @@ pub fn Star.new(chart: [Reading], way: Vector) -> Star {
   // If a sure line ties with one that's in doubt, the second has traded that direction away.
   tied = near.filter(line => line.wind.degrees_from(way) <= least + tie_degrees)
   best = tied.min_by(line => (line.is_in_doubt, Int(line.layer))) else panic("one is the nearest")
+  prove every other in chart {
+    not will_do(other, way) or least <= other.wind.degrees_from(way)
+  }
+
+  prove every other in chart {
+    not will_do(other, way) or least + 1e-9 <= other.wind.degrees_from(way) + 1e-9
+  }
+
+  prove is_nearest(best, chart, way)
+  prove every rival in chart {
+    not is_nearest(rival, chart, way) or rival.wind.degrees_from(way) <= least + 1e-9
+  }
+
   Star { layer: best.layer, degrees_off: best.wind.degrees_from(way) }
+}
+
+// So long as she set off in the valley air, the star is on one line of her chart, and only one.
+pub proof fn exactly_one_line_has_the_star(
+  flight: Flight,
+  air: Air,
+  glimpses: Glimpses,
+  way: Vector,
+) {
+  claim if layer_at(flight.track[0].height) == :valley
+      and flight.chart(air, glimpses) returns chart
+      and Star(chart, way) returns star {
+    any i, line in chart {
+      line.layer == star.layer and every j, other in chart { j == i or other.layer != star.layer }
+    }
+  }
+}
+
+// It never gives away a layer that she hasn't found. Unless its line warns her with a "?", the wind
+// that she would find there now really is as far off as it says, and no more than 45 degrees.
+pub proof fn the_star_never_misleads_her(
+  flight: Flight,
+  air: Air,
+  glimpses: Glimpses,
+  way: Vector,
+) {
+  claim if flight.chart(air, glimpses) returns chart
+      and Star(chart, way) returns star
+      and star.degrees_off is some(degrees) {
+    wind = air.wind_in(star.layer, flight.balloon.place.spot, flight.seconds())
+    (flight.has_visited(star.layer) or flight.has_seen_marked(star.layer))
+      and ((any line in chart { line.layer == star.layer and line.is_in_doubt })
+        or (degrees == wind.degrees_from(way) and degrees <= 45.0))
+  }
 }
