@@ -23,6 +23,7 @@ claim never uses Land.new except [Night.new]
 claim never uses Storage.set except [keeping.save]
 
 view Page() {
+  if keeping.is_stale { return }
   <main
     class="dark"
     on.keydown={

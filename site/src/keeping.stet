@@ -1,4 +1,5 @@
 // Keeps her flight in the browser as it goes on, and takes her back to it.
+import browser
 import icons { Icon }
 import storage
 import widgets/toasts
@@ -16,6 +17,19 @@ var keeping = Keeping {}
 // The serial of a flight whose diary didn't lead to the flight that she left.
 var refused: Int? = none
 
+// Back or Forward can bring this page back just as she left it, whatever she has flown since. It's
+// then stale, and neither shows nor saves anything until it has been loaded afresh.
+pub var is_stale = false
+
+task reload_when_brought_back {
+  loop {
+    if (await window.next_pageshow()).persisted {
+      @is_stale = true
+      window.location.reload()
+    }
+  }
+}
+
 fn find() -> Found { kept.read(Storage.get(:local, storage_key)) }
 
 pub fn start_new_flight() {
@@ -25,6 +39,7 @@ pub fn start_new_flight() {
 pub fn save() {
   claim before Storage.set(_, _, _) { last Kept.may_replace returned true }
 
+  if @is_stale { return }
   diary = session.voyage.diary else return
   flight = Kept {
     serial: @keeping.serial,
