@@ -4,7 +4,7 @@ import ./camera { Camera, Gaze }
 import ./kept { Pose }
 import ./night { Night }
 import ./voyage { Voyage }
-import ./visits { drag_round, height, land, open_at_720p, wait_for_log }
+import ./visits { choose, drag_round, height, land, open_at_720p, wait_for_log }
 
 with test_tabs
 
@@ -442,4 +442,50 @@ test "a flight that's paused during a change comes back as it was, but not in th
   expect offer(tab)[1] == "It's on night 42 in turning winds, and casting off replaces it."
   tab.click("Back to your last flight")
   expect tab.address() == "/?night=42&winds=turning" and instruments(tab) == left
+}
+
+test "a log is kept though the same flight is further on in another window, and still flying" {
+  set_time_limit(5m)
+  first = cast_off()
+  first.click(css(".gauge li button", showing: "Valley air"))
+  second = open_at_720p("/?night=42")
+
+  // These decide which window has saved last when she lands.
+  wait(each(3s, 3500ms))
+  second.click("Pause")
+  land(second)
+  log = second.texts(css("article"))
+  wait(5s)
+  first.close()
+  second.reload()
+  expect second.texts(css("article")) == log
+}
+
+fn fly_to(tab: BrowserTab, clock: Str) {
+  expect becomes_true(1m, () => tab.is_visible(clock))
+  tab.click("Pause")
+}
+
+test "looking around in a paused window doesn't replace what she has flown since, but going on does" {
+  set_time_limit(10m)
+  first = cast_off()
+  second = open_at_720p("/?night=42")
+  first.click("Hurry")
+  fly_to(first, "21:20")
+  second.type("Height to fly at", "545")
+  second.click("Hurry")
+  second.click("Pause")
+  fly_to(second, "21:10")
+
+  drag_round(first, 0.03)
+  choose(first, "Brambleley Castle")
+  wait(1s)
+  second.reload()
+  expect second.is_visible("21:10") and height(second) == 545
+
+  first.click("Pause")
+  wait(3s)
+  first.click("Pause")
+  second.reload()
+  expect second.is_visible("21:22") and height(second) == 240
 }
