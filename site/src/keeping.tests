@@ -1,3 +1,4 @@
+import random
 import test_tabs { BoundingBox, BrowserTab, becomes_true, css, wait }
 import ./balloon { Balloon, Height }
 import ./camera { Camera, Gaze }
@@ -488,4 +489,90 @@ test "looking around in a paused window doesn't replace what she has flown since
   first.click("Pause")
   second.reload()
   expect second.is_visible("21:22") and height(second) == 240
+}
+
+type Side = left | right
+type Deed = fly(is_long: Bool) | look | ask(Height) | land | reload
+
+fn shown(tab: BrowserTab) -> List<Text> {
+  if tab.count(css("article")) == 1 { tab.texts(css("article")) } else { instruments(tab) }
+}
+
+// Each deed ends with the window paused or landed.
+fn do(tab: BrowserTab, deed: Deed) {
+  match deed {
+    :fly(is_long) => {
+      tab.click("Pause")
+      wait(if is_long { 1500ms } else { 500ms })
+      tab.click("Pause")
+    }
+    :look => {
+      choose(tab, "Brambleley Castle")
+      drag_round(tab, 0.3)
+    }
+    :ask(wanted) => tab.type("Height to fly at", "{wanted}")
+    :land => {
+      tab.click("Pause")
+      tab.click("Hurry")
+      land(tab)
+    }
+    :reload => tab.reload()
+  }
+
+  wait(500ms)
+}
+
+// A window is behind once she has flown on in the other, until she flies on in it or reloads it.
+fn check_what_is_kept(deeds: [(Side, Deed)]) {
+  first = cast_off()
+  wait(500ms)
+  first.click("Pause")
+  wait(500ms)
+  tabs = [first, open_at_720p("/?night=42")]
+  var owed = shown(first), behind: Side? = none, has_landed = false
+  for (side, deed) in deeds {
+    tab = tabs[Int(side)]
+    if tab.count(css("article")) == 1 and deed != :reload { continue }
+    before = tab.stored(:local, storage_key)
+    do(tab, deed)
+    if deed == :reload {
+      expect shown(tab) == owed
+      if behind == side { behind = none }
+    } else if has_landed or (behind == side and deed is :look | :ask(_)) {
+      expect tab.stored(:local, storage_key) == before
+    } else {
+      owed = shown(tab)
+      has_landed = deed == :land
+      if deed is :fly(_) {
+        behind = if side == :left { :right } else { :left }
+      }
+    }
+  }
+
+  first.reload()
+  expect shown(first) == owed
+}
+
+// A run takes many seconds, so it's a few long ones, in which both windows land near the end.
+test "whatever she does in two windows, she comes back to the one that she last flew, or the first log" {
+  set_time_limit(10m)
+  var rng = random.new(each(1..=3))
+  check_what_is_kept(List.filled_by(30, i => {
+    wanted = Height(40 + rng.below(100))
+    deeds: List<Deed> = [:fly(false), :fly(true), :look, :ask(wanted), :reload]
+    if i == 22 or i == 24 {
+      (Side.all[i / 2 % 2], Deed.land)
+    } else {
+      (Side.all[rng.below(2)], deeds[rng.below(5)])
+    }
+  }))
+}
+
+test "a paused window is behind the one that she has flown since, whichever clock is later" {
+  set_time_limit(5m)
+  (is_left_long, is_right_long) = each((true, false), (false, false), (false, true))
+  check_what_is_kept([
+    (:left, :fly(is_left_long)), (:right, :ask(60)), (:right, :fly(is_right_long)), (:left, :look),
+    (:left, :reload), (:right, :look), (:left, :ask(500)),
+  ])
 }

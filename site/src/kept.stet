@@ -103,6 +103,11 @@ pub fn Kept.may_replace(self, found: Found, standing: Standing) -> Bool {
     other.serial < @serial or (other.serial == @serial and not other.outcome.has_landed)
   }
 
+  // The first window to land has its log kept, however things stand in the other.
+  claim if @outcome.has_landed and found is :flight(other) and other.serial == @serial {
+    result == not other.outcome.has_landed
+  }
+
   // A tab that was left paused on a flight doesn't undo what she has flown of it in another.
   claim if result and standing == :still and found is :flight(other) and other.serial == @serial {
     other.pose.time <= @pose.time
