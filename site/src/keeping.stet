@@ -3,14 +3,20 @@ import browser
 import icons { Icon }
 import storage
 import widgets/toasts
-import ./kept { Found, Kept, Outcome, Standing, next_serial }
+import ./kept { Found, Kept, Outcome, next_serial, next_stint }
 import ./nights
 import ./session
 
 const storage_key = "flight"
 
-// How this tab's flight is being kept.
-data Keeping { serial: Int = 0, is_new: Bool = true, has_warned: Bool = false }
+// How this tab's flight is being kept. `time` is the night's, as of that `stint`.
+data Keeping {
+  serial: Int = 0,
+  stint: Int = 0,
+  time: F64 = 0.0,
+  is_new: Bool = true,
+  has_warned: Bool = false,
+}
 
 var keeping = Keeping {}
 
@@ -41,8 +47,17 @@ pub fn save() {
 
   if @is_stale { return }
   diary = session.voyage.diary else return
+  found = find()
+
+  // The save that follows a pause or a landing has the last of her flying in it.
+  if session.is_moving or session.time != @keeping.time {
+    @keeping.stint = next_stint(found, Clock.now())
+    @keeping.time = session.time
+  }
+
   flight = Kept {
     serial: @keeping.serial,
+    stint: @keeping.stint,
     night: session.night.number,
     winds: session.winds,
     diary,
@@ -50,16 +65,7 @@ pub fn save() {
     outcome: Outcome(session.voyage.outing),
   }
 
-  standing: Standing = if @keeping.is_new {
-    :new
-  } else if session.is_moving {
-    :moving
-  } else {
-    :still
-  }
-
-  found = find()
-  if found == :flight(flight) or not flight.may_replace(found, standing) { return }
+  if found == :flight(flight) or not flight.may_replace(found, @keeping.is_new) { return }
   if Storage.set(:local, storage_key, flight.text()) {
     @keeping.is_new = false
   } else if not @keeping.has_warned {
@@ -98,7 +104,13 @@ fn come_back(flight: Kept) -> Bool {
   }
 
   session.come_back(voyage, flight.pose)
-  @keeping = Keeping { serial: flight.serial, is_new: false }
+  @keeping = Keeping {
+    serial: flight.serial,
+    stint: flight.stint,
+    time: flight.pose.time,
+    is_new: false,
+  }
+
   true
 }
 

@@ -41,10 +41,12 @@ pub fn Outcome.new(outing: Outing) -> Outcome {
   }
 }
 
-// A flight that's cast off later has a higher `serial`. One from before the winds could turn has no
-// `winds`.
+// A flight that's cast off later has a higher `serial`. Of two tabs' copies of one flight, the one
+// that she flew on with later has a higher `stint`, whatever their clocks say. An older page kept
+// no `stint`, and before the winds could turn, no `winds`.
 pub data Kept {
   serial: Int,
+  stint: Int = 0,
   night: NightNumber,
   winds: Winds = :steady,
   diary: Diary,
@@ -93,11 +95,9 @@ pub fn Kept.is_opened(self, named: NightNumber?, winds: Winds, tonight: NightNum
   }
 }
 
-// How things stand in a tab that wants to save its flight. It's `new` until it has been saved once.
-pub type Standing = new | moving | still
-
-// Whether a tab may save this flight over what it finds, which another tab may have put there.
-pub fn Kept.may_replace(self, found: Found, standing: Standing) -> Bool {
+// Whether a tab may save this flight over what it finds, which another tab may have put there. A
+// flight is new until it has been saved once.
+pub fn Kept.may_replace(self, found: Found, is_new: Bool) -> Bool {
   // An older flight never takes a later one's place, and a log is lost only to a later flight.
   claim if result and found is :flight(other) {
     other.serial < @serial or (other.serial == @serial and not other.outcome.has_landed)
@@ -108,17 +108,17 @@ pub fn Kept.may_replace(self, found: Found, standing: Standing) -> Bool {
     result == not other.outcome.has_landed
   }
 
-  // A tab that was left paused on a flight doesn't undo what she has flown of it in another.
-  claim if result and standing == :still and found is :flight(other) and other.serial == @serial {
-    other.pose.time <= @pose.time
+  // While both are aloft, a tab saves unless she has since flown on in another.
+  claim if not @outcome.has_landed and found is :flight(other) and other.serial == @serial {
+    other.outcome.has_landed or result == (other.stint <= @stint)
   }
 
   match found {
     :nothing => true
-    :damaged => standing == :new
+    :damaged => is_new
     :flight(other) if other.serial != @serial => other.serial < @serial
     :flight(other) =>
-      not other.outcome.has_landed and (standing == :moving or other.pose.time <= @pose.time)
+      not other.outcome.has_landed and (@outcome.has_landed or other.stint <= @stint)
   }
 }
 
@@ -130,6 +130,26 @@ pub fn next_serial(found: Found, now: Moment) -> Int {
 
 pub proof fn casting_off_replaces_whatever_is_kept(fresh: Kept, found: Found, now: Moment) {
   claim if next_serial(found, now) returns serial {
-    fresh.serial != serial or fresh.may_replace(found, :new)
+    fresh.serial != serial or fresh.may_replace(found, true)
+  }
+}
+
+// The stint for a flight that she's flying on with now, which is likewise the highest.
+pub fn next_stint(found: Found, now: Moment) -> Int {
+  if found is :flight(last) { max(now.ms(), last.stint + 1) } else { now.ms() }
+}
+
+// Whatever she changes in a tab that she had `left`, it doesn't undo what she has `flown` since.
+pub proof fn flying_on_is_kept_over_a_paused_tab(flown: Kept, last: Kept, left: Kept, now: Moment) {
+  claim if next_stint(:flight(last), now) returns stint
+      and flown.stint == stint
+      and left.stint <= last.stint
+      and flown.serial == last.serial
+      and left.serial == last.serial
+      and not last.outcome.has_landed
+      and not left.outcome.has_landed {
+    every is_new: Bool {
+      flown.may_replace(:flight(last), is_new) and not left.may_replace(:flight(flown), is_new)
+    }
   }
 }

@@ -84,12 +84,13 @@ test "the page opens on a flight of its own night, or on one aloft if no night i
 
 test "a tab saves its own flight as it goes on, and only a new flight replaces a damaged one" {
   voyage = flown(0.0, [])
-  (earlier, later) = (kept_of(voyage, time: 1.0), kept_of(voyage, time: 2.0))
-  standing = each(Standing.all)
-  expect later.may_replace(:flight(earlier), standing)
-    and later.may_replace(:flight(later), standing)
-  expect later.may_replace(:flight(kept_of(voyage, serial: 4, time: 9.0)), standing)
-  expect later.may_replace(:nothing, standing)
-  expect earlier.may_replace(:flight(later), standing) == (standing == :moving)
-  expect later.may_replace(:damaged, standing) == (standing == :new)
+  (earlier_time, later_time) = each((1.0, 2.0), (2.0, 2.0), (2.0, 1.0))
+  earlier = Kept { ..kept_of(voyage, time: earlier_time), stint: 7 }
+  later = Kept { ..kept_of(voyage, time: later_time), stint: 8 }
+  is_new = each(false, true)
+  expect later.may_replace(:flight(earlier), is_new) and later.may_replace(:flight(later), is_new)
+  expect later.may_replace(:flight(Kept { ..later, serial: 4, stint: 9 }), is_new)
+  expect later.may_replace(:nothing, is_new)
+  expect not earlier.may_replace(:flight(later), is_new)
+  expect later.may_replace(:damaged, is_new) == is_new
 }
