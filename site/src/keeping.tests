@@ -576,3 +576,14 @@ test "a paused window is behind the one that she has flown since, whichever cloc
     (:left, :reload), (:right, :look), (:left, :ask(500)),
   ])
 }
+
+test "a log is put back if another window saved over it before hearing of it" {
+  tab = cast_off()
+  wait(1s)
+  aloft = tab.stored(:local, storage_key)
+  land(tab)
+  log = tab.texts(css("article"))
+  tab.store(:local, storage_key, aloft)
+  tab.reload()
+  expect tab.texts(css("article")) == log
+}
