@@ -91,10 +91,15 @@ task keep_flight_aloft {
   save()
 }
 
+// Another tab that's still flying this flight may save over the log before it hears of it.
 task keep_log {
   run while session.phase == :landed
 
   save()
+  loop {
+    await Window.wait_for(["storage"])
+    if find() is :flight(other) and other.serial == @keeping.serial { save() }
+  }
 }
 
 fn come_back(flight: Kept) -> Bool {
