@@ -307,3 +307,50 @@ test "a star that moved as she drifted, a moment before a reload, is kept too" w
   tab.reload()
   expect starred(tab) == left and left[0] == "High drift"
 }
+
+fn says_no_wind_goes_toward(tab: BrowserTab, name: Str) -> Bool {
+  tab.texts(css(".advice"))
+    == ["No wind on your chart goes toward {name}. Rise, sink or look around to find one."]
+}
+
+fn has_no_star(tab: BrowserTab) -> Bool {
+  tab.count(css(".star, .starred, .off")) == 0 and not tab.has_text(css(".gauge"), "best for")
+}
+
+test "with only the valley air charted and her goal to the north, the pilot says that no wind will do"
+    with test_tabs {
+  set_time_limit(5m)
+  tab = open_at_720p("/?night=45")
+  tab.click("Cast off")
+  wait(2s)
+  expect tab.texts(css(".gauge li b")) == ["Valley air"] and has_no_star(tab)
+  expect says_no_wind_goes_toward(tab, "Rookstow Ferry")
+  for (width, tall) in [(390, 800), (844, 390), (1280, 720)] {
+    tab.resize(width, tall, pixel_ratio: 0.25)
+    words = tab.bounding_box(css(".advice span"))
+    expect holds(BoundingBox { x: 0.0, y: 0.0, width: F64(width), height: F64(tall) }, words)
+    expect not tab.bounding_boxes(css(".itinerary, .toolbar, .gauge, .dial, .controls"))
+      .any(box => box.overlaps(words))
+  }
+
+  tab.type("Height to fly at", "655")
+  tab.click("Hurry")
+  wait(7s)
+  expect not tab.has_text(css(".advice"), "No wind")
+  tab.click("Pause")
+  expect tab.is_visible("21:05") and starred(tab) == ["Middle drift", "6° off"]
+}
+
+test "no line has the star while none leads toward her goal, even after a reload" with test_tabs {
+  set_time_limit(5m)
+  tab = open_at_720p("/?night=42")
+  tab.click("Cast off")
+  expect becomes_true(61s, () => tab.is_visible("21:10"))
+  expect tab.texts(css(".gauge li b")) == ["Low drift", "Hilltop breeze", "Valley air"]
+  expect has_no_star(tab) and says_no_wind_goes_toward(tab, "Kingsstow Stones")
+  tab.click("Pause")
+  tab.reload()
+  expect has_no_star(tab) and tab.has_text(css(".advice"), "The night is paused")
+  choose(tab, "Brambleley Castle")
+  expect starred(tab) == ["Low drift", "3° off"]
+}
