@@ -30,6 +30,9 @@ pub fn Star.new(chart: [Reading], way: Vector) -> Star {
   claim (result.layer == :valley) == not any line in chart { will_do(line, way) }
   claim (result.layer == :valley) == (result.degrees_off is none)
 
+  // The valley air slides south, so it would carry her away from a goal to the north.
+  claim if way.y > 0.0 { result.layer != :valley }
+
   // It's on the nearest line, with that line's degrees. In a tie a sure line wins, and then the
   // lower.
   claim if result.degrees_off is some(degrees) {
