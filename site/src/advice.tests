@@ -3,11 +3,14 @@ import ./dice { NightNumber }
 import ./log { Log }
 
 // Each new thing that the pilot says, over a flight with these orders.
-fn all_said(night: Night, orders: [Order]) -> List<Advice> {
+fn all_said(night: Night, orders: [Order], has_star: Bool = true) -> List<Advice> {
   var flight = Flight(night.air), said = List<Advice>()
   for order in orders {
     if flight.balloon.has_landed { break }
-    if advice(night, flight, order) is some(words) and not said.has(words) { said.push(words) }
+    if advice(night, flight, order, has_star) is some(words) and not said.has(words) {
+      said.push(words)
+    }
+
     flight.advance(night.air, night.county.sights, order)
   }
 
@@ -32,6 +35,14 @@ test "someone who has seen every suggested sight is guided home" {
     == [:ride_home, :land_here, :landing]
 }
 
+test "while no line has a star, only landing and midnight come before saying so" {
+  night = Night(1)
+  tour = (night.tour else panic("there's no tour")).orders
+  expect all_said(night, tour, has_star: false) == [:find_a_wind, :land_here, :landing]
+  expect all_said(night, List.filled(11_000, Order.hold(60)), has_star: false)
+    == [:find_a_wind, :out_of_gas]
+}
+
 test "once she has drifted past the launch field, the valley air isn't offered as the way to it" {
   night = Night(1)
   orders = (night.tour else panic("there's no tour")).orders.filter(order => order != :land)
@@ -41,7 +52,7 @@ test "once she has drifted past the launch field, the valley air isn't offered a
   }
 
   expect -700.0 < flight.balloon.place.spot.y < -200.0
-  expect advice(night, flight, :hold(80)) == :too_far_south
+  expect advice(night, flight, :hold(80), true) == :too_far_south
 }
 
 // What her log would call the landing, if she asked for one now.
@@ -56,7 +67,7 @@ fn check_the_place_to_land(night: Night, last_order: Order) {
   var flight = Flight(night.air), chances = 0
   for order in orders[..orders.size - 100] + List.filled(300, last_order) {
     flight.advance(night.air, night.county.sights, order)
-    if advice(night, flight, order) == :land_here {
+    if advice(night, flight, order, true) == :land_here {
       expect title_if_she_lands(night, flight) == "Home again"
       chances += 1
     }

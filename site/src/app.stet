@@ -45,7 +45,7 @@ view Page() {
 }
 
 view Basket() {
-  live said = advice(session.night, session.flight, session.order)
+  live said = advice(session.night, session.flight, session.order, session.star is not none)
 
   <Itinerary/>
   <Toolbar/>
@@ -57,7 +57,7 @@ view Basket() {
     } else if session.helm == :trial {
       <span>"The pilot is repeating the trial flight. Rise or sink to take over."</span>
     } else if @said is some(words) {
-      <span key={words}>{words.text}</span>
+      <span key={words}>{words.text(session.night.name_of(session.goal))}</span>
     }
   </p>
   <Controls/>

@@ -61,7 +61,7 @@ fn news_of(sighting: Sighting) -> Text {
 // The valley air is buried while she's over the hills, and then has no direction to show.
 view Band(reading: Reading, is_current: Bool, is_buried: Bool) {
   layer = reading.layer
-  is_starred = layer == session.star.layer
+  is_starred = session.star?.layer == layer
 
   <li
     class.starred={is_starred}
@@ -98,7 +98,7 @@ view Band(reading: Reading, is_current: Bool, is_buried: Bool) {
 view StarMark() {
   <span class="star"><Icon name={icons.star}/></span>
   <span class="sr-only">"best for {session.night.name_of(session.goal)}"</span>
-  if session.star.degrees_off is some(degrees) { <span class="off">{words.off(degrees)}</span> }
+  if session.star?.degrees_off is some(degrees) { <span class="off">{words.off(degrees)}</span> }
 }
 
 pub view Doubt() {

@@ -78,7 +78,7 @@ pub fn save() {
 }
 
 // While the night moves, it's saved each real second, and at once if the chart grows, her goal
-// changes or the star goes to another line. Otherwise every change is saved, including what she
+// changes or the star comes, goes or moves. Otherwise every change is saved, including what she
 // reads in the frame after a turn. This goes by the night's time, which stops in a hidden tab.
 live beat = (session.time / session.usual_pace).floor()
 
@@ -86,7 +86,7 @@ live at_rest = if session.is_moving { none } else { some((session.pose, session.
 
 task keep_flight_aloft {
   run while session.phase == :flying
-  restart on @beat, @at_rest, session.chart.size, session.goal, session.star.layer
+  restart on @beat, @at_rest, session.chart.size, session.goal, session.star?.layer
 
   save()
 }

@@ -62,7 +62,7 @@ pub live phase = @voyage.outing.phase()
 pub live is_moving = @phase == :flying and not @is_paused and not @is_reading_help
 
 pub live goal = @chosen else @flight.next_goal(@night.suggestions())
-pub live star = Star(@chart, way_to(@goal))
+pub live star = Star.toward(@chart, way_to(@goal))
 
 pub live pose = Pose {
   time: @time,

@@ -26,18 +26,21 @@ spec fn is_nearest(line: Reading, chart: [Reading], way: Vector) -> Bool {
 }
 
 // `way` leads from her to her goal. No wind blows toward a goal that she's exactly over.
-pub fn Star.new(chart: [Reading], way: Vector) -> Star {
-  claim (result.layer == :valley) == not any line in chart { will_do(line, way) }
-  claim (result.layer == :valley) == (result.degrees_off is none)
+pub fn Star.toward(chart: [Reading], way: Vector) -> Star? {
+  spec is_any_aloft = any line in chart { will_do(line, way) }
+  claim (result is not none) == (is_any_aloft or way.y < 0.0 or way == Vector {})
+  claim if result is some(star) {
+    (star.layer == :valley) == not is_any_aloft and (star.degrees_off is none) == not is_any_aloft
+  }
 
   // The valley air slides south, so it would carry her away from a goal to the north.
-  claim if way.y > 0.0 { result.layer != :valley }
+  claim if way.y > 0.0 and result is some(star) { star.layer != :valley }
 
   // It's on the nearest line, with that line's degrees. In a tie a sure line wins, and then the
   // lower.
-  claim if result.degrees_off is some(degrees) {
+  claim if result is some(star) and star.degrees_off is some(degrees) {
     any line in chart {
-      line.layer == result.layer
+      line.layer == star.layer
         and degrees == line.wind.degrees_from(way)
         and is_nearest(line, chart, way)
         and every rival in chart {
@@ -52,7 +55,9 @@ pub fn Star.new(chart: [Reading], way: Vector) -> Star {
   if way == Vector {} { return on_valley_air }
   near =
     chart.filter(line => line.layer != :valley and line.wind.degrees_from(way) <= most_degrees_off)
-  least = near.map(line => line.wind.degrees_from(way)).min() else return on_valley_air
+  least = near.map(line => line.wind.degrees_from(way)).min() else {
+    return if way.y < 0.0 { on_valley_air } else { none }
+  }
 
   // If a sure line ties with one that's in doubt, the second has traded that direction away.
   tied = near.filter(line => line.wind.degrees_from(way) <= least + tie_degrees)
@@ -73,16 +78,12 @@ pub fn Star.new(chart: [Reading], way: Vector) -> Star {
   Star { layer: best.layer, degrees_off: best.wind.degrees_from(way) }
 }
 
-// So long as she set off in the valley air, the star is on one line of her chart, and only one.
-pub proof fn exactly_one_line_has_the_star(
-  flight: Flight,
-  air: Air,
-  glimpses: Glimpses,
-  way: Vector,
-) {
+// So long as she set off in the valley air, a star is on one line of her chart, and only one.
+pub proof fn a_star_is_on_just_one_line(flight: Flight, air: Air, glimpses: Glimpses, way: Vector) {
   claim if layer_at(flight.track[0].height) == :valley
       and flight.chart(air, glimpses) returns chart
-      and Star(chart, way) returns star {
+      and Star.toward(chart, way) returns found
+      and found is some(star) {
     any i, line in chart {
       line.layer == star.layer and every j, other in chart { j == i or other.layer != star.layer }
     }
@@ -98,7 +99,8 @@ pub proof fn the_star_never_misleads_her(
   way: Vector,
 ) {
   claim if flight.chart(air, glimpses) returns chart
-      and Star(chart, way) returns star
+      and Star.toward(chart, way) returns found
+      and found is some(star)
       and star.degrees_off is some(degrees) {
     wind = air.wind_in(star.layer, flight.balloon.place.spot, flight.seconds())
     (flight.has_visited(star.layer) or flight.has_seen_marked(star.layer))

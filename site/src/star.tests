@@ -23,44 +23,52 @@ fn doubted(layer: Layer, wind: Vector) -> Reading {
   Reading { ..line(layer, wind), is_in_doubt: true }
 }
 
-fn Star.is_on(self, layer: Layer, degrees: F64) -> Bool {
-  @layer == layer and @degrees_off is some(off) and off.is_near(degrees, 1e-6)
+fn is_on(star: Star?, layer: Layer, degrees: F64) -> Bool {
+  star?.layer == layer and star?.degrees_off is some(off) and off.is_near(degrees, 1e-6)
 }
 
 test "the star is on the nearest wind, on either side of north, however fast the others blow" {
   chart = [line(:hilltop, toward(30.0) * 9.0), line(:low, toward(350.0)), line(:moon, toward(80.0))]
-  expect Star(chart, toward(5.0)).is_on(:low, 15.0)
-  expect Star(chart, toward(11.0)).is_on(:hilltop, 19.0)
-  expect Star(chart, toward(120.0) * 5000.0).is_on(:moon, 40.0)
-  expect Star(chart, toward(170.0)) == on_the_valley_air
+  expect is_on(Star.toward(chart, toward(5.0)), :low, 15.0)
+  expect is_on(Star.toward(chart, toward(11.0)), :hilltop, 19.0)
+  expect is_on(Star.toward(chart, toward(120.0) * 5000.0), :moon, 40.0)
+  expect Star.toward(chart, toward(170.0)) == on_the_valley_air
 }
 
 test "of two winds that are equally near, it's on the lower" {
   side = each(-1.0, 1.0)
   chart = [line(:low, Vector { x: side, y: 2.0 }), line(:high, Vector { x: -2.0 * side, y: 4.0 })]
-  expect Star(chart, north).layer == :low and Star(chart.reversed(), north).layer == :low
+  expect Star.toward(chart, north)?.layer == :low
+    and Star.toward(chart.reversed(), north)?.layer == :low
 }
 
 test "two lines that a trade has left pointing the same way are equally near, whatever their speeds" {
   (low, high) = (toward(265.3) * 2.9, (toward(265.3) * 2.9).with_length(3.7))
   for bearing in 221..310 {
     way = toward(F64(bearing)) * 700.0
-    expect Star([doubted(:low, low), doubted(:high, high)], way).layer == :low
-    expect Star([line(:low, low), doubted(:high, high)], way).layer == :low
-    expect Star([doubted(:low, low), line(:high, high)], way).layer == :high
+    expect Star.toward([doubted(:low, low), doubted(:high, high)], way)?.layer == :low
+    expect Star.toward([line(:low, low), doubted(:high, high)], way)?.layer == :low
+    expect Star.toward([doubted(:low, low), line(:high, high)], way)?.layer == :high
   }
 }
 
 test "a wind that's 45 degrees off is starred, and one that only rounds to 45 isn't" {
-  expect Star([line(:low, Vector { x: 2.0, y: 2.0 })], north).is_on(:low, 45.0)
-  expect Star([line(:low, toward(45.01))], north) == on_the_valley_air
+  expect is_on(Star.toward([line(:low, Vector { x: 2.0, y: 2.0 })], north), :low, 45.0)
+  expect Star.toward([line(:low, toward(45.01))], north) is none
 }
 
-test "the valley air doesn't compete, and has the star when nothing aloft will do" {
+test "the valley air doesn't compete, and has the star only for a goal to the south or right below" {
   valley = line(:valley, north)
-  expect Star([valley, line(:low, toward(40.0))], north).is_on(:low, 40.0)
-  expect Star([valley], north) == on_the_valley_air
-  expect Star([valley, line(:low, north)], Vector {}) == on_the_valley_air
+  expect is_on(Star.toward([valley, line(:low, toward(40.0))], north), :low, 40.0)
+  for way in [north, Vector { x: 900.0 }, Vector { x: -900.0, y: 1e-9 }] {
+    expect Star.toward([valley], way) is none
+  }
+
+  for way in [north * -1.0, Vector { x: 900.0, y: -1e-9 }] {
+    expect Star.toward([valley], way) == on_the_valley_air
+  }
+
+  expect Star.toward([valley, line(:low, north)], Vector {}) == on_the_valley_air
 }
 
 // The ticket's rule, which goes by compass bearings and knows all five winds as they blow now.
@@ -89,8 +97,10 @@ test "with all five winds freshly charted, it's on the best of them as they blow
   expect chart.size == 6 and not chart.any(reading => reading.is_in_doubt)
   for bearing in 0..360 {
     (layer, off) = wind_to_take(air, 900, F64(bearing))
-    star = Star(chart, toward(F64(bearing)) * 700.0)
-    expect if off > 45.0 { star == on_the_valley_air } else { star.is_on(layer, off) }
+    way = toward(F64(bearing)) * 700.0
+    star = Star.toward(chart, way)
+    otherwise = if way.y < 0.0 { some(on_the_valley_air) } else { none }
+    expect if off > 45.0 { star == otherwise } else { is_on(star, layer, off) }
   }
 }
 
@@ -110,7 +120,7 @@ test "after a change, it's on the best of the five whenever she has read that on
   for bearing in 0..360 {
     (layer, off) = wind_to_take(air, 900, F64(bearing))
     if off <= 45.0 and not chart[Int(layer)].is_in_doubt {
-      expect Star(chart, toward(F64(bearing)) * 700.0).is_on(layer, off)
+      expect is_on(Star.toward(chart, toward(F64(bearing)) * 700.0), layer, off)
     }
   }
 }
@@ -180,7 +190,7 @@ test "the star keeps up with the trial flight, which ends as it did, with none i
     tab.click("Hurry")
     for _ in 0..(stops[stop].second - flown) / 20 - 1 {
       wait(500ms)
-      expect tab.count(css(".star")) == 1
+      expect tab.count(css(".star")) <= 1
     }
 
     tab.click("Hurry")
@@ -257,7 +267,7 @@ test "the best wind isn't starred, or put on the chart, until she has seen it ma
   var voyage = turning_voyage()
   if is_seen { spy_on(edit voyage, :high) }
   tab = come_back_to(voyage)
-  expect starred(tab).join(", ") == if is_seen { "High drift, 18° off" } else { "Valley air" }
+  expect starred(tab).join(", ") == if is_seen { "High drift, 18° off" } else { "" }
   expect tab.count(css(".gauge li")) == if is_seen { 2 } else { 1 }
 }
 

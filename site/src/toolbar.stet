@@ -74,7 +74,8 @@ pub view Help() {
       <b>"The star "</b>
       "is on the wind on your chart that points most nearly toward your goal: the place that you "
       "chose in the list, or else the next sight, or home. If none is within 45°, it's on the valley "
-      "air."
+      "air if your goal is further south or right below you. Otherwise there's no star, so rise, sink "
+      "or look around to find a wind."
     </p>
     if session.winds == :turning {
       <p>

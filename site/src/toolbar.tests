@@ -55,6 +55,10 @@ test "the help explains the star, and on a steady night still fits a large windo
   tab.resize(1280, 720, pixel_ratio: 0.25)
   tab.click("How to fly")
   expect tab.has_text(css(".help"), "The star is on the wind on your chart that points most nearly")
+  expect tab.has_text(
+    css(".help"),
+    "if your goal is further south or right below you. Otherwise there's no star",
+  )
   (help, back) = (tab.bounding_box(css(".help")), tab.bounding_box("Back to the basket"))
   expect back.y + back.height < help.y + help.height
 }
