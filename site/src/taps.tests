@@ -1,5 +1,7 @@
 import test_tabs { BrowserTab, css, open_blank_tab, wait }
-import ./visits { height, wait_for_log }
+import ./pilot { order_for }
+import ./wind { Layer }
+import ./visits { goal_rows, height, wait_for_log }
 
 with test_tabs
 
@@ -49,4 +51,113 @@ test "she can pause, go on and choose a layer while a finger rests on the view" 
 
   tap_with_second_finger(tab, css(".gauge li button", showing: "Valley air"))
   expect tab.value("Height to fly at") == "80"
+}
+
+// What the first finger is doing: where it went down, and whether it has slid from there.
+const grips: List<(Text, Bool)> = [
+  (".burn", false), (".vent", false), (".scene", false), (".scene", true), (".clock", true),
+  (".height", true), (".toolbar button:last-child", true),
+]
+
+fn take_grip(tab: BrowserTab, selector: Str, slides: Bool) {
+  box = tab.bounding_box(css(selector))
+  tab.finger_down(css(selector), box.width / 2.0, box.height / 2.0)
+  if slides { tab.finger_move(css(".scene"), 150.0, 300.0) }
+}
+
+// Nearly all of these would be undone, or would hit something else, if a tap counted twice.
+fn check_each_button(tab: BrowserTab, tap: fn(Str)) {
+  for label in ["Pause", "Hurry", "Sound"] {
+    for is_turned_on in [true, false] {
+      tap(label)
+      expect is_on(tab, label) == is_turned_on
+    }
+  }
+
+  places = tab.texts(css(".itinerary .name"))
+  for place in places.reversed() {
+    tap(css(".itinerary button", showing: place))
+    expect goal_rows(tab) == [place]
+  }
+
+  layers = tab.texts(css(".gauge li b"))
+  expect layers.size >= 2
+  for layer in Layer.all.filter(layer => layers.has(layer.title)) {
+    tap(css(".gauge li button", showing: layer.title))
+    expect order_for(layer) is :hold(wanted) and tab.value("Height to fly at") == "{wanted}"
+  }
+
+  tap("Land")
+  tap("Stay up")
+  expect tab.is_visible("Land")
+
+  // The rest are the two cords and the help.
+  expect tab.count(css("button")) == 3 + places.size + layers.size + 1 + 3
+  tap("How to fly")
+  tab.scroll_by(css(".help"), 0.0, 2000.0)
+  tap("Back to the basket")
+  expect tab.count(css(".help")) == 0
+}
+
+test "each button answers a tap once, whatever another finger is doing, and when none is" {
+  set_time_limit(10m)
+  (selector, slides) = each(grips)
+  tab = cast_off_on_a_phone()
+  wait(7s)
+  take_grip(tab, selector, slides)
+  check_each_button(tab, target => tap_with_second_finger(tab, target))
+  tab.finger_up()
+  expect tab.count(css(".help")) == 0
+  check_each_button(tab, target => tab.tap(target))
+}
+
+test "a layer or a height that she taps lets go of the cord that another finger holds" {
+  set_time_limit(5m)
+  tab = cast_off_on_a_phone()
+  wait(2s)
+  take_grip(tab, each(".burn", ".vent"), false)
+  is_layer = each(false, true)
+  tap_with_second_finger(
+    tab,
+    if is_layer { css(".gauge li button", showing: "Valley air") } else { "Height to fly at" },
+  )
+  wanted = tab.value("Height to fly at")
+  expect wanted == if is_layer { "80" } else { "370" }
+  wait(1s)
+  tab.finger_up()
+  wait(500ms)
+  expect tab.value("Height to fly at") == wanted
+}
+
+test "a cord answers while another finger holds the other, which then pulls again" {
+  set_time_limit(5m)
+  (held, pressed, way) = each(("Sink", "Rise", 1), ("Rise", "Sink", -1))
+  tab = cast_off_on_a_phone()
+  wait(10s)
+  tab.finger_down(held, 20.0, 20.0)
+  tab.finger_down(pressed, 20.0, 20.0, finger: 2)
+  for pull in [way, -way] {
+    wait(1s)
+    expect pull * ((tab.value("Height to fly at").to_int() else 0) - height(tab)) > 25
+    if pull == way { tab.finger_up(finger: 2) }
+  }
+}
+
+test "a second finger that slides off a button, or is canceled, hasn't tapped it" {
+  tab = cast_off_on_a_phone()
+  take_grip(tab, ".scene", false)
+  tab.finger_down("Pause", 15.0, 15.0, finger: 2)
+  tab.finger_move(css(".scene"), 150.0, 300.0, finger: 2)
+  tab.finger_up(finger: 2)
+  tab.finger_down("Pause", 15.0, 15.0, finger: 2)
+  tab.cancel_touch()
+  expect not is_on(tab, "Pause")
+}
+
+test "two buttons that she taps together both answer, whichever finger she lifts first" {
+  tab = cast_off_on_a_phone()
+  tab.finger_down("Pause", 15.0, 15.0, finger: 1)
+  tab.finger_down("Hurry", 15.0, 15.0, finger: 2)
+  for finger in each([1, 2], [2, 1]) { tab.finger_up(finger: finger) }
+  expect is_on(tab, "Pause") and is_on(tab, "Hurry")
 }
