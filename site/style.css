@@ -95,6 +95,9 @@ main:has(.welcome)::before { background: linear-gradient(15deg, rgb(4 7 22 / 0.8
 .toast { border: 1px solid var(--edge); border-radius: 1.4rem; background: rgb(9 14 34 / 0.85); color: var(--lamp) }
 .toast button { pointer-events: auto }
 
+/* If the browser took one finger to scroll or zoom with, it wouldn't report another's taps. */
+.itinerary, .toolbar, .gauge, .controls, .toast { touch-action: none }
+
 .toolbar { position: fixed; top: 1rem; right: 1rem; display: flex; gap: 0.4rem }
 
 .toolbar button {
@@ -136,7 +139,6 @@ main:has(.welcome)::before { background: linear-gradient(15deg, rgb(4 7 22 / 0.8
   color: var(--moonlight);
   font-size: 1rem;
   white-space: nowrap;
-  touch-action: none;
   user-select: none;
   -webkit-user-select: none;
 }

@@ -13,6 +13,7 @@ import ./nights { NightButtons, WindChoice }
 import ./land { Land }
 import ./night { Night }
 import ./session
+import ./taps  // Its task starts by itself.
 import ./wind { Air }
 
 // The only winds and hills that the page can make are a night's own.

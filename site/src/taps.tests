@@ -56,7 +56,7 @@ test "she can pause, go on and choose a layer while a finger rests on the view" 
 // What the first finger is doing: where it went down, and whether it has slid from there.
 const grips: List<(Text, Bool)> = [
   (".burn", false), (".vent", false), (".scene", false), (".scene", true), (".clock", true),
-  (".height", true), (".toolbar button:last-child", true),
+  (".gauge li:last-child button", true), (".toolbar button:last-child", true),
 ]
 
 fn take_grip(tab: BrowserTab, selector: Str, slides: Bool) {
