@@ -41,7 +41,9 @@ pub var is_hurrying = false
 pub var is_reading_help = false
 var turning: Turning? = none
 var chosen: Goal? = none
-var held = Set<Control>()
+
+// From the first that she pressed to the last.
+var held = List<Control>()
 
 // From when she comes back until she turns or goes on, nothing moves and nothing is charted. The
 // window may have changed, or a notice gone, and that mustn't add a wind to the chart that she
@@ -149,12 +151,13 @@ pub fn toggle_landing() {
 }
 
 pub fn hold(control: Control) {
-  @held.add(control)
+  release(control)
+  @held.push(control)
   if control is :pull(cord) { pull(cord) }
 }
 
-pub fn release(control: Control) { @held.swap_remove(control) }
-pub fn release_all() { @held = Set<Control>() }
+pub fn release(control: Control) { @held.retain(other => other != control) }
+pub fn release_all() { @held.clear() }
 
 pub fn turn(by: F64, down: F64) {
   @has_just_come_back = false
@@ -216,9 +219,7 @@ pub fn advance(seconds: F64) {
 }
 
 fn advance_a_second() {
-  for cord in Pull.all {
-    if @held.has(:pull(cord)) { pull(cord) }
-  }
+  if @held.last_where(control => control is :pull(_)) is some(:pull(cord)) { pull(cord) }
 
   logged = @flight.visits.size
   @voyage.advance(@order)
