@@ -2,8 +2,8 @@ import test_tabs { BrowserTab, css, wait }
 import ./balloon { Height }
 import ./camera { Camera, Gaze }
 import ./visits {
-  cast_off_in_sight_of_a_balloon, come_back_to, fly_until, land, spy_on, turning_voyage,
-  wait_for_log,
+  cast_off_in_sight_of_a_balloon, come_back_to, fly_until, land, open_at_720p, spy_on,
+  turning_voyage, wait_for_log,
 }
 import ./voyage { Voyage }
 
@@ -55,6 +55,35 @@ test "the log's map and barograph follow her track" {
   trace = tab.attribute(css(".barograph polyline"), "points") else ""
   heights = trace.split(' ').list().filter_map(point => (point.cut(',').1 else "").to_float())
   expect trace.starts_with("0.0,172.4 ") and (heights.min() else 0.0).is_near(119.2, 0.5)
+}
+
+fn number_between(text: Str?, before: Str, after: u8) -> F64 {
+  (text else "").cut_text(before).1?.cut(after).0.to_float() else panic("there's no number")
+}
+
+// Checks that both ends of the scale are on the map and that its label is true, and gives that.
+fn checked_scale(tab: BrowserTab) -> Text {
+  bar = css(".track > svg > .rule:first-of-type")
+  (map, ends) = (tab.bounding_box(css(".track svg")), tab.bounding_box(bar))
+
+  // The map has a border of 6 pixels.
+  expect map.x + 6.0 < ends.x and ends.x + ends.width < map.x + map.width - 6.0
+  units_a_meter = number_between(tab.attribute(css(".track .country"), "transform"), "scale(", ' ')
+  meters = number_between(tab.attribute(bar, "d"), "h", 'v') / units_a_meter
+  label = tab.texts(css(".track > svg > text"))[0]
+  expect meters.is_near(
+    number_between(label, "", ' ') * if label.ends_with(" km") { 1000.0 } else { 1.0 },
+    5.0,
+  )
+  label
+}
+
+test "the map of a very short flight has a shorter scale, which fits it" {
+  tab = open_at_720p("/?night=7")
+  tab.click("Cast off")
+  wait(3s)
+  land(tab)
+  expect checked_scale(tab) == "500 m"
 }
 
 fn grid_row(tab: BrowserTab, row: Int) -> List<Text> {
