@@ -63,6 +63,7 @@ test "a ride that's paused at 21:20 comes back as it was, and ends in a log that
   expect tab.texts(css("dd")) == ["1 h 19 min", "15.1 km", "656 m", "6 of 6"]
   expect tab.texts(css(".entries .title")).last() == "Home again"
   expect tab.texts(css(".dateline")).last() == "22:19"
+  expect tab.texts(css(".track > svg > text")) == ["1 km", "N"]
 
   log = tab.texts(css("article"))
   tab.reload()

@@ -86,6 +86,15 @@ test "the map of a very short flight has a shorter scale, which fits it" {
   expect checked_scale(tab) == "500 m"
 }
 
+test "however far she has drifted, the scale is on the map and true" {
+  set_time_limit(5m)
+  var voyage = turning_voyage()
+  fly_until(edit voyage, each(0, 20, 40, 60, 90, 600, 10_800), :hold(240))
+  fly_until(edit voyage, 12_000, :land)
+  tab = come_back_to(voyage)
+  expect checked_scale(tab) is "1 km" | "500 m"
+}
+
 fn grid_row(tab: BrowserTab, row: Int) -> List<Text> {
   List.filled_by(tab.count(css(".spells th")) - 1, i => {
     arrow = css(".spells tbody tr:nth-child({row}) td:nth-child({i + 2}) .way")
