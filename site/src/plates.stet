@@ -13,6 +13,9 @@ import ./vector { Vector }
 import ./wind { Layer }
 import ./words
 
+// The scale starts at -184 on a map that ends at 200, so it can be this many units long.
+const longest_rule = 382.0
+
 pub view TrackPlate(entries: List<Entry>) {
   live frame = Frame.around(
     session.flight.track.map(place => place.spot) + entries.map(entry => entry.subject),
@@ -22,12 +25,20 @@ pub view TrackPlate(entries: List<Entry>) {
 
   live offsets = pins.spread(entries.map(entry => @frame.offset_of(entry.subject)))
 
+  // The map is always at least 900 meters wide, so the shorter one fits.
+  live rule = if 1000.0 * @frame.scale <= longest_rule {
+    (1000.0, "1 km")
+  } else {
+    (500.0, "500 m")
+  }
+
   <figure class="track">
     <svg viewBox="-200 -200 400 400" role="img" aria-label="A map of the flight">
       <Country frame={@frame}/>
       for i, entry in entries { <Pin at={@offsets[i]} label={entry.label}/> }
-      <path class="rule" d="M-184 180v4h{(1000.0 * @frame.scale).to_fixed(1)}v-4"/>
-      <text x="-184" y="174">"1 km"</text>
+      (meters, label) = @rule
+      <path class="rule" d="M-184 180v4h{(meters * @frame.scale).to_fixed(1)}v-4"/>
+      <text x="-184" y="174">{label}</text>
       <text x="180" y="-178" text-anchor="middle">"N"</text>
       <path class="rule" d="M180 -150v-22l-4 8"/>
     </svg>
