@@ -178,6 +178,7 @@ test "the star keeps up with the trial flight, which ends as it did, with none i
   stops = Night(42).suggestions()
   tab = open_at_720p("/?night=42")
   tab.click("Ride the trial flight")
+  expect has_no_star(tab) and tab.has_text(css(".advice"), "repeating the trial flight")
   cases: List<(Size, Text, Text, List<Text>)> = [
     (3, "Hazelby Football", "21:26", ["Moon road", "23° off"]),
     (4, "Brambleley Castle", "21:42", ["Middle drift", "6° off"]),
