@@ -2,8 +2,8 @@
 // to 265, and the Middle drift the other way.
 import test_tabs { BrowserTab, css, role, wait }
 import ./camera { Camera, Gaze, Point }
-import ./visits {
-  come_back_to, drag_round, fly_until, open_at_720p, spy_on, turning_voyage, wait_for_log,
+import ./testing/tabs {
+  come_back_to, drag_round, fly_until, open, spy_on, turning_voyage, wait_for_log,
 }
 import ./voyage { Voyage }
 import ./wind { Layer, layer_at }
@@ -34,7 +34,7 @@ fn rays(tab: BrowserTab) -> List<Text> {
 
 test "a steady night has no notice, age or doubt, and its help doesn't speak of them" {
   set_time_limit(10m)
-  tab = open_at_720p("/?night=42")
+  tab = open("/?night=42")
   tab.click("Ride the trial flight")
   tab.click("Hurry")
   for _ in 0..16 {
@@ -48,7 +48,7 @@ test "a steady night has no notice, age or doubt, and its help doesn't speak of 
 
 test "the change comes with a notice at 21:10 by her clock, however long she waited to cast off" {
   set_time_limit(10m)
-  tab = open_at_720p("/?night=42&winds=turning")
+  tab = open("/?night=42&winds=turning")
   wait(each(0s, 1m))
   tab.click("Cast off")
   tab.type("Height to fly at", "655")
@@ -180,7 +180,7 @@ test "a marker clears its line's doubt, and is ringed just if the layer has turn
 
 test "riding the trial flight through the changes passes every suggested sight, and ends at home" {
   set_time_limit(10m)
-  tab = open_at_720p("/?night=42&winds=turning")
+  tab = open("/?night=42&winds=turning")
   tab.click("Ride the trial flight")
   tab.click("Hurry")
   suggested = tab.texts(css(".itinerary li:not(.home) .name"))

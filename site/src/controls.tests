@@ -1,10 +1,10 @@
 import test_tabs { css, wait }
-import ./visits { cast_off, height, open_night }
+import ./testing/tabs { cast_off, height, open_small }
 
 with test_tabs
 
 test "she waits on the ground until she casts off, and then rises to just above the hills" {
-  tab = open_night(1)
+  tab = open_small(1)
   tab.press("up")
   wait(3s)
   tab.click("Cast off")
@@ -14,7 +14,7 @@ test "she waits on the ground until she casts off, and then rises to just above 
 }
 
 test "she sinks while the key is held, and levels off soon after it's let go" {
-  tab = cast_off(1)
+  tab = cast_off(open_small(1))
   wait(6s)
   tab.key_down("down")
   wait(3s)
@@ -26,7 +26,7 @@ test "she sinks while the key is held, and levels off soon after it's let go" {
 }
 
 test "the Rise button lets go even if the pointer has slid off it" {
-  tab = cast_off(1)
+  tab = cast_off(open_small(1))
   tab.point_at("Rise", 10.0, 10.0)
   tab.pointer_down()
   wait(3s)
@@ -37,7 +37,7 @@ test "the Rise button lets go even if the pointer has slid off it" {
 }
 
 test "a key that's held when she leaves the window is let go" {
-  tab = cast_off(1)
+  tab = cast_off(open_small(1))
   tab.key_down("w")
   wait(3s)
   tab.hide()
@@ -47,7 +47,7 @@ test "a key that's held when she leaves the window is let go" {
 }
 
 test "she can change her mind about landing" {
-  tab = cast_off(1)
+  tab = cast_off(open_small(1))
   wait(4s)
   tab.click("Land")
   wait(2s)
@@ -57,7 +57,7 @@ test "she can change her mind about landing" {
 }
 
 test "she lands if she asks to while she's still holding the key to sink" {
-  tab = cast_off(1)
+  tab = cast_off(open_small(1))
   wait(3s)
   tab.key_down("down")
   wait(1s)
@@ -75,7 +75,7 @@ test "her latest order stands, whatever she was holding and however she lets go"
   set_time_limit(5m)
   (key, button) = each(("up", "Rise"), ("down", "Sink"))
   (grip, choice) = (each(Grip.all), each(Choice.all))
-  tab = cast_off(1)
+  tab = cast_off(open_small(1))
   wait(3s)
   match grip {
     :key => tab.key_down(key)
@@ -114,7 +114,7 @@ test "her latest order stands, whatever she was holding and however she lets go"
 }
 
 test "a key that was held before she chose the trial flight doesn't take over from it" {
-  tab = open_night(1)
+  tab = open_small(1)
   tab.key_down("up")
   tab.click("Ride the trial flight")
   wait(1s)

@@ -1,11 +1,9 @@
 import test_tabs { BrowserTab, css, wait }
-import ./visits { cast_off, cast_off_in_sight_of_a_balloon, height, open_night }
+import ./testing/tabs { cast_off, height, layers, open_in_sight_of_a_balloon, open_small }
 
 with test_tabs
 
 // On night 1 the winds aloft blow toward 318, 108, 251, 43 and 349 degrees, from the lowest up.
-
-fn layers(tab: BrowserTab) -> List<Text> { tab.texts(css(".gauge li b")) }
 
 // Turns her by this many half seconds of the left arrow, each of which is 43 degrees.
 fn turn_left(tab: BrowserTab, steps: Int) {
@@ -15,7 +13,7 @@ fn turn_left(tab: BrowserTab, steps: Int) {
 }
 
 test "the chart has what's in view as she casts off: a flag, its village's smoke and a balloon" {
-  tab = cast_off_in_sight_of_a_balloon()
+  tab = cast_off(open_in_sight_of_a_balloon())
   wait(1s)
   expect layers(tab) == ["Middle drift", "Low drift", "Hilltop breeze", "Valley air"]
   expect tab.texts(css(".gauge .heading")) == ["west", "east", "northwest", "down the valley"]
@@ -25,7 +23,7 @@ test "the chart has what's in view as she casts off: a flag, its village's smoke
 }
 
 test "nothing is charted from before she cast off, or from behind her until she turns" {
-  tab = open_night(1)
+  tab = open_small(1)
   turn_left(tab, 2)
   tab.click("Cast off")
   wait(500ms)
@@ -38,7 +36,7 @@ test "nothing is charted from before she cast off, or from behind her until she 
 }
 
 test "a balloon beneath the list of sights isn't charted until the window leaves it clear" {
-  tab = cast_off(1)
+  tab = cast_off(open_small(1))
   wait(1s)
   tab.press("p")
   wait(1s)
@@ -49,7 +47,7 @@ test "a balloon beneath the list of sights isn't charted until the window leaves
 }
 
 test "what comes round behind the help isn't charted until the help is closed" {
-  tab = open_night(1)
+  tab = open_small(1)
   turn_left(tab, 7)
   tab.click("Cast off")
   tab.press("p")
@@ -65,7 +63,7 @@ test "what comes round behind the help isn't charted until the help is closed" {
 }
 
 test "a layer that nothing marks is charted just as she climbs into it" {
-  tab = cast_off(1)
+  tab = cast_off(open_small(1))
 
   // Looking steeply down keeps the balloons in that layer out of view.
   tab.point_at(css(".scene"), 480.0, 20.0)
@@ -81,7 +79,7 @@ test "a layer that nothing marks is charted just as she climbs into it" {
 }
 
 test "with only a keyboard, she can look up and chart a balloon that's high overhead" {
-  tab = cast_off(1)
+  tab = cast_off(open_small(1))
   wait(5s)
   tab.press("p")
   turn_left(tab, 9)
@@ -94,14 +92,14 @@ test "with only a keyboard, she can look up and chart a balloon that's high over
 }
 
 test "choosing a layer on the chart asks for a height in it" {
-  tab = cast_off(1)
+  tab = cast_off(open_small(1))
   wait(1s)
   tab.click(css(".gauge li button", showing: "Low drift"))
   expect tab.value("Height to fly at") == "325"
 }
 
 test "the arrows turn as she does" {
-  tab = cast_off(1)
+  tab = cast_off(open_small(1))
   wait(1s)
   arrow = css(".gauge li:nth-last-child(2) .arrow")
   expect tab.attribute(arrow, "style") == "rotate: 318deg;"
@@ -110,7 +108,7 @@ test "the arrows turn as she does" {
 }
 
 test "the little balloon on the rail is at her height, and the ground is beneath it" {
-  tab = cast_off(1)
+  tab = cast_off(open_small(1))
   tab.click("Hurry")
   wait(4s)
 

@@ -1,6 +1,6 @@
 import test_tabs { BrowserTab, becomes_true, css, wait }
 import ./night { Night }
-import ./visits { cast_off, cast_off_in_sight_of_a_balloon, choose, goal_rows, open_at_720p }
+import ./testing/tabs { cast_off, choose, goal_rows, open, open_in_sight_of_a_balloon, open_small }
 
 with test_tabs
 
@@ -11,7 +11,7 @@ fn pin_at(tab: BrowserTab, label: Str) -> Text {
 test "the list has the trial flight's sights in order, and how far off each is" {
   night = Night(1)
   sights = night.suggestions().map(stop => night.county.sights[stop.sight])
-  tab = cast_off(1)
+  tab = cast_off(open_small(1))
   expect tab.texts(css(".itinerary .name")) == sights.map(sight => sight.name) + ["Launch field"]
 
   // The first ferry is 1400 meters north of the launch field, and a little to one side.
@@ -21,7 +21,7 @@ test "the list has the trial flight's sights in order, and how far off each is" 
 }
 
 test "choosing a sight turns her and the map to it" {
-  tab = cast_off(1)
+  tab = cast_off(open_small(1))
   expect pin_at(tab, "H") == "translate(0.0 0.0)"
   tab.click(css(".itinerary button", showing: "Crowcombe Football"))
   wait(3s)
@@ -37,7 +37,7 @@ test "choosing a sight turns her and the map to it" {
 }
 
 test "the map has a ray for each wind aloft that's charted, and for the one that she's in" {
-  tab = cast_off_in_sight_of_a_balloon()
+  tab = cast_off(open_in_sight_of_a_balloon())
   wait(1s)
   expect tab.count(css(".dial .ray")) == 4
 
@@ -49,8 +49,7 @@ test "the map has a ray for each wind aloft that's charted, and for the one that
 fn goal(tab: BrowserTab) -> List<Text> { tab.texts(css(".goal span")) }
 
 test "on a phone the list names the first sight, until she chooses another, which is kept" {
-  tab = open_at_720p("/?night=42")
-  tab.click("Cast off")
+  tab = cast_off(open("/?night=42"))
   expect goal(tab).is_empty()
   tab.resize(390, 800, pixel_ratio: 0.25)
   expect goal(tab) == ["Kingsstow Stones", "1.5 km"]
@@ -66,7 +65,7 @@ test "on a phone the list names the first sight, until she chooses another, whic
 
 test "once she has seen the sight that she chose, it names the next unseen one, and then home" {
   set_time_limit(10m)
-  tab = open_at_720p("/?night=42")
+  tab = open("/?night=42")
   tab.resize(390, 800, pixel_ratio: 0.25)
   tab.click("Ride the trial flight")
   tab.click("Hurry")
@@ -78,8 +77,7 @@ test "once she has seen the sight that she chose, it names the next unseen one, 
 }
 
 test "in a large window only her goal's row stands out" {
-  tab = open_at_720p("/?night=42")
-  tab.click("Cast off")
+  tab = cast_off(open("/?night=42"))
   expect goal_rows(tab) == ["Kingsstow Stones"]
   for name in ["Launch field", "Brambleley Castle"] {
     choose(tab, name)

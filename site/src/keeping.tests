@@ -5,18 +5,11 @@ import ./camera { Camera, Gaze }
 import ./kept { Pose }
 import ./night { Night }
 import ./voyage { Voyage }
-import ./visits { choose, drag_round, height, land, open_at_720p, wait_for_log }
-
-with test_tabs
-
-fn cast_off() -> BrowserTab {
-  tab = open_at_720p("/?night=42")
-  tab.click("Cast off")
-  tab
+import ./testing/tabs {
+  cast_off, choose, drag_round, height, is_on, land, layers, open, open_small, wait_for_log,
 }
 
-fn is_paused(tab: BrowserTab) -> Bool { tab.attribute("Pause", "aria-pressed") == "true" }
-fn layers(tab: BrowserTab) -> List<Text> { tab.texts(css(".gauge li b")) }
+with test_tabs
 
 fn offer(tab: BrowserTab) -> List<Text> { tab.texts(css(".last-flight > *")) }
 
@@ -46,7 +39,7 @@ fn picture(tab: BrowserTab) -> List<Int> {
 
 test "a ride that's paused at 21:20 comes back as it was, and ends in a log that's kept too" {
   set_time_limit(10m)
-  tab = open_at_720p("/?night=42")
+  tab = open("/?night=42")
   tab.click("Ride the trial flight")
   tab.click("Hurry")
   wait(30s)
@@ -54,7 +47,7 @@ test "a ride that's paused at 21:20 comes back as it was, and ends in a log that
   left = instruments(tab)
   tab.reload()
   wait(3s)
-  expect instruments(tab) == left and is_paused(tab) and tab.is_visible("21:20")
+  expect instruments(tab) == left and is_on(tab, "Pause") and tab.is_visible("21:20")
   expect tab.texts(css(".itinerary li.seen .name")) == ["Kingsstow Stones", "Penley Greenhouses"]
 
   tab.click("Pause")
@@ -86,7 +79,7 @@ test "a ride that's paused at 21:20 comes back as it was, and ends in a log that
 
 test "a wind that another balloon showed her is kept, and so are the balloons" {
   set_time_limit(5m)
-  tab = open_at_720p("/?night=42")
+  tab = open("/?night=42")
   wait(30s)
   tab.click("Cast off")
   wait(2s)
@@ -116,7 +109,7 @@ test "a wind that another balloon showed her is kept, and so are the balloons" {
 
 test "if she hadn't paused, she comes back paused, no more than two real seconds earlier" {
   set_time_limit(5m)
-  tab = cast_off()
+  tab = cast_off(open("/?night=42"))
   var heights: List<Int> = [height(tab)]
   for _ in 0..each(0, 3, 7, 10) {
     wait(500ms)
@@ -125,12 +118,12 @@ test "if she hadn't paused, she comes back paused, no more than two real seconds
 
   known = layers(tab)
   tab.reload()
-  expect is_paused(tab) and heights[max(0, heights.size - 5)..].has(height(tab))
+  expect is_on(tab, "Pause") and heights[max(0, heights.size - 5)..].has(height(tab))
   expect layers(tab) == known
 }
 
 test "a wind that was charted a moment before a reload isn't lost" {
-  tab = cast_off()
+  tab = cast_off(open("/?night=42"))
   wait(6s)
   tab.set_frame_rate(8)
   known = layers(tab)
@@ -143,7 +136,7 @@ test "a wind that was charted a moment before a reload isn't lost" {
 }
 
 test "an order or a turn that she gives while paused is kept" {
-  tab = cast_off()
+  tab = cast_off(open("/?night=42"))
   wait(2s)
   tab.click("Pause")
   match each(0..3) {
@@ -160,7 +153,7 @@ test "an order or a turn that she gives while paused is kept" {
 test "a ride goes on after a reload just as it would have, turning and charting the same" {
   set_time_limit(5m)
   screens = [false, true].map(is_reloaded => {
-    tab = open_at_720p("/?night=7")
+    tab = open("/?night=7")
     tab.store(:local, storage_key, none)
     tab.visit("/?night=42")
     tab.click("Ride the trial flight")
@@ -182,7 +175,7 @@ test "a ride goes on after a reload just as it would have, turning and charting 
 }
 
 test "coming back doesn't chart a balloon that the list of sights had hidden, until she moves" {
-  tab = visits.cast_off(1)
+  tab = cast_off(open_small(1))
   wait(1s)
   tab.click("Pause")
   expect layers(tab) == ["Low drift", "Hilltop breeze", "Valley air"]
@@ -197,7 +190,7 @@ test "coming back doesn't chart a balloon that the list of sights had hidden, un
 }
 
 test "with storage full, she's told once, and flies on to her log" {
-  tab = open_at_720p("/?night=42")
+  tab = open("/?night=42")
   tab.set_storage_full(true)
   tab.click("Cast off")
   wait(3s)
@@ -209,7 +202,7 @@ test "with storage full, she's told once, and flies on to her log" {
 }
 
 test "a flight is kept from when there's room for it again" {
-  tab = open_at_720p("/?night=42")
+  tab = open("/?night=42")
   tab.store(:local, storage_key, "nonsense")
   tab.set_storage_full(true)
   tab.click("Cast off")
@@ -225,7 +218,7 @@ test "a flight is kept from when there's room for it again" {
 test "another night offers her flight, and the next day returns to it unless it has landed" {
   set_time_limit(5m)
   has_landed = each(false, true)
-  tab = cast_off()
+  tab = cast_off(open("/?night=42"))
   wait(2s)
   if has_landed { land(tab) } else { tab.click("Pause") }
   left = tab.texts(css("main"))
@@ -234,7 +227,7 @@ test "another night offers her flight, and the next day returns to it unless it 
   tab.close()
 
   wait(24h)
-  later = open_at_720p("/")
+  later = open("/")
   if has_landed {
     expect later.is_visible("Cast off") and not later.is_visible("Night 42")
     expect offer(later)[1] == "It's on night 42 in steady winds, and casting off replaces it."
@@ -246,7 +239,7 @@ test "another night offers her flight, and the next day returns to it unless it 
 }
 
 test "an address that names no night returns to the log of tonight's flight" {
-  tab = open_at_720p("/")
+  tab = open("/")
   expect tab.count(css(".last-flight")) == 0
   tab.click("Cast off")
   land(tab)
@@ -256,7 +249,7 @@ test "an address that names no night returns to the log of tonight's flight" {
 
 test "if what's kept is damaged, the welcome screen says so, and casting off replaces it" {
   set_time_limit(5m)
-  tab = cast_off()
+  tab = cast_off(open("/?night=42"))
   wait(1s)
   :flight(flight) = kept.read(tab.stored(:local, storage_key)) else panic("nothing is kept")
   elsewhere = Kept { ..flight, night: 7 }
@@ -269,13 +262,13 @@ test "if what's kept is damaged, the welcome screen says so, and casting off rep
   expect tab.texts(css(".last-flight")) == ["Your last flight couldn't be read."]
   tab.click("Cast off")
   tab.reload()
-  expect is_paused(tab)
+  expect is_on(tab, "Pause")
 }
 
 test "two tabs fly on undisturbed, and what's kept is the one that cast off last" {
   set_time_limit(5m)
-  second = open_at_720p("/?night=7")
-  first = cast_off()
+  second = open("/?night=7")
+  first = cast_off(open("/?night=42"))
   first.type("Height to fly at", "80")
   wait(2s)
   expect offer(second) == offer_of_night_42
@@ -287,7 +280,9 @@ test "two tabs fly on undisturbed, and what's kept is the one that cast off last
   drag_round(second, 0.1)
   left = instruments(second)
 
-  expect not is_paused(first) and first.value("Height to fly at") == "80" and height(first) > 75
+  expect not is_on(first, "Pause")
+    and first.value("Height to fly at") == "80"
+    and height(first) > 75
   first.click("Land")
   second.hide()
   wait_for_log(first)
@@ -301,12 +296,12 @@ test "two tabs fly on undisturbed, and what's kept is the one that cast off last
 
 test "a second tab on the same flight neither sets it back nor loses its log" {
   set_time_limit(5m)
-  first = cast_off()
+  first = cast_off(open("/?night=42"))
   wait(1s)
-  second = open_at_720p("/?night=42")
+  second = open("/?night=42")
   behind = height(second)
   wait(3s)
-  expect not is_paused(first) and is_paused(second) and height(second) == behind
+  expect not is_on(first, "Pause") and is_on(second, "Pause") and height(second) == behind
   first.click("Pause")
   left = instruments(first)
   drag_round(second, 1.0)
@@ -325,8 +320,8 @@ test "a second tab on the same flight neither sets it back nor loses its log" {
 
 test "if she goes on with a flight in a second tab, that's the one that's kept" {
   set_time_limit(5m)
-  first = cast_off()
-  second = open_at_720p("/?night=42")
+  first = cast_off(open("/?night=42"))
+  second = open("/?night=42")
   wait(6s)
   first.hide()
   second.type("Height to fly at", "60")
@@ -340,7 +335,7 @@ test "if she goes on with a flight in a second tab, that's the one that's kept" 
 }
 
 test "the welcome screen fits each window, with a flight to go back to" {
-  tab = cast_off()
+  tab = cast_off(open("/?night=42"))
   tab.visit("/?night=7")
   for (width, tall) in [(360, 640), (844, 390), (1280, 720)] {
     tab.resize(width, tall, pixel_ratio: 0.25)
@@ -352,7 +347,7 @@ test "the welcome screen fits each window, with a flight to go back to" {
 
 test "the welcome screen shows every choice, and keeps its words off her envelope" {
   set_time_limit(120s)
-  tab = cast_off()
+  tab = cast_off(open("/?night=42"))
   tab.visit("/?night=42&winds=turning")
   air = Night(42).air
   her = Balloon.at_launch(air).place
@@ -387,7 +382,7 @@ test "the longest flight, with a new order every second, comes back and is kept 
   pose = Pose { time: 10_790.0, helm: :own(:land), gaze: Gaze {}, turning: none, is_hurrying: true }
   diary = voyage.diary else panic("she has cast off")
   flight = Kept { serial: 1, night: 42, diary, pose, outcome: Outcome(voyage.outing) }
-  tab = open_at_720p("/?night=7")
+  tab = open("/?night=7")
   tab.store(:local, storage_key, flight.text())
   tab.click("Back to your last flight")
   expect tab.is_visible("23:59") and diary.steps.size == 10_790
@@ -403,12 +398,12 @@ const kept_before_turning: [u8] = embed "kept_before_turning.txt"
 
 test "a flight that was kept before the winds could turn comes back steady, and ends as it would have" {
   set_time_limit(10m)
-  tab = open_at_720p("/?night=42&winds=turning")
+  tab = open("/?night=42&winds=turning")
   tab.store(:local, storage_key, kept_before_turning.utf8())
   tab.reload()
   expect offer(tab)[1] == "It's on night 42 in steady winds, and casting off replaces it."
   tab.visit("/?night=42")
-  expect is_paused(tab) and tab.is_visible("21:20") and layers(tab).size == 6
+  expect is_on(tab, "Pause") and tab.is_visible("21:20") and layers(tab).size == 6
   tab.visit("/")
   expect tab.address() == "/?night=42&winds=steady"
   tab.click("Pause")
@@ -417,17 +412,17 @@ test "a flight that was kept before the winds could turn comes back steady, and 
 }
 
 test "tonight's steady flight comes back from an address that names nothing, which then says so" {
-  tab = open_at_720p("/")
+  tab = open("/")
   tab.click("Steady winds")
   address = tab.address()
   tab.click("Cast off")
   tab.visit("/")
-  expect is_paused(tab) and tab.address() == address
+  expect is_on(tab, "Pause") and tab.address() == address
 }
 
 test "a flight that's paused during a change comes back as it was, but not in the other winds" {
   set_time_limit(10m)
-  tab = open_at_720p("/?night=42&winds=turning")
+  tab = open("/?night=42&winds=turning")
   wait(3s)
   tab.click("Cast off")
   tab.click("Hurry")
@@ -448,9 +443,9 @@ test "a flight that's paused during a change comes back as it was, but not in th
 
 test "a log is kept though the same flight is further on in another window, and still flying" {
   set_time_limit(5m)
-  first = cast_off()
+  first = cast_off(open("/?night=42"))
   first.click(css(".gauge li button", showing: "Valley air"))
-  second = open_at_720p("/?night=42")
+  second = open("/?night=42")
 
   // These decide which window has saved last when she lands.
   wait(each(3s, 3500ms))
@@ -470,8 +465,8 @@ fn fly_to(tab: BrowserTab, clock: Str) {
 
 test "looking around in a paused window doesn't replace what she has flown since, but going on does" {
   set_time_limit(10m)
-  first = cast_off()
-  second = open_at_720p("/?night=42")
+  first = cast_off(open("/?night=42"))
+  second = open("/?night=42")
   first.click("Hurry")
   fly_to(first, "21:20")
   second.type("Height to fly at", "545")
@@ -525,11 +520,11 @@ fn do(tab: BrowserTab, deed: Deed) {
 
 // A window is behind once she has flown on in the other, until she flies on in it or reloads it.
 fn check_what_is_kept(deeds: [(Side, Deed)]) {
-  first = cast_off()
+  first = cast_off(open("/?night=42"))
   wait(500ms)
   first.click("Pause")
   wait(500ms)
-  tabs = [first, open_at_720p("/?night=42")]
+  tabs = [first, open("/?night=42")]
   var owed = shown(first), behind: Side? = none, has_landed = false
   for (side, deed) in deeds {
     tab = tabs[Int(side)]
@@ -579,7 +574,7 @@ test "a paused window is behind the one that she has flown since, whichever cloc
 }
 
 test "a log is put back if another window saved over it before hearing of it" {
-  tab = cast_off()
+  tab = cast_off(open("/?night=42"))
   wait(1s)
   aloft = tab.stored(:local, storage_key)
   land(tab)

@@ -1,11 +1,13 @@
 import test_tabs { becomes_true, css, wait }
-import ./visits { cast_off, come_back_to, height, land, turning_voyage, wait_for_log }
+import ./testing/tabs {
+  cast_off, come_back_to, height, land, open_small, turning_voyage, wait_for_log,
+}
 
 with test_tabs
 
 test "a flight over the ferry ends with its sketch and its figures in the log" {
   set_time_limit(120s)
-  tab = cast_off(1)
+  tab = cast_off(open_small(1))
   tab.click("Hurry")
   tab.type("Height to fly at", "655")
   wait(15s)
@@ -30,7 +32,7 @@ test "a flight over the ferry ends with its sketch and its figures in the log" {
 }
 
 test "flying the night again starts from the ground, with a fresh chart and no hurry" {
-  tab = cast_off(1)
+  tab = cast_off(open_small(1))
   tab.click("Hurry")
   tab.type("Height to fly at", "520")
   wait(6s)

@@ -4,7 +4,7 @@ import ./kept { Kept, Outcome, Pose }
 import ./night { Night }
 import ./outing { Outing }
 import ./vector { Vector }
-import ./visits { drag_round, open_at_720p, open_night }
+import ./testing/tabs { cast_off, drag_round, height, open, open_small }
 import ./voyage { Voyage }
 
 with test_tabs
@@ -16,13 +16,13 @@ fn shows_moon_at(tab: BrowserTab, x: F64) -> Bool {
 }
 
 test "the view begins with a dark sky, and the moon to the right" {
-  tab = open_night(1, sharpness: 1.0)
+  tab = open_small(1, sharpness: 1.0)
   expect tab.color_at(css(".scene"), 40.0, 10.0).r < 40
   expect shows_moon_at(tab, 627.0) and not shows_moon_at(tab, 480.0)
 }
 
 test "dragging the view to the left turns her toward the moon" {
-  tab = open_night(1, sharpness: 1.0)
+  tab = open_small(1, sharpness: 1.0)
   tab.point_at(css(".scene"), 800.0, 200.0)
   tab.pointer_down()
   tab.point_at(css(".scene"), 718.0, 200.0)
@@ -33,7 +33,7 @@ test "dragging the view to the left turns her toward the moon" {
 }
 
 test "half a second of the right arrow takes her past the moon" {
-  tab = open_night(1, sharpness: 1.0)
+  tab = open_small(1, sharpness: 1.0)
   tab.key_down("right")
   wait(500ms)
   tab.key_up("right")
@@ -58,7 +58,7 @@ test "each way that a drag turns the view, a key turns it too" {
   )
 
   // She pauses well above the valley, where the camera is free to go up and down.
-  tab = visits.cast_off(1)
+  tab = cast_off(open_small(1))
   tab.press("f")
   wait(2s)
   tab.press("p")
@@ -80,11 +80,10 @@ test "each way that a drag turns the view, a key turns it too" {
 test "a suggested sight has a signpost over it, and another sight doesn't" {
   night = Night(1)
   land = night.air.land
-  tab = open_night(1, sharpness: 1.0)
-  tab.click("Cast off")
+  tab = cast_off(open_small(1, sharpness: 1.0))
   tab.press("p")
   wait(500ms)
-  her = Place { spot: land.home(), height: F64(visits.height(tab)) }
+  her = Place { spot: land.home(), height: F64(height(tab)) }
   camera = Camera.following(land, her, Gaze {}, 960.0, 540.0)
 
   // The first is the Fair that's third on her list. The second is the far ferry.
@@ -99,8 +98,7 @@ test "a suggested sight has a signpost over it, and another sight doesn't" {
 }
 
 test "the hill behind the camera isn't painted over the sky, when she looks up from a valley" {
-  tab = open_night(16)
-  tab.click("Cast off")
+  tab = cast_off(open_small(16))
   tab.type("Height to fly at", "60")
   wait(3s)
   tab.press("p")
@@ -119,8 +117,7 @@ test "the hill behind the camera isn't painted over the sky, when she looks up f
 
 // Night 42, paused after she has cast off and risen for this many real seconds.
 fn paused_on_night_42(seconds: Int) -> (BrowserTab, Outing) {
-  tab = open_at_720p("/?night=42")
-  tab.click("Cast off")
+  tab = cast_off(open("/?night=42"))
   wait(1s * seconds)
   tab.press("p")
   tab.resize(1280, 720)
@@ -173,7 +170,7 @@ test "a signpost that's between her and the camera is painted over her envelope"
   pose = Pose { time: 0.0, helm: :trial, gaze, turning: none, is_hurrying: false }
   diary = voyage.diary else panic("she has cast off")
   flight = Kept { serial: 1, night: 42, diary, pose, outcome: Outcome(voyage.outing) }
-  tab = open_at_720p("/?night=42", sharpness: 1.0)
+  tab = open("/?night=42", sharpness: 1.0)
   tab.store(:local, "flight", flight.text())
   tab.reload()
   wait(1s)

@@ -1,5 +1,5 @@
 import test_tabs { BrowserTab, css, wait }
-import ./visits { open_at_720p, wait_for_log }
+import ./testing/tabs { cast_off, open, wait_for_log }
 
 with test_tabs
 
@@ -19,8 +19,7 @@ fn are_apart(tab: BrowserTab, map: Str) -> Bool {
 }
 
 test "just after casting off, N, H and each number can be read on the round map" {
-  tab = open_at_720p("/?night=42")
-  tab.click("Cast off")
+  tab = cast_off(open("/?night=42"))
   wait(4s)
   expect tab.texts(css(".dial .pin")).sorted() == ["1", "2", "3", "4", "5", "6", "H"]
   expect are_apart(tab, ".dial")
@@ -31,7 +30,7 @@ test "just after casting off, N, H and each number can be read on the round map"
 
 test "on the trial flight H can be read at 21:46, and the log's map shows both H and X" {
   set_time_limit(10m)
-  tab = open_at_720p("/?night=42")
+  tab = open("/?night=42")
   tab.click("Ride the trial flight")
   tab.click("Hurry")
   wait(69s)

@@ -1,6 +1,6 @@
 import test_tabs { BrowserTab, css, wait }
 import ./night { Night }
-import ./visits { land, open_night }
+import ./testing/tabs { cast_off, land, open_small }
 
 with test_tabs
 
@@ -11,7 +11,7 @@ fn night_shown(tab: BrowserTab) -> NightNumber {
 
 test "the address chooses the night, and one that's no night's gets tonight" {
   set_time_limit(120s)
-  tab = open_night(365)
+  tab = open_small(365)
   expect night_shown(tab) == 365
   tab.visit("/")
   tonight = night_shown(tab)
@@ -22,13 +22,12 @@ test "the address chooses the night, and one that's no night's gets tonight" {
 
   tab.close()
   wait(24h)
-  later = open_night(0)
+  later = open_small(0)
   expect night_shown(later) == tonight % 9999 + 1
 }
 
 test "another night has its own sights, and its link and address both name it" {
-  tab = open_night(1)
-  tab.click("Cast off")
+  tab = cast_off(open_small(1))
   land(tab)
   tab.click("Another night")
   number = night_shown(tab)
@@ -46,7 +45,7 @@ fn winds_shown(tab: BrowserTab) -> List<Text> { tab.texts(css(".welcome [aria-pr
 
 test "the address says which winds, or else they're steady just if it names a night" {
   set_time_limit(120s)
-  tab = open_night(42)
+  tab = open_small(42)
   for query in ["night=42", "night=42&winds=steady", "winds=steady", "night=42&winds=wild"] {
     tab.visit("/?" + query)
     expect winds_shown(tab) == ["Steady winds"]
@@ -61,7 +60,7 @@ test "the address says which winds, or else they're steady just if it names a ni
 test "her choice of winds is in the address and the link, and lasts through other flights" {
   set_time_limit(120s)
   winds = each(Winds.all)
-  tab = open_night(42)
+  tab = open_small(42)
   tab.click("Turning winds")
   tab.click(winds.title)
   tab.click("Copy link")

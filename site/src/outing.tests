@@ -1,25 +1,17 @@
 // The proofs end at the Outing. These tests follow it the rest of the way, to what's on the screen,
 // on nights other than the first.
-import test_tabs { BrowserTab, css, open_blank_tab, wait }
+import test_tabs { BrowserTab, css, wait }
 import ./camera { Cover, Gaze }
 import ./dice { NightNumber }
 import ./helm { Helm }
 import ./markers { Mark }
 import ./paint/weather
 import ./vector { Vector }
-import ./visits { drag_round }
+import ./testing/tabs { cast_off, drag_round, layers, open }
 import ./wind
 import ./words
 
 with test_tabs
-
-fn open_at(number: NightNumber, width: Int, height: Int, frame_rate: Int = 2) -> BrowserTab {
-  tab = open_blank_tab()
-  tab.resize(width, height, pixel_ratio: 0.25)
-  tab.set_frame_rate(frame_rate)
-  tab.visit("/?night={number}")
-  tab
-}
 
 fn brightness(tab: BrowserTab, x: F64, y: F64) -> Int {
   color = tab.color_at(css(".scene"), x, y)
@@ -61,7 +53,7 @@ test "another balloon is painted where this night's wind has taken it, even betw
   night = Night(25)
   start = Fleet(25, night.air).companions[0].balloon.place
   camera = camera_at_launch(night, 2000.0, 1400.0)
-  tab = open_at(25, 2000, 1400, frame_rate: 8)
+  tab = open("/?night=25", size: (2000, 1400), frame_rate: 8)
   wait(1s)
   tab.resize(2000, 1400)
   for seconds in [11.25, 12.5, 13.75, 15.0] {
@@ -75,7 +67,7 @@ test "whenever and however she casts off, no balloon jumps, and each goes on wit
   (frames_waited, is_riding) = (each(1..=4), each(false, true))
   night = Night(25)
   start = Fleet(25, night.air).companions[0].balloon.place
-  tab = open_at(25, 2000, 1400, frame_rate: 8)
+  tab = open("/?night=25", size: (2000, 1400), frame_rate: 8)
   wait(125ms * frames_waited)
   tab.click(if is_riding { "Ride the trial flight" } else { "Cast off" })
 
@@ -121,7 +113,7 @@ test "the smoke on the screen thickens and thins as this night's puffs go by" {
   night = Night(68)
   (camera, trail) = (camera_at_launch(night, 960.0, 540.0), night.markers.smoke[0])
   points = List.filled_by(24, i => camera.project(trail.places[75 + 3 * i]))
-  tab = open_at(68, 960, 540)
+  tab = open("/?night=68", size: (960, 540))
   tab.resize(960, 540)
   wait(1s)
   before = points.map(point => brightness(tab, point.x, point.y))
@@ -152,8 +144,7 @@ test "as she climbs and turns, the chart on the screen has just what she has flo
   (number, width, height) = each((68, 800, 600), (7255, 1280, 720), (365, 390, 844), (12, 844, 390))
   night = Night(NightNumber(number))
   (air, sights) = (night.air, night.county.sights)
-  tab = open_at(night.number, width, height, frame_rate: 4)
-  tab.click("Cast off")
+  tab = cast_off(open("/?night={night.number}", size: (width, height), frame_rate: 4))
   tab.key_down("right")
 
   // This follows the flight without an Outing, a Flight or a Fleet's marks.
@@ -190,17 +181,17 @@ test "as she climbs and turns, the chart on the screen has just what she has flo
       if camera.sees(air.land, mark) { known.add(wind.layer_at(mark.place.height)) }
     }
 
-    layers = Layer.all.reversed().filter(layer => known.has(layer))
-    expect tab.texts(css(".gauge li b")) == layers.map(layer => "{layer.title}")
+    charted = Layer.all.reversed().filter(layer => known.has(layer))
+    expect layers(tab) == charted.map(layer => "{layer.title}")
     expect tab.texts(css(".gauge .heading"))
-      == layers.map(layer => "{words.heading(layer, air.wind_in(layer, her.place.spot, 0))}")
+      == charted.map(layer => "{words.heading(layer, air.wind_in(layer, her.place.spot, 0))}")
   }
 
   expect known.size >= 4
 }
 
 test "on night 68 at 800 by 600, the Hilltop breeze is read from smoke that's clear of the chart" {
-  tab = open_at(68, 800, 600)
+  tab = open("/?night=68", size: (800, 600))
   tab.resize(800, 600)
   tab.click("Cast off")
   wait(1s)
@@ -217,20 +208,20 @@ test "on night 68 at 800 by 600, the Hilltop breeze is read from smoke that's cl
 }
 
 test "smoke beneath a notice isn't charted until the notice is gone" {
-  tab = open_at(1, 390, 644)
+  tab = open("/?night=1", size: (390, 644))
   tab.click("Copy link")
   tab.click("Cast off")
   tab.press("p")
   wait(1s)
-  expect tab.count(css(".toast")) == 1 and not tab.texts(css(".gauge li b")).has("Low drift")
+  expect tab.count(css(".toast")) == 1 and not layers(tab).has("Low drift")
   wait(6s)
-  expect tab.count(css(".toast")) == 0 and tab.texts(css(".gauge li b")).has("Low drift")
+  expect tab.count(css(".toast")) == 0 and layers(tab).has("Low drift")
 }
 
 test "the pennant on the village church is painted on the downwind side of its pole" {
   night = Night(NightNumber(each(25, 68)))
   (camera, top) = (camera_at_launch(night, 1280.0, 720.0), night.markers.flags[1].top)
-  tab = open_at(night.number, 1280, 720)
+  tab = open("/?night={night.number}")
   tab.resize(1280, 720)
   wait(500ms)
   for (meters, is_cloth) in [(10.0, true), (-10.0, false)] {
@@ -257,7 +248,7 @@ test "on night 42, casting off late in a second doesn't set another balloon back
   (x, y) = (basket.x, basket.y - 53.0 * basket.scale)
 
   // Each frame is a tenth of a second, in which the wind takes it 0.04 pixels to the right.
-  tab = open_at(42, 1280, 720, frame_rate: 100)
+  tab = open("/?night=42", frame_rate: 100)
   tab.resize(1280, 720)
   wait(90ms)
   before = middle_of_glow(tab, x, y)
@@ -295,14 +286,13 @@ test "late in a second, a balloon marks the wind where it's painted, and not whe
     expect camera.sees(night.air.land, Mark { marker: :balloon(index), place: spot }) == is_inside
   }
 
-  tab = open_at(42, 1280, 720)
-  tab.click("Cast off")
+  tab = cast_off(open("/?night=42"))
   wait(6s)
   tab.set_frame_rate(16)
   wait(190ms)
   tab.press("p")
-  expect not tab.texts(css(".gauge li b")).has(title)
+  expect not layers(tab).has(title)
   drag_round(tab, bearing)
   wait(125ms)
-  expect tab.texts(css(".gauge li b")).has(title) == is_painted_inside
+  expect layers(tab).has(title) == is_painted_inside
 }

@@ -1,9 +1,9 @@
 import test_tabs { BrowserTab, css, wait }
 import ./balloon { Height }
 import ./camera { Camera, Gaze }
-import ./visits {
-  cast_off_in_sight_of_a_balloon, come_back_to, fly_until, land, open_at_720p, spy_on,
-  turning_voyage, wait_for_log,
+import ./testing/tabs {
+  cast_off, come_back_to, fly_until, land, open, open_in_sight_of_a_balloon, spy_on, turning_voyage,
+  wait_for_log,
 }
 import ./voyage { Voyage }
 
@@ -12,7 +12,7 @@ with test_tabs
 // She climbs to 240 meters, in the Hilltop breeze, and is told to land after 200 seconds. Smoke
 // shows her the Low drift, and a balloon the Middle drift.
 fn after_a_short_flight() -> BrowserTab {
-  tab = cast_off_in_sight_of_a_balloon()
+  tab = cast_off(open_in_sight_of_a_balloon())
   wait(1s)
   tab.click("Hurry")
   wait(4750ms)
@@ -79,8 +79,7 @@ fn checked_scale(tab: BrowserTab) -> Text {
 }
 
 test "the map of a very short flight has a shorter scale, which fits it" {
-  tab = open_at_720p("/?night=7")
-  tab.click("Cast off")
+  tab = cast_off(open("/?night=7"))
   wait(3s)
   land(tab)
   expect checked_scale(tab) == "500 m"

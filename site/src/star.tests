@@ -4,9 +4,9 @@ import ./dice { NightNumber }
 import ./flight { Flight }
 import ./glimpses { Glimpses }
 import ./night { Night }
-import ./visits {
-  choose, come_back_to, fly_until, goal_rows, open_at_720p, spy_on, starred, turning_voyage,
-  wait_for_log,
+import ./testing/tabs {
+  cast_off, choose, come_back_to, fly_until, goal_rows, layers, open, spy_on, starred,
+  turning_voyage, wait_for_log,
 }
 import ./wind { Air }
 
@@ -134,8 +134,7 @@ test "a flight on any night starts with the valley air's line, for the star to g
 
 // The rest is what the page shows, on night 42.
 fn paused_at_21_05(winds: Winds) -> BrowserTab {
-  tab = open_at_720p("/?night=42&winds={winds.name}")
-  tab.click("Cast off")
+  tab = cast_off(open("/?night=42&winds={winds.name}"))
   tab.type("Height to fly at", "655")
   tab.click("Hurry")
   wait(7500ms)
@@ -176,7 +175,7 @@ test "the star keeps up with the trial flight, which ends as it did, with none i
     with test_tabs {
   set_time_limit(10m)
   stops = Night(42).suggestions()
-  tab = open_at_720p("/?night=42")
+  tab = open("/?night=42")
   tab.click("Ride the trial flight")
   expect has_no_star(tab) and tab.has_text(css(".advice"), "repeating the trial flight")
   cases: List<(Size, Text, Text, List<Text>)> = [
@@ -331,10 +330,9 @@ fn has_no_star(tab: BrowserTab) -> Bool {
 test "with only the valley air charted and her goal to the north, the pilot says that no wind will do"
     with test_tabs {
   set_time_limit(5m)
-  tab = open_at_720p("/?night=45")
-  tab.click("Cast off")
+  tab = cast_off(open("/?night=45"))
   wait(2s)
-  expect tab.texts(css(".gauge li b")) == ["Valley air"] and has_no_star(tab)
+  expect layers(tab) == ["Valley air"] and has_no_star(tab)
   expect says_no_wind_goes_toward(tab, "Rookstow Ferry")
   for (width, tall) in [(390, 800), (844, 390), (1280, 720)] {
     tab.resize(width, tall, pixel_ratio: 0.25)
@@ -354,10 +352,9 @@ test "with only the valley air charted and her goal to the north, the pilot says
 
 test "no line has the star while none leads toward her goal, even after a reload" with test_tabs {
   set_time_limit(5m)
-  tab = open_at_720p("/?night=42")
-  tab.click("Cast off")
+  tab = cast_off(open("/?night=42"))
   expect becomes_true(61s, () => tab.is_visible("21:10"))
-  expect tab.texts(css(".gauge li b")) == ["Low drift", "Hilltop breeze", "Valley air"]
+  expect layers(tab) == ["Low drift", "Hilltop breeze", "Valley air"]
   expect has_no_star(tab) and says_no_wind_goes_toward(tab, "Kingsstow Stones")
   tab.click("Pause")
   tab.reload()

@@ -1,16 +1,12 @@
-import test_tabs { BrowserTab, css, open_blank_tab, wait }
+import test_tabs { BrowserTab, css, wait }
 import ./pilot { order_for }
 import ./wind { Layer }
-import ./visits { goal_rows, height, wait_for_log }
+import ./testing/tabs { goal_rows, height, is_on, layers, open, wait_for_log }
 
 with test_tabs
 
-fn cast_off_on_a_phone() -> BrowserTab {
-  tab = open_blank_tab()
-  tab.add_touch_screen()
-  tab.resize(390, 800, pixel_ratio: 0.25)
-  tab.set_frame_rate(2)
-  tab.visit("/?night=42")
+fn flying_on_a_phone(night: Int = 42) -> BrowserTab {
+  tab = open("/?night={night}", size: (390, 800), has_touch: true)
   tab.tap("Cast off")
   tab
 }
@@ -21,11 +17,9 @@ fn tap_with_second_finger(tab: BrowserTab, target: Str) {
   tab.finger_up(finger: 2)
 }
 
-fn is_on(tab: BrowserTab, label: Str) -> Bool { tab.attribute(label, "aria-pressed") == "true" }
-
 test "she lands if she taps Land while another finger holds Rise" {
   set_time_limit(5m)
-  tab = cast_off_on_a_phone()
+  tab = flying_on_a_phone()
   wait(16s)
   expect height(tab) == 240
   tab.finger_down("Rise", 20.0, 20.0)
@@ -42,7 +36,7 @@ test "she lands if she taps Land while another finger holds Rise" {
 }
 
 test "she can pause, go on and choose a layer while a finger rests on the view" {
-  tab = cast_off_on_a_phone()
+  tab = flying_on_a_phone()
   tab.finger_down(css(".scene"), 150.0, 400.0)
   for is_paused in [true, false] {
     tap_with_second_finger(tab, "Pause")
@@ -80,9 +74,9 @@ fn check_each_button(tab: BrowserTab, tap: fn(Str)) {
     expect goal_rows(tab) == [place]
   }
 
-  layers = tab.texts(css(".gauge li b"))
-  expect layers.size >= 2
-  for layer in Layer.all.filter(layer => layers.has(layer.title)) {
+  charted = layers(tab)
+  expect charted.size >= 2
+  for layer in Layer.all.filter(layer => charted.has(layer.title)) {
     tap(css(".gauge li button", showing: layer.title))
     expect order_for(layer) is :hold(wanted) and tab.value("Height to fly at") == "{wanted}"
   }
@@ -92,7 +86,7 @@ fn check_each_button(tab: BrowserTab, tap: fn(Str)) {
   expect tab.is_visible("Land")
 
   // The rest are the two cords and the help.
-  expect tab.count(css("button")) == 3 + places.size + layers.size + 1 + 3
+  expect tab.count(css("button")) == 3 + places.size + charted.size + 1 + 3
   tap("How to fly")
   tab.scroll_by(css(".help"), 0.0, 2000.0)
   tap("Back to the basket")
@@ -102,7 +96,7 @@ fn check_each_button(tab: BrowserTab, tap: fn(Str)) {
 test "each button answers a tap once, whatever another finger is doing, and when none is" {
   set_time_limit(10m)
   (selector, slides) = each(grips)
-  tab = cast_off_on_a_phone()
+  tab = flying_on_a_phone()
   wait(7s)
   take_grip(tab, selector, slides)
   check_each_button(tab, target => tap_with_second_finger(tab, target))
@@ -113,7 +107,7 @@ test "each button answers a tap once, whatever another finger is doing, and when
 
 test "a layer or a height that she taps lets go of the cord that another finger holds" {
   set_time_limit(5m)
-  tab = cast_off_on_a_phone()
+  tab = flying_on_a_phone()
   wait(2s)
   take_grip(tab, each(".burn", ".vent"), false)
   is_layer = each(false, true)
@@ -132,7 +126,7 @@ test "a layer or a height that she taps lets go of the cord that another finger 
 test "a cord answers while another finger holds the other, which then pulls again" {
   set_time_limit(5m)
   (held, pressed, way) = each(("Sink", "Rise", 1), ("Rise", "Sink", -1))
-  tab = cast_off_on_a_phone()
+  tab = flying_on_a_phone()
   wait(10s)
   tab.finger_down(held, 20.0, 20.0)
   tab.finger_down(pressed, 20.0, 20.0, finger: 2)
@@ -144,7 +138,7 @@ test "a cord answers while another finger holds the other, which then pulls agai
 }
 
 test "a second finger that slides off a button, or is canceled, hasn't tapped it" {
-  tab = cast_off_on_a_phone()
+  tab = flying_on_a_phone()
   take_grip(tab, ".scene", false)
   tab.finger_down("Pause", 15.0, 15.0, finger: 2)
   tab.finger_move(css(".scene"), 150.0, 300.0, finger: 2)
@@ -155,9 +149,23 @@ test "a second finger that slides off a button, or is canceled, hasn't tapped it
 }
 
 test "two buttons that she taps together both answer, whichever finger she lifts first" {
-  tab = cast_off_on_a_phone()
+  tab = flying_on_a_phone()
   tab.finger_down("Pause", 15.0, 15.0, finger: 1)
   tab.finger_down("Hurry", 15.0, 15.0, finger: 2)
   for finger in each([1, 2], [2, 1]) { tab.finger_up(finger: finger) }
   expect is_on(tab, "Pause") and is_on(tab, "Hurry")
+}
+
+test "one finger can hold the burner while another looks around, and a canceled touch lets go" {
+  tab = flying_on_a_phone(night: 1)
+  tab.finger_down("Rise", 20.0, 20.0, finger: 1)
+  tab.finger_down(css(".scene"), 250.0, 300.0, finger: 2)
+  tab.finger_move(css(".scene"), 75.0, 300.0, finger: 2)
+  wait(3s)
+
+  // Dragging 175 of 390 pixels is a quarter turn, so north is to her left.
+  expect tab.attribute(css(".dial .north"), "x") == "-92"
+  tab.cancel_touch()
+  wait(8s)
+  expect 120 < height(tab) < 150
 }

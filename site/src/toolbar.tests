@@ -1,13 +1,13 @@
 import test_tabs { BrowserTab, becomes_true, css, role, wait }
 import ./night { Night }
-import ./visits { cast_off, height, open_night, wait_for_log }
+import ./testing/tabs { cast_off, height, open_small, wait_for_log }
 
 with test_tabs
 
 fn clock(tab: BrowserTab) -> Text { tab.texts(css(".clock"))[0] }
 
 test "a minute of the night takes six seconds, or a second and a half in a hurry" {
-  tab = cast_off(1)
+  tab = cast_off(open_small(1))
   wait(5s)
   expect clock(tab) == "21:00"
   wait(1500ms)
@@ -18,7 +18,7 @@ test "a minute of the night takes six seconds, or a second and a half in a hurry
 }
 
 test "while it's paused she hangs still, and what she turns to is charted all the same" {
-  tab = open_night(1)
+  tab = open_small(1)
   tab.key_down("left")
   wait(1s)
   tab.key_up("left")
@@ -37,7 +37,7 @@ test "while it's paused she hangs still, and what she turns to is charted all th
 }
 
 test "the help stops the night, and lets go of a key that was held" {
-  tab = cast_off(1)
+  tab = cast_off(open_small(1))
   tab.key_down("up")
   wait(2s)
   tab.click("How to fly")
@@ -51,7 +51,7 @@ test "the help stops the night, and lets go of a key that was held" {
 }
 
 test "the help explains the star, and on a steady night still fits a large window" {
-  tab = cast_off(1)
+  tab = cast_off(open_small(1))
   tab.resize(1280, 720, pixel_ratio: 0.25)
   tab.click("How to fly")
   expect tab.has_text(css(".help"), "The star is on the wind on your chart that points most nearly")
@@ -64,7 +64,7 @@ test "the help explains the star, and on a steady night still fits a large windo
 }
 
 test "a pull on the burner takes over from the trial flight" {
-  tab = open_night(1)
+  tab = open_small(1)
   tab.click("Ride the trial flight")
   wait(2s)
   expect tab.has_text(css(".advice"), "repeating the trial flight")
@@ -76,7 +76,7 @@ test "a pull on the burner takes over from the trial flight" {
 }
 
 test "sound is off until she asks for it, and the flight goes on with it" {
-  tab = cast_off(1)
+  tab = cast_off(open_small(1))
   expect tab.attribute("Sound", "aria-pressed") == "false"
   tab.click("Sound")
   wait(2s)
@@ -87,7 +87,7 @@ test "sound is off until she asks for it, and the flight goes on with it" {
 
 test "riding the trial flight passes every suggested sight, and ends at home" {
   set_time_limit(5m)
-  tab = open_night(1)
+  tab = open_small(1)
   night = Night(1)
   names = night.suggestions().map(stop => night.county.sights[stop.sight].name)
   tab.click("Ride the trial flight")

@@ -1,46 +1,55 @@
-// Steps that the page's tests share.
+// What the tests do in a browser's tab, and what they read back from it.
 import math { pi, tau }
 import test_tabs { BrowserTab, becomes_true, css, open_blank_tab, wait }
-import ./balloon { Order }
-import ./camera { Camera, Gaze }
-import ./kept { Kept, Outcome, Pose }
-import ./night { Night }
-import ./vector { Place, Vector }
-import ./voyage { Voyage }
-import ./wind { Layer, layer_at }
+import ../balloon { Order }
+import ../camera { Camera, Gaze }
+import ../kept { Kept, Outcome, Pose }
+import ../night { Night }
+import ../vector { Place, Vector }
+import ../voyage { Voyage }
+import ../wind { Layer, layer_at }
 
-// Every frame has to be painted, so the tests ask for few of them, each of which is five
-// seconds of flight. They're coarse too, unless a test needs to read their pixels.
-pub fn open_night(number: Int, sharpness: F64 = 0.25) -> BrowserTab {
+// Every frame has to be painted, so the tests ask for few of them, each of which is five seconds of
+// flight. They're coarse too, unless a test needs to read their pixels.
+pub fn open(
+  address: Str,
+  size: (Int, Int) = (1280, 720),
+  sharpness: F64 = 0.25,
+  frame_rate: Int = 2,
+  has_touch: Bool = false,
+) -> BrowserTab {
   tab = open_blank_tab()
-  tab.resize(960, 540, pixel_ratio: sharpness)
-  tab.set_frame_rate(2)
-  tab.visit("/?night={number}")
-  wait(1s)
-  tab
-}
-
-pub fn open_at_720p(address: Str, sharpness: F64 = 0.25) -> BrowserTab {
-  tab = open_blank_tab()
-  tab.resize(1280, 720, pixel_ratio: sharpness)
-  tab.set_frame_rate(2)
+  if has_touch { tab.add_touch_screen() }
+  tab.resize(size.0, size.1, pixel_ratio: sharpness)
+  tab.set_frame_rate(frame_rate)
   tab.visit(address)
   tab
 }
 
-pub fn cast_off(number: Int) -> BrowserTab {
-  tab = open_night(number)
+// A steady night in a window of 960 by 540, after a second on the welcome screen.
+pub fn open_small(night: Int, sharpness: F64 = 0.25) -> BrowserTab {
+  tab = open("/?night={night}", size: (960, 540), sharpness: sharpness)
+  wait(1s)
+  tab
+}
+
+pub fn cast_off(tab: BrowserTab) -> BrowserTab {
   tab.click("Cast off")
   tab
 }
 
 // In this larger window on night 1, a balloon in the Middle drift is clear of the list of sights.
-pub fn cast_off_in_sight_of_a_balloon() -> BrowserTab {
-  tab = open_night(1)
+pub fn open_in_sight_of_a_balloon() -> BrowserTab {
+  tab = open_small(1)
   tab.resize(1280, 720, pixel_ratio: 0.25)
-  tab.click("Cast off")
   tab
 }
+
+// The names on her chart, from the top down.
+pub fn layers(tab: BrowserTab) -> List<Text> { tab.texts(css(".gauge li b")) }
+
+// Whether a button of the toolbar is pressed.
+pub fn is_on(tab: BrowserTab, label: Str) -> Bool { tab.attribute(label, "aria-pressed") == "true" }
 
 pub fn height(tab: BrowserTab) -> Int {
   shown = tab.texts(css(".height"))[0]
@@ -124,7 +133,7 @@ pub fn come_back_to(voyage: Voyage, gaze: Gaze = Gaze {}) -> BrowserTab {
     outcome: Outcome(voyage.outing),
   }
 
-  tab = open_at_720p("/?night=42&winds=turning")
+  tab = open("/?night=42&winds=turning")
   tab.store(:local, "flight", flight.text())
   tab.reload()
   tab
