@@ -1,6 +1,7 @@
 import ./balloon { Height }
 import ./dice { NightNumber }
 import ./log { Log }
+import ./testing/voyages { trial_orders }
 
 // Each new thing that the pilot says, over a flight with these orders.
 fn all_said(night: Night, orders: [Order], has_star: Bool = true) -> List<Advice> {
@@ -30,14 +31,14 @@ test "someone who's blown west is sent back to the river" {
 
 test "someone who has seen every suggested sight is guided home" {
   night = Night(1)
-  said = all_said(night, (night.tour else panic("there's no tour")).orders)
+  said = all_said(night, trial_orders(night))
   expect said.filter(words => words is :ride_home | :land_here | :landing)
     == [:ride_home, :land_here, :landing]
 }
 
 test "while no line has a star, only landing and midnight come before saying so" {
   night = Night(1)
-  tour = (night.tour else panic("there's no tour")).orders
+  tour = trial_orders(night)
   expect all_said(night, tour, has_star: false) == [:find_a_wind, :land_here, :landing]
   expect all_said(night, List.filled(11_000, Order.hold(60)), has_star: false)
     == [:find_a_wind, :out_of_gas]
@@ -45,7 +46,7 @@ test "while no line has a star, only landing and midnight come before saying so"
 
 test "once she has drifted past the launch field, the valley air isn't offered as the way to it" {
   night = Night(1)
-  orders = (night.tour else panic("there's no tour")).orders.filter(order => order != :land)
+  orders = trial_orders(night).filter(order => order != :land)
   var flight = Flight(night.air)
   for order in orders + List.filled(150, Order.hold(80)) {
     flight.advance(night.air, night.county.sights, order)
@@ -63,7 +64,7 @@ fn title_if_she_lands(night: Night, take flight: Flight) -> Text {
 
 // She flies the tour, but comes down the last of the valley at this height and doesn't land.
 fn check_the_place_to_land(night: Night, last_order: Order) {
-  orders = (night.tour else panic("there's no tour")).orders.filter(order => order != :land)
+  orders = trial_orders(night).filter(order => order != :land)
   var flight = Flight(night.air), chances = 0
   for order in orders[..orders.size - 100] + List.filled(300, last_order) {
     flight.advance(night.air, night.county.sights, order)

@@ -1,10 +1,10 @@
 // What the page shows of the changes, on night 42. The first turns the High drift from 320 degrees
 // to 265, and the Middle drift the other way.
 import test_tabs { BrowserTab, css, role, wait }
-import ./camera { Camera, Gaze, Point }
-import ./testing/tabs {
-  come_back_to, drag_round, fly_until, open, spy_on, turning_voyage, wait_for_log,
-}
+import ./camera { Gaze, Point }
+import ./night { Night }
+import ./testing/tabs { come_back_to, drag_round, open, wait_for_log }
+import ./testing/voyages { camera_of, fly_until, set_off, spy_on }
 import ./voyage { Voyage }
 import ./wind { Layer, layer_at }
 
@@ -75,7 +75,7 @@ test "the change comes with a notice at 21:10 by her clock, however long she wai
 // She climbs to the Moon road, and the only marker that she sees is in the Middle drift at
 // 21:03:30.
 fn climbed_until(second: Size) -> Voyage {
-  var voyage = turning_voyage()
+  var voyage = set_off(Night(42, winds: :turning))
   fly_until(edit voyage, 210, :hold(655))
   spy_on(edit voyage, :middle)
   fly_until(edit voyage, second, :hold(655))
@@ -124,17 +124,13 @@ test "a line's question mark is inside its band, and clear of its arrow, in each
   }
 }
 
-fn camera_of(voyage: Voyage, gaze: Gaze) -> Camera {
-  Camera.following(voyage.outing.night.air.land, voyage.outing.her_place(0.0), gaze, 1280.0, 720.0)
-}
-
 // A way to look that shows smoke in this layer, well clear of the instruments, and where that is on
 // the screen.
 fn facing_smoke(voyage: Voyage, layer: Layer) -> (Gaze, Point) {
   marks = voyage.outing.markers(0.0).marks().filter(mark => layer_at(mark.place.height) == layer)
   for degrees in 0..360 by 10 {
     gaze = Gaze { bearing: F64(degrees).to_radians(), tilt: 0.0 }
-    camera = camera_of(voyage, gaze)
+    camera = camera_of(voyage.outing, gaze: gaze)
     mark = marks.first_where(mark => camera.sees(voyage.outing.night.air.land, mark)) else continue
     point = camera.project(mark.place)
     if mark.marker == :smoke and 400.0 < point.x < 900.0 and point.y < 590.0 {

@@ -5,6 +5,7 @@ import ./county { County }
 import ./fleet { Fleet }
 import ./markers { Markers }
 import ./night { Night }
+import ./testing/voyages { camera_behind }
 
 fn Flight.fly(edit self, air: Air, order: Order, seconds: Int) {
   for _ in 0..seconds {
@@ -12,25 +13,21 @@ fn Flight.fly(edit self, air: Air, order: Order, seconds: Int) {
   }
 }
 
-fn Flight.layers(self, air: Air) -> List<Layer> {
+fn Flight.charted(self, air: Air) -> List<Layer> {
   @chart(air, Glimpses()).map(reading => reading.layer)
-}
-
-fn Flight.camera(self, air: Air, gaze: Gaze) -> Camera {
-  Camera.following(air.land, @balloon.place, gaze, 1280.0, 720.0)
 }
 
 test "the chart starts with the valley air, and gains each layer that she climbs into" {
   air = Air(1)
   var flight = Flight(air)
-  expect flight.layers(air) == [:valley]
+  expect flight.charted(air) == [:valley]
   flight.fly(air, :hold(300), 200)
-  expect flight.layers(air) == [:valley, :hilltop, :low]
+  expect flight.charted(air) == [:valley, :hilltop, :low]
   expect flight.chart(air, Glimpses()).sum(reading => reading.seconds_flown) == 201
 
   // Nothing is forgotten on the way down.
   flight.fly(air, :land, 600)
-  expect flight.layers(air) == [:valley, :hilltop, :low]
+  expect flight.charted(air) == [:valley, :hilltop, :low]
 }
 
 test "a balloon charts its layer once she turns to it, and only its layer" {
@@ -38,10 +35,12 @@ test "a balloon charts its layer once she turns to it, and only its layer" {
   var flight = Flight(air)
   place = Place { spot: air.land.home() + Vector { y: 1200.0 }, height: 500.0 }
   marks = [Mark { marker: :balloon(3), place }]
-  flight.look(air, flight.camera(air, Gaze { bearing: 3.0 }), marks)
-  expect flight.layers(air) == [:valley]
+  flight.look(air, camera_behind(air, flight.balloon.place, Gaze { bearing: 3.0 }), marks)
+  expect flight.charted(air) == [:valley]
 
-  for _ in 0..2 { flight.look(air, flight.camera(air, Gaze {}), marks) }
+  for _ in 0..2 {
+    flight.look(air, camera_behind(air, flight.balloon.place, Gaze {}), marks)
+  }
 
   expect flight.sightings.size == 1
   expect flight.chart(air, Glimpses())[1..] == [
@@ -55,10 +54,10 @@ test "a balloon that's wholly behind her own isn't charted until she turns" {
   flight.fly(air, :hold(240), 200)
   place = Place { spot: flight.balloon.place.spot + Vector { y: 1100.0 }, height: 290.0 }
   marks = [Mark { marker: :balloon(3), place }]
-  flight.look(air, flight.camera(air, Gaze {}), marks)
-  expect flight.layers(air) == [:valley, :hilltop]
-  flight.look(air, flight.camera(air, Gaze { bearing: 0.2 }), marks)
-  expect flight.layers(air) == [:valley, :hilltop, :low]
+  flight.look(air, camera_behind(air, flight.balloon.place, Gaze {}), marks)
+  expect flight.charted(air) == [:valley, :hilltop]
+  flight.look(air, camera_behind(air, flight.balloon.place, Gaze { bearing: 0.2 }), marks)
+  expect flight.charted(air) == [:valley, :hilltop, :low]
 }
 
 test "the trial flight's orders take her past every suggested sight, at the same seconds" {
@@ -93,12 +92,12 @@ test "the chart agrees with a plain record of every height flown and every mark 
       :turn(by) => gaze = gaze.turned(F64(by), 0.0)
     }
 
-    camera = flight.camera(air, gaze)
+    camera = camera_behind(air, flight.balloon.place, gaze)
     flight.look(air, camera, marks)
     heights.extend(marks.filter(mark => camera.sees(air.land, mark)).map(mark => mark.place.height))
   }
 
   heights.extend(flight.track.map(place => place.height))
   known = Layer.all.filter(layer => heights.any(height => layer.bottom <= height < layer.top))
-  expect flight.layers(air) == known
+  expect flight.charted(air) == known
 }

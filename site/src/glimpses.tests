@@ -2,8 +2,8 @@ import ./balloon { Height }
 import ./camera { Gaze }
 import ./flight { Reading }
 import ./night { Night }
+import ./testing/voyages { camera_behind, fly_until, set_off }
 import ./vector { Place }
-import ./voyage { Voyage }
 
 // On night 42, the change at 21:10 turns the High drift from 320 degrees to 265, and the Middle
 // drift the other way. She's in the Hilltop breeze, and sees only the balloons that she's shown.
@@ -21,7 +21,7 @@ fn Watch.fly_until(edit self, second: Size) {
 fn Watch.see(edit self, height: F64, second: Size) {
   @fly_until(second)
   her = @flight.balloon.place
-  camera = Camera.following(@air.land, her, Gaze {}, 1280.0, 720.0)
+  camera = camera_behind(@air, her, Gaze {})
   place = Place { spot: her.spot + Vector { x: 400.0, y: 900.0 }, height }
   marks = [Mark { marker: :balloon(0), place }]
   expect camera.sees(@air.land, marks[0])
@@ -76,9 +76,8 @@ data Leg { height: Height, seconds: u8, turn: u8 }
 
 test "the chart agrees with a plain record of every reading" (legs: [Leg; 12]) {
   set_time_limit(120s)
-  var voyage = Voyage(Night(42, winds: :turning)), readings = List<(Layer, Size)>()
+  var voyage = set_off(Night(42, winds: :turning)), readings = List<(Layer, Size)>()
   air = voyage.outing.night.air
-  voyage.launch(0.0)
   for leg in [Leg { height: 400, seconds: 250, turn: 0 }; 2][..] + legs {
     for _ in 0..leg.seconds {
       voyage.advance(:hold(leg.height))
@@ -89,7 +88,7 @@ test "the chart agrees with a plain record of every reading" (legs: [Leg; 12]) {
 
     now = voyage.outing.flight.seconds()
     her = voyage.outing.her_place(0.5)
-    camera = Camera.following(air.land, her, Gaze { bearing: F64(leg.turn) }, 1280.0, 720.0)
+    camera = camera_behind(air, her, Gaze { bearing: F64(leg.turn) })
     voyage.look(camera, 0.5)
     for mark in voyage.outing.markers(0.5).marks() + voyage.outing.fleet.marks(air, now, 0.5) {
       if camera.sees(air.land, mark) { readings.push((layer_at(mark.place.height), now)) }

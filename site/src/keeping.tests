@@ -4,10 +4,10 @@ import ./balloon { Balloon, Height }
 import ./camera { Camera, Gaze }
 import ./kept { Pose }
 import ./night { Night }
-import ./voyage { Voyage }
 import ./testing/tabs {
   cast_off, choose, drag_round, height, is_on, land, layers, open, open_small, wait_for_log,
 }
+import ./testing/voyages { kept_of, set_off }
 
 with test_tabs
 
@@ -373,19 +373,17 @@ test "the welcome screen shows every choice, and keeps its words off her envelop
 
 test "the longest flight, with a new order every second, comes back and is kept to its end" {
   set_time_limit(5m)
-  var voyage = Voyage(Night(42))
-  voyage.launch(0.0)
+  var voyage = set_off(Night(42))
   for second in 0..10_790 {
     voyage.advance(:hold(Height(40 + second / 3 % 600 + second % 2 * 9)))
   }
 
   pose = Pose { time: 10_790.0, helm: :own(:land), gaze: Gaze {}, turning: none, is_hurrying: true }
-  diary = voyage.diary else panic("she has cast off")
-  flight = Kept { serial: 1, night: 42, diary, pose, outcome: Outcome(voyage.outing) }
+  flight = kept_of(voyage, pose)
   tab = open("/?night=7")
   tab.store(:local, storage_key, flight.text())
   tab.click("Back to your last flight")
-  expect tab.is_visible("23:59") and diary.steps.size == 10_790
+  expect tab.is_visible("23:59") and flight.diary.steps.size == 10_790
   tab.click("Pause")
   wait_for_log(tab)
   log = tab.texts(css("article"))
@@ -488,15 +486,15 @@ test "looking around in a paused window doesn't replace what she has flown since
 }
 
 type Side = left | right
-type Deed = fly(is_long: Bool) | look | ask(Height) | land | reload
+type Move = fly(is_long: Bool) | look | ask(Height) | land | reload
 
 fn shown(tab: BrowserTab) -> List<Text> {
   if tab.count(css("article")) == 1 { tab.texts(css("article")) } else { instruments(tab) }
 }
 
-// Each deed ends with the window paused or landed.
-fn do(tab: BrowserTab, deed: Deed) {
-  match deed {
+// Each move ends with the window paused or landed.
+fn make(tab: BrowserTab, move: Move) {
+  match move {
     :fly(is_long) => {
       tab.click("Pause")
       wait(if is_long { 1500ms } else { 500ms })
@@ -519,27 +517,27 @@ fn do(tab: BrowserTab, deed: Deed) {
 }
 
 // A window is behind once she has flown on in the other, until she flies on in it or reloads it.
-fn check_what_is_kept(deeds: [(Side, Deed)]) {
+fn check_what_is_kept(moves: [(Side, Move)]) {
   first = cast_off(open("/?night=42"))
   wait(500ms)
   first.click("Pause")
   wait(500ms)
   tabs = [first, open("/?night=42")]
   var owed = shown(first), behind: Side? = none, has_landed = false
-  for (side, deed) in deeds {
+  for (side, move) in moves {
     tab = tabs[Int(side)]
-    if tab.count(css("article")) == 1 and deed != :reload { continue }
+    if tab.count(css("article")) == 1 and move != :reload { continue }
     before = tab.stored(:local, storage_key)
-    do(tab, deed)
-    if deed == :reload {
+    make(tab, move)
+    if move == :reload {
       expect shown(tab) == owed
       if behind == side { behind = none }
-    } else if has_landed or (behind == side and deed is :look | :ask(_)) {
+    } else if has_landed or (behind == side and move is :look | :ask(_)) {
       expect tab.stored(:local, storage_key) == before
     } else {
       owed = shown(tab)
-      has_landed = deed == :land
-      if deed is :fly(_) {
+      has_landed = move == :land
+      if move is :fly(_) {
         behind = if side == :left { :right } else { :left }
       }
     }
@@ -555,11 +553,11 @@ test "whatever she does in two windows, she comes back to the one that she last 
   var rng = random.new(each(1..=3))
   check_what_is_kept(List.filled_by(30, i => {
     wanted = Height(40 + rng.below(100))
-    deeds: List<Deed> = [:fly(false), :fly(true), :look, :ask(wanted), :reload]
+    moves: List<Move> = [:fly(false), :fly(true), :look, :ask(wanted), :reload]
     if i == 22 or i == 24 {
-      (Side.all[i / 2 % 2], Deed.land)
+      (Side.all[i / 2 % 2], Move.land)
     } else {
-      (Side.all[rng.below(2)], deeds[rng.below(5)])
+      (Side.all[rng.below(2)], moves[rng.below(5)])
     }
   }))
 }

@@ -1,40 +1,14 @@
-import ./balloon { Order }
-import ./camera { Camera }
-
-type Deed = fly(Order, seconds: u8) | glance(turn: u8, share: u8)
-
-fn do(edit voyage: Voyage, deeds: [Deed]) {
-  for deed in deeds {
-    match deed {
-      :fly(order, seconds) => for _ in 0..seconds { voyage.advance(order) }
-      :glance(turn, share) => {
-        (land, time) = (voyage.outing.night.air.land, F64(share) / 257.0)
-        (her, gaze) = (voyage.outing.her_place(time), Gaze { bearing: F64(turn) })
-        voyage.look(Camera.following(land, her, gaze, 1280.0, 720.0), time)
-      }
-    }
-  }
-}
+import ./testing/voyages { Deed, do, kept_of, set_off }
 
 fn flown(waited: F64, deeds: [Deed], winds: Winds = :steady) -> Voyage {
-  var voyage = Voyage(Night(42, winds: winds))
-  for _ in 0..waited.floor().to_int_clamped() { voyage.advance(:land) }
-
-  voyage.launch(waited)
+  var voyage = set_off(Night(42, winds: winds), waited: waited)
   do(edit voyage, deeds)
   voyage
 }
 
-fn kept_of(voyage: Voyage, serial: Int = 5, time: F64 = 100.0 / 3.0) -> Kept {
+fn kept_mid_turn(voyage: Voyage, time: F64 = 100.0 / 3.0) -> Kept {
   turning = Turning { bearing: -0.1, briskness: 0.25 }
-  Kept {
-    serial,
-    night: 42,
-    winds: voyage.outing.night.air.winds,
-    diary: voyage.diary else panic("she has cast off"),
-    pose: Pose { time, helm: :trial, gaze: Gaze {}, turning, is_hurrying: true },
-    outcome: Outcome(voyage.outing),
-  }
+  kept_of(voyage, Pose { time, helm: :trial, gaze: Gaze {}, turning, is_hurrying: true })
 }
 
 test "a flight that's written down and read back is the same, and goes on the same" (
@@ -45,8 +19,8 @@ test "a flight that's written down and read back is the same, and goes on the sa
 ) {
   set_time_limit(120s)
   var left = flown(F64(waited) / 7.0, before, winds: winds)
-  :flight(kept) = read(kept_of(left).text()) else panic("it wasn't read")
-  expect kept == kept_of(left)
+  :flight(kept) = read(kept_mid_turn(left).text()) else panic("it wasn't read")
+  expect kept == kept_mid_turn(left)
   var back = kept.voyage(left.outing.night) else panic("it wasn't retraced")
   expect back == left
   do(edit left, after)
@@ -55,7 +29,7 @@ test "a flight that's written down and read back is the same, and goes on the sa
 }
 
 test "any character that's changed or cut off is noticed" {
-  text = kept_of(flown(0.0, [:glance(0, 0), :fly(:hold(240), 9)])).text()
+  text = kept_mid_turn(flown(0.0, [:glance(0, 0), :fly(:hold(240), 9)])).text()
   for at in 0..text.size {
     expect read(text[..at]) == :damaged
     expect read("{text[..at]}{if text[at] == '1' { 2 } else { 1 }}{text[at + 1..]}") == :damaged
@@ -65,7 +39,7 @@ test "any character that's changed or cut off is noticed" {
 }
 
 test "a diary that doesn't lead to the flight that she left is refused" {
-  kept = kept_of(flown(0.0, [:glance(0, 0), :fly(:hold(240), 9)]))
+  kept = kept_mid_turn(flown(0.0, [:glance(0, 0), :fly(:hold(240), 9)]))
   expect kept.voyage(Night(42)) is not none
   for steps in [kept.diary.steps[..1], kept.diary.steps[1..]] {
     expect Kept { ..kept, diary: Diary { ..kept.diary, steps } }.voyage(Night(42)) is none
@@ -73,7 +47,7 @@ test "a diary that doesn't lead to the flight that she left is refused" {
 }
 
 test "the page opens on a flight of its own night, or on one aloft if no night is named" {
-  (aloft, landed) = (kept_of(flown(0.0, [])), kept_of(flown(0.0, [:fly(:land, 9)])))
+  (aloft, landed) = (kept_mid_turn(flown(0.0, [])), kept_mid_turn(flown(0.0, [:fly(:land, 9)])))
   for kept in [aloft, landed] {
     expect kept.is_opened(42, :steady, 7) and kept.is_opened(none, :turning, 42)
     expect not kept.is_opened(7, :steady, 42) and not kept.is_opened(42, :turning, 42)
@@ -85,11 +59,11 @@ test "the page opens on a flight of its own night, or on one aloft if no night i
 test "a tab saves its own flight as it goes on, and only a new flight replaces a damaged one" {
   voyage = flown(0.0, [])
   (earlier_time, later_time) = each((1.0, 2.0), (2.0, 2.0), (2.0, 1.0))
-  earlier = Kept { ..kept_of(voyage, time: earlier_time), stint: 7 }
-  later = Kept { ..kept_of(voyage, time: later_time), stint: 8 }
+  earlier = Kept { ..kept_mid_turn(voyage, time: earlier_time), stint: 7 }
+  later = Kept { ..kept_mid_turn(voyage, time: later_time), stint: 8 }
   is_new = each(false, true)
   expect later.may_replace(:flight(earlier), is_new) and later.may_replace(:flight(later), is_new)
-  expect later.may_replace(:flight(Kept { ..later, serial: 4, stint: 9 }), is_new)
+  expect later.may_replace(:flight(Kept { ..later, serial: later.serial - 1, stint: 9 }), is_new)
   expect later.may_replace(:nothing, is_new)
   expect not earlier.may_replace(:flight(later), is_new)
   expect later.may_replace(:damaged, is_new) == is_new

@@ -1,4 +1,5 @@
 import ./balloon { Order }
+import ./testing/voyages { trial_orders }
 
 fn flown_by(night: Night, orders: [Order]) -> Flight {
   var flight = Flight(night.air)
@@ -11,7 +12,7 @@ fn flown_by(night: Night, orders: [Order]) -> Flight {
 
 test "the log of the trial flight has every suggested sight, and ends at home" {
   night = Night(1)
-  log = Log(night, flown_by(night, (night.tour else panic("there's no tour")).orders))
+  log = Log(night, flown_by(night, trial_orders(night)))
   names = night.suggestions().map(stop => night.county.sights[stop.sight].name)
   expect log.entries.map(entry => entry.title) == ["Cast off"] + names + ["Home again"]
   expect log.entries.map(entry => entry.label).join("") == "HabcdeX"
@@ -47,7 +48,7 @@ test "the chart says how she knows each layer" {
 
 test "the two ferries of night 42's trial flight have different sentences" {
   night = Night(42)
-  log = Log(night, flown_by(night, (night.tour else panic("there's no tour")).orders))
+  log = Log(night, flown_by(night, trial_orders(night)))
   ferries = log.entries.filter(entry => entry.title.ends_with("Ferry"))
   expect ferries.map(entry => entry.title) == ["Otterford Ferry", "Glimley Ferry"]
   expect ferries[0].note != ferries[1].note

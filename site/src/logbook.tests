@@ -1,7 +1,7 @@
 import test_tabs { becomes_true, css, wait }
-import ./testing/tabs {
-  cast_off, come_back_to, height, land, open_small, turning_voyage, wait_for_log,
-}
+import ./night { Night }
+import ./testing/tabs { cast_off, come_back_to, height, land, open_small, wait_for_log }
+import ./testing/voyages { set_off, trial_orders }
 
 with test_tabs
 
@@ -46,9 +46,9 @@ test "flying the night again starts from the ground, with a fresh chart and no h
 
 test "each sketch shows the church flag as it flew at the sketch's own moment" {
   set_time_limit(5m)
-  var voyage = turning_voyage()
+  var voyage = set_off(Night(42, winds: :turning))
   night = voyage.outing.night
-  for order in (night.tour else panic("there's no tour")).orders { voyage.advance(order) }
+  for order in trial_orders(night) { voyage.advance(order) }
 
   tab = come_back_to(voyage)
   wait(6s)

@@ -1,11 +1,10 @@
 import test_tabs { BrowserTab, css, wait }
 import ./camera { Gaze, Point }
-import ./kept { Kept, Outcome, Pose }
 import ./night { Night }
 import ./outing { Outing }
+import ./testing/tabs { cast_off, come_back_to, drag_round, height, open, open_small }
+import ./testing/voyages { camera_of, set_off, trial_orders }
 import ./vector { Vector }
-import ./testing/tabs { cast_off, drag_round, height, open, open_small }
-import ./voyage { Voyage }
 
 with test_tabs
 
@@ -129,10 +128,6 @@ fn paused_on_night_42(seconds: Int) -> (BrowserTab, Outing) {
   (tab, outing)
 }
 
-fn camera_of(outing: Outing, gaze: Gaze = Gaze {}) -> Camera {
-  Camera.following(outing.night.air.land, outing.her_place(0.0), gaze, 1280.0, 720.0)
-}
-
 // The middle of the disc of the signpost with this number.
 fn signpost(night: Night, camera: Camera, number: Int) -> Point {
   spot = night.county.sights[night.suggestions()[number - 1].sight].spot
@@ -156,9 +151,8 @@ test "her envelope hides the signposts that are behind it, and no others" {
 test "a signpost that's between her and the camera is painted over her envelope" {
   // The trial flight is low in the valley, and about to reach its last ferry. She looks back.
   night = Night(42)
-  (orders, stop) = ((night.tour else panic("there's no tour")).orders, night.suggestions()[5])
-  var voyage = Voyage(night)
-  voyage.launch(0.0)
+  (orders, stop) = (trial_orders(night), night.suggestions()[5])
+  var voyage = set_off(night)
   for order in orders[..stop.second - 2] { voyage.advance(order) }
 
   her = voyage.outing.her_place(0.0)
@@ -167,12 +161,7 @@ test "a signpost that's between her and the camera is painted over her envelope"
   disc = signpost(night, camera, 6)
   expect 0.4 < (camera.project(her).y - disc.y) / camera.her_size(her) < 0.9
 
-  pose = Pose { time: 0.0, helm: :trial, gaze, turning: none, is_hurrying: false }
-  diary = voyage.diary else panic("she has cast off")
-  flight = Kept { serial: 1, night: 42, diary, pose, outcome: Outcome(voyage.outing) }
-  tab = open("/?night=42", sharpness: 1.0)
-  tab.store(:local, "flight", flight.text())
-  tab.reload()
+  tab = come_back_to(voyage, gaze: gaze, sharpness: 1.0)
   wait(1s)
   expect is_lamp_colored(tab, disc.x + 6.0, disc.y)
 }

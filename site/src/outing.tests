@@ -6,8 +6,9 @@ import ./dice { NightNumber }
 import ./helm { Helm }
 import ./markers { Mark }
 import ./paint/weather
-import ./vector { Vector }
 import ./testing/tabs { cast_off, drag_round, layers, open }
+import ./testing/voyages { camera_behind }
+import ./vector { Vector }
 import ./wind
 import ./words
 
@@ -261,7 +262,7 @@ test "on night 42, casting off late in a second doesn't set another balloon back
 fn bearing_for(night: Night, her: Place, place: Place, x: F64) -> F64 {
   var bearing = (place.spot - her.spot).bearing()
   for _ in 0..40 {
-    camera = Camera.following(night.air.land, her, Gaze { bearing }, 1280.0, 720.0)
+    camera = camera_behind(night.air, her, Gaze { bearing })
     bearing += (camera.project(place).x - x) / 900.0
   }
 
@@ -281,7 +282,7 @@ test "late in a second, a balloon marks the wind where it's painted, and not whe
   start = Fleet(42, night.air).companions[index].balloon.place
   (began, painted) = (carried(night, start, 61.0), carried(night, start, 61.875))
   bearing = bearing_for(night, place, began.toward(painted, 0.5), 1024.0)
-  camera = Camera.following(night.air.land, place, Gaze { bearing }, 1280.0, 720.0)
+  camera = camera_behind(night.air, place, Gaze { bearing })
   for (spot, is_inside) in [(painted, is_painted_inside), (began, not is_painted_inside)] {
     expect camera.sees(night.air.land, Mark { marker: :balloon(index), place: spot }) == is_inside
   }

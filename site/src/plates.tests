@@ -1,10 +1,10 @@
 import test_tabs { BrowserTab, css, wait }
 import ./balloon { Height }
-import ./camera { Camera, Gaze }
+import ./night { Night }
 import ./testing/tabs {
-  cast_off, come_back_to, fly_until, land, open, open_in_sight_of_a_balloon, spy_on, turning_voyage,
-  wait_for_log,
+  cast_off, come_back_to, land, open, open_in_sight_of_a_balloon, wait_for_log,
 }
+import ./testing/voyages { fly_until, glance, set_off, spy_on }
 import ./voyage { Voyage }
 
 with test_tabs
@@ -87,7 +87,7 @@ test "the map of a very short flight has a shorter scale, which fits it" {
 
 test "however far she has drifted, the scale is on the map and true" {
   set_time_limit(5m)
-  var voyage = turning_voyage()
+  var voyage = set_off(Night(42, winds: :turning))
   fly_until(edit voyage, each(0, 20, 40, 60, 90, 600, 10_800), :hold(240))
   fly_until(edit voyage, 12_000, :land)
   tab = come_back_to(voyage)
@@ -103,7 +103,7 @@ fn grid_row(tab: BrowserTab, row: Int) -> List<Text> {
 
 // She stays beneath the High drift, and sees it marked only at 21:04 and 21:24.
 fn landed_at_21_28() -> Voyage {
-  var voyage = turning_voyage()
+  var voyage = set_off(Night(42, winds: :turning))
   for second in [240, 1440] {
     fly_until(edit voyage, second, :hold(325))
     spy_on(edit voyage, :high)
@@ -129,7 +129,7 @@ test "the log of turning winds has the time of each reading, and a grid of the c
 }
 
 test "the log gives a line that was in doubt at landing as she last read it" {
-  var voyage = turning_voyage()
+  var voyage = set_off(Night(42, winds: :turning))
   fly_until(edit voyage, 240, :hold(220))
   spy_on(edit voyage, :high)
   fly_until(edit voyage, 630, :hold(220))
@@ -144,7 +144,7 @@ test "the log gives a line that was in doubt at landing as she last read it" {
 }
 
 test "the log of turning winds doesn't speak of doubt if no line was in it" {
-  var voyage = turning_voyage()
+  var voyage = set_off(Night(42, winds: :turning))
   fly_until(edit voyage, 240, :hold(220))
   fly_until(edit voyage, 599, :land)
   tab = come_back_to(voyage)
@@ -159,14 +159,10 @@ test "the log of a steady night has no grid, and no times of reading" {
 
 // She gives a new order and looks somewhere else at every second.
 fn restless_night() -> Voyage {
-  var voyage = turning_voyage()
+  var voyage = set_off(Night(42, winds: :turning))
   for second in 0..10_790 {
     voyage.advance(:hold(Height(150 + second / 3 % 400 + second % 2 * 9)))
-    (land, her) = (voyage.outing.night.air.land, voyage.outing.her_place(0.0))
-    voyage.look(
-      Camera.following(land, her, Gaze { bearing: F64(second) / 7.0 }, 1280.0, 720.0),
-      0.0,
-    )
+    glance(edit voyage, F64(second) / 7.0)
   }
 
   voyage

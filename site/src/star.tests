@@ -5,9 +5,9 @@ import ./flight { Flight }
 import ./glimpses { Glimpses }
 import ./night { Night }
 import ./testing/tabs {
-  cast_off, choose, come_back_to, fly_until, goal_rows, layers, open, spy_on, starred,
-  turning_voyage, wait_for_log,
+  cast_off, choose, come_back_to, goal_rows, layers, open, starred, wait_for_log,
 }
+import ./testing/voyages { fly_until, set_off, spy_on }
 import ./wind { Air }
 
 const north = Vector { y: 900.0 }
@@ -264,7 +264,7 @@ test "the star moves to the winds that she has read since they turned, and fits 
 test "the best wind isn't starred, or put on the chart, until she has seen it marked"
     with test_tabs {
   is_seen = each(false, true)
-  var voyage = turning_voyage()
+  var voyage = set_off(Night(42, winds: :turning))
   if is_seen { spy_on(edit voyage, :high) }
   tab = come_back_to(voyage)
   expect starred(tab).join(", ") == if is_seen { "High drift, 18° off" } else { "" }
@@ -277,7 +277,7 @@ test "a line in doubt is judged by its arrow, until she reads the wind that has 
     with test_tabs {
   set_time_limit(2m)
   is_read = each(false, true)
-  var voyage = turning_voyage()
+  var voyage = set_off(Night(42, winds: :turning))
   fly_until(edit voyage, 900, :hold(655))
   if is_read {
     for layer in [Layer.middle, Layer.high] { spy_on(edit voyage, layer) }

@@ -1,7 +1,7 @@
 import test_tabs { BrowserTab, css, wait }
 import ./pilot { order_for }
-import ./wind { Layer }
 import ./testing/tabs { goal_rows, height, is_on, layers, open, wait_for_log }
+import ./wind { Layer }
 
 with test_tabs
 

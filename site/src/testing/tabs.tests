@@ -1,13 +1,11 @@
 // What the tests do in a browser's tab, and what they read back from it.
 import math { pi, tau }
 import test_tabs { BrowserTab, becomes_true, css, open_blank_tab, wait }
-import ../balloon { Order }
-import ../camera { Camera, Gaze }
-import ../kept { Kept, Outcome, Pose }
-import ../night { Night }
-import ../vector { Place, Vector }
+import ../balloon { Height, highest_height, lowest_height }
+import ../camera { Gaze }
+import ../kept { Pose }
 import ../voyage { Voyage }
-import ../wind { Layer, layer_at }
+import ./voyages { kept_of }
 
 // Every frame has to be painted, so the tests ask for few of them, each of which is five seconds of
 // flight. They're coarse too, unless a test needs to read their pixels.
@@ -88,53 +86,15 @@ pub fn drag_round(tab: BrowserTab, angle: F64) {
   tab.pointer_up()
 }
 
-// The rest is for a flight on night 42 in turning winds. It's flown away from the page, where a
-// test can say just what she sees, and the page then comes back to it.
-pub fn turning_voyage() -> Voyage {
-  var voyage = Voyage(Night(42, winds: :turning))
-  voyage.launch(0.0)
-  voyage
-}
-
-pub fn fly_until(edit voyage: Voyage, second: Size, order: Order) {
-  while voyage.outing.flight.seconds() < second and voyage.outing.phase() == :flying {
-    voyage.advance(order)
-  }
-}
-
-// Shows her a balloon in this layer, from close behind it and through a long lens.
-pub fn spy_on(edit voyage: Voyage, layer: Layer) {
-  places = voyage.outing.fleet.companions.map(other => other.balloon.place)
-  place = places.first_where(place => layer_at(place.height) == layer) else panic("none is there")
-  eye = Place { ..place, spot: place.spot - Vector { y: 200.0 } }
-  voyage.look(
-    Camera {
-      eye,
-      forward: Vector { y: 1.0 },
-      width: 100.0,
-      height: 100.0,
-      focal: 9000.0,
-      horizon: 50.0,
-    },
-    0.0,
-  )
-}
-
-pub fn come_back_to(voyage: Voyage, gaze: Gaze = Gaze {}) -> BrowserTab {
-  time = F64(voyage.outing.flight.seconds())
-  pose = Pose { time, helm: :own(:hold(655)), gaze, turning: none, is_hurrying: false }
-  diary = voyage.diary else panic("she has cast off")
-  flight = Kept {
-    serial: 1,
-    night: 42,
-    winds: :turning,
-    diary,
-    pose,
-    outcome: Outcome(voyage.outing),
-  }
-
-  tab = open("/?night=42&winds=turning")
-  tab.store(:local, "flight", flight.text())
+// Opens the page on a voyage, in its own night and winds. It's paused, and holds her present
+// height.
+pub fn come_back_to(voyage: Voyage, gaze: Gaze = Gaze {}, sharpness: F64 = 0.25) -> BrowserTab {
+  (night, flight) = (voyage.outing.night, voyage.outing.flight)
+  level = Height(flight.balloon.place.height.to_int_clamped(lowest_height, highest_height))
+  time = F64(flight.seconds())
+  pose = Pose { time, helm: :own(:hold(level)), gaze, turning: none, is_hurrying: false }
+  tab = open("/?night={night.number}&winds={night.air.winds.name}", sharpness: sharpness)
+  tab.store(:local, "flight", kept_of(voyage, pose).text())
   tab.reload()
   tab
 }
