@@ -1,5 +1,5 @@
 import test_tabs { BrowserTab, css, wait }
-import ./testing/tabs { cast_off, land, open_small }
+import ./testing/tabs { cast_off, open_small }
 
 with test_tabs
 
@@ -22,13 +22,6 @@ test "the instruments fit each screen, and none covers another" {
       for j in 0..i { expect not box.overlaps(boxes[j]) }
     }
   }
-}
-
-test "the log fits a phone" {
-  tab = cast_off(open_small(1))
-  land(tab)
-  tab.resize(360, 640, pixel_ratio: 0.25)
-  expect not tab.overflows_horizontally(css(".desk"))
 }
 
 test "nothing that she presses at random breaks the page" {

@@ -120,3 +120,15 @@ test "a key that was held before she chose the trial flight doesn't take over fr
   wait(1s)
   expect tab.has_text(css(".advice"), "repeating the trial flight")
 }
+
+test "a pull on the burner takes over from the trial flight" {
+  tab = open_small(1)
+  tab.click("Ride the trial flight")
+  wait(2s)
+  expect tab.has_text(css(".advice"), "repeating the trial flight")
+  tab.click("Rise")
+  pulled_at = height(tab)
+  wait(6s)
+  expect not tab.has_text(css(".advice"), "repeating the trial flight")
+  expect pulled_at + 28 < height(tab) < pulled_at + 36
+}

@@ -1,6 +1,6 @@
 import test_tabs { BrowserTab, becomes_true, css, wait }
 import ./night { Night }
-import ./testing/tabs { cast_off, choose, goal_rows, open, open_in_sight_of_a_balloon, open_small }
+import ./testing/tabs { cast_off, choose, goal_rows, open, open_small }
 
 with test_tabs
 
@@ -34,16 +34,6 @@ test "choosing a sight turns her and the map to it" {
   expect tab.texts(css(".itinerary .distance"))[0] == "1.7 km"
   (across, down) = (pin_at(tab, "1").strip_prefix("translate(") else "").cut(' ')
   expect 12.0 < (across.to_float() else 0.0) < 16.0 and (down else "").starts_with("-62.")
-}
-
-test "the map has a ray for each wind aloft that's charted, and for the one that she's in" {
-  tab = cast_off(open_in_sight_of_a_balloon())
-  wait(1s)
-  expect tab.count(css(".dial .ray")) == 4
-
-  // The Low drift blows toward 108 degrees, and a ray is 100 long.
-  low = css(".dial .ray[stroke='#ffd966']")
-  expect (tab.attribute(low, "x2"), tab.attribute(low, "y2")) == (some("95"), some("30"))
 }
 
 fn goal(tab: BrowserTab) -> List<Text> { tab.texts(css(".goal span")) }

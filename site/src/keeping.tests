@@ -1,32 +1,16 @@
-import random
-import test_tabs { BoundingBox, BrowserTab, becomes_true, css, wait }
-import ./balloon { Balloon, Height }
-import ./camera { Camera, Gaze }
+// Coming back to a flight in one tab. two_tabs.tests has the rest.
+import test_tabs { BrowserTab, css, wait }
+import ./balloon { Height }
+import ./camera { Gaze }
 import ./kept { Pose }
 import ./night { Night }
 import ./testing/tabs {
-  cast_off, choose, drag_round, height, is_on, land, layers, open, open_small, wait_for_log,
+  cast_off, drag_round, flight_key, height, instruments, is_on, land, layers, offer,
+  offer_of_night_42, open, open_small, wait_for_log,
 }
 import ./testing/voyages { kept_of, set_off }
 
 with test_tabs
-
-fn offer(tab: BrowserTab) -> List<Text> { tab.texts(css(".last-flight > *")) }
-
-const offer_of_night_42: List<Text> = [
-  "Back to your last flight",
-  "It's on night 42, and casting off replaces it.",
-]
-
-// What the instruments show, including her order, her track and the way that she's facing.
-fn instruments(tab: BrowserTab) -> List<Text> {
-  tab.texts(css(".itinerary, .gauge")) + [
-    tab.value("Height to fly at"),
-    tab.attribute("Hurry", "aria-pressed") else "",
-    tab.attribute(css(".dial .country"), "transform") else "",
-    tab.attribute(css(".dial .leg:last-child"), "points") else "",
-  ]
-}
 
 // The view, at enough pixels to show a balloon or a puff of smoke that's out of place.
 fn picture(tab: BrowserTab) -> List<Int> {
@@ -154,7 +138,7 @@ test "a ride goes on after a reload just as it would have, turning and charting 
   set_time_limit(5m)
   screens = [false, true].map(is_reloaded => {
     tab = open("/?night=7")
-    tab.store(:local, storage_key, none)
+    tab.store(:local, flight_key, none)
     tab.visit("/?night=42")
     tab.click("Ride the trial flight")
     wait(2s)
@@ -203,7 +187,7 @@ test "with storage full, she's told once, and flies on to her log" {
 
 test "a flight is kept from when there's room for it again" {
   tab = open("/?night=42")
-  tab.store(:local, storage_key, "nonsense")
+  tab.store(:local, flight_key, "nonsense")
   tab.set_storage_full(true)
   tab.click("Cast off")
   wait(1s)
@@ -251,124 +235,14 @@ test "if what's kept is damaged, the welcome screen says so, and casting off rep
   set_time_limit(5m)
   tab = cast_off(open("/?night=42"))
   wait(1s)
-  :flight(flight) = kept.read(tab.stored(:local, storage_key)) else panic("nothing is kept")
+  :flight(flight) = kept.read(tab.stored(:local, flight_key)) else panic("nothing is kept")
   elsewhere = Kept { ..flight, night: 7 }
-  tab.store(
-    :local,
-    storage_key,
-    each("nonsense", "", "\{}", flight.text()[..900], elsewhere.text()),
-  )
+  tab.store(:local, flight_key, each("nonsense", "", "\{}", flight.text()[..900], elsewhere.text()))
   tab.visit("/")
   expect tab.texts(css(".last-flight")) == ["Your last flight couldn't be read."]
   tab.click("Cast off")
   tab.reload()
   expect is_on(tab, "Pause")
-}
-
-test "two tabs fly on undisturbed, and what's kept is the one that cast off last" {
-  set_time_limit(5m)
-  second = open("/?night=7")
-  first = cast_off(open("/?night=42"))
-  first.type("Height to fly at", "80")
-  wait(2s)
-  expect offer(second) == offer_of_night_42
-  second.click("Ride the trial flight")
-  wait(4s)
-  second.click("Pause")
-
-  // The pilot would go on turning her.
-  drag_round(second, 0.1)
-  left = instruments(second)
-
-  expect not is_on(first, "Pause")
-    and first.value("Height to fly at") == "80"
-    and height(first) > 75
-  first.click("Land")
-  second.hide()
-  wait_for_log(first)
-  expect first.is_visible("The log of night 42")
-  second.show()
-  second.reload()
-  expect instruments(second) == left
-  first.reload()
-  expect first.is_visible("Cast off") and first.has_text(css(".last-flight"), "night 7,")
-}
-
-test "a second tab on the same flight neither sets it back nor loses its log" {
-  set_time_limit(5m)
-  first = cast_off(open("/?night=42"))
-  wait(1s)
-  second = open("/?night=42")
-  behind = height(second)
-  wait(3s)
-  expect not is_on(first, "Pause") and is_on(second, "Pause") and height(second) == behind
-  first.click("Pause")
-  left = instruments(first)
-  drag_round(second, 1.0)
-  wait(1s)
-  first.reload()
-  expect instruments(first) == left
-
-  first.click("Pause")
-  land(first)
-  second.click("Pause")
-  wait(2s)
-  expect height(second) > behind
-  second.reload()
-  expect second.is_visible("The log of night 42")
-}
-
-test "if she goes on with a flight in a second tab, that's the one that's kept" {
-  set_time_limit(5m)
-  first = cast_off(open("/?night=42"))
-  second = open("/?night=42")
-  wait(6s)
-  first.hide()
-  second.type("Height to fly at", "60")
-  second.click("Pause")
-  wait(2s)
-  second.click("Pause")
-  left = instruments(second)
-  wait(3s)
-  second.reload()
-  expect instruments(second) == left
-}
-
-test "the welcome screen fits each window, with a flight to go back to" {
-  tab = cast_off(open("/?night=42"))
-  tab.visit("/?night=7")
-  for (width, tall) in [(360, 640), (844, 390), (1280, 720)] {
-    tab.resize(width, tall, pixel_ratio: 0.25)
-    box = tab.bounding_box(css(".welcome"))
-    expect box.y >= 0.0 and box.x + box.width <= F64(width)
-    expect not tab.overflows_horizontally(css(".welcome"))
-  }
-}
-
-test "the welcome screen shows every choice, and keeps its words off her envelope" {
-  set_time_limit(120s)
-  tab = cast_off(open("/?night=42"))
-  tab.visit("/?night=42&winds=turning")
-  air = Night(42).air
-  her = Balloon.at_launch(air).place
-  for (width, tall) in [(390, 800), (844, 390), (360, 640), (800, 600), (1280, 720)] {
-    tab.resize(width, tall, pixel_ratio: 0.25)
-    camera = Camera.following(air.land, her, Gaze {}, F64(width), F64(tall))
-    (foot, size) = (camera.project(her), camera.her_size(her))
-    balloon = BoundingBox {
-      x: foot.x - 0.37 * size,
-      y: foot.y - 1.02 * size,
-      width: 0.74 * size,
-      height: 1.02 * size,
-    }
-
-    expect tab.count(css(".welcome button")) == 7
-    for box in tab.bounding_boxes(css(".welcome :is(h1, p, span, button)")) {
-      expect box.x >= 0.0 and box.x + box.width <= F64(width)
-      expect box.y >= 0.0 and box.y + box.height <= F64(tall)
-      expect not box.overlaps(balloon)
-    }
-  }
 }
 
 test "the longest flight, with a new order every second, comes back and is kept to its end" {
@@ -381,7 +255,7 @@ test "the longest flight, with a new order every second, comes back and is kept 
   pose = Pose { time: 10_790.0, helm: :own(:land), gaze: Gaze {}, turning: none, is_hurrying: true }
   flight = kept_of(voyage, pose)
   tab = open("/?night=7")
-  tab.store(:local, storage_key, flight.text())
+  tab.store(:local, flight_key, flight.text())
   tab.click("Back to your last flight")
   expect tab.is_visible("23:59") and flight.diary.steps.size == 10_790
   tab.click("Pause")
@@ -397,7 +271,7 @@ const kept_before_turning: [u8] = embed "kept_before_turning.txt"
 test "a flight that was kept before the winds could turn comes back steady, and ends as it would have" {
   set_time_limit(10m)
   tab = open("/?night=42&winds=turning")
-  tab.store(:local, storage_key, kept_before_turning.utf8())
+  tab.store(:local, flight_key, kept_before_turning.utf8())
   tab.reload()
   expect offer(tab)[1] == "It's on night 42 in steady winds, and casting off replaces it."
   tab.visit("/?night=42")
@@ -437,147 +311,4 @@ test "a flight that's paused during a change comes back as it was, but not in th
   expect offer(tab)[1] == "It's on night 42 in turning winds, and casting off replaces it."
   tab.click("Back to your last flight")
   expect tab.address() == "/?night=42&winds=turning" and instruments(tab) == left
-}
-
-test "a log is kept though the same flight is further on in another window, and still flying" {
-  set_time_limit(5m)
-  first = cast_off(open("/?night=42"))
-  first.click(css(".gauge li button", showing: "Valley air"))
-  second = open("/?night=42")
-
-  // These decide which window has saved last when she lands.
-  wait(each(3s, 3500ms))
-  second.click("Pause")
-  land(second)
-  log = second.texts(css("article"))
-  wait(5s)
-  first.close()
-  second.reload()
-  expect second.texts(css("article")) == log
-}
-
-fn fly_to(tab: BrowserTab, clock: Str) {
-  expect becomes_true(1m, () => tab.is_visible(clock))
-  tab.click("Pause")
-}
-
-test "looking around in a paused window doesn't replace what she has flown since, but going on does" {
-  set_time_limit(10m)
-  first = cast_off(open("/?night=42"))
-  second = open("/?night=42")
-  first.click("Hurry")
-  fly_to(first, "21:20")
-  second.type("Height to fly at", "545")
-  second.click("Hurry")
-  second.click("Pause")
-  fly_to(second, "21:10")
-
-  drag_round(first, 0.03)
-  choose(first, "Brambleley Castle")
-  wait(1s)
-  second.reload()
-  expect second.is_visible("21:10") and height(second) == 545
-
-  first.click("Pause")
-  wait(3s)
-  first.click("Pause")
-  second.reload()
-  expect second.is_visible("21:22") and height(second) == 240
-}
-
-type Side = left | right
-type Move = fly(is_long: Bool) | look | ask(Height) | land | reload
-
-fn shown(tab: BrowserTab) -> List<Text> {
-  if tab.count(css("article")) == 1 { tab.texts(css("article")) } else { instruments(tab) }
-}
-
-// Each move ends with the window paused or landed.
-fn make(tab: BrowserTab, move: Move) {
-  match move {
-    :fly(is_long) => {
-      tab.click("Pause")
-      wait(if is_long { 1500ms } else { 500ms })
-      tab.click("Pause")
-    }
-    :look => {
-      choose(tab, "Brambleley Castle")
-      drag_round(tab, 0.3)
-    }
-    :ask(wanted) => tab.type("Height to fly at", "{wanted}")
-    :land => {
-      tab.click("Pause")
-      tab.click("Hurry")
-      land(tab)
-    }
-    :reload => tab.reload()
-  }
-
-  wait(500ms)
-}
-
-// A window is behind once she has flown on in the other, until she flies on in it or reloads it.
-fn check_what_is_kept(moves: [(Side, Move)]) {
-  first = cast_off(open("/?night=42"))
-  wait(500ms)
-  first.click("Pause")
-  wait(500ms)
-  tabs = [first, open("/?night=42")]
-  var owed = shown(first), behind: Side? = none, has_landed = false
-  for (side, move) in moves {
-    tab = tabs[Int(side)]
-    if tab.count(css("article")) == 1 and move != :reload { continue }
-    before = tab.stored(:local, storage_key)
-    make(tab, move)
-    if move == :reload {
-      expect shown(tab) == owed
-      if behind == side { behind = none }
-    } else if has_landed or (behind == side and move is :look | :ask(_)) {
-      expect tab.stored(:local, storage_key) == before
-    } else {
-      owed = shown(tab)
-      has_landed = move == :land
-      if move is :fly(_) {
-        behind = if side == :left { :right } else { :left }
-      }
-    }
-  }
-
-  first.reload()
-  expect shown(first) == owed
-}
-
-// A run takes many seconds, so it's a few long ones, in which both windows land near the end.
-test "whatever she does in two windows, she comes back to the one that she last flew, or the first log" {
-  set_time_limit(10m)
-  var rng = random.new(each(1..=3))
-  check_what_is_kept(List.filled_by(30, i => {
-    wanted = Height(40 + rng.below(100))
-    moves: List<Move> = [:fly(false), :fly(true), :look, :ask(wanted), :reload]
-    if i == 22 or i == 24 {
-      (Side.all[i / 2 % 2], Move.land)
-    } else {
-      (Side.all[rng.below(2)], moves[rng.below(5)])
-    }
-  }))
-}
-
-test "a paused window is behind the one that she has flown since, whichever clock is later" {
-  set_time_limit(5m)
-  (is_left_long, is_right_long) = each((true, false), (false, false), (false, true))
-  check_what_is_kept([
-    (:left, :fly(is_left_long)), (:right, :ask(60)), (:right, :fly(is_right_long)), (:left, :look),
-    (:left, :reload), (:right, :look), (:left, :ask(500)),
-  ])
-}
-
-test "a log is put back if another window saved over it before hearing of it" {
-  tab = cast_off(open("/?night=42"))
-  wait(1s)
-  aloft = tab.stored(:local, storage_key)
-  land(tab)
-  log = tab.texts(css("article"))
-  tab.store(:local, storage_key, aloft)
-  tab.reload()
-  expect tab.texts(css("article")) == log
 }

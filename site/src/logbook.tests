@@ -1,6 +1,6 @@
 import test_tabs { becomes_true, css, wait }
 import ./night { Night }
-import ./testing/tabs { cast_off, come_back_to, height, land, open_small, wait_for_log }
+import ./testing/tabs { cast_off, come_back_to, height, land, open, open_small, wait_for_log }
 import ./testing/voyages { set_off, trial_orders }
 
 with test_tabs
@@ -69,4 +69,45 @@ test "each sketch shows the church flag as it flew at the sketch's own moment" {
 
     expect cloth.size > 5 and side * cloth.sum() / F64(cloth.size) > 2.0
   }
+}
+
+test "riding the trial flight through the changes passes every suggested sight, and ends at home" {
+  set_time_limit(10m)
+  tab = open("/?night=42&winds=turning")
+  tab.click("Ride the trial flight")
+  tab.click("Hurry")
+  suggested = tab.texts(css(".itinerary li:not(.home) .name"))
+  wait_for_log(tab)
+  expect tab.texts(css(".entries .title")) == ["Cast off"] + suggested + ["Home again"]
+  expect tab.texts(css("dd"))[3] == "6 of 6"
+
+  // Some of its winds were last read before the latest change.
+  expect tab.count(css(".rose .doubtful")) > 0
+  expect tab.texts(css(".rose figcaption")) == [
+    "The winds we sampled. A dashed one was seen, but not flown. A faded one, or a “?”, was in doubt when we landed.",
+  ]
+}
+
+test "the log fits a phone" {
+  tab = cast_off(open_small(1))
+  land(tab)
+  tab.resize(360, 640, pixel_ratio: 0.25)
+  expect not tab.overflows_horizontally(css(".desk"))
+}
+
+test "riding the trial flight passes every suggested sight, and ends at home" {
+  set_time_limit(5m)
+  tab = open_small(1)
+  night = Night(1)
+  names = night.suggestions().map(stop => night.county.sights[stop.sight].name)
+  tab.click("Ride the trial flight")
+  tab.click("Hurry")
+
+  // By the last stretch she has been turned round, to face down the valley.
+  expect becomes_true(2m, () => tab.is_visible("5 of 5 sights seen"))
+  wait(8s)
+  expect (tab.attribute(css(".dial .north"), "y") else "").to_float() is some(y) and y > 60.0
+  wait_for_log(tab)
+  expect tab.texts(css(".entries .title")) == ["Cast off"] + names + ["Home again"]
+  expect tab.texts(css("dd"))[3] == "5 of 5" and tab.count(css(".missed")) == 0
 }

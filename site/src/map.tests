@@ -1,5 +1,5 @@
 import test_tabs { BrowserTab, css, wait }
-import ./testing/tabs { cast_off, open, wait_for_log }
+import ./testing/tabs { cast_off, open, open_in_sight_of_a_balloon, wait_for_log }
 
 with test_tabs
 
@@ -39,4 +39,14 @@ test "on the trial flight H can be read at 21:46, and the log's map shows both H
 
   wait_for_log(tab)
   expect tab.texts(css(".track .pin")).join("") == "HabcdefX" and are_apart(tab, ".track")
+}
+
+test "the map has a ray for each wind aloft that's charted, and for the one that she's in" {
+  tab = cast_off(open_in_sight_of_a_balloon())
+  wait(1s)
+  expect tab.count(css(".dial .ray")) == 4
+
+  // The Low drift blows toward 108 degrees, and a ray is 100 long.
+  low = css(".dial .ray[stroke='#ffd966']")
+  expect (tab.attribute(low, "x2"), tab.attribute(low, "y2")) == (some("95"), some("30"))
 }

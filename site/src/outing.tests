@@ -1,5 +1,4 @@
-// The proofs end at the Outing. These tests follow it the rest of the way, to what's on the screen,
-// on nights other than the first.
+// The proofs end at the Outing. These tests follow it the rest of the way, to what's on the screen.
 import test_tabs { BrowserTab, css, wait }
 import ./camera { Cover, Gaze }
 import ./dice { NightNumber }

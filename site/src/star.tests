@@ -71,7 +71,8 @@ test "the valley air doesn't compete, and has the star only for a goal to the so
   expect Star.toward([valley, line(:low, north)], Vector {}) == on_the_valley_air
 }
 
-// The ticket's rule, which goes by compass bearings and knows all five winds as they blow now.
+// A plain model of the star, which goes by compass bearings and knows all five winds as they blow
+// now.
 fn wind_to_take(air: Air, second: Size, bearing: F64) -> (Layer, F64) {
   offs = Layer.all[1..].map(layer => {
     apart = (air.wind_in(layer, Vector {}, second).bearing().to_degrees() - bearing).abs()
@@ -132,7 +133,9 @@ test "a flight on any night starts with the valley air's line, for the star to g
   }
 }
 
-// The rest is what the page shows, on night 42.
+// The rest is what the page shows.
+
+// On night 42, she has climbed through every layer by then.
 fn paused_at_21_05(winds: Winds) -> BrowserTab {
   tab = cast_off(open("/?night=42&winds={winds.name}"))
   tab.type("Height to fly at", "655")

@@ -1,6 +1,5 @@
-import test_tabs { BrowserTab, becomes_true, css, role, wait }
-import ./night { Night }
-import ./testing/tabs { cast_off, height, open_small, wait_for_log }
+import test_tabs { BrowserTab, css, role, wait }
+import ./testing/tabs { cast_off, height, open_small }
 
 with test_tabs
 
@@ -63,18 +62,6 @@ test "the help explains the star, and on a steady night still fits a large windo
   expect back.y + back.height < help.y + help.height
 }
 
-test "a pull on the burner takes over from the trial flight" {
-  tab = open_small(1)
-  tab.click("Ride the trial flight")
-  wait(2s)
-  expect tab.has_text(css(".advice"), "repeating the trial flight")
-  tab.click("Rise")
-  pulled_at = height(tab)
-  wait(6s)
-  expect not tab.has_text(css(".advice"), "repeating the trial flight")
-  expect pulled_at + 28 < height(tab) < pulled_at + 36
-}
-
 test "sound is off until she asks for it, and the flight goes on with it" {
   tab = cast_off(open_small(1))
   expect tab.attribute("Sound", "aria-pressed") == "false"
@@ -83,21 +70,4 @@ test "sound is off until she asks for it, and the flight goes on with it" {
   expect tab.attribute("Sound", "aria-pressed") == "true" and height(tab) > 60
   tab.press("m")
   expect tab.attribute("Sound", "aria-pressed") == "false"
-}
-
-test "riding the trial flight passes every suggested sight, and ends at home" {
-  set_time_limit(5m)
-  tab = open_small(1)
-  night = Night(1)
-  names = night.suggestions().map(stop => night.county.sights[stop.sight].name)
-  tab.click("Ride the trial flight")
-  tab.click("Hurry")
-
-  // By the last stretch she has been turned round, to face down the valley.
-  expect becomes_true(2m, () => tab.is_visible("5 of 5 sights seen"))
-  wait(8s)
-  expect (tab.attribute(css(".dial .north"), "y") else "").to_float() is some(y) and y > 60.0
-  wait_for_log(tab)
-  expect tab.texts(css(".entries .title")) == ["Cast off"] + names + ["Home again"]
-  expect tab.texts(css("dd"))[3] == "5 of 5" and tab.count(css(".missed")) == 0
 }

@@ -7,6 +7,9 @@ import ../kept { Pose }
 import ../voyage { Voyage }
 import ./voyages { kept_of }
 
+// This is spelled out, since the page has to go on finding the flights that it has kept here.
+pub const flight_key = "flight"
+
 // Every frame has to be painted, so the tests ask for few of them, each of which is five seconds of
 // flight. They're coarse too, unless a test needs to read their pixels.
 pub fn open(
@@ -66,6 +69,24 @@ pub fn starred(tab: BrowserTab) -> List<Text> {
   tab.texts(css(".gauge li:has(.star svg) b")) + tab.texts(css(".gauge .off"))
 }
 
+// What the instruments show, including her order, her track and the way that she's facing.
+pub fn instruments(tab: BrowserTab) -> List<Text> {
+  tab.texts(css(".itinerary, .gauge")) + [
+    tab.value("Height to fly at"),
+    tab.attribute("Hurry", "aria-pressed") else "",
+    tab.attribute(css(".dial .country"), "transform") else "",
+    tab.attribute(css(".dial .leg:last-child"), "points") else "",
+  ]
+}
+
+// What the welcome screen says of her last flight.
+pub fn offer(tab: BrowserTab) -> List<Text> { tab.texts(css(".last-flight > *")) }
+
+pub const offer_of_night_42: List<Text> = [
+  "Back to your last flight",
+  "It's on night 42, and casting off replaces it.",
+]
+
 // Waits for the log to open, and for its first sketches.
 pub fn wait_for_log(tab: BrowserTab) {
   expect becomes_true(5m, () => tab.count(css(".entries")) == 1)
@@ -94,7 +115,7 @@ pub fn come_back_to(voyage: Voyage, gaze: Gaze = Gaze {}, sharpness: F64 = 0.25)
   time = F64(flight.seconds())
   pose = Pose { time, helm: :own(:hold(level)), gaze, turning: none, is_hurrying: false }
   tab = open("/?night={night.number}&winds={night.air.winds.name}", sharpness: sharpness)
-  tab.store(:local, "flight", kept_of(voyage, pose).text())
+  tab.store(:local, flight_key, kept_of(voyage, pose).text())
   tab.reload()
   tab
 }

@@ -1,9 +1,9 @@
-// What the page shows of the changes, on night 42. The first turns the High drift from 320 degrees
-// to 265, and the Middle drift the other way.
+// The chart on the page as the winds turn, with its notice, rays and rings. On night 42 the first
+// change turns the High drift from 320 degrees to 265, and the Middle drift the other way.
 import test_tabs { BrowserTab, css, role, wait }
 import ./camera { Gaze, Point }
 import ./night { Night }
-import ./testing/tabs { come_back_to, drag_round, open, wait_for_log }
+import ./testing/tabs { come_back_to, drag_round, open }
 import ./testing/voyages { camera_of, fly_until, set_off, spy_on }
 import ./voyage { Voyage }
 import ./wind { Layer, layer_at }
@@ -172,21 +172,4 @@ test "a marker clears its line's doubt, and is ringed just if the layer has turn
   left = tab.texts(css(".gauge"))
   tab.reload()
   expect tab.texts(css(".gauge")) == left
-}
-
-test "riding the trial flight through the changes passes every suggested sight, and ends at home" {
-  set_time_limit(10m)
-  tab = open("/?night=42&winds=turning")
-  tab.click("Ride the trial flight")
-  tab.click("Hurry")
-  suggested = tab.texts(css(".itinerary li:not(.home) .name"))
-  wait_for_log(tab)
-  expect tab.texts(css(".entries .title")) == ["Cast off"] + suggested + ["Home again"]
-  expect tab.texts(css("dd"))[3] == "6 of 6"
-
-  // Some of its winds were last read before the latest change.
-  expect tab.count(css(".rose .doubtful")) > 0
-  expect tab.texts(css(".rose figcaption")) == [
-    "The winds we sampled. A dashed one was seen, but not flown. A faded one, or a “?”, was in doubt when we landed.",
-  ]
 }
