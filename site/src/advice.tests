@@ -1,26 +1,28 @@
+import test_tabs
 import ./balloon { Height }
 import ./dice { NightNumber }
 import ./log { Log }
+import ./testing/tabs { cast_off, open, said, wait_until }
 import ./testing/voyages { trial_orders }
 
 // Each new thing that the pilot says, over a flight with these orders.
 fn all_said(night: Night, orders: [Order], has_star: Bool = true) -> List<Advice> {
-  var flight = Flight(night.air), said = List<Advice>()
+  var flight = Flight(night.air), heard = List<Advice>()
   for order in orders {
     if flight.balloon.has_landed { break }
-    if advice(night, flight, order, has_star) is some(words) and not said.has(words) {
-      said.push(words)
+    if advice(night, flight, order, has_star) is some(words) and not heard.has(words) {
+      heard.push(words)
     }
 
     flight.advance(night.air, night.county.sights, order)
   }
 
-  said
+  heard
 }
 
 test "someone who stays low is taught to fly, and is then told that the lights are behind her" {
-  said = all_said(Night(1), List.filled(11_000, Order.hold(60)))
-  expect said == [:how_to_fly, :look_around, :too_far_south, :out_of_gas]
+  heard = all_said(Night(1), List.filled(11_000, Order.hold(60)))
+  expect heard == [:how_to_fly, :look_around, :too_far_south, :out_of_gas]
 }
 
 test "someone who's blown west is sent back to the river" {
@@ -31,8 +33,8 @@ test "someone who's blown west is sent back to the river" {
 
 test "someone who has seen every suggested sight is guided home" {
   night = Night(1)
-  said = all_said(night, trial_orders(night))
-  expect said.filter(words => words is :ride_home | :land_here | :landing)
+  heard = all_said(night, trial_orders(night))
+  expect heard.filter(words => words is :ride_home | :land_here | :landing)
     == [:ride_home, :land_here, :landing]
 }
 
@@ -90,4 +92,21 @@ test "whenever the pilot says that this is the place to land, a landing ends at 
 ) {
   set_time_limit(120s)
   check_the_place_to_land(Night(number), :hold(height))
+}
+
+test "on the page, the pilot gives the three lessons in turn, and then says nothing"
+    with test_tabs {
+  set_time_limit(5m)
+  tab = cast_off(open("/?night=1"))
+  for (clock, opening) in [
+    ("21:01", "Rise or sink to catch another wind"),
+    ("21:03", "Drag to look around"),
+    ("21:05", "Choose a wind on the chart"),
+  ] {
+    wait_until(tab, clock)
+    expect said(tab) is [words] and words.starts_with(opening)
+  }
+
+  wait_until(tab, "21:07")
+  expect said(tab).is_empty()
 }

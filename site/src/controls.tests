@@ -1,5 +1,5 @@
-import test_tabs { css, wait }
-import ./testing/tabs { cast_off, height, open_small }
+import test_tabs { css, role, wait }
+import ./testing/tabs { cast_off, height, layers, open, open_small, said, wait_for_log, wait_until }
 
 with test_tabs
 
@@ -131,4 +131,42 @@ test "a pull on the burner takes over from the trial flight" {
   wait(6s)
   expect not tab.has_text(css(".advice"), "repeating the trial flight")
   expect pulled_at + 28 < height(tab) < pulled_at + 36
+}
+
+test "at midnight every control of her height is disabled, and no key keeps her up" {
+  set_time_limit(10m)
+  tab = cast_off(open("/?night=42"))
+  tab.type("Height to fly at", "655")
+  tab.click("Hurry")
+  wait_until(tab, "00:00")
+  expect said(tab) == ["It's midnight, and the gas is spent. We're coming down."]
+  for label in ["Rise", "Sink", "Stay up", "Height to fly at"] { expect tab.is_disabled(label) }
+
+  expect layers(tab).size == 6 and tab.count(css(".gauge li button:disabled")) == 6
+  tab.key_down("up")
+  tab.press("l")
+  wait_for_log(tab)
+  expect tab.texts(css("dd"))[..2] == ["3 h 3 min", "43.9 km"]
+}
+
+test "of two keys that she holds, the later pulls until it's let go, and ? then opens the help" {
+  set_time_limit(5m)
+  tab = cast_off(open("/?night=42"))
+  tab.type("Height to fly at", "435")
+  wait(25s)
+  expect height(tab) == 435
+  tab.key_down("down")
+  wait(1s)
+  tab.key_down("up")
+  wait(4s)
+  expect height(tab) > 480
+  tab.key_up("up")
+  wait(4s)
+  expect height(tab) < 435
+  tab.key_up("down")
+
+  tab.press("?")
+  expect tab.is_visible(role(:dialog))
+  tab.press("escape")
+  expect not tab.is_visible(role(:dialog))
 }

@@ -1,5 +1,7 @@
 import test_tabs { BrowserTab, css, wait }
-import ./testing/tabs { cast_off, height, layers, open_in_sight_of_a_balloon, open_small }
+import ./testing/tabs {
+  cast_off, height, layers, open, open_in_sight_of_a_balloon, open_small, wait_until,
+}
 
 with test_tabs
 
@@ -116,4 +118,25 @@ test "the little balloon on the rail is at her height, and the ground is beneath
   expect height(tab) == 240
   expect tab.attribute(css(".rail .her"), "style") == "bottom: 33.8%;"
   expect tab.bounding_box(css(".rail .ground")).y > tab.bounding_box(css(".rail .her")).y + 20.0
+}
+
+// An icon has no name on the page, so it's known by its outline.
+const arrow_outline = "M5 12l7-7 7 7M12 19V5"
+const mountain_outline = "M8 3l4 8 5-5 5 15H2L8 3z"
+
+fn valley_icon(tab: BrowserTab) -> Text? {
+  tab.attribute(css(".gauge li:last-child .arrow path:last-child"), "d")
+}
+
+test "over the hills the valley air's line has a mountain for its arrow, and can't take her down" {
+  set_time_limit(5m)
+  tab = cast_off(open("/?night=42"))
+  wait_until(tab, "21:03")
+  expect valley_icon(tab) == arrow_outline
+  wait_until(tab, "21:07")
+  expect valley_icon(tab) == mountain_outline
+  tab.click(css(".gauge li button", showing: "Valley air"))
+  wait_until(tab, "21:10")
+  expect tab.value("Height to fly at") == "80"
+  expect tab.texts(css(".gauge [aria-current] b")) == ["Hilltop breeze"]
 }

@@ -1,6 +1,8 @@
-import test_tabs { becomes_true, css, wait }
+import test_tabs { BrowserTab, becomes_true, css, wait }
 import ./night { Night }
-import ./testing/tabs { cast_off, come_back_to, height, land, open, open_small, wait_for_log }
+import ./testing/tabs {
+  cast_off, come_back_to, height, land, open, open_small, said, wait_for_log, wait_until,
+}
 import ./testing/voyages { set_off, trial_orders }
 
 with test_tabs
@@ -110,4 +112,33 @@ test "riding the trial flight passes every suggested sight, and ends at home" {
   wait_for_log(tab)
   expect tab.texts(css(".entries .title")) == ["Cast off"] + names + ["Home again"]
   expect tab.texts(css("dd"))[3] == "5 of 5" and tab.count(css(".missed")) == 0
+}
+
+// On night 42 she asks for a height at once, and presses Land as her clock comes to this minute.
+fn landing_from(wanted: Int, clock: Str) -> BrowserTab {
+  tab = cast_off(open("/?night=42"))
+  tab.type("Height to fly at", "{wanted}")
+  tab.click("Hurry")
+  wait_until(tab, clock)
+  tab.click("Land")
+  tab
+}
+
+test "the log counts a sight that wasn't suggested, and says how far the cart has to come" {
+  set_time_limit(5m)
+  tab = landing_from(545, "21:15")
+  expect said(tab) == ["Coming in to land."]
+  wait_for_log(tab)
+  expect tab.texts(css("dd")) == ["17 min", "3.2 km", "546 m", "0 of 6, and 1 more"]
+  expect tab.texts(css(".entries .title")) == ["Cast off", "Elmcombe Fair", "Down near Mothford"]
+  expect tab.has_text(css(".entries li:last-child"), "The cart has 2.5 km to come for us.")
+}
+
+test "a landing that she asks for over water ends on dry land further on" {
+  set_time_limit(5m)
+  tab = landing_from(325, "21:10")
+  expect said(tab) == ["We'll stay up until there's dry land below."]
+  wait_for_log(tab)
+  expect tab.texts(css(".entries .title")).last() == "Down near Barrowwick"
+  expect tab.texts(css(".dateline")).last() == "21:13" and tab.texts(css("dd"))[3] == "1 of 6"
 }

@@ -185,3 +185,16 @@ test "a flight that looks around until midnight comes back, and its grid doesn't
       and not tab.overflows_horizontally(css("article"))
   }
 }
+
+test "if she lands at once, having seen no marker, the log has only the valley air" {
+  tab = open("/?night=42&winds=turning")
+  tab.key_down("left")
+  wait(2s)
+  tab.key_up("left")
+  land(cast_off(tab))
+  expect tab.texts(css("dd"))[0] == "under a minute"
+  expect tab.texts(css(".entries .title")).last() == "Home again"
+  expect tab.texts(css(".winds tbody td:first-child")) == ["Valley air"]
+  expect tab.texts(css(".winds tbody td"))[4] == "Never changes"
+  expect tab.has_text(css(".spells"), "We read no wind aloft.")
+}

@@ -1,10 +1,10 @@
 // Which flight keeping.stet keeps when the page is open more than once.
 import random
-import test_tabs { BrowserTab, becomes_true, css, wait }
+import test_tabs { BrowserTab, css, wait }
 import ./balloon { Height }
 import ./testing/tabs {
   cast_off, choose, drag_round, flight_key, height, instruments, is_on, land, offer,
-  offer_of_night_42, open, wait_for_log,
+  offer_of_night_42, open, wait_for_log, wait_until,
 }
 
 with test_tabs
@@ -96,7 +96,7 @@ test "a log is kept though the same flight is further on in another window, and 
 }
 
 fn fly_to(tab: BrowserTab, clock: Str) {
-  expect becomes_true(1m, () => tab.is_visible(clock))
+  wait_until(tab, clock)
   tab.click("Pause")
 }
 

@@ -87,6 +87,14 @@ pub const offer_of_night_42: List<Text> = [
   "It's on night 42, and casting off replaces it.",
 ]
 
+// What the pilot says, which is one thing or nothing.
+pub fn said(tab: BrowserTab) -> List<Text> { tab.texts(css(".advice span")) }
+
+// Waits for the first frame in which her clock reads this, such as "21:15".
+pub fn wait_until(tab: BrowserTab, clock: Str) {
+  expect becomes_true(5m, () => tab.is_visible(clock))
+}
+
 // Waits for the log to open, and for its first sketches.
 pub fn wait_for_log(tab: BrowserTab) {
   expect becomes_true(5m, () => tab.count(css(".entries")) == 1)
