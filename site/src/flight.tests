@@ -1,11 +1,14 @@
 import ./balloon { Height }
 import ./camera { Gaze }
 import ./changes { Winds }
+import ./chart { Line, chart_of }
 import ./county { County }
 import ./fleet { Fleet }
+import ./glimpses { Glimpses }
 import ./markers { Markers }
 import ./night { Night }
 import ./testing/voyages { camera_behind }
+import ./vector { Vector }
 
 fn Flight.fly(edit self, air: Air, order: Order, seconds: Int) {
   for _ in 0..seconds {
@@ -14,7 +17,7 @@ fn Flight.fly(edit self, air: Air, order: Order, seconds: Int) {
 }
 
 fn Flight.charted(self, air: Air) -> List<Layer> {
-  @chart(air, Glimpses()).map(reading => reading.layer)
+  chart_of(self, air, Glimpses()).map(line => line.layer)
 }
 
 test "the chart starts with the valley air, and gains each layer that she climbs into" {
@@ -23,7 +26,7 @@ test "the chart starts with the valley air, and gains each layer that she climbs
   expect flight.charted(air) == [:valley]
   flight.fly(air, :hold(300), 200)
   expect flight.charted(air) == [:valley, :hilltop, :low]
-  expect flight.chart(air, Glimpses()).sum(reading => reading.seconds_flown) == 201
+  expect chart_of(flight, air, Glimpses()).sum(line => line.seconds_flown) == 201
 
   // Nothing is forgotten on the way down.
   flight.fly(air, :land, 600)
@@ -43,9 +46,8 @@ test "a balloon charts its layer once she turns to it, and only its layer" {
   }
 
   expect flight.sightings.size == 1
-  expect flight.chart(air, Glimpses())[1..] == [
-    Reading { layer: :high, wind: air.wind_at(place, 0), seconds_flown: 0, marker: :balloon(3) },
-  ]
+  expect chart_of(flight, air, Glimpses())[1..]
+    == [Line { layer: :high, wind: air.wind_at(place, 0), seconds_flown: 0, marker: :balloon(3) }]
 }
 
 test "a balloon that's wholly behind her own isn't charted until she turns" {

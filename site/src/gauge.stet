@@ -1,9 +1,10 @@
 // The wind chart that she fills in as she flies. It's also a scale on which to choose a height.
 import icons { Icon }
 import ./balloon { Height, highest_height, lowest_height }
-import ./flight { Reading, Sighting }
+import ./chart { Line }
 import ./pilot { order_for }
 import ./session
+import ./sightings { Sighting }
 import ./vector { Vector }
 import ./wind { Layer, layer_at }
 import ./words
@@ -23,11 +24,11 @@ pub view Gauge() {
     </header>
     <div class="ladder">
       <ol>
-        for reading in session.chart.reversed() {
+        for line in session.chart.reversed() {
           <Band
-            reading={reading}
-            is_current={reading.layer == layer_at(@place.height)}
-            is_buried={reading.layer.top <= @ground}
+            line={line}
+            is_current={line.layer == layer_at(@place.height)}
+            is_buried={line.layer.top <= @ground}
           />
         }
       </ol>
@@ -59,13 +60,13 @@ fn news_of(sighting: Sighting) -> Text {
 }
 
 // The valley air is buried while she's over the hills, and then has no direction to show.
-view Band(reading: Reading, is_current: Bool, is_buried: Bool) {
-  layer = reading.layer
+view Band(line: Line, is_current: Bool, is_buried: Bool) {
+  layer = line.layer
   is_starred = session.star?.layer == layer
 
   <li
     class.starred={is_starred}
-    class.doubtful={reading.is_in_doubt}
+    class.doubtful={line.is_in_doubt}
     style.bottom="{level(layer.bottom)}%"
     style.height="{level(layer.top - layer.bottom)}%"
     style.color={layer.color}
@@ -79,17 +80,17 @@ view Band(reading: Reading, is_current: Bool, is_buried: Bool) {
       if is_buried {
         <span class="arrow"><Icon name={icons.mountain}/></span>
       } else {
-        <Arrow way={reading.wind}/>
+        <Arrow way={line.wind}/>
       }
       <span class="about">
         <b>{layer.title}</b>
-        <span class="heading">{words.heading(layer, reading.wind)}</span>
-        <span class="speed">{words.speed(reading.wind)}</span>
-        if reading.second is some(read) {
+        <span class="heading">{words.heading(layer, line.wind)}</span>
+        <span class="speed">{words.speed(line.wind)}</span>
+        if line.second is some(read) {
           <span class="age">{words.age(session.flight.seconds() - read)}</span>
         }
       </span>
-      if reading.is_in_doubt { <Doubt/> }
+      if line.is_in_doubt { <Doubt/> }
       if is_starred { <StarMark/> }
     </button>
   </li>

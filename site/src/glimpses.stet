@@ -3,8 +3,9 @@
 import json { Json }
 import ./camera { Camera, is_seen }
 import ./changes { Spell, spell_at }
-import ./flight { Flight, Sighting, sees_layer_marked }
+import ./flight { Flight }
 import ./markers { Mark }
+import ./sightings { Sighting, sees_layer_marked }
 import ./vector { Vector }
 import ./wind { Air, Layer, layer_at }
 
@@ -45,11 +46,37 @@ pub fn Glimpses.look(edit self, air: Air, flight: Flight, camera: Camera, marks:
   for mark in marks {
     layer = layer_at(mark.place.height)
     if layer == :valley or @latest.get(layer) == now or not camera.sees(air.land, mark) { continue }
-    if flight.last_read(self, layer) is some(then) and has_turned_far(air, layer, then, now) {
+    if last_read(flight, self, layer) is some(then) and has_turned_far(air, layer, then, now) {
       @corrections.push(Sighting { mark, second: now })
     }
 
     @latest[layer] = now
     if spell_at(now) is some(spell) { @spells.add((layer, spell)) }
   }
+}
+
+// Whether she was in a layer at that second, or is known to have seen it marked then.
+pub spec fn read_at(flight: Flight, glimpses: Glimpses, layer: Layer, second: Int) -> Bool {
+  (0 <= second < flight.track.size and layer_at(flight.track[second].height) == layer)
+    or (any sighting in flight.sightings {
+      sighting.second == second and layer_at(sighting.mark.place.height) == layer
+    })
+    or (glimpses.latest.get(layer) is some(latest) and latest == second)
+}
+
+pub spec fn last_read_at(flight: Flight, glimpses: Glimpses, layer: Layer, second: Int) -> Bool {
+  read_at(flight, glimpses, layer, second) and every other: Int {
+    other <= second or not read_at(flight, glimpses, layer, other)
+  }
+}
+
+// The second of her latest reading of a layer.
+pub fn last_read(flight: Flight, glimpses: Glimpses, layer: Layer) -> Size? {
+  claim if result is some(second) { last_read_at(flight, glimpses, layer, second) }
+
+  var seconds =
+    flight.sightings.filter(sighting => sighting.layer() == layer).map(sighting => sighting.second)
+  if flight.last_in.get(layer) is some(second) { seconds.push(second) }
+  if glimpses.latest.get(layer) is some(second) { seconds.push(second) }
+  seconds.max()
 }

@@ -1,6 +1,6 @@
 import ./balloon { Height }
 import ./camera { Gaze }
-import ./flight { Reading }
+import ./chart { Line, chart_of }
 import ./night { Night }
 import ./testing/voyages { camera_behind, fly_until, set_off }
 import ./vector { Place }
@@ -31,9 +31,9 @@ fn Watch.see(edit self, height: F64, second: Size) {
 
 // A line's degrees, the second of its reading, and whether it's in doubt.
 fn Watch.line(self, layer: Layer) -> (F64, Size?, Bool) {
-  reading = @flight.chart(@air, @glimpses).first_where(reading => reading.layer == layer)
+  line = chart_of(@flight, @air, @glimpses).first_where(line => line.layer == layer)
     else panic("it isn't charted")
-  (reading.wind.bearing().to_degrees().round(), reading.second, reading.is_in_doubt)
+  (line.wind.bearing().to_degrees().round(), line.second, line.is_in_doubt)
 }
 
 test "a line keeps the wind of its latest reading, and is in doubt until she reads it after the change" {

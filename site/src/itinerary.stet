@@ -1,7 +1,7 @@
 // The list of tonight's suggested sights. Choosing one turns her to face it.
 import icons { Icon }
-import ./flight { Goal }
 import ./gauge { Arrow }
+import ./goal { Goal }
 import ./session
 import ./words
 

@@ -5,7 +5,7 @@ import json { Json }
 import ./camera { Gaze, Turning }
 import ./changes { Winds }
 import ./dice { NightNumber }
-import ./flight { Goal }
+import ./goal { Goal }
 import ./helm { Helm }
 import ./night { Night }
 import ./outing { Outing }

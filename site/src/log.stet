@@ -1,6 +1,7 @@
 // What her log says about a flight that has ended.
 import ./changes { Spell, last_change, spell_at, spell_end, spell_start }
-import ./flight { Flight, Reading }
+import ./chart { Line }
+import ./flight { Flight }
 import ./glimpses { Glimpses }
 import ./night { Night }
 import ./trial { Stop, is_home }
@@ -114,11 +115,11 @@ pub fn Entry.dateline(self) -> Text {
 }
 
 // How a layer came to be on her chart.
-pub fn source_of(reading: Reading) -> Text {
-  flown = "Flown for {words.duration(reading.seconds_flown)}"
-  marker = reading.marker else return flown
+pub fn source_of(line: Line) -> Text {
+  flown = "Flown for {words.duration(line.seconds_flown)}"
+  marker = line.marker else return flown
   shown = "Shown by {words.marker(marker).lower_ascii()}"
-  if reading.seconds_flown == 0 { shown } else { "{shown}, then {flown.lower_ascii()}" }
+  if line.seconds_flown == 0 { shown } else { "{shown}, then {flown.lower_ascii()}" }
 }
 
 // The calm spells that she flew in.

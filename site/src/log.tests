@@ -39,11 +39,10 @@ test "a sight's entry says when she reached it, and in which layer" {
 }
 
 test "the chart says how she knows each layer" {
-  seen = Reading { layer: :low, wind: Vector {}, seconds_flown: 0, marker: :flag }
+  seen = Line { layer: :low, wind: Vector {}, seconds_flown: 0, marker: :flag }
   expect source_of(seen) == "Shown by a flag"
-  expect source_of(Reading { ..seen, seconds_flown: 130 })
-    == "Shown by a flag, then flown for 2 min"
-  expect source_of(Reading { ..seen, seconds_flown: 9, marker: none }) == "Flown for under a minute"
+  expect source_of(Line { ..seen, seconds_flown: 130 }) == "Shown by a flag, then flown for 2 min"
+  expect source_of(Line { ..seen, seconds_flown: 9, marker: none }) == "Flown for under a minute"
 }
 
 test "the two ferries of night 42's trial flight have different sentences" {

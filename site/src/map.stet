@@ -74,18 +74,18 @@ pub view Dial() {
 
   <svg class="dial" viewBox="-100 -100 200 200" role="img" aria-label="Map">
     <Country frame={@frame}/>
-    for reading in session.chart {
-      is_current = reading.layer == layer_at(@her.height)
-      length = if reading.layer == Layer.valley { 500.0 } else { 2600.0 }
-      end = @frame.offset_of(@her.spot + reading.wind.with_length(length))
-      if is_current or reading.layer != Layer.valley {
+    for line in session.chart {
+      is_current = line.layer == layer_at(@her.height)
+      length = if line.layer == Layer.valley { 500.0 } else { 2600.0 }
+      end = @frame.offset_of(@her.spot + line.wind.with_length(length))
+      if is_current or line.layer != Layer.valley {
         <line
           class="ray"
           class.current={is_current}
-          class.doubtful={reading.is_in_doubt}
+          class.doubtful={line.is_in_doubt}
           x2={end.x.round()}
           y2={end.y.round()}
-          stroke={reading.layer.color}
+          stroke={line.layer.color}
         />
       }
     }

@@ -2,7 +2,7 @@
 import ./changes { Winds }
 import ./county { County }
 import ./dice { NightNumber }
-import ./flight { Goal }
+import ./goal { Goal }
 import ./markers { Markers, Trail, valley_mist }
 import ./trial { Stop, Tour, choose_tour, is_flyable }
 import ./vector { Vector }

@@ -2,11 +2,13 @@
 // charted through here, so none of them can be given another night's air.
 import ./balloon { Balloon, Order, Share }
 import ./camera { Camera }
+import ./chart { Line, chart_of }
 import ./fleet { Fleet, Flier }
-import ./flight { Flight, Reading, sees_layer_marked }
+import ./flight { Flight }
 import ./glimpses { Glimpses }
 import ./markers { Markers, Trail }
 import ./night { Night }
+import ./sightings { sees_layer_marked }
 import ./vector { Place }
 import ./wind { Layer }
 
@@ -208,8 +210,8 @@ pub fn Outing.glimpse(self, edit glimpses: Glimpses, camera: Camera, time: F64) 
   )
 }
 
-pub fn Outing.chart(self, glimpses: Glimpses) -> List<Reading> {
-  claim identical(result, @flight.chart(@night.air, glimpses))
+pub fn Outing.chart(self, glimpses: Glimpses) -> List<Line> {
+  claim identical(result, chart_of(@flight, @night.air, glimpses))
 
-  @flight.chart(@night.air, glimpses)
+  chart_of(@flight, @night.air, glimpses)
 }

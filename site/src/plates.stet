@@ -3,7 +3,7 @@ import fields
 import icons { Icon }
 import extra/data_table
 import ./atlas { Frame }
-import ./flight { Reading }
+import ./chart { Line }
 import ./gauge { Doubt }
 import ./log { Entry, source_of, spell_title, spells_flown, winds_by_spell }
 import ./map { Country, Pin }
@@ -49,7 +49,7 @@ pub view TrackPlate(entries: List<Entry>) {
 // On the rose, each km/h is this long.
 const rose_scale = 9.5
 
-pub view WindPlate(chart: List<Reading>) {
+pub view WindPlate(chart: List<Line>) {
   <figure class="rose">
     <svg viewBox="-200 -200 400 400" role="img" aria-label="A rose of the winds on the chart">
       for speed in [5, 10, 15] {
@@ -61,11 +61,11 @@ pub view WindPlate(chart: List<Reading>) {
       for (name, x, y) in [("N", 0, -178), ("E", 182, 4), ("S", 0, 186), ("W", -182, 4)] key name {
         <text x={x} y={y} text-anchor="middle">{name}</text>
       }
-      for reading in chart { <WindArrow reading={reading}/> }
+      for line in chart { <WindArrow line={line}/> }
     </svg>
     <figcaption>
       "The winds we sampled. A dashed one was seen, but not flown."
-      if chart.any(reading => reading.is_in_doubt) {
+      if chart.any(line => line.is_in_doubt) {
         " A faded one, or a “?”, was in doubt when we landed."
       }
     </figcaption>
@@ -73,11 +73,11 @@ pub view WindPlate(chart: List<Reading>) {
 }
 
 // The valley air follows each valley, so its arrow shows how it blew where she first sampled it.
-view WindArrow(reading: Reading) {
-  wind = if reading.layer == :valley {
+view WindArrow(line: Line) {
+  wind = if line.layer == :valley {
     session.night.air.wind_at(session.flight.track[0], 0)
   } else {
-    reading.wind
+    line.wind
   }
 
   length = (3.6 * rose_scale * wind.length()).round()
@@ -85,12 +85,12 @@ view WindArrow(reading: Reading) {
 
   <g
     class="wind"
-    class.doubtful={reading.is_in_doubt}
-    class.unflown={reading.seconds_flown == 0}
+    class.doubtful={line.is_in_doubt}
+    class.unflown={line.seconds_flown == 0}
     transform="rotate({degrees})"
   >
-    <line y2={6.0 - length} stroke={reading.layer.color}/>
-    <path d="M0 {-length}l6 14h-12z" fill={reading.layer.color}/>
+    <line y2={6.0 - length} stroke={line.layer.color}/>
+    <path d="M0 {-length}l6 14h-12z" fill={line.layer.color}/>
   </g>
 }
 
@@ -105,7 +105,7 @@ fn on_trace(second: Int, height: F64) -> Vector {
   }
 }
 
-pub view HeightPlate(entries: List<Entry>, chart: List<Reading>) {
+pub view HeightPlate(entries: List<Entry>, chart: List<Line>) {
   live track = session.flight.track
   live seconds = List.filled_by(301, i => session.flight.seconds() * i / 300)
   live air = @seconds.map(second => on_trace(second, @track[second].height))
@@ -114,11 +114,11 @@ pub view HeightPlate(entries: List<Entry>, chart: List<Reading>) {
 
   <figure class="barograph">
     <svg viewBox="-50 -16 970 222" role="img" aria-label="Our height through the flight">
-      for reading in chart {
-        (top, bottom) = (on_trace(0, reading.layer.top).y, on_trace(0, reading.layer.bottom).y)
-        <rect y={top} width={trace_width} height={bottom - top} fill={reading.layer.color}/>
+      for line in chart {
+        (top, bottom) = (on_trace(0, line.layer.top).y, on_trace(0, line.layer.bottom).y)
+        <rect y={top} width={trace_width} height={bottom - top} fill={line.layer.color}/>
         <text class="level" x="-8" y={top + 4.0} text-anchor="end">
-          {words.height(reading.layer.top)}
+          {words.height(line.layer.top)}
         </text>
       }
       <polygon points="0,{trace_height} {atlas.points(@ground, places: 1)} {trace_width},{trace_height}"/>
@@ -145,28 +145,28 @@ data WindRow {
 
 WindRow is fields.Fields
 
-fn row_of(reading: Reading) -> WindRow {
-  layer = reading.layer
+fn row_of(line: Line) -> WindRow {
+  layer = line.layer
   WindRow {
     layer,
     heights: "{layer.bottom.to_fixed(0)} to {words.height(layer.top)}",
-    heading: words.heading(layer, reading.wind),
-    speed: words.speed(reading.wind),
-    read: if reading.second is some(second) { words.clock(second) } else { "Never changes" },
-    source: source_of(reading),
-    is_in_doubt: reading.is_in_doubt,
+    heading: words.heading(layer, line.wind),
+    speed: words.speed(line.wind),
+    read: if line.second is some(second) { words.clock(second) } else { "Never changes" },
+    source: source_of(line),
+    is_in_doubt: line.is_in_doubt,
   }
 }
 
 // The rows keep the order of the air itself, so none of the columns sorts.
-pub view WindTable(chart: List<Reading>) {
+pub view WindTable(chart: List<Line>) {
   live columns = [
     ("layer", "Layer"), ("heights", "Height"), ("heading", "Goes"), ("speed", "Speed"),
     ("read", "Read at"), ("source", "How we know"),
   ]
     .filter(((field, _)) => field != "read" or session.winds == :turning)
     .map(((field, label)) => data_table.column(field, label, sortable: false))
-  live rows = chart.reversed().map(reading => row_of(reading))
+  live rows = chart.reversed().map(line => row_of(line))
   live table = data_table.table(@rows, row => row.layer.name, @columns)
 
   <data_table.Table table={@table} label="Wind chart" class="winds">
@@ -191,7 +191,7 @@ data GridRow { layer: Layer }
 GridRow is fields.Fields
 
 // What she read of each layer aloft in each calm spell. A spell's column is named by its number.
-pub view WindGrid(chart: List<Reading>) {
+pub view WindGrid(chart: List<Line>) {
   live columns = [data_table.column("layer", "Layer", sortable: false)][..]
     + spells_flown(session.flight).map(spell => {
       data_table.column(

@@ -6,7 +6,7 @@ import ./camera { Camera, Gaze, Turning }
 import ./changes { Winds, does_change_begin }
 import ./dice { NightNumber }
 import ./fleet { Flier }
-import ./flight { Goal }
+import ./goal { Goal }
 import ./helm { Helm, Pull, order_after }
 import ./keeping
 import ./kept { Pose }

@@ -1,6 +1,7 @@
 // The star on her chart, which marks the wind to take toward her goal. It goes by the chart's own
 // lines, so it can't tell her of a wind that she hasn't read.
-import ./flight { Flight, Reading }
+import ./chart { Line, chart_of }
+import ./flight { Flight }
 import ./glimpses { Glimpses }
 import ./vector { Vector }
 import ./wind { Air, Layer, layer_at }
@@ -15,18 +16,18 @@ const most_degrees_off = 45.0
 const tie_degrees = 1e-9
 
 // These two spell out their own figures, so that a slip in the code's can't change them too.
-spec fn will_do(line: Reading, way: Vector) -> Bool {
+spec fn will_do(line: Line, way: Vector) -> Bool {
   way != Vector {} and line.layer != :valley and line.wind.degrees_from(way) <= 45.0
 }
 
-spec fn is_nearest(line: Reading, chart: [Reading], way: Vector) -> Bool {
+spec fn is_nearest(line: Line, chart: [Line], way: Vector) -> Bool {
   will_do(line, way) and every other in chart {
     not will_do(other, way) or line.wind.degrees_from(way) <= other.wind.degrees_from(way) + 1e-9
   }
 }
 
 // `way` leads from her to her goal. No wind blows toward a goal that she's exactly over.
-pub fn Star.toward(chart: [Reading], way: Vector) -> Star? {
+pub fn Star.toward(chart: [Line], way: Vector) -> Star? {
   spec is_any_aloft = any line in chart { will_do(line, way) }
   claim (result is not none) == (is_any_aloft or way.y < 0.0 or way == Vector {})
   claim if result is some(star) {
@@ -81,7 +82,7 @@ pub fn Star.toward(chart: [Reading], way: Vector) -> Star? {
 // So long as she set off in the valley air, a star is on one line of her chart, and only one.
 pub proof fn a_star_is_on_just_one_line(flight: Flight, air: Air, glimpses: Glimpses, way: Vector) {
   claim if layer_at(flight.track[0].height) == :valley
-      and flight.chart(air, glimpses) returns chart
+      and chart_of(flight, air, glimpses) returns chart
       and Star.toward(chart, way) returns found
       and found is some(star) {
     any i, line in chart {
@@ -98,7 +99,7 @@ pub proof fn the_star_never_misleads_her(
   glimpses: Glimpses,
   way: Vector,
 ) {
-  claim if flight.chart(air, glimpses) returns chart
+  claim if chart_of(flight, air, glimpses) returns chart
       and Star.toward(chart, way) returns found
       and found is some(star)
       and star.degrees_off is some(degrees) {

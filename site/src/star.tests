@@ -1,5 +1,6 @@
 import test_tabs { BoundingBox, BrowserTab, becomes_true, css, wait }
 import ./changes { Winds }
+import ./chart { chart_of }
 import ./dice { NightNumber }
 import ./flight { Flight }
 import ./glimpses { Glimpses }
@@ -15,13 +16,9 @@ const on_the_valley_air = Star { layer: :valley, degrees_off: none }
 
 fn toward(degrees: F64) -> Vector { Vector.along(degrees.to_radians()) }
 
-fn line(layer: Layer, wind: Vector) -> Reading {
-  Reading { layer, wind, seconds_flown: 1, marker: none }
-}
+fn line(layer: Layer, wind: Vector) -> Line { Line { layer, wind, seconds_flown: 1, marker: none } }
 
-fn doubted(layer: Layer, wind: Vector) -> Reading {
-  Reading { ..line(layer, wind), is_in_doubt: true }
-}
+fn doubted(layer: Layer, wind: Vector) -> Line { Line { ..line(layer, wind), is_in_doubt: true } }
 
 fn is_on(star: Star?, layer: Layer, degrees: F64) -> Bool {
   star?.layer == layer and star?.degrees_off is some(off) and off.is_near(degrees, 1e-6)
@@ -94,8 +91,8 @@ test "with all five winds freshly charted, it's on the best of them as they blow
     flight.advance(air, [], :hold(if second < 720 { 655 } else { 240 }))
   }
 
-  chart = flight.chart(air, Glimpses())
-  expect chart.size == 6 and not chart.any(reading => reading.is_in_doubt)
+  chart = chart_of(flight, air, Glimpses())
+  expect chart.size == 6 and not chart.any(line => line.is_in_doubt)
   for bearing in 0..360 {
     (layer, off) = wind_to_take(air, 900, F64(bearing))
     way = toward(F64(bearing)) * 700.0
@@ -116,8 +113,8 @@ test "after a change, it's on the best of the five whenever she has read that on
     flight.advance(air, [], :hold(if second < 720 { 655 } else { 435 }))
   }
 
-  chart = flight.chart(air, Glimpses())
-  expect chart.count(reading => reading.is_in_doubt) == 2
+  chart = chart_of(flight, air, Glimpses())
+  expect chart.count(line => line.is_in_doubt) == 2
   for bearing in 0..360 {
     (layer, off) = wind_to_take(air, 900, F64(bearing))
     if off <= 45.0 and not chart[Int(layer)].is_in_doubt {
@@ -129,7 +126,7 @@ test "after a change, it's on the best of the five whenever she has read that on
 test "a flight on any night starts with the valley air's line, for the star to go to" {
   for number in 1..=9999 {
     air = Air(NightNumber(number))
-    expect Flight(air).chart(air, Glimpses()).map(reading => reading.layer) == [:valley]
+    expect chart_of(Flight(air), air, Glimpses()).map(line => line.layer) == [:valley]
   }
 }
 

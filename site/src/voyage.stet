@@ -3,11 +3,12 @@
 import json { Json }
 import ./balloon { Order }
 import ./camera { Camera }
+import ./chart { Line }
 import ./fleet { Fleet }
-import ./flight { Reading, Sighting }
 import ./glimpses { Glimpses }
 import ./night { Night }
 import ./outing { Outing }
+import ./sightings { Sighting }
 import ./wind { Layer }
 
 // A look is noted only if it charted a new layer.
@@ -120,7 +121,7 @@ pub fn Voyage.look(edit self, camera: Camera, time: F64) {
 
 pub fn Voyage.glimpses(self) -> Glimpses { @diary?.glimpses else Glimpses() }
 
-pub fn Voyage.chart(self) -> List<Reading> {
+pub fn Voyage.chart(self) -> List<Line> {
   claim identical(result, @outing.chart(@glimpses()))
 
   @outing.chart(@glimpses())
