@@ -1,8 +1,8 @@
 // Her wind chart, which has a line for each layer that she has read.
 import ./changes { has_changed_since, is_change_under_way }
 import ./flight { Flight, time_in }
-import ./glimpses { Glimpses, last_read, last_read_at }
 import ./markers { Marker }
+import ./readings { WindNotes, last_read, last_read_at }
 import ./vector { Vector }
 import ./wind { Air, Layer, layer_at }
 
@@ -19,7 +19,7 @@ pub data Line {
 
 // The wind chart, from the lowest layer up. The valley air's wind is that of the valley nearest
 // her.
-pub fn chart_of(flight: Flight, air: Air, glimpses: Glimpses) -> List<Line> {
+pub fn chart_of(flight: Flight, air: Air, notes: WindNotes) -> List<Line> {
   // It holds exactly the layers that she has visited or seen marked.
   claim every layer: Layer {
     (any line in result { line.layer == layer })
@@ -42,7 +42,7 @@ pub fn chart_of(flight: Flight, air: Air, glimpses: Glimpses) -> List<Line> {
   claim every line in result {
     if air.winds == :turning and line.layer != :valley {
       line.second is some(read)
-        and last_read_at(flight, glimpses, line.layer, read)
+        and last_read_at(flight, notes, line.layer, read)
         and identical(line.wind, air.wind_in(line.layer, flight.balloon.place.spot, read))
         and if read <= flight.seconds() {
           line.is_in_doubt
@@ -60,7 +60,7 @@ pub fn chart_of(flight: Flight, air: Air, glimpses: Glimpses) -> List<Line> {
   // It credits a marker just when she saw one in that layer, and then one of those.
   claim every line in result {
     if line.marker is some(marker) {
-      any sighting in flight.sightings {
+      any sighting in flight.discoveries {
         sighting.mark.marker == marker and layer_at(sighting.mark.place.height) == line.layer
       }
     } else {
@@ -68,13 +68,13 @@ pub fn chart_of(flight: Flight, air: Air, glimpses: Glimpses) -> List<Line> {
     }
   }
 
-  Layer.all.filter(layer => flight.knows(layer)).map(layer => line_of(flight, air, glimpses, layer))
+  Layer.all.filter(layer => flight.knows(layer)).map(layer => line_of(flight, air, notes, layer))
 }
 
-fn line_of(flight: Flight, air: Air, glimpses: Glimpses, layer: Layer) -> Line {
+fn line_of(flight: Flight, air: Air, notes: WindNotes, layer: Layer) -> Line {
   can_turn = air.winds == :turning and layer != :valley
   second = if can_turn {
-    last_read(flight, glimpses, layer) else panic("she has read each layer that she knows")
+    last_read(flight, notes, layer) else panic("she has read each layer that she knows")
   } else {
     flight.seconds()
   }
@@ -83,7 +83,7 @@ fn line_of(flight: Flight, air: Air, glimpses: Glimpses, layer: Layer) -> Line {
     layer,
     wind: air.wind_in(layer, flight.balloon.place.spot, second),
     seconds_flown: flight.seconds_in.get(layer) else 0,
-    marker: flight.sightings.first_where(sighting => sighting.layer() == layer)?.mark.marker,
+    marker: flight.discoveries.first_where(sighting => sighting.layer() == layer)?.mark.marker,
     second: if can_turn { second } else { none },
     is_in_doubt: has_changed_since(second, flight.seconds()),
   }

@@ -4,7 +4,7 @@ import ./camera { Camera, is_seen }
 import ./county { Sight }
 import ./goal { Goal }
 import ./markers { Mark }
-import ./sightings { Sighting, sees_layer_marked }
+import ./sightings { Sighting, sees_layer_marked, sightings_of }
 import ./trial { Stop, seconds_of_gas }
 import ./vector { Place }
 import ./wind { Air, Layer, layer_at }
@@ -13,7 +13,7 @@ pub type Flight {
   pub readonly balloon: Balloon,
   // Her place at each second, from the launch to now.
   pub readonly track: List<Place>,
-  pub readonly sightings: List<Sighting> = [],
+  pub readonly discoveries: List<Sighting> = [],
   pub readonly visits: List<Stop> = [],
   // How much of the track is in each layer, so that it needn't be counted at every frame.
   pub readonly seconds_in: Map<Layer, Int>,
@@ -33,13 +33,13 @@ pub spec fn time_in(track: [Place], layer: Layer) -> Int {
 pub spec fn Flight.has_visited(self, layer: Layer) -> Bool { time_in(@track, layer) > 0 }
 
 pub spec fn Flight.has_seen_marked(self, layer: Layer) -> Bool {
-  any sighting in @sightings { layer_at(sighting.mark.place.height) == layer }
+  any sighting in @discoveries { layer_at(sighting.mark.place.height) == layer }
 }
 
 pub fn Flight.new(air: Air) -> Flight {
   claim identical(result.balloon, Balloon.at_launch(air))
   claim result.track.size == 1 and identical(result.track[0], result.balloon.place)
-  claim result.sightings.is_empty() and result.visits.is_empty()
+  claim result.discoveries.is_empty() and result.visits.is_empty()
 
   balloon = Balloon.at_launch(air)
   var seconds_in = Map<Layer, Int>()
@@ -71,7 +71,7 @@ pub fn Flight.advance(edit self, air: Air, sights: [Sight], order: Order) {
     @balloon.place.spot,
     old @balloon.place.spot + air.wind_at(old @balloon.place, old @seconds()),
   )
-  claim identical(@sightings, old @sightings)
+  claim identical(@discoveries, old @discoveries)
   claim every i, sight in sights {
     @has_passed(i)
       == ((old self).has_passed(i) or sight.spot.distance_to(@balloon.place.spot) <= 240.0)
@@ -98,32 +98,29 @@ pub fn Flight.advance(edit self, air: Air, sights: [Sight], order: Order) {
   }
 }
 
-// Notes each mark in view that shows a layer which she doesn't know yet.
+// Discovers each layer that she doesn't know yet, and that has a mark in view.
 pub fn Flight.look(edit self, air: Air, camera: Camera, marks: [Mark]) {
   claim every layer: Layer {
     @knows(layer) == ((old self).knows(layer) or sees_layer_marked(camera, air.land, marks, layer))
   }
 
-  // No sighting is lost or made up, so the ring and the log name a marker that she really saw.
-  claim @sightings.size >= old @sightings.size
-  claim every i, earlier in old @sightings { identical(@sightings[i], earlier) }
-  claim every i in old @sightings.size..@sightings.size {
-    @sightings[i].second == @seconds()
-      and is_seen(camera, air.land, @sightings[i].mark)
-      and any mark in marks { identical(mark, @sightings[i].mark) }
+  // No discovery is lost or made up, so the ring and the log name a marker that she really saw.
+  claim @discoveries.size >= old @discoveries.size
+  claim every i, earlier in old @discoveries { identical(@discoveries[i], earlier) }
+  claim every i in old @discoveries.size..@discoveries.size {
+    @discoveries[i].second == @seconds()
+      and is_seen(camera, air.land, @discoveries[i].mark)
+      and any mark in marks { identical(mark, @discoveries[i].mark) }
   }
 
-  claim identical(self, Flight { ..old self, sightings: @sightings })
+  claim identical(self, Flight { ..old self, discoveries: @discoveries })
 
-  for mark in marks {
-    if not @knows(layer_at(mark.place.height)) and camera.sees(air.land, mark) {
-      @sightings.push(Sighting { mark, second: @seconds() })
-    }
-  }
+  unknown = Layer.all.filter(layer => not @knows(layer))
+  @discoveries.append(sightings_of(unknown, camera, air.land, marks, @seconds()))
 }
 
 pub fn Flight.knows(self, layer: Layer) -> Bool {
   claim result == (@has_visited(layer) or @has_seen_marked(layer))
 
-  (@seconds_in.get(layer) else 0) > 0 or @sightings.any(sighting => sighting.layer() == layer)
+  (@seconds_in.get(layer) else 0) > 0 or @discoveries.any(sighting => sighting.layer() == layer)
 }

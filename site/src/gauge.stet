@@ -47,13 +47,13 @@ pub view Gauge() {
       </div>
     </div>
     <p class="sr-only" role="status">
-      if session.news.last() is some(sighting) { {news_of(sighting)} }
+      if session.ringed.last() is some(sighting) { {ring_in_words(sighting)} }
     </p>
   </section>
 }
 
 // What the ring in the view says, for someone who can't see it.
-fn news_of(sighting: Sighting) -> Text {
+fn ring_in_words(sighting: Sighting) -> Text {
   (mark, layer) = (sighting.mark, sighting.layer())
   heading = words.heading(layer, session.night.air.wind_at(mark.place, sighting.second))
   "{words.marker(mark.marker)} shows that the {layer.title} goes {heading}."

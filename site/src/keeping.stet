@@ -82,7 +82,7 @@ pub fn save() {
 // reads in the frame after a turn. This goes by the night's time, which stops in a hidden tab.
 live beat = (session.time / session.usual_pace).floor()
 
-live at_rest = if session.is_moving { none } else { some((session.pose, session.glimpses)) }
+live at_rest = if session.is_moving { none } else { some((session.pose, session.notes)) }
 
 task keep_flight_aloft {
   run while session.phase == :flying

@@ -68,3 +68,16 @@ test "a tab saves its own flight as it goes on, and only a new flight replaces a
   expect not earlier.may_replace(:flight(later), is_new)
   expect later.may_replace(:damaged, is_new) == is_new
 }
+
+// A flight on night 42, as the page kept it at 21:15 before any field had been renamed.
+const kept_in_turning_winds: [u8] = embed "kept_in_turning_winds.txt"
+
+test "a flight that was kept under the older names is read whole, and written just as it was" {
+  text = kept_in_turning_winds.utf8() else panic("it's text")
+  :flight(kept) = read(text) else panic("it wasn't read")
+  voyage = kept.voyage(Night(42, winds: :turning)) else panic("it wasn't retraced")
+
+  // That page showed each line aloft as read "now", but for the High drift's "11 min ago".
+  expect voyage.chart().filter_map(line => (900 - try line.second) / 60) == [0, 0, 0, 11, 0]
+  expect kept.text() == text
+}

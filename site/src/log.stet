@@ -2,8 +2,8 @@
 import ./changes { Spell, last_change, spell_at, spell_end, spell_start }
 import ./chart { Line }
 import ./flight { Flight }
-import ./glimpses { Glimpses }
 import ./night { Night }
+import ./readings { WindNotes }
 import ./trial { Stop, is_home }
 import ./vector { Place, Vector }
 import ./wind { Air, Layer, layer_at }
@@ -141,14 +141,14 @@ pub fn spell_title(spell: Spell, flight: Flight) -> Text {
 }
 
 // A row of the grid: for each spell that she flew in, the layer's wind if she read it then.
-pub fn winds_by_spell(air: Air, flight: Flight, glimpses: Glimpses, layer: Layer) -> List<Vector?> {
+pub fn winds_by_spell(air: Air, flight: Flight, notes: WindNotes, layer: Layer) -> List<Vector?> {
   var flown = Set<Spell>()
   for second, place in flight.track {
     if layer_at(place.height) == layer and spell_at(second) is some(spell) { flown.add(spell) }
   }
 
   spells_flown(flight).map(spell => {
-    is_read = flown.has(spell) or glimpses.spells.has((layer, spell))
+    is_read = flown.has(spell) or notes.spells.has((layer, spell))
     if is_read { some(air.wind_in(layer, Vector {}, spell_start(spell))) } else { none }
   })
 }

@@ -60,7 +60,7 @@ test "the grid has a layer's wind in each calm spell that she read it in, and no
   // winds are turning.
   flight = flown_by(night, List.filled(1200, Order.hold(435)) + List.filled(300, Order.hold(240)))
   rows = [Layer.middle, Layer.low].map(layer => {
-    winds_by_spell(night.air, flight, Glimpses(), layer)
+    winds_by_spell(night.air, flight, WindNotes(), layer)
       .map(cell => cell.map(wind => wind.bearing().to_degrees().round()))
   })
 

@@ -5,11 +5,11 @@ import ./camera { Camera, Cover }
 import ./markers { Mark }
 import ./paint/balloons { balloon_height }
 import ./paint/guides
-import ./vector { Place }
 import ./paint/painter { Painter }
 import ./paint/scene
 import ./paint/stamps { Stamps }
 import ./session
+import ./vector { Place }
 
 // A longer gap between frames means that the tab was hidden, and doesn't count in full.
 const longest_frame_ms = 500.0
@@ -67,9 +67,9 @@ fn paint_guides(painter: Painter) {
   guides.paint_course(painter, air, session.flight.seconds(), session.her_place())
   var taken = List<Cover>()
   paint_signposts(painter, edit taken)
-  for i, sighting in session.news {
+  for i, sighting in session.ringed {
     (layer, age) = (sighting.layer(), session.time_aloft() - F64(sighting.second))
-    if age >= guides.ring_seconds or session.news[i + 1..].any(later => later.layer() == layer) {
+    if age >= guides.ring_seconds or session.ringed[i + 1..].any(later => later.layer() == layer) {
       continue
     }
 

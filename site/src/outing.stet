@@ -5,9 +5,9 @@ import ./camera { Camera }
 import ./chart { Line, chart_of }
 import ./fleet { Fleet, Flier }
 import ./flight { Flight }
-import ./glimpses { Glimpses }
-import ./markers { Markers, Trail }
+import ./markers { Mark, Markers, Trail }
 import ./night { Night }
+import ./readings { WindNotes }
 import ./sightings { sees_layer_marked }
 import ./vector { Place }
 import ./wind { Layer }
@@ -35,14 +35,14 @@ pub type Outing {
   claim every method except [advance] {
     identical(@fleet, old @fleet) and identical(@smoke, old @smoke)
   }
-  claim every method except [look] { identical(@flight.sightings, old @flight.sightings) }
+  claim every method except [look] { identical(@flight.discoveries, old @flight.discoveries) }
 
 pub fn Outing.new(take night: Night) -> Outing {
   claim identical(result.night, night) and result.phase() == :waiting
   claim identical(result.fleet, Fleet(night.number, night.air))
   claim identical(result.smoke, night.markers.smoke)
   claim identical(result.flight.balloon, Balloon.at_launch(night.air))
-  claim result.flight.track.size == 1 and result.flight.sightings.is_empty()
+  claim result.flight.track.size == 1 and result.flight.discoveries.is_empty()
 
   Outing.among(night, Fleet(night.number, night.air))
 }
@@ -174,44 +174,30 @@ pub spec fn Outing.is_shown(self, layer: Layer, camera: Camera, time: F64) -> Bo
       ))
 }
 
-// Charts whatever marks a new layer in that view.
-pub fn Outing.look(edit self, camera: Camera, time: F64) {
+// Discovers each new layer that's marked in that view. It gives all the marks that were out to be
+// seen, for her WindNotes.
+pub fn Outing.look(edit self, camera: Camera, time: F64) -> List<Mark> {
   claim every layer: Layer {
     @flight.knows(layer) == ((old @flight).knows(layer) or (old self).is_shown(layer, camera, time))
+  }
+
+  claim every layer: Layer {
+    sees_layer_marked(camera, @night.air.land, result, layer)
+      == (old self).is_shown(layer, camera, time)
   }
 
   claim identical(@flight.balloon, old @flight.balloon)
     and identical(@flight.track, old @flight.track)
 
-  if @phase() != :flying { return }
-  @flight.look(@night.air, camera, @markers(time).marks())
-  @flight.look(
-    @night.air,
-    camera,
-    @fleet.marks(@night.air, @flight.seconds(), share_of_second(time)),
-  )
+  if @phase() != :flying { return [] }
+  marks =
+    @markers(time).marks() + @fleet.marks(@night.air, @flight.seconds(), share_of_second(time))
+  @flight.look(@night.air, camera, marks)
+  marks
 }
 
-// In turning winds, notes that she has now read each layer aloft that's marked in that view.
-pub fn Outing.glimpse(self, edit glimpses: Glimpses, camera: Camera, time: F64) {
-  claim every layer: Layer {
-    is_read = @night.air.winds == :turning and layer != :valley and @is_shown(layer, camera, time)
-    glimpses.latest.get(layer)
-      == if is_read { some(@flight.seconds()) } else { (old glimpses.latest).get(layer) }
-  }
+pub fn Outing.chart(self, notes: WindNotes) -> List<Line> {
+  claim identical(result, chart_of(@flight, @night.air, notes))
 
-  if @phase() != :flying or @night.air.winds == :steady { return }
-  glimpses.look(@night.air, @flight, camera, @markers(time).marks())
-  glimpses.look(
-    @night.air,
-    @flight,
-    camera,
-    @fleet.marks(@night.air, @flight.seconds(), share_of_second(time)),
-  )
-}
-
-pub fn Outing.chart(self, glimpses: Glimpses) -> List<Line> {
-  claim identical(result, chart_of(@flight, @night.air, glimpses))
-
-  chart_of(@flight, @night.air, glimpses)
+  chart_of(@flight, @night.air, notes)
 }

@@ -205,9 +205,8 @@ pub view WindGrid(chart: List<Line>) {
   live rows = chart.reversed()
     .filter(line => line.layer != :valley)
     .map(line => GridRow { layer: line.layer })
-  live winds = Layer.all.map(
-    layer => winds_by_spell(session.night.air, session.flight, session.glimpses, layer)
-  )
+  live winds =
+    Layer.all.map(layer => winds_by_spell(session.night.air, session.flight, session.notes, layer))
   live table = data_table.table(@rows, row => row.layer.name, @columns)
 
   <figure class="spells">

@@ -58,8 +58,8 @@ pub live night = @voyage.outing.night
 pub live winds = @night.air.winds
 pub live flight = @voyage.outing.flight
 pub live chart = @voyage.chart()
-pub live glimpses = @voyage.glimpses()
-pub live news = @voyage.news()
+pub live notes = @voyage.notes()
+pub live ringed = @voyage.ringed()
 pub live phase = @voyage.outing.phase()
 pub live is_moving = @phase == :flying and not @is_paused and not @is_reading_help
 

@@ -71,7 +71,7 @@ task follow_the_burner {
 }
 
 live sights_seen = session.flight.visits.size
-live winds_seen = session.news.size
+live winds_seen = session.ringed.size
 
 task chime_for_sights {
   restart on @sights_seen

@@ -2,7 +2,7 @@
 // lines, so it can't tell her of a wind that she hasn't read.
 import ./chart { Line, chart_of }
 import ./flight { Flight }
-import ./glimpses { Glimpses }
+import ./readings { WindNotes }
 import ./vector { Vector }
 import ./wind { Air, Layer, layer_at }
 
@@ -80,9 +80,9 @@ pub fn Star.toward(chart: [Line], way: Vector) -> Star? {
 }
 
 // So long as she set off in the valley air, a star is on one line of her chart, and only one.
-pub proof fn a_star_is_on_just_one_line(flight: Flight, air: Air, glimpses: Glimpses, way: Vector) {
+pub proof fn a_star_is_on_just_one_line(flight: Flight, air: Air, notes: WindNotes, way: Vector) {
   claim if layer_at(flight.track[0].height) == :valley
-      and chart_of(flight, air, glimpses) returns chart
+      and chart_of(flight, air, notes) returns chart
       and Star.toward(chart, way) returns found
       and found is some(star) {
     any i, line in chart {
@@ -93,13 +93,8 @@ pub proof fn a_star_is_on_just_one_line(flight: Flight, air: Air, glimpses: Glim
 
 // It never gives away a layer that she hasn't found. Unless its line warns her with a "?", the wind
 // that she would find there now really is as far off as it says, and no more than 45 degrees.
-pub proof fn the_star_never_misleads_her(
-  flight: Flight,
-  air: Air,
-  glimpses: Glimpses,
-  way: Vector,
-) {
-  claim if chart_of(flight, air, glimpses) returns chart
+pub proof fn the_star_never_misleads_her(flight: Flight, air: Air, notes: WindNotes, way: Vector) {
+  claim if chart_of(flight, air, notes) returns chart
       and Star.toward(chart, way) returns found
       and found is some(star)
       and star.degrees_off is some(degrees) {

@@ -3,8 +3,8 @@ import ./changes { Winds }
 import ./chart { chart_of }
 import ./dice { NightNumber }
 import ./flight { Flight }
-import ./glimpses { Glimpses }
 import ./night { Night }
+import ./readings { WindNotes }
 import ./testing/tabs {
   cast_off, choose, come_back_to, goal_rows, layers, open, starred, wait_for_log,
 }
@@ -91,7 +91,7 @@ test "with all five winds freshly charted, it's on the best of them as they blow
     flight.advance(air, [], :hold(if second < 720 { 655 } else { 240 }))
   }
 
-  chart = chart_of(flight, air, Glimpses())
+  chart = chart_of(flight, air, WindNotes())
   expect chart.size == 6 and not chart.any(line => line.is_in_doubt)
   for bearing in 0..360 {
     (layer, off) = wind_to_take(air, 900, F64(bearing))
@@ -113,7 +113,7 @@ test "after a change, it's on the best of the five whenever she has read that on
     flight.advance(air, [], :hold(if second < 720 { 655 } else { 435 }))
   }
 
-  chart = chart_of(flight, air, Glimpses())
+  chart = chart_of(flight, air, WindNotes())
   expect chart.count(line => line.is_in_doubt) == 2
   for bearing in 0..360 {
     (layer, off) = wind_to_take(air, 900, F64(bearing))
@@ -126,7 +126,7 @@ test "after a change, it's on the best of the five whenever she has read that on
 test "a flight on any night starts with the valley air's line, for the star to go to" {
   for number in 1..=9999 {
     air = Air(NightNumber(number))
-    expect chart_of(Flight(air), air, Glimpses()).map(line => line.layer) == [:valley]
+    expect chart_of(Flight(air), air, WindNotes()).map(line => line.layer) == [:valley]
   }
 }
 

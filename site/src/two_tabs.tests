@@ -6,6 +6,7 @@ import ./testing/tabs {
   cast_off, choose, drag_round, flight_key, height, instruments, is_on, land, offer,
   offer_of_night_42, open, wait_for_log, wait_until,
 }
+import ./testing/voyages { fly }
 
 with test_tabs
 

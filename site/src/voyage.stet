@@ -5,25 +5,23 @@ import ./balloon { Order }
 import ./camera { Camera }
 import ./chart { Line }
 import ./fleet { Fleet }
-import ./glimpses { Glimpses }
 import ./night { Night }
 import ./outing { Outing }
+import ./readings { WindNotes }
 import ./sightings { Sighting }
 import ./wind { Layer }
 
-// A look is noted only if it charted a new layer.
+// A look is a step only if it made a discovery.
 pub type Step = drift(order: Order, seconds: Size) | look(camera: Camera, time: F64)
 pub Step is Json
 
 // `fleet` and `time` are as they were when she cast off, however long she had waited by then. A
-// step for each look that reads a layer again would be too many to keep, so `glimpses` has what
+// step for each look that reads a layer again would be too many to keep, so `notes` has what
 // came of them.
-pub data Diary is Json {
-  fleet: Fleet,
-  time: F64,
-  steps: List<Step> = [],
-  glimpses: Glimpses = Glimpses(),
-}
+pub data Diary { fleet: Fleet, time: F64, steps: List<Step> = [], notes: WindNotes = WindNotes() }
+
+// The flights that browsers have already kept use the older name.
+pub Diary is Json { notes as "glimpses" }
 
 pub type Voyage { pub readonly outing: Outing, pub readonly diary: Diary? = none }
   // From when she casts off there's a diary, which leaves nothing out.
@@ -36,7 +34,7 @@ pub type Voyage { pub readonly outing: Outing, pub readonly diary: Diary? = none
   } else {
     identical(some(@outing), waiting(@outing.night, @outing.fleet))
   }
-  claim every method except [look] { identical(@glimpses(), old @glimpses()) }
+  claim every method except [look] { identical(@notes(), old @notes()) }
 
 // These four are for the claims. To a proof, each gives none if it doesn't return.
 fn waiting(night: Night, fleet: Fleet) -> Outing? { Outing.among(night, fleet) }
@@ -53,7 +51,7 @@ fn advanced(take outing: Outing, order: Order) -> Outing? {
 }
 
 fn looked(take outing: Outing, camera: Camera, time: F64) -> Outing? {
-  outing.look(camera, time)
+  _ = outing.look(camera, time)
   outing
 }
 
@@ -107,29 +105,29 @@ pub fn Voyage.look(edit self, camera: Camera, time: F64) {
     is_read = @outing.night.air.winds == :turning
       and layer != :valley
       and (old @outing).is_shown(layer, camera, time)
-    @glimpses().latest.get(layer)
-      == if is_read { some(@outing.flight.seconds()) } else { (old @glimpses()).latest.get(layer) }
+    @notes().latest.get(layer)
+      == if is_read { some(@outing.flight.seconds()) } else { (old @notes()).latest.get(layer) }
   }
 
-  if edit @diary is some(diary) { @outing.glimpse(edit diary.glimpses, camera, time) }
-  sighted = @outing.flight.sightings.size
-  @outing.look(camera, time)
-  if @outing.flight.sightings.size > sighted and edit @diary is some(diary) {
-    diary.steps.push(:look(camera, time))
+  discovered = @outing.flight.discoveries.size
+  marks = @outing.look(camera, time)
+  if edit @diary is some(diary) {
+    if @outing.flight.discoveries.size > discovered { diary.steps.push(:look(camera, time)) }
+    diary.notes.look(@outing.night.air, @outing.flight, camera, marks)
   }
 }
 
-pub fn Voyage.glimpses(self) -> Glimpses { @diary?.glimpses else Glimpses() }
+pub fn Voyage.notes(self) -> WindNotes { @diary?.notes else WindNotes() }
 
 pub fn Voyage.chart(self) -> List<Line> {
-  claim identical(result, @outing.chart(@glimpses()))
+  claim identical(result, @outing.chart(@notes()))
 
-  @outing.chart(@glimpses())
+  @outing.chart(@notes())
 }
 
-// Each mark that has shown her a new layer or moved a line a long way, from the earliest on.
-pub fn Voyage.news(self) -> List<Sighting> {
-  (@outing.flight.sightings + @glimpses().corrections).sorted_by(sighting => sighting.second)
+// Her discoveries and corrections, from the earliest on.
+pub fn Voyage.ringed(self) -> List<Sighting> {
+  (@outing.flight.discoveries + @notes().corrections).sorted_by(sighting => sighting.second)
 }
 
 pub fn Voyage.retrace(take night: Night, take diary: Diary) -> Voyage {
@@ -150,7 +148,7 @@ pub fn Voyage.retrace(take night: Night, take diary: Diary) -> Voyage {
           outing.advance(order)
         }
       }
-      :look(camera, time) => outing.look(camera, time)
+      :look(camera, time) => _ = outing.look(camera, time)
     }
   }
 

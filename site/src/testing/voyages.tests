@@ -1,6 +1,7 @@
 // Flights that the tests fly away from the page, where they can say just what she sees.
 import ../balloon { Order }
 import ../camera { Camera, Gaze }
+import ../flight { Flight }
 import ../kept { Kept, Outcome, Pose }
 import ../night { Night }
 import ../outing { Outing }
@@ -24,6 +25,13 @@ pub fn trial_orders(night: Night) -> List<Order> {
 pub fn fly_until(edit voyage: Voyage, second: Size, order: Order) {
   while voyage.outing.flight.seconds() < second and voyage.outing.phase() == :flying {
     voyage.advance(order)
+  }
+}
+
+// Flies a bare Flight on, with no sights below it, unless it lands first.
+pub fn fly(edit flight: Flight, air: Air, order: Order, seconds: Int) {
+  for _ in 0..seconds {
+    if not flight.balloon.has_landed { flight.advance(air, [], order) }
   }
 }
 

@@ -7,7 +7,7 @@ import ./vector { Place }
 
 // On night 42, the change at 21:10 turns the High drift from 320 degrees to 265, and the Middle
 // drift the other way. She's in the Hilltop breeze, and sees only the balloons that she's shown.
-type Watch { air: Air, flight: Flight, glimpses: Glimpses = Glimpses() }
+type Watch { air: Air, flight: Flight, notes: WindNotes = WindNotes() }
 
 fn Watch.new() -> Watch {
   air = Air(42, winds: :turning)
@@ -25,13 +25,13 @@ fn Watch.see(edit self, height: F64, second: Size) {
   place = Place { spot: her.spot + Vector { x: 400.0, y: 900.0 }, height }
   marks = [Mark { marker: :balloon(0), place }]
   expect camera.sees(@air.land, marks[0])
-  @glimpses.look(@air, @flight, camera, marks)
   @flight.look(@air, camera, marks)
+  @notes.look(@air, @flight, camera, marks)
 }
 
 // A line's degrees, the second of its reading, and whether it's in doubt.
 fn Watch.line(self, layer: Layer) -> (F64, Size?, Bool) {
-  line = chart_of(@flight, @air, @glimpses).first_where(line => line.layer == layer)
+  line = chart_of(@flight, @air, @notes).first_where(line => line.layer == layer)
     else panic("it isn't charted")
   (line.wind.bearing().to_degrees().round(), line.second, line.is_in_doubt)
 }
@@ -63,13 +63,13 @@ test "a marker is ringed if it moves a line by 20 degrees, and not if it only cl
   expect watch.line(:low) == (353.0, some(500), true)
   watch.see(325.0, 900)
   expect watch.line(:low) == (353.0, some(900), false)
-  expect watch.glimpses.corrections.map(ring => (ring.layer(), ring.second)) == [(:high, 689)]
+  expect watch.notes.corrections.map(ring => (ring.layer(), ring.second)) == [(:high, 689)]
 }
 
 test "a layer that she first sees after it has turned is new, and moves no line" {
   var watch = Watch()
   watch.see(545.0, 900)
-  expect watch.glimpses.corrections.is_empty() and watch.flight.sightings.size == 1
+  expect watch.notes.corrections.is_empty() and watch.flight.discoveries.size == 1
 }
 
 data Leg { height: Height, seconds: u8, turn: u8 }
