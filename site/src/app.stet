@@ -1,19 +1,19 @@
 import widgets/toasts
 import widgets/tooltips
-import ./gauge { Gauge }
 import ./advice { advice }
+import ./controls { Controls }
+import ./gauge { Gauge }
 import ./itinerary { Itinerary }
 import ./keeping { LastFlight }
-import ./map { Dial }
-import ./toolbar { Help, Toolbar }
-import ./controls { Controls }
+import ./land { Land }
 import ./logbook { Logbook }
 import ./lookout { Lookout }
-import ./nights { NightButtons, WindChoice }
-import ./land { Land }
+import ./map { Dial }
 import ./night { Night }
+import ./nights { NightButtons, WindChoice }
 import ./session
 import ./taps  // Its task starts by itself.
+import ./toolbar { Help, Toolbar }
 import ./wind { Air }
 
 // The only winds and hills that the page can make are a night's own.
@@ -22,6 +22,9 @@ claim never uses Land.new except [Night.new]
 
 // Nothing else touches the flight that's kept.
 claim never uses Storage.set except [keeping.save]
+
+// Each flight gets a serial of its own as it begins.
+claim never uses session.launch except [keeping.start_flight]
 
 view Page() {
   if keeping.is_stale { return }
@@ -76,9 +79,11 @@ view Welcome() {
     <div class="choices">
       <WindChoice/>
       <div class="row">
-        <button class="primary" autofocus on.click={session.launch()}>"Cast off"</button>
+        <button class="primary" autofocus on.click={keeping.start_flight()}>"Cast off"</button>
         if session.night.tour is not none {
-          <button on.click={session.launch_on_trial()}>"Ride the trial flight"</button>
+          <button on.click={keeping.start_flight(is_on_trial: true)}>
+            "Ride the trial flight"
+          </button>
         }
       </div>
       <LastFlight/>

@@ -3,8 +3,8 @@ import browser
 import icons { Icon }
 import storage
 import widgets/toasts
+import ./address
 import ./kept { Found, Kept, Outcome, next_serial, next_stint }
-import ./nights
 import ./session
 
 const storage_key = "flight"
@@ -38,7 +38,9 @@ task reload_when_brought_back {
 
 fn find() -> Found { kept.read(Storage.get(:local, storage_key)) }
 
-pub fn start_new_flight() {
+pub fn start_flight(is_on_trial: Bool = false) {
+  if session.phase != :waiting { return }
+  session.launch(is_on_trial)
   @keeping = Keeping { serial: next_serial(find(), Clock.now()) }
 }
 
@@ -122,8 +124,8 @@ fn come_back(flight: Kept) -> Bool {
 task come_back_on_opening {
   :flight(flight) = find() else return
   (number, winds) = (session.night.number, session.winds)
-  if not flight.is_opened(nights.named_night(), winds, number) or not come_back(flight) { return }
-  if (flight.night, flight.winds) != (number, winds) { nights.put_in_address() }
+  if not flight.is_opened(address.named_night(), winds, number) or not come_back(flight) { return }
+  if (flight.night, flight.winds) != (number, winds) { address.point_to(session.night) }
 }
 
 // On the welcome screen, this offers the flight that's kept, whichever tab flew it.
@@ -133,7 +135,7 @@ pub view LastFlight() {
 
   fn go_back() {
     @found = find()
-    if @found is :flight(flight) and come_back(flight) { nights.put_in_address() }
+    if @found is :flight(flight) and come_back(flight) { address.point_to(session.night) }
   }
 
   match @found {

@@ -1,6 +1,7 @@
 // The state of the page, and all that can change it.
 import math { pi, tau }
 import widgets/toasts
+import ./address
 import ./balloon { Height, Order }
 import ./camera { Camera, Gaze, Turning }
 import ./changes { Winds, does_change_begin }
@@ -8,11 +9,9 @@ import ./dice { NightNumber }
 import ./fleet { Flier }
 import ./goal { Goal }
 import ./helm { Helm, Pull, order_after }
-import ./keeping
 import ./kept { Pose }
 import ./markers { Markers }
 import ./night { Night }
-import ./nights
 import ./star { Star }
 import ./vector { Place, Vector }
 import ./voyage { Voyage }
@@ -33,7 +32,7 @@ const tilting_speed = 0.4
 // Something that acts for as long as its key or button is held.
 pub type Control = pull(Pull) | look_left | look_right | look_up | look_down
 
-pub var voyage = Voyage(Night(nights.first_night(), winds: nights.first_winds()))
+pub var voyage = Voyage(Night(address.first_night(), winds: address.first_winds()))
 pub var helm = Helm.own(first_order)
 pub var gaze = Gaze {}
 pub var is_paused = false
@@ -117,17 +116,13 @@ pub fn come_back(take retraced: Voyage, left: Pose) {
   release_all()
 }
 
-pub fn launch_on_trial() {
-  if @phase != :waiting { return }
-  set_helm(:trial)
-  launch()
-  face_next_stop()
-}
-
-pub fn launch() {
-  if @phase != :waiting { return }
+// The page casts off through keeping.stet, so that the flight is kept.
+pub fn launch(is_on_trial: Bool) {
   @voyage.launch(@time)
-  keeping.start_new_flight()
+  if is_on_trial {
+    set_helm(:trial)
+    face_next_stop()
+  }
 }
 
 // This lets go of the cords, since one that's held would overrule it a second later.
