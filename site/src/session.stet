@@ -1,17 +1,18 @@
 // The state of the page, and all that can change it.
 import math { pi, tau }
-import widgets/toasts
 import ./address
 import ./balloon { Height, Order }
 import ./camera { Camera, Gaze, Turning }
-import ./changes { Winds, does_change_begin }
+import ./changes { Winds }
 import ./dice { NightNumber }
 import ./fleet { Flier }
 import ./goal { Goal }
+import ./held
 import ./helm { Helm, Pull, order_after }
 import ./kept { Pose }
 import ./markers { Markers }
 import ./night { Night }
+import ./notices
 import ./star { Star }
 import ./vector { Place, Vector }
 import ./voyage { Voyage }
@@ -23,15 +24,6 @@ const hurried_pace = 40.0
 // She first rises to just above the hills.
 const first_order = Order.hold(240)
 
-// In radians for each real second.
-const turning_speed = 1.5
-
-// How much a gaze's tilt changes in each real second.
-const tilting_speed = 0.4
-
-// Something that acts for as long as its key or button is held.
-pub type Control = pull(Pull) | look_left | look_right | look_up | look_down
-
 pub var voyage = Voyage(Night(address.first_night(), winds: address.first_winds()))
 pub var helm = Helm.own(first_order)
 pub var gaze = Gaze {}
@@ -40,9 +32,6 @@ pub var is_hurrying = false
 pub var is_reading_help = false
 var turning: Turning? = none
 var chosen: Goal? = none
-
-// From the first that she pressed to the last.
-var held = List<Control>()
 
 // From when she comes back until she turns or goes on, nothing moves and nothing is charted. The
 // window may have changed, or a notice gone, and that mustn't add a wind to the chart that she
@@ -100,7 +89,7 @@ pub fn begin(number: NightNumber, wanted: Winds) {
   @is_paused = false
   @is_hurrying = false
   @has_just_come_back = false
-  release_all()
+  held.release_all()
 }
 
 pub fn come_back(take retraced: Voyage, left: Pose) {
@@ -113,7 +102,7 @@ pub fn come_back(take retraced: Voyage, left: Pose) {
   @is_paused = true
   @is_hurrying = left.is_hurrying
   @has_just_come_back = true
-  release_all()
+  held.release_all()
 }
 
 // The page casts off through keeping.stet, so that the flight is kept.
@@ -127,7 +116,7 @@ pub fn launch(is_on_trial: Bool) {
 
 // This lets go of the cords, since one that's held would overrule it a second later.
 fn set_helm(wanted: Helm) {
-  for cord in Pull.all { release(:pull(cord)) }
+  held.release_cords()
   @helm = wanted
 }
 
@@ -140,19 +129,6 @@ pub fn pull(cord: Pull) {
     @helm = :own(order_after(cord, @flight.balloon.place.height))
   }
 }
-
-pub fn toggle_landing() {
-  if @order == :land { pull(:burn) } else { give(:land) }
-}
-
-pub fn hold(control: Control) {
-  release(control)
-  @held.push(control)
-  if control is :pull(cord) { pull(cord) }
-}
-
-pub fn release(control: Control) { @held.retain(other => other != control) }
-pub fn release_all() { @held.clear() }
 
 pub fn turn(by: F64, down: F64) {
   @has_just_come_back = false
@@ -178,10 +154,8 @@ fn face_next_stop() {
 }
 
 fn keep_turning(seconds: F64) {
-  if @held.has(:look_left) { turn(-turning_speed * seconds, 0.0) }
-  if @held.has(:look_right) { turn(turning_speed * seconds, 0.0) }
-  if @held.has(:look_up) { turn(0.0, -tilting_speed * seconds) }
-  if @held.has(:look_down) { turn(0.0, tilting_speed * seconds) }
+  for (by, down) in held.turns(seconds) { turn(by, down) }
+
   if @has_just_come_back { return }
   Turning { bearing, briskness } = @turning else return
   left_to_turn = (bearing - @gaze.bearing + pi).floor_mod(tau) - pi
@@ -199,7 +173,7 @@ pub fn toggle_hurry() { @is_hurrying = not @is_hurrying }
 // A key that's let go while the help is open isn't reported to the page.
 pub fn show_help(is_shown: Bool) {
   @is_reading_help = is_shown
-  release_all()
+  held.release_all()
 }
 
 // Moves everything on by this many real seconds.
@@ -214,16 +188,12 @@ pub fn advance(seconds: F64) {
 }
 
 fn advance_a_second() {
-  if @held.last_where(control => control is :pull(_)) is some(:pull(cord)) { pull(cord) }
+  if held.cord() is some(cord) { pull(cord) }
 
   logged = @flight.visits.size
   @voyage.advance(@order)
-  if @winds == :turning and @phase == :flying and does_change_begin(@flight.seconds()) {
-    toasts.show("The winds are turning.")
-  }
-
+  notices.announce(@voyage.outing, @flight.visits[logged..])
   for visit in @flight.visits[logged..] {
-    toasts.show("{@night.county.sights[visit.sight].name} is sketched in your log.")
     if @chosen == :sight(visit.sight) { @chosen = none }
     if @helm == :trial { face_next_stop() }
   }

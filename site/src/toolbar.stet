@@ -2,6 +2,7 @@
 import icons { Icon }
 import widgets/dialog
 import widgets/shortcuts { Command }
+import ./controls
 import ./session
 import ./sound
 
@@ -20,7 +21,7 @@ var listener = shortcuts.Listener()
 pub fn press_key(event: KeyEvent) {
   if session.phase != :flying or event.repeat { return }
   match @listener.press(event, commands) else return {
-    :land => session.toggle_landing()
+    :land => controls.toggle_landing()
     :pause => session.toggle_pause()
     :hurry => session.toggle_hurry()
     :sound => sound.toggle()
