@@ -4,6 +4,7 @@ import icons { Icon }
 import storage
 import widgets/toasts
 import ./address
+import ./clock { usual_pace }
 import ./kept { Found, Kept, Outcome, next_serial, next_stint }
 import ./session
 
@@ -82,7 +83,7 @@ pub fn save() {
 // While the night moves, it's saved each real second, and at once if the chart grows, her goal
 // changes or the star comes, goes or moves. Otherwise every change is saved, including what she
 // reads in the frame after a turn. This goes by the night's time, which stops in a hidden tab.
-live beat = (session.time / session.usual_pace).floor()
+live beat = (session.time / usual_pace).floor()
 
 live at_rest = if session.is_moving { none } else { some((session.pose, session.notes)) }
 

@@ -1,9 +1,8 @@
 // Coming back to a flight in one tab. two_tabs.tests has the rest.
 import test_tabs { BrowserTab, css, wait }
 import ./balloon { Height }
-import ./camera { Gaze }
-import ./kept { Pose }
 import ./night { Night }
+import ./pose { Pose }
 import ./testing/tabs {
   cast_off, drag_round, flight_key, height, instruments, is_on, land, layers, offer,
   offer_of_night_42, open, open_small, wait_for_log,
@@ -252,7 +251,7 @@ test "the longest flight, with a new order every second, comes back and is kept 
     voyage.advance(:hold(Height(40 + second / 3 % 600 + second % 2 * 9)))
   }
 
-  pose = Pose { time: 10_790.0, helm: :own(:land), gaze: Gaze {}, turning: none, is_hurrying: true }
+  pose = Pose { ..Pose(10_790.0), helm: :own(:land), is_hurrying: true }
   flight = kept_of(voyage, pose)
   tab = open("/?night=7")
   tab.store(:local, flight_key, flight.text())

@@ -2,26 +2,14 @@
 // take its place.
 import crc
 import json { Json }
-import ./camera { Gaze, Turning }
 import ./changes { Winds }
 import ./dice { NightNumber }
-import ./goal { Goal }
-import ./helm { Helm }
 import ./night { Night }
 import ./outing { Outing }
+import ./pose { Pose }
 import ./trial { Stop }
 import ./voyage { Diary, Voyage }
 import ./wind { Layer }
-
-// What the page knows about a flight that its diary doesn't.
-pub data Pose is Json {
-  time: F64,
-  helm: Helm,
-  gaze: Gaze,
-  turning: Turning?,
-  is_hurrying: Bool,
-  chosen: Goal? = none,
-}
 
 // What a diary should lead to. It might not, if the program has changed since it was written.
 pub data Outcome is Json {

@@ -1,3 +1,4 @@
+import ./camera { Gaze, Turning }
 import ./testing/voyages { Deed, do, kept_of, set_off }
 
 fn flown(waited: F64, deeds: [Deed], winds: Winds = :steady) -> Voyage {

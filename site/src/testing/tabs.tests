@@ -3,7 +3,7 @@ import math { pi, tau }
 import test_tabs { BrowserTab, becomes_true, css, open_blank_tab, wait }
 import ../balloon { Height, highest_height, lowest_height }
 import ../camera { Gaze }
-import ../kept { Pose }
+import ../pose { Pose }
 import ../voyage { Voyage }
 import ./voyages { kept_of }
 
@@ -120,8 +120,7 @@ pub fn drag_round(tab: BrowserTab, angle: F64) {
 pub fn come_back_to(voyage: Voyage, gaze: Gaze = Gaze {}, sharpness: F64 = 0.25) -> BrowserTab {
   (night, flight) = (voyage.outing.night, voyage.outing.flight)
   level = Height(flight.balloon.place.height.to_int_clamped(lowest_height, highest_height))
-  time = F64(flight.seconds())
-  pose = Pose { time, helm: :own(:hold(level)), gaze, turning: none, is_hurrying: false }
+  pose = Pose { ..Pose(F64(flight.seconds())), helm: :own(:hold(level)), gaze }
   tab = open("/?night={night.number}&winds={night.air.winds.name}", sharpness: sharpness)
   tab.store(:local, flight_key, kept_of(voyage, pose).text())
   tab.reload()

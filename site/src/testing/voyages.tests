@@ -2,9 +2,10 @@
 import ../balloon { Order }
 import ../camera { Camera, Gaze }
 import ../flight { Flight }
-import ../kept { Kept, Outcome, Pose }
+import ../kept { Kept, Outcome }
 import ../night { Night }
 import ../outing { Outing }
+import ../pose { Pose }
 import ../vector { Place, Vector }
 import ../voyage { Voyage }
 import ../wind { Air, Layer, layer_at }
