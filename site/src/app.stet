@@ -3,17 +3,18 @@ import widgets/tooltips
 import ./advice { advice }
 import ./controls { Controls }
 import ./gauge { Gauge }
+import ./history
 import ./itinerary { Itinerary }
-import ./keeping { LastFlight }
+import ./keeping
 import ./land { Land }
 import ./logbook { Logbook }
 import ./lookout { Lookout }
 import ./map { Dial }
 import ./night { Night }
-import ./nights { NightButtons, WindChoice }
 import ./session
 import ./taps  // Its task starts by itself.
 import ./toolbar { Help, Toolbar }
+import ./welcome { Welcome }
 import ./wind { Air }
 
 // The only winds and hills that the page can make are a night's own.
@@ -27,7 +28,7 @@ claim never uses Storage.set except [keeping.save]
 claim never uses session.launch except [keeping.start_flight]
 
 view Page() {
-  if keeping.is_stale { return }
+  if history.is_stale { return }
   <main
     class="dark"
     on.keydown={
@@ -65,32 +66,4 @@ view Basket() {
     }
   </p>
   <Controls/>
-}
-
-view Welcome() {
-  <section class="welcome">
-    <header>
-      <h1>"Night Drift" <small>"by balloon"</small></h1>
-      <p>
-        "A balloon can't be steered. But the wind blows a different way at every height, so rise "
-        "and sink until you find a layer that's going where you want to go."
-      </p>
-    </header>
-    <div class="choices">
-      <WindChoice/>
-      <div class="row">
-        <button class="primary" autofocus on.click={keeping.start_flight()}>"Cast off"</button>
-        if session.night.tour is not none {
-          <button on.click={keeping.start_flight(is_on_trial: true)}>
-            "Ride the trial flight"
-          </button>
-        }
-      </div>
-      <LastFlight/>
-      <div class="row nights">
-        <span class="night">"Night {session.night.number}"</span>
-        <NightButtons/>
-      </div>
-    </div>
-  </section>
 }

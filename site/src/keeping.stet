@@ -1,14 +1,13 @@
 // Keeps her flight in the browser as it goes on, and takes her back to it.
 import browser
-import icons { Icon }
-import storage
 import widgets/toasts
 import ./address
 import ./clock { usual_pace }
+import ./history
 import ./kept { Found, Kept, Outcome, next_serial, next_stint }
 import ./session
 
-const storage_key = "flight"
+pub const storage_key = "flight"
 
 // How this tab's flight is being kept. `time` is the night's, as of that `stint`.
 data Keeping {
@@ -22,22 +21,9 @@ data Keeping {
 var keeping = Keeping {}
 
 // The serial of a flight whose diary didn't lead to the flight that she left.
-var refused: Int? = none
+pub var refused: Int? = none
 
-// Back or Forward can bring this page back just as she left it, whatever she has flown since. It's
-// then stale, and neither shows nor saves anything until it has been loaded afresh.
-pub var is_stale = false
-
-task reload_when_brought_back {
-  loop {
-    if (await window.next_pageshow()).persisted {
-      @is_stale = true
-      window.location.reload()
-    }
-  }
-}
-
-fn find() -> Found { kept.read(Storage.get(:local, storage_key)) }
+pub fn find() -> Found { kept.read(Storage.get(:local, storage_key)) }
 
 pub fn start_flight(is_on_trial: Bool = false) {
   if session.phase != :waiting { return }
@@ -48,7 +34,7 @@ pub fn start_flight(is_on_trial: Bool = false) {
 pub fn save() {
   claim before Storage.set(_, _, _) { last Kept.may_replace returned true }
 
-  if @is_stale { return }
+  if history.is_stale { return }
   diary = session.voyage.diary else return
   found = find()
 
@@ -105,7 +91,8 @@ task keep_log {
   }
 }
 
-fn come_back(flight: Kept) -> Bool {
+// Returns false if the flight's diary is refused.
+pub fn come_back(flight: Kept) -> Bool {
   voyage = flight.voyage(session.night_numbered(flight.night, flight.winds)) else {
     @refused = flight.serial
     return false
@@ -127,25 +114,4 @@ task come_back_on_opening {
   (number, winds) = (session.night.number, session.winds)
   if not flight.is_opened(address.named_night(), winds, number) or not come_back(flight) { return }
   if (flight.night, flight.winds) != (number, winds) { address.point_to(session.night) }
-}
-
-// On the welcome screen, this offers the flight that's kept, whichever tab flew it.
-pub view LastFlight() {
-  var found = find()
-  live other_tabs = storage.watch(storage_key, on.outside_change: @found = find())
-
-  fn go_back() {
-    @found = find()
-    if @found is :flight(flight) and come_back(flight) { address.point_to(session.night) }
-  }
-
-  match @found {
-    :nothing => {}
-    :flight(flight) if @refused != flight.serial => <div class="row last-flight">
-      <button on.click={go_back()}><Icon name={icons.undo_2}/>"Back to your last flight"</button>
-      winds = if flight.winds == session.winds { "" } else { " in {flight.winds.name} winds" }
-      <span>"It's on night {flight.night}{winds}, and casting off replaces it."</span>
-    </div>
-    else => <p class="last-flight" role="status">"Your last flight couldn't be read."</p>
-  }
 }
