@@ -6,14 +6,17 @@ import ./clock { usual_pace }
 import ./history
 import ./kept { Found, Kept, Outcome, next_serial, next_stint }
 import ./session
+import ./voyage { Diary }
 
 pub const storage_key = "flight"
 
-// How this tab's flight is being kept. `time` is the night's, as of that `stint`.
+// How this tab's flight is being kept. Kept says what `serial` and `stint` are for.
 data Keeping {
   serial: Int = 0,
   stint: Int = 0,
-  time: F64 = 0.0,
+  // The night's time when the flight was given that stint. If it has moved, she has flown on since.
+  flown_until: F64 = 0.0,
+  // Until it has been saved once.
   is_new: Bool = true,
   has_warned: Bool = false,
 }
@@ -31,20 +34,17 @@ pub fn start_flight(is_on_trial: Bool = false) {
   @keeping = Keeping { serial: next_serial(find(), Clock.now()) }
 }
 
-pub fn save() {
-  claim before Storage.set(_, _, _) { last Kept.may_replace returned true }
-
-  if history.is_stale { return }
-  diary = session.voyage.diary else return
-  found = find()
-
-  // The save that follows a pause or a landing has the last of her flying in it.
-  if session.is_moving or session.time != @keeping.time {
+// Flying on earns a new stint, and looking around doesn't. The save that follows a pause or a
+// landing has the last of her flying in it.
+fn renew_stint_if_flown(found: Found) {
+  if session.is_moving or session.time != @keeping.flown_until {
     @keeping.stint = next_stint(found, Clock.now())
-    @keeping.time = session.time
+    @keeping.flown_until = session.time
   }
+}
 
-  flight = Kept {
+fn this_flight(diary: Diary) -> Kept {
+  Kept {
     serial: @keeping.serial,
     stint: @keeping.stint,
     night: session.night.number,
@@ -53,17 +53,25 @@ pub fn save() {
     pose: session.pose,
     outcome: Outcome(session.voyage.outing),
   }
+}
 
+fn warn_once() {
+  if @keeping.has_warned { return }
+  @keeping.has_warned = true
+  toasts.show("This flight can't be kept, so it will be lost if you leave the page.", duration: 10s)
+}
+
+pub fn save() {
+  claim before Storage.set(_, _, _) { last Kept.may_replace returned true }
+
+  if history.is_stale { return }
+  diary = session.voyage.diary else return
+  found = find()
+  renew_stint_if_flown(found)
+  flight = this_flight(diary)
   if found == :flight(flight) or not flight.may_replace(found, @keeping.is_new) { return }
-  if Storage.set(:local, storage_key, flight.text()) {
-    @keeping.is_new = false
-  } else if not @keeping.has_warned {
-    @keeping.has_warned = true
-    toasts.show(
-      "This flight can't be kept, so it will be lost if you leave the page.",
-      duration: 10s,
-    )
-  }
+  is_saved = Storage.set(:local, storage_key, flight.text())
+  if is_saved { @keeping.is_new = false } else { warn_once() }
 }
 
 // While the night moves, it's saved each real second, and at once if the chart grows, her goal
@@ -102,7 +110,7 @@ pub fn come_back(flight: Kept) -> Bool {
   @keeping = Keeping {
     serial: flight.serial,
     stint: flight.stint,
-    time: flight.pose.time,
+    flown_until: flight.pose.time,
     is_new: false,
   }
 

@@ -12,12 +12,16 @@ import ./voyage { Diary, Voyage }
 import ./wind { Layer }
 
 // What a diary should lead to. It might not, if the program has changed since it was written.
-pub data Outcome is Json {
+pub data Outcome {
   has_landed: Bool,
   meters: List<F64>,
   visits: List<Stop>,
-  winds: List<Int>,
+  // The layers on her chart, counted up from the valley air's 0.
+  charted: List<Int>,
 }
+
+// The flights that browsers have already kept use the older name, and have numbers for layers.
+pub Outcome is Json { charted as "winds" }
 
 pub fn Outcome.new(outing: Outing) -> Outcome {
   place = outing.flight.balloon.place
@@ -25,7 +29,7 @@ pub fn Outcome.new(outing: Outing) -> Outcome {
     has_landed: outing.flight.balloon.has_landed,
     meters: [place.spot.x.round(), place.spot.y.round(), place.height.round()],
     visits: outing.flight.visits,
-    winds: Layer.all.filter(layer => outing.flight.knows(layer)).map(layer => Int(layer)),
+    charted: Layer.all.filter(layer => outing.flight.knows(layer)).map(layer => Int(layer)),
   }
 }
 
@@ -45,6 +49,10 @@ pub data Kept {
 Kept is Json { is_saved = true }
 
 pub type Found = nothing | damaged | flight(Kept)
+
+fn Found.kept(self) -> read Kept? {
+  if self is :flight(kept) { kept } else { none }
+}
 
 fn checksum(text: Str) -> Text { crc.crc32(0, text).hex(8) }
 
@@ -110,21 +118,18 @@ pub fn Kept.may_replace(self, found: Found, is_new: Bool) -> Bool {
   }
 }
 
-// The serial for a flight that's cast off now, which is the highest even if the clock has gone
-// back.
-pub fn next_serial(found: Found, now: Moment) -> Int {
-  if found is :flight(last) { max(now.ms(), last.serial + 1) } else { now.ms() }
+// Serials and stints go by the clock, but each is higher than the last even if that has gone back.
+fn stamp_after(last: Int?, now: Moment) -> Int {
+  if last is some(stamp) { max(now.ms(), stamp + 1) } else { now.ms() }
 }
+
+pub fn next_serial(found: Found, now: Moment) -> Int { stamp_after(found.kept()?.serial, now) }
+pub fn next_stint(found: Found, now: Moment) -> Int { stamp_after(found.kept()?.stint, now) }
 
 pub proof fn casting_off_replaces_whatever_is_kept(fresh: Kept, found: Found, now: Moment) {
   claim if next_serial(found, now) returns serial {
     fresh.serial != serial or fresh.may_replace(found, true)
   }
-}
-
-// The stint for a flight that she's flying on with now, which is likewise the highest.
-pub fn next_stint(found: Found, now: Moment) -> Int {
-  if found is :flight(last) { max(now.ms(), last.stint + 1) } else { now.ms() }
 }
 
 // Whatever she changes in a tab that she had `left`, it doesn't undo what she has `flown` since.
