@@ -7,6 +7,8 @@ import ./trial { is_home }
 import ./wind { Air, Layer, layer_at }
 
 pub type Advice =
+  | paused
+  | on_trial
   | how_to_fly
   | look_around
   | use_chart
@@ -23,6 +25,8 @@ pub type Advice =
 // `goal` is her goal's name.
 pub fn Advice.text(self, goal: Str) -> Text {
   match self {
+    :paused => "The night is paused, but you can still look around."
+    :on_trial => "The pilot is repeating the trial flight. Rise or sink to take over."
     :how_to_fly =>
       "Rise or sink to catch another wind. The dots on the ground show where this one goes."
     :look_around =>
@@ -44,8 +48,52 @@ pub fn Advice.text(self, goal: Str) -> Text {
   }
 }
 
-// The first three pieces of advice get this many of the flight's seconds each.
-const lesson_seconds = 130
+// What the pilot knows, apart from the night and the flight.
+pub data Situation { order: Order, has_star: Bool, is_paused: Bool, is_on_trial: Bool }
+
+// The pilot says the first of these that applies.
+pub fn advice(night: Night, flight: Flight, now: Situation) -> Advice? {
+  claim (result == :paused) == now.is_paused
+  claim (result == :on_trial) == (now.is_on_trial and not now.is_paused)
+
+  // After those, she's told whenever no line has a star, unless there's a landing or midnight to
+  // speak of.
+  claim if now.has_star {
+    result != :find_a_wind
+  } else {
+    now.is_paused
+      or now.is_on_trial
+      or result is some(:find_a_wind | :land_here | :landing | :over_water | :out_of_gas)
+  }
+
+  if now.is_paused { return :paused }
+  if now.is_on_trial { return :on_trial }
+  if flight.is_out_of_gas() { return :out_of_gas }
+  if now.order == :land {
+    return if night.air.land.is_water(flight.balloon.place.spot) { :over_water } else { :landing }
+  }
+
+  if is_the_place_to_land(flight, night.air) { return :land_here }
+  if not now.has_star { return :find_a_wind }
+  if way_back(night, flight) is some(way) { return way }
+  lesson(flight)
+}
+
+fn is_in_valley_air(flight: Flight) -> Bool {
+  layer_at(flight.balloon.place.height) == Layer.valley
+}
+
+// Within this many meters of the launch field, it's "just below".
+const over_home = 200.0
+
+// From above the valley air, the winds on the way down would carry her off again. Until she has
+// seen a sight, she's only setting out.
+fn is_the_place_to_land(flight: Flight, air: Air) -> Bool {
+  is_in_valley_air(flight)
+    and flight.balloon.place.spot.distance_to(air.land.home()) < over_home
+    and not flight.visits.is_empty()
+    and would_land_at_home(flight, air)
+}
 
 // A landing that takes more seconds than this ends far from where it began.
 const longest_landing = 300
@@ -58,41 +106,32 @@ fn would_land_at_home(flight: Flight, air: Air) -> Bool {
   is_home(later, air)
 }
 
-pub fn advice(night: Night, flight: Flight, order: Order, has_star: Bool) -> Advice? {
-  // She's told whenever no line has a star, unless there's a landing or midnight to speak of.
-  claim if has_star {
-    result != :find_a_wind
-  } else {
-    result is some(:find_a_wind | :land_here | :landing | :over_water | :out_of_gas)
-  }
+// She may stray this many meters south of the launch field while she has sights to see, since the
+// valley air takes her that way as she casts off. Once she's going home, she may not pass it at
+// all.
+const leeway_south = 700.0
 
-  (land, place) = (night.air.land, flight.balloon.place)
-  if flight.is_out_of_gas() { return :out_of_gas }
-  if order == :land {
-    return if land.is_water(place.spot) { :over_water } else { :landing }
-  }
+// And this far past the county's east or west edge, and its north edge.
+const leeway_aside = 600.0
+const leeway_north = 400.0
 
-  // From higher up, the winds on the way down would carry her off again.
-  is_low = layer_at(place.height) == Layer.valley
-  is_over_home = place.spot.distance_to(land.home()) < 200.0
-  if is_low
-      and is_over_home
-      and not flight.visits.is_empty()
-      and would_land_at_home(flight, night.air) {
-    return :land_here
-  }
-
-  if not has_star { return :find_a_wind }
+// Directions for someone who has strayed, or has nothing left to see.
+fn way_back(night: Night, flight: Flight) -> Advice? {
+  spot = flight.balloon.place.spot
   has_seen_all = night.suggestions().all(stop => flight.has_passed(stop.sight))
-  if place.spot.y < (if has_seen_all { 0.0 } else { -700.0 }) { return :too_far_south }
-  if place.spot.x.abs() > county_half_width + 600.0 { return :too_far_out }
-  if has_seen_all or place.spot.y > county_length + 400.0 {
-    return if is_low { :ride_home } else { :find_valley }
+  if spot.y < (if has_seen_all { 0.0 } else { -leeway_south }) { return :too_far_south }
+  if spot.x.abs() > county_half_width + leeway_aside { return :too_far_out }
+  if has_seen_all or spot.y > county_length + leeway_north {
+    return if is_in_valley_air(flight) { :ride_home } else { :find_valley }
   }
 
-  if flight.visits.is_empty() {
-    Advice.all[..3].get(flight.seconds() / lesson_seconds)
-  } else {
-    none
-  }
+  none
+}
+
+// Each lesson has this many of the flight's seconds, in turn, until she sees her first sight.
+const lessons: List<Advice> = [:how_to_fly, :look_around, :use_chart]
+const lesson_seconds = 130
+
+fn lesson(flight: Flight) -> Advice? {
+  if flight.visits.is_empty() { lessons.get(flight.seconds() / lesson_seconds) } else { none }
 }

@@ -5,12 +5,17 @@ import ./log { Log }
 import ./testing/tabs { cast_off, open, said, wait_until }
 import ./testing/voyages { trial_orders }
 
+fn flying(order: Order, has_star: Bool = true) -> Situation {
+  Situation { order, has_star, is_paused: false, is_on_trial: false }
+}
+
 // Each new thing that the pilot says, over a flight with these orders.
 fn all_said(night: Night, orders: [Order], has_star: Bool = true) -> List<Advice> {
   var flight = Flight(night.air), heard = List<Advice>()
   for order in orders {
     if flight.balloon.has_landed { break }
-    if advice(night, flight, order, has_star) is some(words) and not heard.has(words) {
+    if advice(night, flight, flying(order, has_star: has_star)) is some(words)
+        and not heard.has(words) {
       heard.push(words)
     }
 
@@ -55,7 +60,7 @@ test "once she has drifted past the launch field, the valley air isn't offered a
   }
 
   expect -700.0 < flight.balloon.place.spot.y < -200.0
-  expect advice(night, flight, :hold(80), true) == :too_far_south
+  expect advice(night, flight, flying(:hold(80))) == :too_far_south
 }
 
 // What her log would call the landing, if she asked for one now.
@@ -70,7 +75,7 @@ fn check_the_place_to_land(night: Night, last_order: Order) {
   var flight = Flight(night.air), chances = 0
   for order in orders[..orders.size - 100] + List.filled(300, last_order) {
     flight.advance(night.air, night.county.sights, order)
-    if advice(night, flight, order, true) == :land_here {
+    if advice(night, flight, flying(order)) == :land_here {
       expect title_if_she_lands(night, flight) == "Home again"
       chances += 1
     }

@@ -1,6 +1,6 @@
 import widgets/toasts
 import widgets/tooltips
-import ./advice { advice }
+import ./advice { Situation, advice }
 import ./controls { Controls }
 import ./gauge { Gauge }
 import ./history
@@ -50,18 +50,21 @@ view Page() {
 }
 
 view Basket() {
-  live said = advice(session.night, session.flight, session.order, session.star is not none)
+  live now = Situation {
+    order: session.order,
+    has_star: session.star is not none,
+    is_paused: session.is_paused,
+    is_on_trial: session.helm == :trial,
+  }
+
+  live said = advice(session.night, session.flight, @now)
 
   <Itinerary/>
   <Toolbar/>
   <Gauge/>
   <Dial/>
   <p class="advice" role="status">
-    if session.is_paused {
-      <span>"The night is paused, but you can still look around."</span>
-    } else if session.helm == :trial {
-      <span>"The pilot is repeating the trial flight. Rise or sink to take over."</span>
-    } else if @said is some(words) {
+    if @said is some(words) {
       <span key={words}>{words.text(session.night.name_of(session.goal))}</span>
     }
   </p>
