@@ -24,8 +24,7 @@ const agility = 0.2
 pub data Balloon is Json { place: Place, climb: F64 = 0.0, has_landed: Bool = false }
 
 pub fn Balloon.at_launch(air: Air) -> Balloon {
-  home = air.land.home()
-  Balloon { place: Place { spot: home, height: air.land.height_at(home) } }
+  Balloon { place: air.land.place_at(air.land.home()) }
 }
 
 // The balloon at the end of this second.

@@ -58,8 +58,7 @@ pub fn Camera.following(land: Land, her: Place, gaze: Gaze, width: F64, height: 
 
 // A camera for a sketch of something on the ground.
 pub fn Camera.close_up(land: Land, spot: Vector, bearing: F64, width: F64, height: F64) -> Camera {
-  subject = Place { spot, height: land.height_at(spot) }
-  (eye, tilt) = eye_behind(land, subject, Gaze { bearing, tilt: 0.28 }, 430.0)
+  (eye, tilt) = eye_behind(land, land.place_at(spot), Gaze { bearing, tilt: 0.28 }, 430.0)
   focal = 1.15 * width
   horizon = 0.7 * height - tilt * focal
   Camera { eye, forward: Vector.along(bearing), width, height, focal, horizon }

@@ -3,7 +3,7 @@
 import math { tau }
 import extra/perlin
 import ./dice { Dice, NightNumber }
-import ./vector { Vector, ease, mix }
+import ./vector { Place, Vector, ease, mix }
 
 // Only the valleys are lower than this.
 pub const upland_height = 135.0
@@ -110,6 +110,11 @@ pub fn Land.height_at(self, spot: Vector) -> F64 {
   for valley in @side_valleys { height = min(height, valley.cut(spot, upland)) }
 
   height
+}
+
+// The place on the ground at a spot, or `up` meters above it.
+pub fn Land.place_at(self, spot: Vector, up: F64 = 0.0) -> Place {
+  Place { spot, height: @height_at(spot) + up }
 }
 
 // The way down whichever valley is deepest at this spot, as a vector one meter long.

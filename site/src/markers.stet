@@ -127,10 +127,6 @@ pub spec fn Markers.obey(self, air: Air) -> Bool {
   (every trail in @smoke { trail.rides(air, 0) }) and every flag in @flags { flag.shows(air, 0) }
 }
 
-fn above(air: Air, spot: Vector, height: F64) -> Place {
-  Place { spot, height: air.land.height_at(spot) + height }
-}
-
 fn smoke_from(air: Air, source: Place) -> Trail {
   claim result.rides(air, 0)
 
@@ -142,17 +138,18 @@ pub fn Markers.new(air: Air, county: County) -> Markers {
 
   var markers = Markers {}
   markers.flags.push(
-    Flag(air, 0, above(air, air.land.home() + field_flag_offset, field_flag_height))
+    Flag(air, 0, air.land.place_at(air.land.home() + field_flag_offset, up: field_flag_height))
   )
   for village in county.villages {
-    markers.smoke.push(smoke_from(air, above(air, village.spot + chimney_offset, 24.0)))
-    markers.flags.push(Flag(air, 0, above(air, village.spot, church_flag_height)))
+    markers.smoke.push(smoke_from(air, air.land.place_at(village.spot + chimney_offset, up: 24.0)))
+    markers.flags.push(Flag(air, 0, air.land.place_at(village.spot, up: church_flag_height)))
   }
 
   for sight in county.sights {
     match sight.kind {
-      :stones => markers.smoke.push(smoke_from(air, above(air, sight.spot, 18.0)))
-      :castle => markers.flags.push(Flag(air, 0, above(air, sight.spot, castle_flag_height)))
+      :stones => markers.smoke.push(smoke_from(air, air.land.place_at(sight.spot, up: 18.0)))
+      :castle =>
+        markers.flags.push(Flag(air, 0, air.land.place_at(sight.spot, up: castle_flag_height)))
       else => continue
     }
   }
@@ -202,7 +199,7 @@ pub fn valley_mist(air: Air) -> List<Trail> {
     for out in [700.0, 1300.0, 1900.0, 2500.0] { starts.push(valley.middle(out)) }
   }
 
-  starts.map(spot => mist_from(air, above(air, spot, 22.0)))
+  starts.map(spot => mist_from(air, air.land.place_at(spot, up: 22.0)))
 }
 
 fn mist_from(air: Air, source: Place) -> Trail {

@@ -13,14 +13,19 @@ import ./vector { Vector }
 import ./wind { Layer }
 import ./words
 
-// The scale starts at -184 on a map that ends at 200, so it can be this many units long.
-const longest_rule = 382.0
+// The map is a square that reaches this many units each way from its middle.
+const map_reach = 200
+const map_size = 2 * map_reach
+
+// Its scale starts a little way in from the left edge, and has to stop short of the right.
+const rule_left = -map_reach + 16
+const longest_rule = F64(map_reach - 2 - rule_left)
 
 pub view TrackPlate(entries: List<Entry>) {
   live frame = Frame.around(
     session.flight.track.map(place => place.spot) + entries.map(entry => entry.subject),
-    400.0,
-    400.0,
+    F64(map_size),
+    F64(map_size),
   )
 
   live offsets = pins.spread(entries.map(entry => @frame.offset_of(entry.subject)))
@@ -33,12 +38,16 @@ pub view TrackPlate(entries: List<Entry>) {
   }
 
   <figure class="track">
-    <svg viewBox="-200 -200 400 400" role="img" aria-label="A map of the flight">
+    <svg
+      viewBox="{-map_reach} {-map_reach} {map_size} {map_size}"
+      role="img"
+      aria-label="A map of the flight"
+    >
       <Country frame={@frame}/>
       for i, entry in entries { <Pin at={@offsets[i]} label={entry.label}/> }
       (meters, label) = @rule
-      <path class="rule" d="M-184 180v4h{(meters * @frame.scale).to_fixed(1)}v-4"/>
-      <text x="-184" y="174">{label}</text>
+      <path class="rule" d="M{rule_left} 180v4h{(meters * @frame.scale).to_fixed(1)}v-4"/>
+      <text x={rule_left} y="174">{label}</text>
       <text x="180" y="-178" text-anchor="middle">"N"</text>
       <path class="rule" d="M180 -150v-22l-4 8"/>
     </svg>

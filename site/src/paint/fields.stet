@@ -113,7 +113,7 @@ fn corner(night: Night, i: Int, j: Int) -> Place {
   bend = Vector { x: (F64(j) * 0.37).sin(), y: (F64(i) * 0.31).sin() } * 0.8
   shake = Vector { x: scatter(i, j, 1) - 0.5, y: scatter(i, j, 2) - 0.5 } * 0.42
   spot = (Vector { x: F64(i), y: F64(j) } + bend + shake) * field_size
-  Place { spot, height: night.air.land.height_at(spot) }
+  night.air.land.place_at(spot)
 }
 
 const crops = [

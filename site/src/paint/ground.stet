@@ -5,13 +5,16 @@ import ../land { Land, SideValley, brook_length, floor_height, river_half_width 
 import ../vector { Place, Vector, ease }
 import ./color { Color, rgb }
 import ./fields { Field, within }
-import ./painter { Painter, toward_moon }
+import ./painter { Painter, least_scenery_depth, toward_moon }
 import ./scatter { scatter }
 
 // The river and the brooks are painted in stretches of this many meters.
 pub const stretch = 40.0
 
+// Further ahead than these, in meters, each is too fine to see.
 const hedge_distance = 2400.0
+const furrow_distance = 1700.0
+const ripple_distance = 2600.0
 
 pub fn paint_field(painter: Painter, field: Field) {
   (pen, camera) = (painter.pen, painter.camera)
@@ -25,7 +28,10 @@ pub fn paint_field(painter: Painter, field: Field) {
   pen.stroke_style = "#040a18"
   pen.line_width = (2.4 * middle.scale).clamp(1.0, 4.0)
   pen.stroke()
-  if field.has_furrows and middle.depth < 1700.0 { paint_furrows(painter, field, middle.depth) }
+  if field.has_furrows and middle.depth < furrow_distance {
+    paint_furrows(painter, field, middle.depth)
+  }
+
   pen.global_alpha = 1
 }
 
@@ -39,7 +45,7 @@ fn paint_furrows(painter: Painter, field: Field, depth: F64) {
     pen.line_to(to.x, to.y)
   }
 
-  pen.global_alpha = 0.18 * (1.0 - ease(700.0, 1700.0, depth))
+  pen.global_alpha = 0.18 * (1.0 - ease(700.0, furrow_distance, depth))
   pen.stroke()
 }
 
@@ -48,7 +54,7 @@ pub fn paint_trees(painter: Painter, field: Field) {
   if haziness > 0.7 { return }
   for tree in field.trees {
     foot = painter.camera.project(tree.foot)
-    if foot.depth > 90.0 {
+    if foot.depth > least_scenery_depth {
       painter.stamps.tree(
         painter.pen,
         tree.shape,
@@ -86,7 +92,7 @@ pub fn paint_river(painter: Painter, land: Land, index: Int) {
   banks = painter.camera.outline(corners.map(((y, across)) => on_river(land, y, across)))
   painter.polygon(banks, color)
   painter.line(banks, color, 1.0)
-  if painter.camera.depth_of(spot) < 2600.0 { paint_ripples(painter, land, index) }
+  if painter.camera.depth_of(spot) < ripple_distance { paint_ripples(painter, land, index) }
 }
 
 fn paint_ripples(painter: Painter, land: Land, index: Int) {
@@ -116,7 +122,7 @@ pub fn paint_brook(painter: Painter, land: Land, valley: SideValley, index: Int)
   spots = [index, index + 1].map(end => valley.middle(F64(end) * stretch))
   if (spots[0].x - land.river_middle(spots[0].y).x) * valley.side < -stretch / 2.0 { return }
   if painter.haziness(spots[0]) > 0.6 { return }
-  ends = painter.camera.outline(spots.map(spot => Place { spot, height: land.height_at(spot) }))
+  ends = painter.camera.outline(spots.map(spot => land.place_at(spot)))
   if ends.is_empty() { return }
   color = painter.hazed(water_color(painter, spots[0]) * 0.85, spots[0])
   painter.line(ends, color, (brook_width(index) * ends[0].scale).clamp(0.5, 9.0))

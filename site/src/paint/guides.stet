@@ -12,7 +12,23 @@ import ./balloons { mask_her_envelope }
 import ./lights { flatness }
 import ./painter { Painter }
 
-fn on_ground(air: Air, spot: Vector) -> Place { Place { spot, height: air.land.height_at(spot) } }
+// Camera.project puts what's behind the camera just in front of it, and throws what's very near far
+// across the screen. So each guide is left out unless it's at least this many meters ahead.
+
+// The dots and the ring of reach lie flat and cover nothing, so they may come nearest. The dots
+// fade as they do.
+const least_ground_depth = 60.0
+const full_dot_depth = 200.0
+
+// A sighting's ring stays a little nearer than smoke or a balloon can be read, so those always
+// start with one. A flag can be read from 90 meters.
+const least_ring_depth = 100.0
+
+// A signpost is solid, so it goes soonest, before it can sweep across the picture.
+const least_signpost_depth = 150.0
+
+// In meters above its sight.
+const signpost_height = 120.0
 
 // The spots that she'll pass over if she stays at this height, twenty seconds apart. They go by the
 // wind as it is now, so they don't give a change away.
@@ -29,7 +45,7 @@ fn course(air: Air, now: Size, her: Place) -> List<Vector> {
 // A plumb line to the ground beneath her, and a row of dots along her course from there.
 pub fn paint_course(painter: Painter, air: Air, now: Size, her: Place) {
   (pen, camera, color) = (painter.pen, painter.camera, layer_at(her.height).color)
-  below = on_ground(air, her.spot)
+  below = air.land.place_at(her.spot)
   foot = camera.project(below)
   pen.global_alpha = 0.3
   painter.line([camera.project(her), foot], color, 1.0)
@@ -39,8 +55,9 @@ pub fn paint_course(painter: Painter, air: Air, now: Size, her: Place) {
   pen.stroke()
   spots = course(air, now, her)
   for i, spot in spots {
-    point = camera.project(on_ground(air, spot))
-    pen.global_alpha = 0.85 * (1.0 - F64(i) / F64(spots.size)) * ease(60.0, 200.0, point.depth)
+    point = camera.project(air.land.place_at(spot))
+    pen.global_alpha = 0.85 * (1.0 - F64(i) / F64(spots.size))
+      * ease(least_ground_depth, full_dot_depth, point.depth)
     painter.disc(point.x, point.y, (3.0 * point.scale).clamp(1.4, 3.0), color)
   }
 
@@ -79,9 +96,8 @@ pub fn paint_signpost(
   name: Str?,
   edit taken: List<Cover>,
 ) {
-  ground = on_ground(air, spot)
-  top = painter.camera.project(Place { spot, height: ground.height + 120.0 })
-  if top.depth < 150.0 { return }
+  top = painter.camera.project(air.land.place_at(spot, up: signpost_height))
+  if top.depth < least_signpost_depth { return }
   painter.pen.save()
   if painter.camera.her is some(her) and top.depth >= painter.camera.depth_of(her.spot) {
     mask_her_envelope(painter, her)
@@ -105,10 +121,10 @@ pub fn paint_signpost(
 // The ring on the ground that she has to drift over, to have seen a sight.
 pub fn paint_reach(painter: Painter, air: Air, spot: Vector) {
   ring = List.filled_by(41, i => {
-    painter.camera.project(on_ground(air, spot + Vector.along(tau * F64(i) / 40.0) * reach))
+    painter.camera.project(air.land.place_at(spot + Vector.along(tau * F64(i) / 40.0) * reach))
   })
 
-  if ring.any(point => point.depth < 60.0) { return }
+  if ring.any(point => point.depth < least_ground_depth) { return }
   painter.pen.set_line_dash([2.0, 6.0])
   painter.line(ring, "rgba(255,200,118,0.6)", 1.3)
   painter.pen.set_line_dash(List<F64>())
@@ -129,7 +145,7 @@ pub fn paint_sighting(
 ) {
   (pen, camera) = (painter.pen, painter.camera)
   point = camera.project(place)
-  if point.depth < 100.0 { return }
+  if point.depth < least_ring_depth { return }
   radius = 36.0 + 50.0 * (1.0 - ease(-3.0, 6.0, age))
   pen.global_alpha = 1.0 - ease(0.75 * ring_seconds, ring_seconds, age)
   pen.stroke_style = layer.color

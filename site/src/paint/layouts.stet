@@ -12,8 +12,7 @@ import ./sights
 pub type Site { land: read Land, middle: Vector, seed: Int, fixtures: List<Fixture> = [] }
 
 pub fn Site.place(self, offset: Vector, up: F64 = 0.0) -> Place {
-  spot = @middle + offset
-  Place { spot, height: @land.height_at(spot) + up }
+  @land.place_at(@middle + offset, up: up)
 }
 
 pub fn Site.put(edit self, offset: Vector, prop: Prop, up: F64 = 0.0) {

@@ -1,13 +1,17 @@
 // A canvas's pen, with the strokes that every picture here is made of.
 import browser
 import math { tau }
-import ../camera { Camera, Point }
+import ../camera { Camera, Point, least_depth }
 import ../vector { Vector, ease }
 import ./color { Color, Light, haze }
 import ./stamps { Stamps }
 
 // Nothing further than this is drawn, apart from the far ridges.
 pub const view_distance = 5000.0
+
+// A tree or a building that's fewer meters ahead than this would fill the picture, so it's left
+// out. A flag goes at the same depth, so that it's never painted without its tower.
+pub const least_scenery_depth = least_depth(:flag)
 
 // The moon stands a little east of north all night.
 pub const moon_bearing = 0.3

@@ -14,7 +14,7 @@ import ./amusements
 import ./landmarks
 import ./layouts
 import ./lights
-import ./painter { Painter, view_distance }
+import ./painter { Painter, least_scenery_depth, view_distance }
 import ./props { Fixture }
 import ./sky
 import ./weather { Puff }
@@ -41,7 +41,8 @@ type Piece =
   | balloon(Flier)
 
 // A piece is painted as if it were this many meters nearer than it is, so that the ground round it
-// doesn't cover it.
+// doesn't cover it. Of pieces at one spot, the one with the longer lead is painted later. So a flag
+// or smoke goes over its own building, and a pool of light over all that it lights.
 fn lead(piece: Piece) -> F64 {
   match piece {
     :field(_) => 0.0
@@ -162,7 +163,7 @@ fn paint_piece(painter: Painter, night: Night, markers: Markers, piece: Piece) {
 
 fn paint_fixture(painter: Painter, fixture: Fixture) {
   place = fixture.place
-  if painter.camera.depth_of(place.spot) < 90.0 { return }
+  if painter.camera.depth_of(place.spot) < least_scenery_depth { return }
   match fixture.prop {
     :building(building) => buildings.paint_building(painter, place, building, fixture.seed)
     :tower(tower) => buildings.paint_tower(painter, place, tower)
