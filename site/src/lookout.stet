@@ -2,14 +2,12 @@
 import browser
 import extra/gestures
 import ./camera { Camera, Cover }
-import ./markers { Mark }
-import ./paint/balloons { balloon_height }
 import ./paint/guides
 import ./paint/painter { Painter }
 import ./paint/scene
 import ./paint/stamps { Stamps }
 import ./session
-import ./vector { Place }
+import ./signs
 
 // A longer gap between frames means that the tab was hidden, and doesn't count in full.
 const longest_frame_ms = 500.0
@@ -63,53 +61,10 @@ fn animate(canvas: HTMLCanvasElement) {
 }
 
 fn paint_guides(painter: Painter) {
-  air = session.night.air
-  guides.paint_course(painter, air, session.flight.seconds(), session.her_place())
-  var taken = List<Cover>()
-  paint_signposts(painter, edit taken)
-  for i, sighting in session.ringed {
-    (layer, age) = (sighting.layer(), session.time_aloft() - F64(sighting.second))
-    if age >= guides.ring_seconds or session.ringed[i + 1..].any(later => later.layer() == layer) {
-      continue
-    }
-
-    line = session.chart.first_where(line => line.layer == layer)
-      else panic("a layer that's ringed is charted")
-    guides.paint_sighting(painter, place_now(sighting.mark), layer, line.wind, age, edit taken)
-  }
-}
-
-// Each suggested sight has its number until she has seen it, and its name and reach once she's
-// near.
-fn paint_signposts(painter: Painter, edit taken: List<Cover>) {
-  (air, her) = (session.night.air, session.flight.balloon.place.spot)
-  for i, stop in session.night.suggestions() {
-    if session.flight.has_passed(stop.sight) { continue }
-    sight = session.night.county.sights[stop.sight]
-    is_near = her.distance_to(sight.spot) < 1000.0
-    if is_near { guides.paint_reach(painter, air, sight.spot) }
-    guides.paint_signpost(
-      painter,
-      air,
-      sight.spot,
-      "{i + 1}",
-      if is_near { sight.name } else { none },
-      edit taken,
-    )
-  }
-}
-
-// A flag stays put, but a ring has to follow a balloon's envelope, or smoke that a change is
-// bending. Each part of a trail keeps its own height, and is known by that.
-fn place_now(mark: Mark) -> Place {
-  match mark.marker {
-    :flag => mark.place
-    :smoke => session.markers().smoke_once_at(mark.place)
-    :balloon(index) => {
-      basket = session.fliers()[index].place
-      Place { ..basket, height: basket.height + balloon_height / 2.0 }
-    }
-  }
+  (air, flight) = (session.night.air, session.flight)
+  guides.paint_course(painter, air, flight.seconds(), session.her_place())
+  rings = signs.rings(session.voyage.outing, session.ringed, session.chart, session.time)
+  guides.paint_signs(painter, air, signs.signposts(session.night, flight), rings)
 }
 
 pub view Lookout() {

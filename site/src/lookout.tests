@@ -4,7 +4,7 @@ import ./night { Night }
 import ./outing { Outing }
 import ./testing/tabs { cast_off, come_back_to, drag_round, height, open, open_small }
 import ./testing/voyages { camera_of, set_off, trial_orders }
-import ./vector { Vector }
+import ./vector { Place, Vector }
 
 with test_tabs
 

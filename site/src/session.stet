@@ -57,7 +57,6 @@ pub live order = if @flight.is_out_of_gas() {
 
 pub fn way_to(wanted: Goal) -> Vector { @night.spot_of(wanted) - @flight.balloon.place.spot }
 pub fn her_place() -> Place { @voyage.outing.her_place(@time) }
-pub fn time_aloft() -> F64 { @voyage.outing.time_aloft(@time) }
 pub fn markers() -> Markers { @voyage.outing.markers(@time) }
 pub fn fliers() -> List<Flier> { @voyage.outing.fliers(@time) }
 

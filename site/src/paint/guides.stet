@@ -5,8 +5,9 @@ import math { tau }
 import ../camera { Cover, Point }
 import ../captions { bounds_for, box_around, nearest_room }
 import ../county { reach }
+import ../signs { Ring, Signpost, ring_seconds }
 import ../vector { Place, Vector, ease }
-import ../wind { Air, Layer, layer_at }
+import ../wind { Air, layer_at }
 import ../words { heading }
 import ./balloons { mask_her_envelope }
 import ./lights { flatness }
@@ -86,17 +87,21 @@ fn half_width(pen: CanvasRenderingContext2D, text: Str) -> F64 {
   pen.measure_text(text).width / 2.0 + 2.0
 }
 
+// The signposts come first, so that the rings' captions can keep clear of them.
+pub fn paint_signs(painter: Painter, air: Air, signposts: [Signpost], rings: [Ring]) {
+  var taken = List<Cover>()
+  for post in signposts {
+    if post.is_near { paint_reach(painter, air, post.spot) }
+    paint_signpost(painter, air, post, edit taken)
+  }
+
+  for ring in rings { paint_ring(painter, ring, edit taken) }
+}
+
 // A label that hangs over a sight. Her envelope hides it if it's further off than she is. This adds
 // its boxes to `taken`.
-pub fn paint_signpost(
-  painter: Painter,
-  air: Air,
-  spot: Vector,
-  label: Str,
-  name: Str?,
-  edit taken: List<Cover>,
-) {
-  top = painter.camera.project(air.land.place_at(spot, up: signpost_height))
+fn paint_signpost(painter: Painter, air: Air, post: Signpost, edit taken: List<Cover>) {
+  top = painter.camera.project(air.land.place_at(post.spot, up: signpost_height))
   if top.depth < least_signpost_depth { return }
   painter.pen.save()
   if painter.camera.her is some(her) and top.depth >= painter.camera.depth_of(her.spot) {
@@ -108,18 +113,18 @@ pub fn paint_signpost(
   painter.disc(top.x, y, 9.0, "#ffc876")
   set_lettering(painter.pen, 12)
   painter.pen.fill_style = "#2a1600"
-  painter.pen.fill_text(label, top.x, y + 1.0)
+  painter.pen.fill_text("{post.number}", top.x, y + 1.0)
   taken.push(Cover { ..box_around(top.x, y, 9.0, 9.0), bottom: top.y })
-  if name is some(text) {
-    paint_caption(painter, top.x, y - 20.0, text, "#ffdca6")
-    taken.push(box_around(top.x, y - 20.0, half_width(painter.pen, text), 9.0))
+  if post.is_near {
+    paint_caption(painter, top.x, y - 20.0, post.name, "#ffdca6")
+    taken.push(box_around(top.x, y - 20.0, half_width(painter.pen, post.name), 9.0))
   }
 
   painter.pen.restore()
 }
 
 // The ring on the ground that she has to drift over, to have seen a sight.
-pub fn paint_reach(painter: Painter, air: Air, spot: Vector) {
+fn paint_reach(painter: Painter, air: Air, spot: Vector) {
   ring = List.filled_by(41, i => {
     painter.camera.project(air.land.place_at(spot + Vector.along(tau * F64(i) / 40.0) * reach))
   })
@@ -130,19 +135,10 @@ pub fn paint_reach(painter: Painter, air: Air, spot: Vector) {
   painter.pen.set_line_dash(List<F64>())
 }
 
-// A sighting is ringed for this many of the flight's seconds.
-pub const ring_seconds = 60.0
-
 // A ring closes on the marker, and an arrow shows the wind that she has read from it. Its caption
 // keeps clear of what's `taken`, and is added to that.
-pub fn paint_sighting(
-  painter: Painter,
-  place: Place,
-  layer: Layer,
-  wind: Vector,
-  age: F64,
-  edit taken: List<Cover>,
-) {
+fn paint_ring(painter: Painter, ring: Ring, edit taken: List<Cover>) {
+  Ring { place, layer, wind, age } = ring
   (pen, camera) = (painter.pen, painter.camera)
   point = camera.project(place)
   if point.depth < least_ring_depth { return }
@@ -167,8 +163,8 @@ pub fn paint_sighting(
   goes = "goes {heading(layer, wind)}"
   across = max(half_width(pen, layer.title), half_width(pen, goes))
   below = box_around(point.x, point.y + radius + 28.0, across, 17.0)
-  ring = box_around(point.x, point.y, radius + 8.0, radius + 8.0)
-  if nearest_room(below, taken + [ring] + bounds_for(camera, point)) is some(box) {
+  circle = box_around(point.x, point.y, radius + 8.0, radius + 8.0)
+  if nearest_room(below, taken + [circle] + bounds_for(camera, point)) is some(box) {
     paint_caption(painter, box.left + across, box.top + 9.0, layer.title, layer.color)
     paint_caption(painter, box.left + across, box.top + 25.0, goes, "#e9eeff")
     taken.push(box)
