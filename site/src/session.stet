@@ -154,8 +154,9 @@ fn advance_a_second() {
 
   logged = @flight.visits.size
   @voyage.advance(@order)
-  notices.announce(@voyage.outing, @flight.visits[logged..])
+  if @phase == :flying { notices.announce_any_change(@winds, @flight.seconds()) }
   for visit in @flight.visits[logged..] {
+    notices.announce_visit(@night.county.sights[visit.sight])
     if @chosen == :sight(visit.sight) { @pose.chosen = none }
     if @helm == :trial { face(@next_goal, trial_briskness) }
   }
