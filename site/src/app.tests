@@ -1,5 +1,5 @@
-import test_tabs { BrowserTab, css, wait }
-import ./testing/tabs { cast_off, open_small }
+import test_tabs { becomes_true, css, wait }
+import ./testing/tabs { cast_off, open, open_small, wait_for_log }
 
 with test_tabs
 
@@ -29,4 +29,28 @@ test "nothing that she presses at random breaks the page" {
   tab = cast_off(open_small(5))
   tab.run_random_steps(40)
   expect tab.count(css(".scene")) == 1
+}
+
+test "the first flight in README.md goes as it says" {
+  set_time_limit(10m)
+  tab = open("/?night=42")
+  tab.click("Ride the trial flight")
+  tab.press("f")
+  wait_for_log(tab)
+  expect tab.texts(css("dd")) == ["1 h 19 min", "15.1 km", "656 m", "6 of 6"]
+  expect tab.texts(css(".entries .title")).last() == "Home again"
+
+  tab.click("Fly this night again")
+  cast_off(tab).key_down("up")
+  expect becomes_true(30s, () => tab.is_visible("6 of 6 winds charted"))
+  tab.key_up("up")
+  for _ in 0..60 {
+    if tab.is_visible("Kingsstow Stones is sketched in your log.") { break }
+    tab.click(css(".starred button"))
+    wait(2s)
+  }
+
+  expect tab.texts(css(".itinerary li.seen .name")).has("Kingsstow Stones")
+  tab.press("l")
+  wait_for_log(tab)
 }

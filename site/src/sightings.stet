@@ -1,4 +1,4 @@
-// Reading the wind from a marker. These are the words for it, here and in README.md:
+// Reading the wind from a marker. These are the words for it:
 // - A *reading* is a second at which she's in a layer, or sees it marked.
 // - A *sighting* is a reading of the second kind, with the mark that she saw.
 // - A *discovery* is the sighting that put a layer on her chart. The Flight lists them.
